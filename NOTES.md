@@ -1,0 +1,35 @@
+# Notes
+
+## Open questions about the spec
+The brief leaves these open. Each says what the app does for now.
+
+1. **What is the scale, and where does hard end?** Ratings run from 1 (failed) to 9 (outstanding). A field is hard if its standards average below a line that an adviser sets for the season, 5 by default. A field exactly on the line is kind.
+2. **What makes a variety dependable, besides three hard fields?** On average it has to beat the standards that grew beside it in those fields. A tie isn't enough, or a variety that failed along with both standards would be dependable. How it does in kind fields is shown, but can't take the title away.
+3. **How much does "needs a good year" need?** Three hard fields in which it didn't beat the standards, and three kind ones in which it did, each on average.
+4. **May the three hard fields be one grower's?** Yes. The results say how many growers they came from.
+5. **May a closed season be reopened?** No. Closing is final, so a published result never changes.
+6. **Do growers see the results?** Only once the season is closed, so that nobody's rating is swayed by the others'.
+7. **Do seasons add up?** No. Each season is one crop's trial, and is judged by itself.
+
+## Rules that must always hold
+Who may see and do what:
+- A visitor sees nothing but the way in. Anyone may join, as a grower.
+- A grower sees every season and its varieties, and their own fields. They never see whose another field is, what it's called or what was noted about it.
+- A grower learns nothing of anyone else's ratings until the season is closed.
+- Only an adviser starts, changes or closes a season, lists its varieties or sets a field aside. Advisers see every field, and the results as they come in.
+- An admin is an adviser who also gives out roles.
+
+Fields and ratings:
+- Only its grower changes a field or its ratings. Not even an adviser can.
+- Nothing in a closed season ever changes.
+- A season has two different standards, and they're never swapped or removed.
+- A rating is of a variety on that season's list, in a field of that season. A variety that has been rated stays on the list.
+
+Results:
+- A field counts only if both standards were rated there.
+- A field is hard or kind by the average of its two standards, and by nothing else.
+- A variety is only compared with the standards in the fields where it was rated.
+- No variety is called dependable without results from at least three hard fields.
+- A variety that never beat the standards in a hard field isn't called dependable, however well it did in kind ones.
+
+## Other rules that a user would notice
