@@ -13,3 +13,10 @@ pub type HardLine = Int where 2 <= it <= 9, "Choose a number from 2 to 9."
 pub data Plan { crop: Name, year: Year, hard_below: HardLine = 5, guidance: Note = "" }
 
 pub fn Plan.title(self) -> Text { "{@crop} {@year}" }
+
+// The ids of the two varieties that everyone grows.
+pub data Standards { first: Text, second: Text } where first != second
+
+pub fn Standards.has(self, variety_id: Str) -> Bool {
+  variety_id == @first or variety_id == @second
+}

@@ -24,6 +24,15 @@ h1, h2, h3, p { overflow-wrap: anywhere }
   list-style: none;
 }
 .cards > .card { position: relative; --gap: 0.5rem; align-content: start }
+.cards > .card:has(.cover):hover { border-color: var(--ring) }
+
+/* A link that takes a click anywhere on its card. */
+.cover { color: inherit; text-decoration: none }
+.cover::after { content: ""; position: absolute; inset: 0 }
+
+.season-panel { display: grid; grid-template-columns: minmax(0, 1fr); gap: 1.5rem }
+.heading-row { display: flex; flex-wrap: wrap; gap: 0.75rem 2rem; align-items: center }
+.heading-row > :first-child { flex: 1 1 18rem }
 
 /* Signing in. */
 .welcome {

@@ -3,9 +3,24 @@
 import calls
 import server/backend { User }
 import ./roles
+import ./state { Season, State }
 
 pub fn check_adviser(user: User) {
   claim succeeds == roles.is_adviser(user.role)
 
   if not roles.is_adviser(user.role) { fail calls.forbidden("Only an adviser can do that.") }
+}
+
+// ## Seasons
+
+// Everyone who is signed in may see a season and its varieties.
+pub fn season(db: State, _user: User, id: Str) -> Season {
+  db.seasons.get(id) else fail calls.not_found("There's no such season.")
+}
+
+pub fn may_run(user: User, _season: Season) -> Bool { roles.is_adviser(user.role) }
+
+pub fn season_to_run(db: State, user: User, id: Str) -> Season {
+  check_adviser(user)
+  season(db, user, id)
 }

@@ -15,7 +15,7 @@ test "each route keeps users apart" with scenarios {
   access_test.run(play, set_up_users, [
     :shared("/_calls/account/join"),
     :shared("/_calls/reset/*"),
-    :shared("/_calls/seasons/list"),
+    :shared("/_calls/seasons/list /_calls/seasons/one /_calls/varieties/list"),
   ])
 }
 
@@ -48,11 +48,16 @@ fn set_up_users(name: Str) -> Customer {
   expect signed_out.post("/_calls/sign_out", "").status() == 204
   ((clerk, _), (leaver, leaver_id)) =
     (invited("clerk-{name}", :adviser), invited("left-{name}", :adviser))
-  _ = admin.send(Server.seasons.start(Plan { crop: "Oats", year: year_of(name) }))
+  _ = admin.send(
+    Server.seasons.start(Plan { crop: "Oats", year: year_of(name) }, "Mascani", "Dalguise")
+  )
   Customer {
     people: [user],
     staff: [copy admin, copy clerk],  // They may see every user's data.
-    staff_only: ["/_calls/people/*", "/_calls/seasons/start"],
+    staff_only: [
+      "/_calls/people/*",
+      "/_calls/seasons/* except /_calls/seasons/list /_calls/seasons/one",
+    ],
     refused: [(signed_out, "/_calls/account/my_name"), (clerk, only_for_admins)],
     leavers: [(leaver, admin.new_call(Server.people.set_disabled(leaver_id, true)))],
   }

@@ -1,10 +1,11 @@
 // A season is one year's trial of one crop.
-import calls
+import calls { Edit }
 import unicode
 import server/backend { Tx, User }
-import ../share/trial { Plan }
+import ../share/trial { Name, Plan, Standards }
 import ./access
-import ./state { Season, State }
+import ./state { Season, State, Variety }
+import ./varieties
 
 pub data ListedSeason { key id: Text, plan: Plan }
 
@@ -14,12 +15,44 @@ export query list(_user: User, db: State) -> List<ListedSeason> {
   listed.sorted_by(season => (-season.plan.year, unicode.name_key(season.plan.crop)))
 }
 
-export mutation start(user: User, edit db: State, edit tx: Tx, plan: Plan) -> Text {
+pub data ShownSeason { plan: Plan, standard_names: List<Text>, may_run: Bool }
+
+export query one(user: User, db: State, season_id: Text) -> ShownSeason {
+  season = access.season(db, user, season_id)
+  standard_names = [season.standards.first, season.standards.second].map(
+    id => varieties.name_of(db, season_id, id)
+  )
+  ShownSeason { plan: season.plan, standard_names, may_run: access.may_run(user, season) }
+}
+
+export mutation start(
+  user: User,
+  edit db: State,
+  edit tx: Tx,
+  plan: Plan,
+  first_standard: Name,
+  second_standard: Name,
+) -> Text {
   access.check_adviser(user)
   id = tx.new_id()
   check_title_is_free(db, id, plan)
-  db.seasons.insert(id, Season { plan })
+  if unicode.name_key(first_standard) == unicode.name_key(second_standard) {
+    fail calls.invalid("Choose two different standards.", field: "second_standard")
+  }
+
+  standards = Standards { first: tx.new_id(), second: tx.new_id() }
+  db.varieties.insert((id, standards.first), Variety { name: first_standard })
+  db.varieties.insert((id, standards.second), Variety { name: second_standard })
+  db.seasons.insert(id, Season { plan, standards })
   id
+}
+
+export mutation change(user: User, edit db: State, season_id: Text, plan: Edit<Plan>) -> Plan {
+  var season = access.season_to_run(db, user, season_id)
+  season.plan = plan.over(season.plan)
+  check_title_is_free(db, season_id, season.plan)
+  db.seasons.put(season_id, season)
+  season.plan
 }
 
 fn check_title_is_free(db: State, id: Str, plan: Plan) {

@@ -1,9 +1,22 @@
 import test_tabs { css }
-import server/scenarios { anonymous }
+import server/scenarios { TestClient, anonymous }
 import ./account { joined, signed_in }
 import ./main { play }
 
 with scenarios
+
+pub const potatoes = Plan { crop: "Potatoes", year: 2027 }
+
+// A season for a scene to work in.
+pub data Trial { adviser: TestClient, id: Text }
+
+pub fn start_trial(plan: Plan = potatoes) -> Trial {
+  adviser = signed_in("admin")
+  id = adviser.send(Server.seasons.start(plan, "Cara", "Desiree"))
+  Trial { adviser, id }
+}
+
+pub fn Trial.address(self, section: Str) -> Text { "/seasons/{@id}/{section}" }
 
 test "an adviser starts seasons, and growers see them with the latest first" with test_tabs {
   play(() => {
@@ -14,6 +27,8 @@ test "an adviser starts seasons, and growers see them with the latest first" wit
       tab.click("Start a season")
       tab.type("Crop", crop)
       tab.type("Year", year)
+      tab.type("First standard", "Cara")
+      tab.type("Second standard", "Desiree")
       tab.click("Start the season")
     }
 
@@ -24,9 +39,39 @@ test "an adviser starts seasons, and growers see them with the latest first" wit
 
 test "a grower or a visitor can't start a season" with test_tabs {
   play(() => {
-    (ann, starting) = (joined("ann"), Server.seasons.start(Plan { crop: "Oats", year: 2027 }))
+    (ann, starting) = (joined("ann"), Server.seasons.start(potatoes, "Cara", "Desiree"))
     expect not ann.open_tab("/").is_visible("Start a season")
     expect ann.send(starting) fails e and e.message == "Only an adviser can do that."
     expect anonymous().send(starting) fails e and e.kind is :signed_out
+  })
+}
+
+test "a season needs a title of its own and two different standards" with test_tabs {
+  play(() => {
+    tab = start_trial().adviser.open_tab("/new-season")
+    tab.type("Crop", " potatoes")
+    tab.type("First standard", "Cara")
+    tab.type("Second standard", "CARA ")
+    tab.click("Start the season")
+    expect tab.is_visible("There's already a season called Potatoes 2027.")
+    tab.type("Year", "2028")
+    tab.click("Start the season")
+    expect tab.is_visible("Choose two different standards.")
+  })
+}
+
+test "an adviser changes a season's plan, and a grower can't" with test_tabs {
+  play(() => {
+    (trial, ann) = (start_trial(), joined("ann"))
+    tab = trial.adviser.open_tab(trial.address("varieties"))
+    tab.click("Edit season")
+    tab.type("A field is hard if its standards average", "less than 4")
+    tab.click("Save")
+
+    anns = ann.open_tab(trial.address("varieties"))
+    expect anns.is_visible("A field is hard if Cara and Desiree average less than 4 there.")
+    expect not anns.is_visible("Edit season")
+    change = Server.seasons.change(trial.id, Edit.of(Plan { ..potatoes, hard_below: 4 }, potatoes))
+    expect ann.send(change) fails e and e.kind is :forbidden
   })
 }

@@ -1,11 +1,18 @@
 // These tests break each rule on purpose. The mutations never do, so nothing else would notice if
 // one were weakened.
 
-const oats = Season { plan: Plan { crop: "Oats", year: 2027 } }
+const oats = Season {
+  plan: Plan { crop: "Oats", year: 2027 },
+  standards: Standards { first: "a", second: "b" },
+}
 
 fn sample_state() -> State {
   var sample = State {}
   sample.seasons.put("open", oats)
+  for id in ["a", "b", "rated", "spare"] {
+    sample.varieties.put(("open", id), Variety { name: "Mascani" })
+  }
+
   sample
 }
 
@@ -26,7 +33,18 @@ test "only an adviser sets someone else's name" {
 
 test "only an adviser runs a season" {
   who = each("ada", "ann", "")
+  expect is_allowed(who, db => db.varieties.remove(("open", "spare"))) == (who == "ada")
   expect is_allowed(who, db => {
     _ = db.seasons.update("open", it => { it.plan.hard_below = 4 })
   }) == (who == "ada")
+}
+
+test "a season's standards are never swapped" {
+  swapped = Season { ..oats, standards: Standards { first: "a", second: "spare" } }
+  expect not is_allowed("ada", db => db.seasons.put("open", swapped))
+}
+
+test "a season's standards are on its list" {
+  expect not is_allowed("ada", db => db.varieties.remove(("open", each("a", "b"))))
+  expect not is_allowed("ada", db => db.seasons.put("new", oats))
 }

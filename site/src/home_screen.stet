@@ -31,5 +31,7 @@ view Home() at "/" in Shell {
 }
 
 view SeasonCard(season: ListedSeason) {
-  <li class="card stack season"><h3>{season.plan.title()}</h3></li>
+  <li class="card stack season">
+    <h3><a class="cover" href="/seasons/{season.id}/varieties">{season.plan.title()}</a></h3>
+  </li>
 }

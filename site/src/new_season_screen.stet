@@ -4,7 +4,7 @@ import locale
 import router
 import ../../share/trial { Plan, Year }
 import ../../src/seasons
-import ./layout { Shell }
+import ./layout { Input, Shell }
 import ./plan_inputs { PlanInputs }
 
 view NewSeason() at "/new-season" in Shell {
@@ -19,11 +19,21 @@ view NewSeason() at "/new-season" in Shell {
     edits={edit @draft}
     key={1}
     on.submit={
-      _ = await Server.seasons.start(form)
-      router.push("/")
+      id = await Server.seasons.start(form)
+      router.push("/seasons/{id}/varieties")
     }
   >
     <PlanInputs plan={edit @draft}/>
+    <hgroup>
+      <h2>"The two standards"</h2>
+      <p>
+        "Choose well-known varieties that everyone grows. They're the yardstick for each field, and can't be swapped later."
+      </p>
+    </hgroup>
+    <div class="pair">
+      <Input label="First standard" name="first_standard" required/>
+      <Input label="Second standard" name="second_standard" required/>
+    </div>
     <footer>
       <button class="primary">"Start the season"</button>
       <button type="button" on.click={router.push("/")}>"Cancel"</button>

@@ -1,0 +1,70 @@
+// A season's heading and tabs, which go around each of its screens.
+import editing { Draft }
+import icons { Icon }
+import router
+import widgets/dialog
+import widgets/tabs
+import ../../share/trial { Plan }
+import ../../src/seasons
+import ./layout { Shell }
+import ./plan_inputs { PlanInputs }
+
+table Section | label: Str  | path: Str {
+  varieties   | "Varieties" | "varieties"
+}
+
+pub view SeasonLayout(season_id: Text, children: view()) at "/seasons/{season_id}" in Shell {
+  live season = await Server.seasons.one(season_id)
+  live plan = @season.plan
+  live current = Section.all.first_where(it => router.segments().get(2) == it.path) else :varieties
+  var is_editing = false
+
+  <title>{@plan.title()}</title>
+  <header>
+    <hgroup>
+      <h1>{@plan.title()}</h1>
+      standards = @season.standard_names.join(" and ")
+      <p>"A field is hard if {standards} average less than {@plan.hard_below} there."</p>
+    </hgroup>
+    if @season.may_run {
+      <button class="ghost" on.click={@is_editing = true}>
+        <Icon name={icons.pencil}/>"Edit season"
+      </button>
+    }
+  </header>
+  <tabs.Tabs
+    id="season"
+    aria-label="This season"
+    items={Section.all}
+    selected={@current}
+    on.select={router.push("/seasons/{season_id}/{value.path}")}
+  >
+    view label(section) { {section.label} }
+  </tabs.Tabs>
+  <tabs.Panel id="season" class="season-panel">children()</tabs.Panel>
+  if @is_editing {
+    <PlanEditor season_id={season_id} plan={@plan} on.close={@is_editing = false}/>
+  }
+}
+
+view PlanEditor(season_id: Text, plan: Plan, on.close) {
+  var draft = Draft.of(plan)
+
+  <dialog.Dialog aria-label="Edit the season" on.close={on.close()}>
+    <form
+      edits={edit @draft}
+      key={season_id}
+      on.submit={
+        await Server.seasons.change(season_id, form)
+        on.close()
+      }
+    >
+      <h2>"Edit the season"</h2>
+      <PlanInputs plan={edit @draft}/>
+      <footer>
+        <button type="button" on.click={on.close()}>"Cancel"</button>
+        <button class="primary">"Save"</button>
+      </footer>
+    </form>
+  </dialog.Dialog>
+}
