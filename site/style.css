@@ -33,6 +33,10 @@ h1, h2, h3, p { overflow-wrap: anywhere }
 .season-panel { display: grid; grid-template-columns: minmax(0, 1fr); gap: 1.5rem }
 .heading-row { display: flex; flex-wrap: wrap; gap: 0.75rem 2rem; align-items: center }
 .heading-row > :first-child { flex: 1 1 18rem }
+.with-aside { display: grid; gap: 2rem; align-items: start }
+@media (width >= 56rem) {
+  .with-aside:has(> aside) { grid-template-columns: minmax(0, 1fr) 20rem }
+}
 
 /* Signing in. */
 .welcome {

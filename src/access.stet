@@ -3,7 +3,7 @@
 import calls
 import server/backend { User }
 import ./roles
-import ./state { Season, State }
+import ./state { Season, State, Variety }
 
 pub fn check_adviser(user: User) {
   claim succeeds == roles.is_adviser(user.role)
@@ -23,4 +23,9 @@ pub fn may_run(user: User, _season: Season) -> Bool { roles.is_adviser(user.role
 pub fn season_to_run(db: State, user: User, id: Str) -> Season {
   check_adviser(user)
   season(db, user, id)
+}
+
+pub fn variety(db: State, _user: User, season_id: Str, id: Str) -> Variety {
+  db.varieties.get((season_id, id))
+    else fail calls.not_found("That variety isn't on this season's list.")
 }

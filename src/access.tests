@@ -1,3 +1,4 @@
+import calls { Seen }
 import server/access_test { Customer }
 import server/scenarios { anonymous }
 import server/two_worlds
@@ -6,6 +7,7 @@ import ./account { joined, signed_in }
 import ./main { play }
 import ./people { invited }
 import ./seasons
+import ./varieties
 
 // This fails if a user can see or change what's another's, or use what's only for staff. It finds
 // each export by itself, so keep it when you replace the example. If the app is meant to share
@@ -48,15 +50,19 @@ fn set_up_users(name: Str) -> Customer {
   expect signed_out.post("/_calls/sign_out", "").status() == 204
   ((clerk, _), (leaver, leaver_id)) =
     (invited("clerk-{name}", :adviser), invited("left-{name}", :adviser))
-  _ = admin.send(
+  season_id = admin.send(
     Server.seasons.start(Plan { crop: "Oats", year: year_of(name) }, "Mascani", "Dalguise")
   )
+  spare = varieties.Details { name: "Merlin" }
+  spare_id = admin.send(Server.varieties.add(season_id, spare))
+  admin.send(Server.varieties.remove(season_id, spare_id, Seen.of(spare)))
   Customer {
     people: [user],
     staff: [copy admin, copy clerk],  // They may see every user's data.
     staff_only: [
       "/_calls/people/*",
       "/_calls/seasons/* except /_calls/seasons/list /_calls/seasons/one",
+      "/_calls/varieties/* except /_calls/varieties/list",
     ],
     refused: [(signed_out, "/_calls/account/my_name"), (clerk, only_for_admins)],
     leavers: [(leaver, admin.new_call(Server.people.set_disabled(leaver_id, true)))],

@@ -1,6 +1,7 @@
 // The varieties on trial in a season, including its two standards.
+import calls { Edit, Seen }
 import unicode
-import server/backend { User }
+import server/backend { Tx, User }
 import ../share/trial { Name, Note }
 import ./access
 import ./state { State, Variety }
@@ -13,6 +14,54 @@ fn Details.new(saved: Variety) -> Details { Details { name: saved.name, note: sa
 export query list(user: User, db: State, season_id: Text) -> List<ListedVariety> {
   _ = access.season(db, user, season_id)
   in_season(db, season_id)
+}
+
+export mutation add(
+  user: User,
+  edit db: State,
+  edit tx: Tx,
+  season_id: Text,
+  details: Details,
+) -> Text {
+  _ = access.season_to_run(db, user, season_id)
+  id = tx.new_id()
+  save(edit db, season_id, id, details)
+  id
+}
+
+export mutation change(
+  user: User,
+  edit db: State,
+  season_id: Text,
+  id: Text,
+  details: Edit<Details>,
+) -> Details {
+  _ = access.season_to_run(db, user, season_id)
+  changed = details.over(Details(access.variety(db, user, season_id, id)))
+  save(edit db, season_id, id, changed)
+  changed
+}
+
+export mutation remove(user: User, edit db: State, season_id: Text, id: Text, seen: Seen<Details>) {
+  season = access.season_to_run(db, user, season_id)
+  saved = access.variety(db, user, season_id, id)
+  seen.check_unchanged(Details(saved))
+  if season.standards.has(id) {
+    fail calls.invalid("{saved.name} is a standard, so it has to stay.")
+  }
+
+  db.varieties.remove((season_id, id))
+}
+
+fn save(edit db: State, season_id: Str, id: Str, details: Details) {
+  name = unicode.name_key(details.name)
+  for other in in_season(db, season_id) {
+    if other.id != id and unicode.name_key(other.details.name) == name {
+      fail calls.invalid("{other.details.name} is already on the list.", field: "name")
+    }
+  }
+
+  db.varieties.put((season_id, id), Variety { name: details.name, note: details.note })
 }
 
 // The standards come first, and then the rest by name.
