@@ -20,3 +20,15 @@ pub data Standards { first: Text, second: Text } where first != second
 pub fn Standards.has(self, variety_id: Str) -> Bool {
   variety_id == @first or variety_id == @second
 }
+
+pub type Soil = unknown | sand | loam | silt | clay | chalk | peat
+
+pub table Soil.label(self) -> Str {
+  :unknown => "Soil not noted"
+  :sand    => "Sand"
+  :loam    => "Loam"
+  :silt    => "Silt"
+  :clay    => "Clay"
+  :chalk   => "Chalk"
+  :peat    => "Peat"
+}

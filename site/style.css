@@ -30,6 +30,8 @@ h1, h2, h3, p { overflow-wrap: anywhere }
 .cover { color: inherit; text-decoration: none }
 .cover::after { content: ""; position: absolute; inset: 0 }
 
+.back { display: inline-flex; gap: 0.25rem; align-items: center; text-decoration: none }
+.written { white-space: pre-line }
 .season-panel { display: grid; grid-template-columns: minmax(0, 1fr); gap: 1.5rem }
 .heading-row { display: flex; flex-wrap: wrap; gap: 0.75rem 2rem; align-items: center }
 .heading-row > :first-child { flex: 1 1 18rem }

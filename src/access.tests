@@ -8,6 +8,7 @@ import ./main { play }
 import ./people { invited }
 import ./seasons
 import ./varieties
+import ./fields
 
 // This fails if a user can see or change what's another's, or use what's only for staff. It finds
 // each export by itself, so keep it when you replace the example. If the app is meant to share
@@ -18,6 +19,8 @@ test "each route keeps users apart" with scenarios {
     :shared("/_calls/account/join"),
     :shared("/_calls/reset/*"),
     :shared("/_calls/seasons/list /_calls/seasons/one /_calls/varieties/list"),
+    // Every grower takes part in the same seasons.
+    :shared_input("/_calls/fields/*", "season_id"),
   ])
 }
 
@@ -56,6 +59,10 @@ fn set_up_users(name: Str) -> Customer {
   spare = varieties.Details { name: "Merlin" }
   spare_id = admin.send(Server.varieties.add(season_id, spare))
   admin.send(Server.varieties.remove(season_id, spare_id, Seen.of(spare)))
+  for grower in [copy user, copy leaver] {
+    _ = grower.send(Server.fields.add(season_id, fields.Details { name: "{name} meadow" }))
+  }
+
   Customer {
     people: [user],
     staff: [copy admin, copy clerk],  // They may see every user's data.

@@ -1,9 +1,10 @@
 // What the server saves, and the rules that it follows. Rows are held in memory, and each change is
 // synced to a log on disk before the reply is sent.
 import server/members
+import server/private_rows { Private }
 import server/saved_state
 import server/store
-import ../share/trial { Name, Note, Plan, Standards }
+import ../share/trial { Name, Note, Plan, Soil, Standards }
 import ./roles { Role }
 
 // A form shows the message that follows each `where`.
@@ -13,6 +14,17 @@ pub type UserName = Text
 pub data Season { plan: Plan, standards: Standards }
 pub data Variety { name: Name, note: Note = "" }
 
+pub data Field { name: Name, soil: Soil = :unknown, note: Note = "" }
+
+// A grower's fields are found by their season and the grower's id.
+pub data FieldIndexes { grower: store.Index<(Text, Text)> }
+
+pub FieldIndexes is store.Indexes<(Text, Text), Private<Field>> {
+  fn add_keys(edit self, key: (Text, Text), field: Private<Field>) {
+    @grower.add((key.0, field.owner))
+  }
+}
+
 pub type State {
   // By user id. Show these to others, and not email addresses.
   pub names: store.Table<Text, UserName> = store.Table(),
@@ -20,6 +32,11 @@ pub type State {
 
   // By season and id.
   pub varieties: store.Table<(Text, Text), Variety> = store.Table(),
+
+  // By season and id. Nobody wants their neighbors to know which of their land is poor, so a field
+  // is private to its grower.
+  pub fields: store.Table<(Text, Text), Private<Field>, store.InMemory, FieldIndexes> =
+    store.Table(),
 }
 
 pub State is store.Tables
@@ -49,7 +66,7 @@ pub State is saved_state.Stored {
   // This runs after every change, whichever mutation, job or sign-up made it. If a rule is broken,
   // nothing is saved. `stet prove` shows that no mutation breaks one that says `keeps_rule`.
   fn rules(before: State, after: State, edit tx: saved_state.Tx) {
-    State { names, seasons, varieties } = after
+    State { names, seasons, varieties, fields } = after
     is_adviser = roles.is_adviser(tx.role)
 
     only_own_name = names.all_changes(before.names, (member_id, _, _) => member_id == tx.user_id)
@@ -59,6 +76,11 @@ pub State is saved_state.Stored {
       and varieties.all_changes(before.varieties, (_, _, _) => is_adviser)
     kept_only_advisers = tx.keeps_rule("only an adviser runs a season", only_advisers)
     proved require kept_only_advisers
+
+    only_own = fields.all_old_rows(before.fields, field => field.owner == tx.user_id)
+      and fields.all_new_values(before.fields, field => field.owner, id => id == tx.user_id)
+    kept_only_own = tx.keeps_rule("only its grower changes a field", only_own)
+    proved require kept_only_own
 
     same_standards = seasons.all_changes(before.seasons, (_, was, now) => {
       was is none or now is none or was?.standards == now?.standards
@@ -70,7 +92,7 @@ pub State is saved_state.Stored {
 
   // These are about how rows agree. A release also tests them on the rows that it starts with.
   fn invariants(before: State, after: State, edit checks: saved_state.Checks) {
-    State { seasons, varieties, .. } = after
+    State { seasons, varieties, fields, .. } = after
 
     standards_listed = seasons.all_changes(before.seasons, (id, was, now) => {
       season = now else return true
@@ -85,5 +107,16 @@ pub State is saved_state.Stored {
     kept_standards_listed =
       checks.keeps_rule("a season's standards are on its list", standards_listed)
     proved require kept_standards_listed
+
+    in_a_season = fields.all_changes(
+      before.fields,
+      ((season_id, _), _, now) => now is none or seasons.has(season_id),
+    )
+      and seasons.all_changes(
+        before.seasons,
+        (id, _, now) => now is not none or fields.count_under(id) == 0,
+      )
+    kept_in_a_season = checks.keeps_rule("a field is in a season", in_a_season)
+    proved require kept_in_a_season
   }
 }

@@ -13,8 +13,11 @@ fn sample_state() -> State {
     sample.varieties.put(("open", id), Variety { name: "Mascani" })
   }
 
+  sample.fields.put(("open", "top"), field_of("ann"))
   sample
 }
+
+fn field_of(grower_id: Str) -> Private<Field> { Private(grower_id, Field { name: "Top" }) }
 
 // Ada is an adviser, and everyone else is a grower.
 fn is_allowed(user_id: Str, make_edit: fn(edit State)) -> Bool {
@@ -47,4 +50,17 @@ test "a season's standards are never swapped" {
 test "a season's standards are on its list" {
   expect not is_allowed("ada", db => db.varieties.remove(("open", each("a", "b"))))
   expect not is_allowed("ada", db => db.seasons.put("new", oats))
+}
+
+test "only its grower changes a field" {
+  who = each("ann", "bo", "ada", "")
+  renamed = Private("ann", Field { name: "Bottom" })
+  expect is_allowed(who, db => db.fields.put(("open", each("top", "new")), renamed))
+    == (who == "ann")
+  expect not is_allowed(who, db => db.fields.put(("open", "top"), field_of("bo")))
+}
+
+test "a field is in a season" {
+  expect not is_allowed("ann", db => db.fields.put(("missing", "top"), field_of("ann")))
+  expect not is_allowed("ada", db => db.seasons.remove("open"))
 }

@@ -4,7 +4,9 @@ import calls { CallError }
 import site
 import ./layout { Layout }
 import ./account_screen
+import ./field_screen
 import ./home_screen
+import ./my_fields_screen
 import ./new_season_screen
 import ./people_screen
 import ./reset_screens

@@ -32,6 +32,6 @@ view Home() at "/" in Shell {
 
 view SeasonCard(season: ListedSeason) {
   <li class="card stack season">
-    <h3><a class="cover" href="/seasons/{season.id}/varieties">{season.plan.title()}</a></h3>
+    <h3><a class="cover" href="/seasons/{season.id}/my-fields">{season.plan.title()}</a></h3>
   </li>
 }

@@ -10,6 +10,7 @@ import ./layout { Shell }
 import ./plan_inputs { PlanInputs }
 
 table Section | label: Str  | path: Str {
+  my_fields   | "My fields" | "my-fields"
   varieties   | "Varieties" | "varieties"
 }
 

@@ -1,0 +1,34 @@
+// A grower's own fields in one season.
+import icons { Icon }
+import ../../src/fields { ShownField }
+import ./field_forms { NewFieldDialog }
+import ./season_layout { SeasonLayout }
+
+view MyFields(season_id: Text) at "/seasons/{season_id}/my-fields" in SeasonLayout {
+  live mine = await Server.fields.mine(season_id)
+  var is_adding = false
+
+  <div class="heading-row">
+    <hgroup>
+      <h2>"Your fields"</h2>
+      <p>"Every field where the varieties grew side by side helps, and the poor ones help most."</p>
+    </hgroup>
+    <button class="primary" on.click={@is_adding = true}>
+      <Icon name={icons.plus}/>"Add a field"
+    </button>
+  </div>
+  if @mine.is_empty() { <p class="empty">"You have no fields in this season."</p> }
+  <ul class="cards">
+    for field in @mine { <FieldCard season_id={season_id} field={field}/> }
+  </ul>
+  if @is_adding {
+    <NewFieldDialog season_id={season_id} on.close={@is_adding = false}/>
+  }
+}
+
+view FieldCard(season_id: Text, field: ShownField) {
+  <li class="card stack">
+    <h3><a class="cover" href="/seasons/{season_id}/fields/{field.id}">{field.details.name}</a></h3>
+    <small class="muted">{field.details.soil.label()}</small>
+  </li>
+}

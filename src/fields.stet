@@ -1,0 +1,89 @@
+// The fields in which growers have planted a season's varieties side by side.
+import calls { Edit, Seen }
+import unicode
+import server/backend { Tx, User }
+import server/private_rows { Private }
+import ../share/trial { Name, Note, Soil }
+import ./access
+import ./account
+import ./state { Field, State }
+
+// Anyone can join, so this keeps one account from swamping a season.
+const max_fields_per_grower = 100
+
+pub data Details { name: Name, soil: Soil = :unknown, note: Note = "" }
+pub data ShownField { key id: Text, details: Details, grower: Text, may_edit: Bool }
+
+fn Details.new(saved: Field) -> Details {
+  Details { name: saved.name, soil: saved.soil, note: saved.note }
+}
+
+fn shown(db: State, user: User, season_id: Str, id: Str) -> ShownField {
+  found = access.field(db, user, season_id, id)
+  ShownField {
+    id,
+    details: Details(found.details),
+    grower: account.name_of(db, found.grower_id),
+    may_edit: access.may_edit(user, found),
+  }
+}
+
+export query mine(user: User, db: State, season_id: Text) -> List<ShownField> {
+  access.own_field_ids(db, user, season_id).map(id => shown(db, user, season_id, id))
+}
+
+export query one(user: User, db: State, season_id: Text, id: Text) -> ShownField {
+  shown(db, user, season_id, id)
+}
+
+export mutation add(
+  user: User,
+  edit db: State,
+  edit tx: Tx,
+  season_id: Text,
+  details: Details,
+) -> Text {
+  _ = access.season(db, user, season_id)
+  if access.own_field_ids(db, user, season_id).size >= max_fields_per_grower {
+    fail calls.invalid("You can have up to {max_fields_per_grower} fields in a season.")
+  }
+
+  id = tx.new_id()
+  check_name_is_free(db, user, season_id, id, details.name)
+  db.fields.insert((season_id, id), as_row(user, details))
+  id
+}
+
+export mutation change(
+  user: User,
+  edit db: State,
+  season_id: Text,
+  id: Text,
+  details: Edit<Details>,
+) -> Details {
+  changed = details.over(Details(access.field_to_edit(db, user, season_id, id)))
+  check_name_is_free(db, user, season_id, id, changed.name)
+  db.fields.put((season_id, id), as_row(user, changed))
+  changed
+}
+
+export mutation remove(user: User, edit db: State, season_id: Text, seen: Seen<ShownField>) {
+  id = seen.value.id
+  _ = access.field_to_edit(db, user, season_id, id)
+  seen.check_unchanged(shown(db, user, season_id, id))
+  db.fields.remove((season_id, id))
+}
+
+fn as_row(user: User, details: Details) -> Private<Field> {
+  Private(user.id, Field { name: details.name, soil: details.soil, note: details.note })
+}
+
+// A field that was entered twice would count twice.
+fn check_name_is_free(db: State, user: User, season_id: Str, id: Str, name: Str) {
+  for other_id in access.own_field_ids(db, user, season_id) {
+    other = access.field(db, user, season_id, other_id).details
+    if other_id != id and unicode.name_key(other.name) == unicode.name_key(name) {
+      fail calls.invalid("You already have a field called {other.name}.", field: "name")
+    }
+  }
+}

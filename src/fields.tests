@@ -1,0 +1,88 @@
+import test_tabs { css }
+import server/scenarios { TestClient, wait }
+import ./account { joined }
+import ./main { play }
+import ./seasons { Trial, start_trial }
+
+with scenarios
+
+pub fn add_field(trial: Trial, grower: TestClient, name: Str) -> Text {
+  grower.send(Server.fields.add(trial.id, Details { name }))
+}
+
+test "a grower adds, edits and deletes a field" with test_tabs {
+  play(() => {
+    trial = start_trial()
+    tab = joined("ann").open_tab("/")
+    tab.click("Potatoes 2027")
+    tab.click("Add a field")
+    tab.type("Field name", "Top")
+    tab.type("Soil", "Clay")
+    tab.click("Add and rate it")
+    expect tab.texts(css("h1")) == ["Top"] and tab.is_visible("ann · Clay")
+
+    tab.click("Edit details")
+    tab.type("How the season went", "Flooded in May")
+    tab.click("Save")
+    expect tab.is_visible("Flooded in May")
+
+    tab.click("Delete field")
+    tab.click("Delete")
+    expect tab.address() == trial.address("my-fields")
+    expect tab.is_visible("You have no fields in this season.")
+  })
+}
+
+test "a grower can't enter one field twice, though a neighbor may use its name" {
+  play(() => {
+    (trial, ann, bo) = (start_trial(), joined("ann"), joined("bo"))
+    (_, bottom) = (add_field(trial, ann, "Top"), add_field(trial, ann, "Bottom"))
+    _ = add_field(trial, bo, "Top")
+    renaming = Edit.of(Details { name: "Bottom" }, Details { name: "TOP" })
+    expect add_field(trial, ann, " top") fails e
+      and e.message == "You already have a field called Top."
+    expect ann.send(Server.fields.change(trial.id, bottom, renaming)) fails e and e.kind is :invalid
+    expect ann.send(Server.fields.mine(trial.id)).map(it => it.details.name) == ["Top", "Bottom"]
+  })
+}
+
+test "a grower has at most 100 fields in a season" {
+  play(() => {
+    (trial, ann) = (start_trial(), joined("ann"))
+    for number in 1..=100 { _ = add_field(trial, ann, "Plot {number}") }
+    expect add_field(trial, ann, "Top") fails e
+      and e.message == "You can have up to 100 fields in a season."
+  })
+}
+
+test "an adviser can read a field but not change it, and a neighbor can do neither" with test_tabs {
+  play(() => {
+    (trial, ann, bo) = (start_trial(), joined("ann"), joined("bo"))
+    id = add_field(trial, ann, "Top")
+    tab = trial.adviser.open_tab(trial.address("fields/{id}"))
+    expect tab.is_visible("Top") and not tab.is_visible("Edit details")
+    expect bo.send(Server.fields.one(trial.id, id)) fails e and e.kind is :not_found
+
+    seen = trial.adviser.send(Server.fields.one(trial.id, id))
+    renaming = Server.fields.change(trial.id, id, Edit.of(seen.details, Details { name: "Mine" }))
+    removal = Server.fields.remove(trial.id, Seen.of(seen))
+    expect trial.adviser.send(renaming) fails e
+      and e.message == "Only its grower can change a field."
+    expect trial.adviser.send(removal) fails e and e.kind is :forbidden
+    expect bo.send(renaming) fails e and e.kind is :not_found
+    expect bo.send(removal) fails e and e.kind is :not_found
+  })
+}
+
+test "a field is added once, whatever the network does" with test_tabs {
+  play(() => {
+    (trial, ann) = (start_trial(), joined("ann"))
+    tab = ann.open_tab(trial.address("my-fields"))
+    tab.click("Add a field")
+    tab.type("Field name", "Top")
+    tab.set_network(each(:lost_request(1), :lost_reply(1), :repeat(5s)))
+    tab.click("Add and rate it")
+    wait(45s)
+    expect ann.send(Server.fields.mine(trial.id)).size == 1 and tab.texts(css("h1")) == ["Top"]
+  })
+}
