@@ -3,6 +3,7 @@
 import calls
 import server/backend { User }
 import server/private_rows { Private }
+import ../share/scoring { Scorecard }
 import ./roles
 import ./state { Field, Season, State, Variety }
 
@@ -65,4 +66,17 @@ pub fn field_to_edit(db: State, user: User, season_id: Str, id: Str) -> Field {
   found = field(db, user, season_id, id)
   if not may_edit(user, found) { fail calls.forbidden("Only its grower can change a field.") }
   found.details
+}
+
+// ## Ratings
+
+// This is empty for a field that the user may not see.
+pub fn scorecard(db: State, user: User, season_id: Str, field_id: Str) -> Scorecard {
+  var card: Scorecard = Map()
+  for row in db.ratings.all().under((season_id, field_id)) {
+    stored = row.value()
+    if unwrap(user, stored) is some(rating) { card[row.key().2] = rating }
+  }
+
+  card
 }

@@ -6,7 +6,7 @@ import ../share/trial { Plan, Year }
 import ./account { joined, signed_in }
 import ./main { play }
 import ./people { invited }
-import ./seasons
+import ./seasons { Trial }
 import ./varieties
 import ./fields
 
@@ -19,8 +19,9 @@ test "each route keeps users apart" with scenarios {
     :shared("/_calls/account/join"),
     :shared("/_calls/reset/*"),
     :shared("/_calls/seasons/list /_calls/seasons/one /_calls/varieties/list"),
-    // Every grower takes part in the same seasons.
+    // Every grower takes part in the same seasons, and rates the same varieties.
     :shared_input("/_calls/fields/*", "season_id"),
+    :shared_input("/_calls/fields/rate", "variety_id"),
   ])
 }
 
@@ -60,7 +61,10 @@ fn set_up_users(name: Str) -> Customer {
   spare_id = admin.send(Server.varieties.add(season_id, spare))
   admin.send(Server.varieties.remove(season_id, spare_id, Seen.of(spare)))
   for grower in [copy user, copy leaver] {
-    _ = grower.send(Server.fields.add(season_id, fields.Details { name: "{name} meadow" }))
+    id = fields.add_rated_field(Trial { adviser: admin, id: season_id }, grower, "{name} meadow", [
+      ("Mascani", 4),
+    ])
+    _ = grower.send(Server.fields.one(season_id, id))
   }
 
   Customer {

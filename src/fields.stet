@@ -3,16 +3,24 @@ import calls { Edit, Seen }
 import unicode
 import server/backend { Tx, User }
 import server/private_rows { Private }
+import ../share/scoring { Rating, Scorecard }
 import ../share/trial { Name, Note, Soil }
 import ./access
 import ./account
-import ./state { Field, State }
+import ./state { Field, RatingKey, State }
 
 // Anyone can join, so this keeps one account from swamping a season.
 const max_fields_per_grower = 100
 
 pub data Details { name: Name, soil: Soil = :unknown, note: Note = "" }
-pub data ShownField { key id: Text, details: Details, grower: Text, may_edit: Bool }
+
+pub data ShownField {
+  key id: Text,
+  details: Details,
+  grower: Text,
+  ratings: Scorecard,
+  may_edit: Bool,
+}
 
 fn Details.new(saved: Field) -> Details {
   Details { name: saved.name, soil: saved.soil, note: saved.note }
@@ -24,6 +32,7 @@ fn shown(db: State, user: User, season_id: Str, id: Str) -> ShownField {
     id,
     details: Details(found.details),
     grower: account.name_of(db, found.grower_id),
+    ratings: access.scorecard(db, user, season_id, id),
     may_edit: access.may_edit(user, found),
   }
 }
@@ -71,7 +80,33 @@ export mutation remove(user: User, edit db: State, season_id: Text, seen: Seen<S
   id = seen.value.id
   _ = access.field_to_edit(db, user, season_id, id)
   seen.check_unchanged(shown(db, user, season_id, id))
+  for key in db.ratings.keys_in(:under((season_id, id))) { check_own_rating(db, user, key) }
+  _ = db.ratings.remove_range(:under((season_id, id)))
   db.fields.remove((season_id, id))
+}
+
+// Where one variety grew in one field.
+pub data Plot { season_id: Text, field_id: Text, variety_id: Text }
+
+// A rating of none takes back the one that was given.
+export mutation rate(user: User, edit db: State, plot: Plot, rating: Rating?) {
+  Plot { season_id, field_id, variety_id } = plot
+  _ = access.field_to_edit(db, user, season_id, field_id)
+  _ = access.variety(db, user, season_id, variety_id)
+  key: RatingKey = (season_id, field_id, variety_id)
+  check_own_rating(db, user, key)
+  match rating {
+    some(given) => db.ratings.put(key, Private(user.id, given))
+    none => db.ratings.remove(key)
+  }
+}
+
+// An invariant already says this of a grower's own field, but the rules' proofs don't assume the
+// invariants.
+fn check_own_rating(db: State, user: User, key: RatingKey) {
+  if db.ratings.get(key) is some(rating) and rating.owner != user.id {
+    panic("a rating is in its grower's field")
+  }
 }
 
 fn as_row(user: User, details: Details) -> Private<Field> {

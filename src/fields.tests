@@ -1,13 +1,38 @@
+import tasks
 import test_tabs { css }
-import server/scenarios { TestClient, wait }
+import server/scenarios { TestClient, kill, start, wait }
+import ../share/trial { Plan }
 import ./account { joined }
 import ./main { play }
 import ./seasons { Trial, start_trial }
+import ./varieties { add_variety, variety_named }
 
 with scenarios
 
 pub fn add_field(trial: Trial, grower: TestClient, name: Str) -> Text {
   grower.send(Server.fields.add(trial.id, Details { name }))
+}
+
+pub fn rate_by_name(
+  trial: Trial,
+  grower: TestClient,
+  field_id: Str,
+  variety: Str,
+  rating: Rating?,
+) {
+  plot = Plot { season_id: trial.id, field_id, variety_id: variety_named(trial, variety) }
+  grower.send(Server.fields.rate(plot, rating))
+}
+
+pub fn add_rated_field(
+  trial: Trial,
+  grower: TestClient,
+  name: Str,
+  ratings: [(Str, Rating)],
+) -> Text {
+  id = add_field(trial, grower, name)
+  for (variety, rating) in ratings { rate_by_name(trial, grower, id, variety, rating) }
+  id
 }
 
 test "a grower adds, edits and deletes a field" with test_tabs {
@@ -70,6 +95,8 @@ test "an adviser can read a field but not change it, and a neighbor can do neith
       and e.message == "Only its grower can change a field."
     expect trial.adviser.send(removal) fails e and e.kind is :forbidden
     expect bo.send(renaming) fails e and e.kind is :not_found
+    expect rate_by_name(trial, trial.adviser, id, "Cara", 9) fails e and e.kind is :forbidden
+    expect rate_by_name(trial, bo, id, "Cara", 9) fails e and e.kind is :not_found
     expect bo.send(removal) fails e and e.kind is :not_found
   })
 }
@@ -85,4 +112,63 @@ test "a field is added once, whatever the network does" with test_tabs {
     wait(45s)
     expect ann.send(Server.fields.mine(trial.id)).size == 1 and tab.texts(css("h1")) == ["Top"]
   })
+}
+
+// ## Ratings
+
+test "a rating is from 1 to 9, and of one of this season's varieties" {
+  play(() => {
+    (trial, oats, ann) =
+      (start_trial(), start_trial(Plan { crop: "Oats", year: 2027 }), joined("ann"))
+    field_id = add_field(trial, ann, "Top")
+    stray = Plot { season_id: trial.id, field_id, variety_id: add_variety(oats, "Merlin") }
+    expect ann.send(Server.fields.rate(stray, 5)) fails e
+      and e.message == "That variety isn't on this season's list."
+
+    reply = ann.post("/_calls/fields/rate", each(`{"rating":0}`, `{"rating":10}`))
+    expect reply.contains("A rating is a number from 1 to 9.")
+  })
+}
+
+test "a rated variety stays on the list until its last field is deleted" {
+  play(() => {
+    (trial, ann) = (start_trial(), joined("ann"))
+    id = add_rated_field(trial, ann, "Top", [("Orla", 6)])
+    expect trial.adviser.send(remove_orla(trial)) fails e
+      and e.message == "Orla has been rated, so it has to stay."
+    ann.send(Server.fields.remove(trial.id, Seen.of(ann.send(Server.fields.one(trial.id, id)))))
+    trial.adviser.send(remove_orla(trial))
+  })
+}
+
+test "if a variety is rated and removed at once, just one of those happens" {
+  play(() => {
+    simulate(only: [], () => {
+      (trial, ann) = (start_trial(), joined("ann"))
+      plot = Plot {
+        season_id: trial.id,
+        field_id: add_field(trial, ann, "Top"),
+        variety_id: add_variety(trial, "Orla"),
+      }
+
+      racers = [(ann, Server.fields.rate(plot, 6)), (trial.adviser, remove_orla(trial))]
+      replies = tasks.map_index(2, i => racers[i].0.post_call(racers[i].1))
+      expect replies.count(reply => reply.status() < 300) == 1
+    })
+  })
+}
+
+test "ratings outlast a restart" {
+  play(() => {
+    (trial, ann) = (start_trial(), joined("ann"))
+    id = add_rated_field(trial, ann, "Top", [("Cara", 3), ("Orla", 6)])
+    kill()
+    start([])
+    expect ann.send(Server.fields.one(trial.id, id)).ratings.values() == [3, 6]
+  })
+}
+
+fn remove_orla(trial: Trial) -> calls.ExportCall<()> {
+  seen = Seen.of(varieties.Details { name: "Orla" })
+  Server.varieties.remove(trial.id, variety_named(trial, "Orla"), seen)
 }

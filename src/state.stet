@@ -4,6 +4,7 @@ import server/members
 import server/private_rows { Private }
 import server/saved_state
 import server/store
+import ../share/scoring { Rating }
 import ../share/trial { Name, Note, Plan, Soil, Standards }
 import ./roles { Role }
 
@@ -25,6 +26,16 @@ pub FieldIndexes is store.Indexes<(Text, Text), Private<Field>> {
   }
 }
 
+// A rating's season, field and variety.
+pub type RatingKey = (Text, Text, Text)
+
+// A variety's ratings are found by its season and its id.
+pub data RatingIndexes { variety: store.Index<(Text, Text)> }
+
+pub RatingIndexes is store.Indexes<RatingKey, Private<Rating>> {
+  fn add_keys(edit self, key: RatingKey, _rating: Private<Rating>) { @variety.add((key.0, key.2)) }
+}
+
 pub type State {
   // By user id. Show these to others, and not email addresses.
   pub names: store.Table<Text, UserName> = store.Table(),
@@ -37,12 +48,18 @@ pub type State {
   // is private to its grower.
   pub fields: store.Table<(Text, Text), Private<Field>, store.InMemory, FieldIndexes> =
     store.Table(),
+  pub ratings: store.Table<RatingKey, Private<Rating>, store.InMemory, RatingIndexes> =
+    store.Table(),
 }
 
 pub State is store.Tables
 
 pub fn State.is_standard(self, season_id: Str, variety_id: Str) -> Bool {
   @seasons.get(season_id) is some(season) and season.standards.has(variety_id)
+}
+
+pub fn State.is_rated(self, season_id: Str, variety_id: Str) -> Bool {
+  @ratings.count_by(it => it.variety, (season_id, variety_id)) > 0
 }
 
 pub const database = saved_state.Database<State>.new()
@@ -66,7 +83,7 @@ pub State is saved_state.Stored {
   // This runs after every change, whichever mutation, job or sign-up made it. If a rule is broken,
   // nothing is saved. `stet prove` shows that no mutation breaks one that says `keeps_rule`.
   fn rules(before: State, after: State, edit tx: saved_state.Tx) {
-    State { names, seasons, varieties, fields } = after
+    State { names, seasons, varieties, fields, ratings } = after
     is_adviser = roles.is_adviser(tx.role)
 
     only_own_name = names.all_changes(before.names, (member_id, _, _) => member_id == tx.user_id)
@@ -79,7 +96,9 @@ pub State is saved_state.Stored {
 
     only_own = fields.all_old_rows(before.fields, field => field.owner == tx.user_id)
       and fields.all_new_values(before.fields, field => field.owner, id => id == tx.user_id)
-    kept_only_own = tx.keeps_rule("only its grower changes a field", only_own)
+      and ratings.all_old_rows(before.ratings, rating => rating.owner == tx.user_id)
+      and ratings.all_new_values(before.ratings, rating => rating.owner, id => id == tx.user_id)
+    kept_only_own = tx.keeps_rule("only its grower changes a field or a rating", only_own)
     proved require kept_only_own
 
     same_standards = seasons.all_changes(before.seasons, (_, was, now) => {
@@ -92,7 +111,7 @@ pub State is saved_state.Stored {
 
   // These are about how rows agree. A release also tests them on the rows that it starts with.
   fn invariants(before: State, after: State, edit checks: saved_state.Checks) {
-    State { seasons, varieties, fields, .. } = after
+    State { seasons, varieties, fields, ratings, .. } = after
 
     standards_listed = seasons.all_changes(before.seasons, (id, was, now) => {
       season = now else return true
@@ -118,5 +137,25 @@ pub State is saved_state.Stored {
       )
     kept_in_a_season = checks.keeps_rule("a field is in a season", in_a_season)
     proved require kept_in_a_season
+
+    in_own_field = ratings.all_changes(before.ratings, ((season_id, field_id, _), _, now) => {
+      now is none or fields.get((season_id, field_id))?.owner == now?.owner
+    })
+      and fields.all_changes(
+        before.fields,
+        (key, _, now) => now is not none or ratings.count_under(key) == 0,
+      )
+    kept_in_own_field = checks.keeps_rule("a rating is in its grower's field", in_own_field)
+    proved require kept_in_own_field
+
+    of_listed = ratings.all_changes(before.ratings, ((season_id, _, variety_id), _, now) => {
+      now is none or varieties.has((season_id, variety_id))
+    })
+      and varieties.all_changes(before.varieties, ((season_id, id), _, now) => {
+        now is not none or not after.is_rated(season_id, id)
+      })
+
+    kept_of_listed = checks.keeps_rule("a rated variety is on the season's list", of_listed)
+    proved require kept_of_listed
   }
 }

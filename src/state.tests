@@ -14,9 +14,11 @@ fn sample_state() -> State {
   }
 
   sample.fields.put(("open", "top"), field_of("ann"))
+  sample.ratings.put(("open", "top", "rated"), rating_by("ann", 4))
   sample
 }
 
+fn rating_by(grower_id: Str, rating: Rating) -> Private<Rating> { Private(grower_id, rating) }
 fn field_of(grower_id: Str) -> Private<Field> { Private(grower_id, Field { name: "Top" }) }
 
 // Ada is an adviser, and everyone else is a grower.
@@ -63,4 +65,25 @@ test "only its grower changes a field" {
 test "a field is in a season" {
   expect not is_allowed("ann", db => db.fields.put(("missing", "top"), field_of("ann")))
   expect not is_allowed("ada", db => db.seasons.remove("open"))
+}
+
+test "only its grower changes a rating" {
+  who = each("ann", "bo", "ada", "")
+  key: RatingKey = ("open", "top", each("rated", "spare"))
+  expect is_allowed(who, db => db.ratings.put(key, rating_by("ann", 9))) == (who == "ann")
+  expect is_allowed(who, db => db.ratings.remove(("open", "top", "rated"))) == (who == "ann")
+}
+
+test "a rating is in its grower's field" {
+  key: RatingKey = ("open", each("top", "missing"), "spare")
+  expect not is_allowed("bo", db => db.ratings.put(key, rating_by("bo", 9)))
+  expect not is_allowed("ann", db => db.fields.remove(("open", "top")))
+}
+
+test "a rated variety is on the season's list" {
+  expect not is_allowed(
+    "ann",
+    db => db.ratings.put(("open", "top", "missing"), rating_by("ann", 9)),
+  )
+  expect not is_allowed("ada", db => db.varieties.remove(("open", "rated")))
 }

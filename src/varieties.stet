@@ -50,6 +50,10 @@ export mutation remove(user: User, edit db: State, season_id: Text, id: Text, se
     fail calls.invalid("{saved.name} is a standard, so it has to stay.")
   }
 
+  if db.is_rated(season_id, id) {
+    fail calls.invalid("{saved.name} has been rated, so it has to stay.")
+  }
+
   db.varieties.remove((season_id, id))
 }
 
