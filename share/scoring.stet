@@ -24,6 +24,8 @@ pub fn yardstick_of(card: Scorecard, standards: Standards) -> Yardstick? {
 // The rules work with this, which is twice the average, so that nothing is ever rounded.
 pub fn Yardstick.total(self) -> Int { @first + @second }
 
+pub fn Yardstick.average(self) -> F64 { F64(@total()) / 2.0 }
+
 pub fn Yardstick.condition(self, hard_below: HardLine) -> Condition {
   claim (result == :hard) == (@first + @second < 2 * hard_below)
 

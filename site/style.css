@@ -13,6 +13,14 @@ h3 { font-size: 1.15rem }
 h1, h2, h3, p { overflow-wrap: anywhere }
 .brand { font-family: var(--font-heading); font-size: 1.1rem }
 
+/* Hard fields are the color of dry clay everywhere, and kind ones the color of water. */
+.hard { --tone: light-dark(#a5481a, #f0a070); --tone-soft: light-dark(#fcefe5, #35231a) }
+.kind { --tone: light-dark(#1b6491, #7dbde6); --tone-soft: light-dark(#e8f3fa, #182a36) }
+.badge.condition { background: var(--tone-soft); color: var(--tone) }
+
+.scale-key { display: grid; grid-template-columns: auto 1fr; gap: 0.15rem 0.75rem }
+.scale-key dt { font-weight: 600 }
+
 /* Layouts that several screens use. */
 .short-form { max-width: 40rem }
 .pair { display: grid; grid-template-columns: repeat(auto-fit, minmax(12rem, 1fr)); gap: 1rem }

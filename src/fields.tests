@@ -85,7 +85,9 @@ test "an adviser can read a field but not change it, and a neighbor can do neith
     (trial, ann, bo) = (start_trial(), joined("ann"), joined("bo"))
     id = add_field(trial, ann, "Top")
     tab = trial.adviser.open_tab(trial.address("fields/{id}"))
-    expect tab.is_visible("Top") and not tab.is_visible("Edit details")
+    expect tab.is_visible("Top")
+      and not tab.is_visible("Edit details")
+      and tab.is_disabled("Cara 9")
     expect bo.send(Server.fields.one(trial.id, id)) fails e and e.kind is :not_found
 
     seen = trial.adviser.send(Server.fields.one(trial.id, id))
@@ -115,6 +117,52 @@ test "a field is added once, whatever the network does" with test_tabs {
 }
 
 // ## Ratings
+
+test "a field is judged as its standards are rated, and stops counting if one is cleared"
+    with test_tabs {
+  play(() => {
+    (trial, ann) = (start_trial(), joined("ann"))
+    tab = ann.open_tab(trial.address("fields/{add_rated_field(trial, ann, "Top", [("Orla", 9)])}"))
+    judgement = css(".judgement > span")
+    tab.click("Cara 3")
+    expect tab.texts(judgement) == ["Not counted", "Both standards need a rating."]
+    tab.click("Desiree 6")
+    expect tab.texts(judgement) == ["Hard field", "The standards average 4.5, which is below 5."]
+    tab.click("Desiree 7")
+    expect tab.texts(judgement) == ["Kind field", "The standards average 5.0, which isn't below 5."]
+    tab.click("Clear Cara")
+    tab.reload()
+    expect tab.texts(judgement)[0] == "Not counted" and tab.is_checked("Desiree 7")
+    expect tab.texts(css(".variety small")) == ["Not rated", "Good", "Outstanding"]
+  })
+}
+
+test "a rating shows at once, and goes back if it can't be saved" with test_tabs {
+  play(() => {
+    (trial, ann) = (start_trial(), joined("ann"))
+    tab = ann.open_tab(trial.address("fields/{add_rated_field(trial, ann, "Top", [("Cara", 2)])}"))
+    tab.set_network(:offline)
+    tab.click("Cara 8")
+    expect tab.is_checked("Cara 8")
+    wait(1m)
+    expect tab.is_checked("Cara 2") and tab.has_text(css("body"), "The server can't be reached")
+  })
+}
+
+test "a grower's list has just their own fields, and says how each was judged" with test_tabs {
+  play(() => {
+    (trial, ann) = (start_trial(), joined("ann"))
+    _ = add_rated_field(trial, ann, "Top", [("Cara", 2), ("Desiree", 5), ("Orla", 9)])
+    _ = add_rated_field(trial, joined("bo"), "Marsh", [("Cara", 2), ("Desiree", 2)])
+    _ = add_rated_field(trial, ann, "Home", [("Cara", 7), ("Desiree", 5)])
+    _ = add_rated_field(trial, ann, "Bank", [("Cara", 7), ("Orla", 5), ("Sarpo", 5)])
+    tab = ann.open_tab(trial.address("my-fields"))
+    expect tab.texts(css(".card h3")) == ["Top", "Home", "Bank"]
+    expect tab.texts(css(".card .badge")) == ["Hard field", "Kind field", "Not counted"]
+    expect tab.texts(css(".card small"))[..2] == ["Standards average 3.5", "Standards average 6.0"]
+    expect tab.texts(css(".card .muted"))[2] == "Soil not noted · 2 trial varieties rated"
+  })
+}
 
 test "a rating is from 1 to 9, and of one of this season's varieties" {
   play(() => {

@@ -15,14 +15,19 @@ export query list(_user: User, db: State) -> List<ListedSeason> {
   listed.sorted_by(season => (-season.plan.year, unicode.name_key(season.plan.crop)))
 }
 
-pub data ShownSeason { plan: Plan, standard_names: List<Text>, may_run: Bool }
+pub data ShownSeason { plan: Plan, standards: Standards, standard_names: List<Text>, may_run: Bool }
 
 export query one(user: User, db: State, season_id: Text) -> ShownSeason {
   season = access.season(db, user, season_id)
   standard_names = [season.standards.first, season.standards.second].map(
     id => varieties.name_of(db, season_id, id)
   )
-  ShownSeason { plan: season.plan, standard_names, may_run: access.may_run(user, season) }
+  ShownSeason {
+    plan: season.plan,
+    standards: season.standards,
+    standard_names,
+    may_run: access.may_run(user, season),
+  }
 }
 
 export mutation start(

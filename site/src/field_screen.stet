@@ -3,14 +3,18 @@ import calls
 import icons { Icon }
 import router
 import widgets/dialog
+import ../../share/scoring
 import ../../src/fields { ShownField }
 import ../../src/seasons
+import ../../src/varieties
 import ./field_forms { FieldEditor }
 import ./layout { Shell }
+import ./score_sheet { ScoreSheet }
 
 view FieldScreen(season_id: Text, id: Text) at "/seasons/{season_id}/fields/{id}" in Shell {
   live season = await Server.seasons.one(season_id)
   live field = await Server.fields.one(season_id, id)
+  live listed = await Server.varieties.list(season_id)
 
   <title>{@field.details.name}</title>
   <header>
@@ -25,7 +29,28 @@ view FieldScreen(season_id: Text, id: Text) at "/seasons/{season_id}/fields/{id}
     </hgroup>
     if @field.may_edit { <FieldButtons season_id={season_id} field={@field}/> }
   </header>
-  if not @field.details.note.is_blank() { <p class="written">{@field.details.note}</p> }
+  <div class="with-aside">
+    <ScoreSheet season_id={season_id} season={@season} field={@field} listed={@listed}/>
+    <aside class="stack">
+      <NoteCard title="How the season went" text={@field.details.note}/>
+      <NoteCard title="From the advisers" text={@season.plan.guidance}/>
+      <div class="card stack">
+        <h3>"The scale"</h3>
+        <dl class="scale-key">
+          for rating in reverse 1..=9 { <dt>"{rating}"</dt> <dd>{scoring.describe(rating)}</dd> }
+        </dl>
+        if @field.may_edit {
+          <p class="muted">"Each rating is saved as you choose it."</p>
+        }
+      </div>
+    </aside>
+  </div>
+}
+
+view NoteCard(title: Str, text: Str) {
+  if not text.is_blank() {
+    <div class="card stack"><h3>{title}</h3><p class="written">{text}</p></div>
+  }
 }
 
 view FieldButtons(season_id: Text, field: ShownField) {

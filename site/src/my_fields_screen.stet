@@ -1,10 +1,14 @@
 // A grower's own fields in one season.
 import icons { Icon }
+import ../../share/scoring
 import ../../src/fields { ShownField }
+import ../../src/seasons { ShownSeason }
+import ./badges { ConditionBadge }
 import ./field_forms { NewFieldDialog }
 import ./season_layout { SeasonLayout }
 
 view MyFields(season_id: Text) at "/seasons/{season_id}/my-fields" in SeasonLayout {
+  live season = await Server.seasons.one(season_id)
   live mine = await Server.fields.mine(season_id)
   var is_adding = false
 
@@ -19,16 +23,33 @@ view MyFields(season_id: Text) at "/seasons/{season_id}/my-fields" in SeasonLayo
   </div>
   if @mine.is_empty() { <p class="empty">"You have no fields in this season."</p> }
   <ul class="cards">
-    for field in @mine { <FieldCard season_id={season_id} field={field}/> }
+    for field in @mine {
+      <FieldCard season_id={season_id} season={@season} field={field}/>
+    }
   </ul>
   if @is_adding {
     <NewFieldDialog season_id={season_id} on.close={@is_adding = false}/>
   }
 }
 
-view FieldCard(season_id: Text, field: ShownField) {
+view FieldCard(season_id: Text, season: ShownSeason, field: ShownField) {
+  live yardstick = scoring.yardstick_of(field.ratings, season.standards)
+  live on_trial = field.ratings.count((id, _) => not season.standards.has(id))
+
   <li class="card stack">
     <h3><a class="cover" href="/seasons/{season_id}/fields/{field.id}">{field.details.name}</a></h3>
-    <small class="muted">{field.details.soil.label()}</small>
+    <p class="muted">
+      "{field.details.soil.label()} · {@on_trial.with_noun("trial variety", "trial varieties")} rated"
+    </p>
+    <p class="row">
+      <ConditionBadge condition={@yardstick?.condition(season.plan.hard_below)}/>
+      <small>
+        if @yardstick is some(yardstick) {
+          "Standards average {yardstick.average().to_fixed(1)}"
+        } else {
+          "Both standards need a rating"
+        }
+      </small>
+    </p>
   </li>
 }

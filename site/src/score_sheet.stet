@@ -1,0 +1,112 @@
+// A field's ratings. Each tap is saved at once, since a grower may be standing in the field.
+import icons { Icon }
+import ../../share/scoring { Rating, Scorecard, Yardstick }
+import ../../share/trial { HardLine }
+import ../../src/fields { Plot, ShownField }
+import ../../src/seasons { ShownSeason }
+import ../../src/varieties { ListedVariety }
+import ./badges { ConditionBadge }
+
+pub view ScoreSheet(
+  season_id: Text,
+  season: ShownSeason,
+  field: ShownField,
+  listed: List<ListedVariety>,
+) {
+  // A tap shows before it's saved, and goes back if the server refuses it.
+  live card = {
+    var ratings = copy field.ratings
+    for call in Server.fields.rate.pending {
+      if call.args.plot.field_id == field.id {
+        set_rating(edit ratings, call.args.plot.variety_id, call.args.rating)
+      }
+    }
+
+    ratings
+  }
+
+  <div class="sheet">
+    for is_standard in [true, false] {
+      <div>
+        <hgroup>
+          if is_standard {
+            <h2>"The standards"</h2>
+            <p>"The field only counts if both are rated."</p>
+          } else {
+            <h2>"On trial"</h2>
+            <p>"A variety that failed gets a 1. One that wasn't planted here stays blank."</p>
+          }
+        </hgroup>
+        for variety in listed if variety.is_standard == is_standard {
+          plot = Plot { season_id, field_id: field.id, variety_id: variety.id }
+          <RatingRow
+            variety={variety}
+            rating={@card.get(variety.id)}
+            may_edit={field.may_edit}
+            on.rate={Server.fields.rate(plot, value)}
+          />
+        }
+        if is_standard {
+          <Judgement
+            yardstick={scoring.yardstick_of(@card, season.standards)}
+            hard_below={season.plan.hard_below}
+          />
+        }
+      </div>
+    }
+  </div>
+}
+
+fn set_rating(edit card: Scorecard, variety_id: Str, rating: Rating?) {
+  match rating {
+    some(given) => card[variety_id] = given
+    none => _ = card.swap_remove(variety_id)
+  }
+}
+
+view RatingRow(variety: ListedVariety, rating: Rating?, may_edit: Bool, on.rate: Rating?) {
+  live name = variety.details.name
+
+  <div class="rating-row">
+    <div class="variety">
+      <strong>{@name}</strong>
+      <small class="muted">
+        if rating is some(given) { {scoring.describe(given)} } else { "Not rated" }
+      </small>
+    </div>
+    <div class="scale" role="radiogroup" aria-label={@name}>
+      for score in 1..=9 {
+        <label>
+          <input
+            type="radio"
+            name="rating-{variety.id}"
+            aria-label="{@name} {score}"
+            checked={rating == score}
+            disabled={not may_edit}
+            on.change={on.rate(score)}
+          />
+          "{score}"
+        </label>
+      }
+    </div>
+    if may_edit and rating is not none {
+      <button class="ghost icon" aria-label="Clear {@name}" on.click={on.rate(none)}>
+        <Icon name={icons.eraser}/>
+      </button>
+    }
+  </div>
+}
+
+view Judgement(yardstick: Yardstick?, hard_below: HardLine) {
+  <p class="judgement" role="status">
+    <ConditionBadge condition={yardstick?.condition(hard_below)}/>
+    <span>
+      if yardstick is some(found) {
+        relation = if found.condition(hard_below) is :hard { "is" } else { "isn't" }
+        "The standards average {found.average().to_fixed(1)}, which {relation} below {hard_below}."
+      } else {
+        "Both standards need a rating."
+      }
+    </span>
+  </p>
+}
