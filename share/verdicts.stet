@@ -1,0 +1,120 @@
+// How a variety is judged against the standards that grew beside it.
+import ./scoring { Condition, Rating, Scorecard, Yardstick }
+import ./trial { HardLine, Standards }
+
+// It takes this many fields of one kind to say how a variety does in that kind.
+pub const enough_fields = 3
+
+pub type Verdict = dependable | needs_good_year | no_better | too_early
+
+// Which variety is being judged, and by what.
+pub data Question { variety_id: Text, standards: Standards, hard_below: HardLine }
+
+// A variety's result in one field that counts.
+pub data Comparison { rating: Rating, yardstick: Yardstick }
+
+// A variety's results in one kind of field. `standard_points` adds up both standards' ratings, in
+// just those fields.
+pub data Tally { fields: Int = 0, points: Int = 0, standard_points: Int = 0 }
+
+pub data Assessment { hard: Tally, kind: Tally, verdict: Verdict }
+
+pub fn assess(cards: [Scorecard], question: Question) -> Assessment {
+  spec hard_fields = cards.count(card => was_tried(card, question, :hard))
+  spec kind_fields = cards.count(card => was_tried(card, question, :kind))
+  spec hard_lead = cards.sum(card => lead_in(card, question, :hard))
+  spec kind_lead = cards.sum(card => lead_in(card, question, :kind))
+
+  claim result.hard.fields == hard_fields and result.kind.fields == kind_fields
+  claim (result.verdict == :dependable) == (hard_fields >= 3 and hard_lead > 0)
+  claim (result.verdict == :needs_good_year)
+    == (hard_fields >= 3 and hard_lead <= 0 and kind_fields >= 3 and kind_lead > 0)
+  claim (result.verdict == :no_better)
+    == (hard_fields >= 3 and hard_lead <= 0 and kind_fields >= 3 and kind_lead <= 0)
+
+  // Nobody is told to depend on a variety that failed wherever it was rated, or on one that never
+  // beat the standards in a hard field.
+  claim if every card in cards { (card.get(question.variety_id) else 1) == 1 } {
+    result.verdict != :dependable
+  }
+
+  claim if every card in cards { lead_in(card, question, :hard) <= 0 } {
+    result.verdict != :dependable
+  }
+
+  (hard, kind) = (tally(cards, question, :hard), tally(cards, question, :kind))
+  Assessment { hard, kind, verdict: verdict_for(hard.standing(), kind.standing()) }
+}
+
+pub fn compare(card: Scorecard, question: Question) -> Comparison? {
+  Comparison {
+    rating: try card.get(question.variety_id),
+    yardstick: try scoring.yardstick_of(card, question.standards),
+  }
+}
+
+fn tally(cards: [Scorecard], question: Question, condition: Condition) -> Tally {
+  claim result.fields == cards.count(card => was_tried(card, question, condition))
+  claim 2 * result.points - result.standard_points
+    == cards.sum(card => lead_in(card, question, condition))
+
+  var total = Tally {}
+  for card in cards {
+    Comparison { rating, yardstick } = compare(card, question) else continue
+    if yardstick.condition(question.hard_below) != condition { continue }
+    total.fields += 1
+    total.points += rating
+    total.standard_points += yardstick.total()
+  }
+
+  total
+}
+
+type Standing = unknown | ahead | not_ahead
+
+fn Tally.standing(self) -> Standing {
+  if @fields < enough_fields { return :unknown }
+  if 2 * @points > @standard_points { :ahead } else { :not_ahead }
+}
+
+table verdict_for(hard: Standing, kind: Standing) -> Verdict {
+  :ahead     | _          => :dependable
+  :not_ahead | :ahead     => :needs_good_year
+  :not_ahead | :not_ahead => :no_better
+  _          | _          => :too_early
+}
+
+// ## Averages, which are only for showing
+
+pub data Averages { variety: F64, standards: F64, lead: F64 }
+
+pub fn Tally.averages(self) -> Averages? {
+  if @fields == 0 { return none }
+  Averages {
+    variety: F64(@points) / F64(@fields),
+    standards: F64(@standard_points) / F64(2 * @fields),
+    lead: F64(2 * @points - @standard_points) / F64(2 * @fields),
+  }
+}
+
+// ## The brief's words, for the claims
+// These share no code with the functions that they check.
+
+spec fn was_tried(card: Scorecard, question: Question, condition: Condition) -> Bool {
+  card.has(question.variety_id)
+    and card.get(question.standards.first) is some(first)
+    and card.get(question.standards.second) is some(second)
+    and (first + second < 2 * question.hard_below) == (condition == :hard)
+}
+
+// Twice the variety's lead over the average of the standards.
+spec fn lead_in(card: Scorecard, question: Question, condition: Condition) -> Int {
+  if not was_tried(card, question, condition) { return 0 }
+  2 * points(card, question.variety_id)
+    - points(card, question.standards.first)
+    - points(card, question.standards.second)
+}
+
+spec fn points(card: Scorecard, variety_id: Str) -> Int {
+  if card.get(variety_id) is some(rating) { rating } else { 0 }
+}
