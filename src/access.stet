@@ -3,9 +3,9 @@
 import calls
 import server/backend { User }
 import server/private_rows { Private }
-import ../share/scoring { Scorecard }
+import ../share/scoring { Rating, Scorecard }
 import ./roles
-import ./state { Field, Season, State, Variety }
+import ./state { Field, RatingKey, Season, State, Variety }
 
 pub fn check_adviser(user: User) {
   claim succeeds == roles.is_adviser(user.role)
@@ -20,11 +20,22 @@ pub fn season(db: State, _user: User, id: Str) -> Season {
   db.seasons.get(id) else fail calls.not_found("There's no such season.")
 }
 
-pub fn may_run(user: User, _season: Season) -> Bool { roles.is_adviser(user.role) }
+pub fn open_season(db: State, user: User, id: Str) -> Season {
+  found = season(db, user, id)
+  if db.is_closed(id) {
+    fail calls.invalid("{found.plan.title()} has been closed, so nothing in it can change.")
+  }
+
+  found
+}
+
+pub fn may_run(db: State, user: User, season_id: Str) -> Bool {
+  roles.is_adviser(user.role) and not db.is_closed(season_id)
+}
 
 pub fn season_to_run(db: State, user: User, id: Str) -> Season {
   check_adviser(user)
-  season(db, user, id)
+  open_season(db, user, id)
 }
 
 pub fn variety(db: State, _user: User, season_id: Str, id: Str) -> Variety {
@@ -59,12 +70,24 @@ pub fn own_field_ids(db: State, user: User, season_id: Str) -> List<Text> {
   db.fields.all_with_key(it => it.grower, (season_id, user.id)).keys().map(key => key.1)
 }
 
-pub fn may_edit(user: User, found: VisibleField) -> Bool { found.grower_id == user.id }
+pub fn may_edit(db: State, user: User, season_id: Str, found: VisibleField) -> Bool {
+  found.grower_id == user.id and not db.is_closed(season_id)
+}
 
 pub fn field_to_edit(db: State, user: User, season_id: Str, id: Str) -> Field {
-  _ = season(db, user, season_id)
+  // The store's rules would all hold if every edit were refused, so this says exactly when one is
+  // let through.
+  claim succeeds
+    == (db.seasons.get(season_id) is some(saved)
+      and saved.closed_at is none
+      and db.fields.get((season_id, id))?.owner == user.id)
+
+  _ = open_season(db, user, season_id)
   found = field(db, user, season_id, id)
-  if not may_edit(user, found) { fail calls.forbidden("Only its grower can change a field.") }
+  if not may_edit(db, user, season_id, found) {
+    fail calls.forbidden("Only its grower can change a field.")
+  }
+
   found.details
 }
 
@@ -79,4 +102,37 @@ pub fn scorecard(db: State, user: User, season_id: Str, field_id: Str) -> Scorec
   }
 
   card
+}
+
+// ## Results
+// Growers wait until the season is closed, so that nobody's rating is swayed by the others'.
+
+pub fn may_see_results(db: State, user: User, season_id: Str) -> Bool {
+  roles.is_adviser(user.role) or db.is_closed(season_id)
+}
+
+pub fn rating_for_results(db: State, user: User, key: RatingKey) -> Rating? {
+  claim if result is not none { roles.is_adviser(user.role) or db.is_closed(key.0) }
+
+  if not may_see_results(db, user, key.0) { return none }
+  stored = try db.ratings.get(key)
+  try stored.read(private_rows.read_as(stored.owner))
+}
+
+// One field's part in the results. Its ids mustn't be sent to another grower.
+pub type Entry { pub field_id: Text, pub grower_id: Text, pub card: Scorecard }
+
+pub fn entries(db: State, user: User, season_id: Str) -> List<Entry> {
+  if not may_see_results(db, user, season_id) {
+    fail calls.forbidden("The results will be here once an adviser has closed the season.")
+  }
+
+  db.fields.all().under(season_id).map(row => {
+    var entry = Entry { field_id: row.key().1, grower_id: row.value().owner, card: Map() }
+    for key in db.ratings.keys_in(:under((season_id, entry.field_id))) {
+      if rating_for_results(db, user, key) is some(rating) { entry.card[key.2] = rating }
+    }
+
+    entry
+  })
 }

@@ -33,7 +33,7 @@ fn shown(db: State, user: User, season_id: Str, id: Str) -> ShownField {
     details: Details(found.details),
     grower: account.name_of(db, found.grower_id),
     ratings: access.scorecard(db, user, season_id, id),
-    may_edit: access.may_edit(user, found),
+    may_edit: access.may_edit(db, user, season_id, found),
   }
 }
 
@@ -52,7 +52,7 @@ export mutation add(
   season_id: Text,
   details: Details,
 ) -> Text {
-  _ = access.season(db, user, season_id)
+  _ = access.open_season(db, user, season_id)
   if access.own_field_ids(db, user, season_id).size >= max_fields_per_grower {
     fail calls.invalid("You can have up to {max_fields_per_grower} fields in a season.")
   }

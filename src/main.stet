@@ -18,7 +18,7 @@ import ./routes
 import ./state { database }
 
 // Nothing else can look inside a grower's rows.
-claim never uses private_rows.read_as except [access.unwrap]
+claim never uses private_rows.read_as except [access.unwrap, access.rating_for_results]
 
 fn main() {
   system.private_file_modes()  // so that this machine's other users can't read what it saves

@@ -15,7 +15,13 @@ export query list(_user: User, db: State) -> List<ListedSeason> {
   listed.sorted_by(season => (-season.plan.year, unicode.name_key(season.plan.crop)))
 }
 
-pub data ShownSeason { plan: Plan, standards: Standards, standard_names: List<Text>, may_run: Bool }
+pub data ShownSeason {
+  plan: Plan,
+  standards: Standards,
+  standard_names: List<Text>,
+  closed_at: Moment?,
+  may_run: Bool,
+}
 
 export query one(user: User, db: State, season_id: Text) -> ShownSeason {
   season = access.season(db, user, season_id)
@@ -26,7 +32,8 @@ export query one(user: User, db: State, season_id: Text) -> ShownSeason {
     plan: season.plan,
     standards: season.standards,
     standard_names,
-    may_run: access.may_run(user, season),
+    closed_at: season.closed_at,
+    may_run: access.may_run(db, user, season_id),
   }
 }
 

@@ -12,7 +12,7 @@ import ./roles { Role }
 pub type UserName = Text
   where not it.is_blank() and it.char_count() <= 100, "Enter a name of up to 100 characters."
 
-pub data Season { plan: Plan, standards: Standards }
+pub data Season { plan: Plan, standards: Standards, closed_at: Moment? = none }
 pub data Variety { name: Name, note: Note = "" }
 
 pub data Field { name: Name, soil: Soil = :unknown, note: Note = "" }
@@ -53,6 +53,13 @@ pub type State {
 }
 
 pub State is store.Tables
+
+pub fn State.is_closed(self, season_id: Str) -> Bool {
+  // The rules and the code both call this, so only this claim would notice a mistake in it.
+  claim result == (@seasons.get(season_id) is some(season) and season.closed_at is not none)
+
+  @seasons.get(season_id)?.closed_at is not none
+}
 
 pub fn State.is_standard(self, season_id: Str, variety_id: Str) -> Bool {
   @seasons.get(season_id) is some(season) and season.standards.has(variety_id)
@@ -100,6 +107,13 @@ pub State is saved_state.Stored {
       and ratings.all_new_values(before.ratings, rating => rating.owner, id => id == tx.user_id)
     kept_only_own = tx.keeps_rule("only its grower changes a field or a rating", only_own)
     proved require kept_only_own
+
+    only_while_open = seasons.all_old_rows(before.seasons, season => season.closed_at is none)
+      and varieties.all_changes(before.varieties, (key, _, _) => not before.is_closed(key.0))
+      and fields.all_changes(before.fields, (key, _, _) => not before.is_closed(key.0))
+      and ratings.all_changes(before.ratings, (key, _, _) => not before.is_closed(key.0))
+    kept_only_while_open = tx.keeps_rule("nothing in a closed season changes", only_while_open)
+    proved require kept_only_while_open
 
     same_standards = seasons.all_changes(before.seasons, (_, was, now) => {
       was is none or now is none or was?.standards == now?.standards

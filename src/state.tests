@@ -9,12 +9,16 @@ const oats = Season {
 fn sample_state() -> State {
   var sample = State {}
   sample.seasons.put("open", oats)
-  for id in ["a", "b", "rated", "spare"] {
-    sample.varieties.put(("open", id), Variety { name: "Mascani" })
+  sample.seasons.put("closed", Season { ..oats, closed_at: Moment.epoch() })
+  for season in ["open", "closed"] {
+    for id in ["a", "b", "rated", "spare"] {
+      sample.varieties.put((season, id), Variety { name: "Mascani" })
+    }
+
+    sample.fields.put((season, "top"), field_of("ann"))
+    sample.ratings.put((season, "top", "rated"), rating_by("ann", 4))
   }
 
-  sample.fields.put(("open", "top"), field_of("ann"))
-  sample.ratings.put(("open", "top", "rated"), rating_by("ann", 4))
   sample
 }
 
@@ -86,4 +90,13 @@ test "a rated variety is on the season's list" {
     db => db.ratings.put(("open", "top", "missing"), rating_by("ann", 9)),
   )
   expect not is_allowed("ada", db => db.varieties.remove(("open", "rated")))
+}
+
+test "nothing in a closed season changes" {
+  season = each("open", "closed")
+  is_open = season == "open"
+  expect is_allowed("ada", db => db.seasons.put(season, oats)) == is_open
+  expect is_allowed("ada", db => db.varieties.remove((season, "spare"))) == is_open
+  expect is_allowed("bo", db => db.fields.put((season, "new"), field_of("bo"))) == is_open
+  expect is_allowed("ann", db => db.ratings.remove((season, "top", "rated"))) == is_open
 }

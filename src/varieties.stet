@@ -50,8 +50,12 @@ export mutation remove(user: User, edit db: State, season_id: Text, id: Text, se
     fail calls.invalid("{saved.name} is a standard, so it has to stay.")
   }
 
+  take_off_list(edit db, season_id, id)
+}
+
+pub fn take_off_list(edit db: State, season_id: Str, id: Str) {
   if db.is_rated(season_id, id) {
-    fail calls.invalid("{saved.name} has been rated, so it has to stay.")
+    fail calls.invalid("{name_of(db, season_id, id)} has been rated, so it has to stay.")
   }
 
   db.varieties.remove((season_id, id))

@@ -1,5 +1,6 @@
-// How the screens name a kind of field.
+// How the screens name a kind of field, and the state of a season.
 import icons { Icon }
+import locale
 import ../../share/scoring { Condition }
 
 pub view ConditionBadge(condition: Condition?) {
@@ -11,5 +12,17 @@ pub view ConditionBadge(condition: Condition?) {
       <Icon name={icons.droplets}/>"Kind field"
     </span>
     none => <span class="badge">"Not counted"</span>
+  }
+}
+
+pub view SeasonStatus(closed_at: Moment?) {
+  if closed_at is some(moment) {
+    <span class="badge">
+      <Icon name={icons.lock}/>
+      "Closed"
+      if locale.local_date(moment) is some(day) { " {locale.date(day)}" }
+    </span>
+  } else {
+    <span class="badge success">"Open"</span>
   }
 }

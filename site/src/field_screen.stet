@@ -7,6 +7,7 @@ import ../../share/scoring
 import ../../src/fields { ShownField }
 import ../../src/seasons
 import ../../src/varieties
+import ./badges { SeasonStatus }
 import ./field_forms { FieldEditor }
 import ./layout { Shell }
 import ./score_sheet { ScoreSheet }
@@ -28,6 +29,7 @@ view FieldScreen(season_id: Text, id: Text) at "/seasons/{season_id}/fields/{id}
       <p>"{@field.grower} · {@field.details.soil.label()}"</p>
     </hgroup>
     if @field.may_edit { <FieldButtons season_id={season_id} field={@field}/> }
+    if @season.closed_at is not none { <SeasonStatus closed_at={@season.closed_at}/> }
   </header>
   <div class="with-aside">
     <ScoreSheet season_id={season_id} season={@season} field={@field} listed={@listed}/>

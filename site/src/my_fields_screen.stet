@@ -17,9 +17,11 @@ view MyFields(season_id: Text) at "/seasons/{season_id}/my-fields" in SeasonLayo
       <h2>"Your fields"</h2>
       <p>"Every field where the varieties grew side by side helps, and the poor ones help most."</p>
     </hgroup>
-    <button class="primary" on.click={@is_adding = true}>
-      <Icon name={icons.plus}/>"Add a field"
-    </button>
+    if @season.closed_at is none {
+      <button class="primary" on.click={@is_adding = true}>
+        <Icon name={icons.plus}/>"Add a field"
+      </button>
+    }
   </div>
   if @mine.is_empty() { <p class="empty">"You have no fields in this season."</p> }
   <ul class="cards">

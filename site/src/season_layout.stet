@@ -6,6 +6,8 @@ import widgets/dialog
 import widgets/tabs
 import ../../share/trial { Plan }
 import ../../src/seasons
+import ./badges { SeasonStatus }
+import ./close_dialog { CloseDialog }
 import ./layout { Shell }
 import ./plan_inputs { PlanInputs }
 
@@ -19,11 +21,12 @@ pub view SeasonLayout(season_id: Text, children: view()) at "/seasons/{season_id
   live plan = @season.plan
   live current = Section.all.first_where(it => router.segments().get(2) == it.path) else :varieties
   var is_editing = false
+  var is_closing = false
 
   <title>{@plan.title()}</title>
   <header>
     <hgroup>
-      <h1>{@plan.title()}</h1>
+      <div class="row"><h1>{@plan.title()}</h1><SeasonStatus closed_at={@season.closed_at}/></div>
       standards = @season.standard_names.join(" and ")
       <p>"A field is hard if {standards} average less than {@plan.hard_below} there."</p>
     </hgroup>
@@ -31,6 +34,7 @@ pub view SeasonLayout(season_id: Text, children: view()) at "/seasons/{season_id
       <button class="ghost" on.click={@is_editing = true}>
         <Icon name={icons.pencil}/>"Edit season"
       </button>
+      <button on.click={@is_closing = true}><Icon name={icons.lock}/>"Close season"</button>
     }
   </header>
   <tabs.Tabs
@@ -43,6 +47,9 @@ pub view SeasonLayout(season_id: Text, children: view()) at "/seasons/{season_id
     view label(section) { {section.label} }
   </tabs.Tabs>
   <tabs.Panel id="season" class="season-panel">children()</tabs.Panel>
+  if @is_closing {
+    <CloseDialog season_id={season_id} on.close={@is_closing = false}/>
+  }
   if @is_editing {
     <PlanEditor season_id={season_id} plan={@plan} on.close={@is_editing = false}/>
   }

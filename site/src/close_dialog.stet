@@ -1,0 +1,66 @@
+// Closing can't be undone, so an adviser first sees what the results will rest on.
+import calls
+import router
+import widgets/dialog
+import widgets/toasts
+import ../../share/verdicts { enough_fields }
+import ../../src/closing { Preview }
+
+pub view CloseDialog(season_id: Text, on.close) {
+  live found = Server.closing.preview(season_id)
+
+  <dialog.AlertDialog aria-label="Close the season" on.close={on.close()}>
+    if @found is some(preview) {
+      <CloseForm season_id={season_id} preview={preview} on.close={on.close()}/>
+    } else {
+      <p aria-busy="true">"Counting the fields…"</p>
+    }
+  </dialog.AlertDialog>
+}
+
+view CloseForm(season_id: Text, preview: Preview, on.close) {
+  live decision = calls.deciding_on(preview)
+  live plan_decision = calls.deciding_on(preview.plan)
+  live progress = preview.progress
+
+  <form
+    on.submit={
+      await Server.closing.close(season_id, @decision.seen)
+      toasts.show("{preview.plan.title()} is closed.", kind: :success)
+      on.close()
+    }
+  >
+    <h2>"Close {preview.plan.title()}?"</h2>
+    <p>
+      "The results will rest on {@progress.hard.with_noun("hard field", "hard fields")} and {@progress.kind.with_noun("kind field", "kind fields")}."
+    </p>
+    if @progress.hard < enough_fields {
+      <p class="alert warning">
+        "With fewer than {enough_fields} hard fields, no variety will get a verdict."
+      </p>
+    }
+    if @progress.uncounted > 0 {
+      <p class="alert warning">
+        "{@progress.uncounted.with_noun("other field", "other fields")} won't count."
+      </p>
+    }
+    <p>
+      "Growers will see the results, and nobody will be able to change anything. This can't be undone."
+    </p>
+    <footer>
+      if @progress.growers == 0 {
+        <button
+          type="button"
+          on.click={
+            await Server.closing.delete(season_id, @plan_decision.seen)
+            router.replace("/")
+          }
+        >
+          "Delete it instead"
+        </button>
+      }
+      <button type="button" autofocus on.click={on.close()}>"Keep it open"</button>
+      <button class="danger">"Close for good"</button>
+    </footer>
+  </form>
+}

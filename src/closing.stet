@@ -1,0 +1,43 @@
+// The end of a season. It's closed, or deleted if it was started by mistake.
+import calls { Seen }
+import server/backend { Tx, User }
+import ../share/trial { Plan }
+import ./access
+import ./results { Progress }
+import ./state { State }
+import ./varieties
+
+// What an adviser looks at before closing a season.
+pub data Preview { plan: Plan, progress: Progress }
+
+export query preview(user: User, db: State, season_id: Text) -> Preview {
+  access.check_adviser(user)
+  season = access.season(db, user, season_id)
+  Preview { plan: season.plan, progress: Progress(season, access.entries(db, user, season_id)) }
+}
+
+export mutation close(
+  user: User,
+  edit db: State,
+  edit tx: Tx,
+  season_id: Text,
+  seen: Seen<Preview>,
+) {
+  var season = access.season_to_run(db, user, season_id)
+  seen.check_unchanged(preview(user, db, season_id))
+  season.closed_at = tx.now
+  db.seasons.put(season_id, season)
+}
+
+export mutation delete(user: User, edit db: State, season_id: Text, seen: Seen<Plan>) {
+  seen.check_unchanged(access.season_to_run(db, user, season_id).plan)
+  if db.fields.count_under(season_id) > 0 {
+    fail calls.invalid("Growers have added fields to this season, so it can't be deleted.")
+  }
+
+  for (_, id) in db.varieties.keys_in(:under(season_id)) {
+    varieties.take_off_list(edit db, season_id, id)
+  }
+
+  db.seasons.remove(season_id)
+}

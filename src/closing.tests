@@ -1,0 +1,128 @@
+import calls { Edit }
+import tasks
+import test_tabs { css }
+import server/scenarios { becomes_true, kill, start, wait }
+import ./account { joined }
+import ./fields { add_field, add_rated_field, rate_by_name }
+import ./main { play }
+import ./seasons { Trial, potatoes, start_trial }
+import ./varieties { add_variety }
+
+with scenarios
+
+pub fn close_trial(trial: Trial) {
+  seen = Seen.of(trial.adviser.send(Server.closing.preview(trial.id)))
+  trial.adviser.send(Server.closing.close(trial.id, seen))
+}
+
+const refusal = "Potatoes 2027 has been closed, so nothing in it can change."
+
+test "an adviser sees what counts and closes the season, which locks a grower's screen"
+    with test_tabs {
+  play(() => {
+    (trial, ann) = (start_trial(), joined("ann"))
+    top = add_rated_field(trial, ann, "Top", [("Cara", 2), ("Desiree", 5)])
+    _ = add_rated_field(trial, ann, "Bank", [("Cara", 2)])
+    anns = ann.open_tab(trial.address("fields/{top}"))
+    tab = trial.adviser.open_tab(trial.address("varieties"))
+    tab.click("Close season")
+    expect tab.is_visible("The results will rest on 1 hard field and 0 kind fields.")
+    expect tab.texts(css(".alert")) == [
+      "With fewer than 3 hard fields, no variety will get a verdict.",
+      "1 other field won't count.",
+    ]
+    expect not tab.is_visible("Delete it instead")
+
+    tab.click("Close for good")
+    expect tab.is_visible("Closed Mar 1, 2027") and not tab.is_visible("Add to the list")
+    expect becomes_true(5s, () => anns.is_disabled("Cara 9"))
+      and not anns.is_visible("Delete field")
+    anns.visit(trial.address("my-fields"))
+    expect anns.is_visible("Top") and not anns.is_visible("Add a field")
+  })
+}
+
+test "a closed season refuses every change, even after a restart" {
+  play(() => {
+    (trial, ann, orla) = (start_trial(), joined("ann"), varieties.Details { name: "Orla" })
+    (id, orla_id) = (add_rated_field(trial, ann, "Top", [("Cara", 2)]), add_variety(trial, "Orla"))
+    top = ann.send(Server.fields.one(trial.id, id))
+    close_trial(trial)
+    kill()
+    start([])
+
+    expect add_field(trial, ann, "Late") fails e and e.message == refusal
+    expect rate_by_name(trial, ann, id, "Cara", 9) fails e and e.message == refusal
+    expect rate_by_name(trial, ann, id, "Cara", none) fails e and e.message == refusal
+    expect add_variety(trial, "Late") fails e and e.message == refusal
+    expect close_trial(trial) fails e and e.message == refusal
+    replies = [
+      ann.post_call(Server.fields.change(trial.id, id, Edit.of(top.details, top.details))),
+      ann.post_call(Server.fields.remove(trial.id, Seen.of(top))),
+      trial.adviser.post_call(Server.seasons.change(trial.id, Edit.of(potatoes, potatoes))),
+      trial.adviser.post_call(Server.varieties.change(trial.id, orla_id, Edit.of(orla, orla))),
+      trial.adviser.post_call(Server.varieties.remove(trial.id, orla_id, Seen.of(orla))),
+      trial.adviser.post_call(Server.closing.delete(trial.id, Seen.of(potatoes))),
+    ]
+    expect replies.all(reply => reply.contains(refusal))
+  })
+}
+
+test "a rating that arrives after the closing is taken back, with the reason" with test_tabs {
+  play(() => {
+    (trial, ann) = (start_trial(), joined("ann"))
+    tab = ann.open_tab(trial.address("fields/{add_rated_field(trial, ann, "Top", [("Cara", 2)])}"))
+    tab.set_network(:late_request(2s))
+    tab.click("Cara 8")
+    close_trial(trial)
+    expect becomes_true(15s, () => tab.is_visible(refusal) and tab.is_checked("Cara 2"))
+  })
+}
+
+test "if a field is completed as the season closes, just one of those happens" {
+  play(() => {
+    simulate(only: [], () => {
+      (trial, ann) = (start_trial(), joined("ann"))
+      field_id = add_rated_field(trial, ann, "Top", [("Cara", 2)])
+      plot = fields.Plot {
+        season_id: trial.id,
+        field_id,
+        variety_id: varieties.variety_named(trial, "Desiree"),
+      }
+
+      seen = Seen.of(trial.adviser.send(Server.closing.preview(trial.id)))
+      racers = [
+        (ann, Server.fields.rate(plot, 3)),
+        (trial.adviser, Server.closing.close(trial.id, seen)),
+      ]
+      saved = tasks.map_index(2, i => racers[i].0.post_call(racers[i].1).status() < 300)
+      expect saved[0] != saved[1]
+      expect saved[0] == (trial.adviser.send(Server.closing.preview(trial.id)).progress.hard == 1)
+    })
+  })
+}
+
+test "a grower can't close or delete a season" with test_tabs {
+  play(() => {
+    (trial, ann) = (start_trial(), joined("ann"))
+    expect not ann.open_tab(trial.address("varieties")).is_visible("Close season")
+    seen = Seen.of(trial.adviser.send(Server.closing.preview(trial.id)))
+    expect ann.send(Server.closing.close(trial.id, seen)) fails e and e.kind is :forbidden
+    expect ann.send(Server.closing.delete(trial.id, Seen.of(potatoes))) fails e
+      and e.kind is :forbidden
+  })
+}
+
+test "only a season with no fields can be deleted" with test_tabs {
+  play(() => {
+    (trial, mistake) = (start_trial(), start_trial(Plan { crop: "Oops", year: 2027 }))
+    _ = add_field(trial, joined("ann"), "Top")
+    expect trial.adviser.send(Server.closing.delete(trial.id, Seen.of(potatoes))) fails e
+      and e.message == "Growers have added fields to this season, so it can't be deleted."
+
+    tab = mistake.adviser.open_tab(mistake.address("varieties"))
+    tab.click("Close season")
+    tab.click("Delete it instead")
+    expect tab.texts(css(".season h3")) == ["Potatoes 2027"]
+  })
+}
