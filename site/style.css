@@ -18,6 +18,12 @@ h1, h2, h3, p { overflow-wrap: anywhere }
 .kind { --tone: light-dark(#1b6491, #7dbde6); --tone-soft: light-dark(#e8f3fa, #182a36) }
 .badge.condition { background: var(--tone-soft); color: var(--tone) }
 
+.verdict { display: inline-flex; gap: 0.4em; align-items: center }
+.verdict.dependable { color: var(--success) }
+.verdict.needs_good_year { color: var(--warning) }
+.verdict.too_early { color: var(--muted-foreground) }
+.stats :is(.hard, .kind) dd { color: var(--tone) }
+
 .scale-key { display: grid; grid-template-columns: auto 1fr; gap: 0.15rem 0.75rem }
 .scale-key dt { font-weight: 600 }
 

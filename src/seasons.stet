@@ -21,6 +21,7 @@ pub data ShownSeason {
   standard_names: List<Text>,
   closed_at: Moment?,
   may_run: Bool,
+  may_see_results: Bool,
 }
 
 export query one(user: User, db: State, season_id: Text) -> ShownSeason {
@@ -34,6 +35,7 @@ export query one(user: User, db: State, season_id: Text) -> ShownSeason {
     standard_names,
     closed_at: season.closed_at,
     may_run: access.may_run(db, user, season_id),
+    may_see_results: access.may_see_results(db, user, season_id),
   }
 }
 

@@ -10,6 +10,7 @@ import ./my_fields_screen
 import ./new_season_screen
 import ./people_screen
 import ./reset_screens
+import ./results_screen
 import ./sign_in { Welcome }
 import ./varieties_screen
 

@@ -1,7 +1,9 @@
-// How the screens name a kind of field, and the state of a season.
+// How the screens name a kind of field, a verdict and the state of a season.
 import icons { Icon }
 import locale
 import ../../share/scoring { Condition }
+import ../../share/verdicts { Verdict }
+import ./wording
 
 pub view ConditionBadge(condition: Condition?) {
   match condition {
@@ -25,4 +27,16 @@ pub view SeasonStatus(closed_at: Moment?) {
   } else {
     <span class="badge success">"Open"</span>
   }
+}
+
+pub view VerdictLabel(verdict: Verdict) {
+  <span class="verdict {verdict.name}">
+    match verdict {
+      :dependable => <Icon name={icons.shield_check}/>
+      :needs_good_year => <Icon name={icons.cloud_sun}/>
+      :no_better => <Icon name={icons.circle_minus}/>
+      :too_early => <Icon name={icons.hourglass}/>
+    }
+    {wording.verdict_title(verdict)}
+  </span>
 }

@@ -5,15 +5,23 @@ import router
 import widgets/dialog
 import widgets/tabs
 import ../../share/trial { Plan }
-import ../../src/seasons
+import ../../src/seasons { ShownSeason }
 import ./badges { SeasonStatus }
 import ./close_dialog { CloseDialog }
 import ./layout { Shell }
 import ./plan_inputs { PlanInputs }
 
 table Section | label: Str  | path: Str {
+  results     | "Results"   | "results"
   my_fields   | "My fields" | "my-fields"
   varieties   | "Varieties" | "varieties"
+}
+
+fn is_offered(section: Section, season: ShownSeason) -> Bool {
+  match section {
+    :results => season.may_see_results
+    :my_fields | :varieties => true
+  }
 }
 
 pub view SeasonLayout(season_id: Text, children: view()) at "/seasons/{season_id}" in Shell {
@@ -40,7 +48,7 @@ pub view SeasonLayout(season_id: Text, children: view()) at "/seasons/{season_id
   <tabs.Tabs
     id="season"
     aria-label="This season"
-    items={Section.all}
+    items={Section.all.filter(section => is_offered(section, @season))}
     selected={@current}
     on.select={router.push("/seasons/{season_id}/{value.path}")}
   >

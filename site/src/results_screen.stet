@@ -1,0 +1,34 @@
+// A season's results.
+import ../../src/results { Progress }
+import ../../src/seasons
+import ./lead_chart { LeadChart }
+import ./season_layout { SeasonLayout }
+
+view Results(season_id: Text) at "/seasons/{season_id}/results" in SeasonLayout {
+  live season = await Server.seasons.one(season_id)
+  live overview = await Server.results.overview(season_id)
+
+  <Counts progress={@overview.progress}/>
+  <div class="heading-row">
+    <hgroup>
+      <h2>"Each variety against the standards"</h2>
+      if @season.closed_at is none {
+        <p>"These are the results so far. Growers will see them once the season is closed."</p>
+      }
+    </hgroup>
+  </div>
+  if @overview.varieties.is_empty() {
+    <p class="empty">"Only the standards are listed, so there's nothing to compare."</p>
+  } else {
+    <LeadChart varieties={@overview.varieties}/>
+  }
+}
+
+view Counts(progress: Progress) {
+  <dl class="stats">
+    <div class="hard"><dt>"Hard fields"</dt><dd>"{progress.hard}"</dd></div>
+    <div class="kind"><dt>"Kind fields"</dt><dd>"{progress.kind}"</dd></div>
+    <div><dt>"Not counted"</dt><dd>"{progress.uncounted}"</dd></div>
+    <div><dt>"Growers"</dt><dd>"{progress.growers}"</dd></div>
+  </dl>
+}

@@ -1,0 +1,34 @@
+// The words and figures in which results are given.
+import ../../share/verdicts { Tally, Verdict, enough_fields }
+
+pub table verdict_title(verdict: Verdict) -> Str {
+  :dependable      => "Dependable"
+  :needs_good_year => "Needs a good year"
+  :no_better       => "No better than the standards"
+  :too_early       => "Too few fields to say"
+}
+
+pub fn verdict_reason(verdict: Verdict) -> Text {
+  match verdict {
+    :dependable => "Ahead of the standards across {enough_fields} or more hard fields."
+    :needs_good_year => "Ahead of the standards in kind fields, but not in hard ones."
+    :no_better => "Ahead of the standards in neither kind of field."
+    :too_early => "It takes {enough_fields} hard fields, and {enough_fields} kind ones too unless it's ahead in the hard ones."
+  }
+}
+
+// A verdict turns on the sign, so a narrow lead is never rounded to nothing.
+pub fn lead(points: F64) -> Text {
+  if points == 0.0 { return "level" }
+  sign = if points > 0.0 { "+" } else { "−" }
+  "{sign}{max(points.abs(), 0.1).to_fixed(1)}"
+}
+
+expect lead(1.66) == "+1.7" and lead(-0.5) == "−0.5"
+expect lead(0.0) == "level" and lead(0.02) == "+0.1"
+
+pub fn evidence(tally: Tally) -> Text {
+  averages = tally.averages() else return "No fields"
+  fields = tally.fields.with_noun("field", "fields")
+  "{averages.variety.to_fixed(1)} against {averages.standards.to_fixed(1)} in {fields}"
+}

@@ -1,0 +1,135 @@
+import calls { Edit }
+import test_tabs { BrowserTab, css }
+import server/scenarios { TestClient, becomes_true }
+import ../share/scoring { Rating }
+import ../share/trial { Plan }
+import ./account { joined }
+import ./closing { close_trial }
+import ./fields { add_field, rate_by_name }
+import ./main { play }
+import ./seasons { Trial, potatoes, start_trial }
+
+with scenarios
+
+// A small trial whose figures were worked out by hand. A 0 is a blank.
+const columns: [Str] = ["Cara", "Desiree", "Sarpo", "Piper", "Pink", "Orla"]
+
+const sheet: [(Str, Str, [Int])] = [
+  ("ann", "Top", [2, 3, 5, 1, 2, 6]),   // hard
+  ("ann", "Bank", [4, 4, 6, 3, 3, 0]),  // hard
+  ("bo", "Marsh", [4, 5, 5, 3, 4, 7]),  // hard
+  ("bo", "Scar", [1, 1, 0, 1, 0, 0]),   // hard
+  ("ann", "Home", [5, 5, 5, 7, 5, 5]),  // kind, since it's on the line
+  ("bo", "Holme", [7, 6, 6, 8, 6, 0]),  // kind
+  ("bo", "Lea", [8, 8, 7, 9, 6, 0]),    // kind
+  ("bo", "Strip", [2, 0, 0, 0, 0, 9]),  // not counted
+]
+
+pub data County {
+  trial: Trial,
+  ann: TestClient,
+  bo: TestClient,
+  field_ids: Map<Text, Text> = Map(),
+}
+
+pub fn rated_county(plan: Plan = potatoes) -> County {
+  var county = County { trial: start_trial(plan), ann: joined("ann"), bo: joined("bo") }
+  for (grower_name, name, ratings) in sheet {
+    grower = copy if grower_name == "ann" { county.ann } else { county.bo }
+    id = add_field(county.trial, grower, name)
+    for column, given in ratings {
+      if Rating.of(given) is some(rating) {
+        rate_by_name(county.trial, grower, id, columns[column], rating)
+      }
+    }
+
+    county.field_ids[name] = id
+  }
+
+  county
+}
+
+pub fn County.field_id(self, name: Str) -> Text { @field_ids.get(name) else panic("no such field") }
+
+fn with_verdict(tab: BrowserTab, verdict: verdicts.Verdict) -> List<Text> {
+  tab.texts(css("[data-verdict={verdict.name}] .name"))
+}
+
+test "the chart gives each variety's verdict, leads and evidence" with test_tabs {
+  play(() => {
+    trial = rated_county().trial
+    _ = varieties.add_variety(trial, "Acoustic")
+    tab = trial.adviser.open_tab(trial.address("results"))
+    expect tab.texts(css(".stats dd")) == ["4", "3", "1", "2"]
+    expect tab.texts(css(".verdict")) == [
+      "Dependable",
+      "Needs a good year",
+      "No better than the standards",
+      "Too few fields to say",
+    ]
+    expect with_verdict(tab, :dependable) == ["Sarpo"]
+    expect with_verdict(tab, :needs_good_year) == ["Piper"]
+    expect with_verdict(tab, :no_better) == ["Pink"]
+    expect with_verdict(tab, :too_early) == ["Orla", "Acoustic"]
+
+    expect tab.texts(css(".hard .bar b")) == ["+1.7", "−1.0", "−0.7", "+3.0"]
+    expect tab.texts(css(".kind .bar b")) == ["−0.5", "+1.5", "−0.8", "level"]
+    expect tab.texts(css(".hard .evidence")) == [
+      "5.3 against 3.7 in 3 fields",
+      "2.0 against 3.0 in 4 fields",
+      "3.0 against 3.7 in 3 fields",
+      "6.5 against 3.5 in 2 fields",
+      "No fields",
+    ]
+    expect tab.texts(css(".kind .evidence"))[1] == "8.0 against 6.5 in 3 fields"
+  })
+}
+
+test "a bar's side and length show its lead, and it's hollow on thin evidence" with test_tabs {
+  play(() => {
+    trial = rated_county().trial
+    tab = trial.adviser.open_tab(trial.address("results"))
+    expect tab.texts(css(".behind b")) == ["−0.5", "−1.0", "−0.7", "−0.8"]
+    expect tab.texts(css(".hollow b")) == ["+3.0", "level"]
+    expect tab.attribute(css(".bar", text: "+3.0"), "style")?.contains("width: 40%") == true
+    expect tab.attribute(css(".bar", text: "+1.5"), "style")?.contains("width: 20%") == true
+  })
+}
+
+test "an adviser watches a variety become dependable as its third hard field is completed"
+    with test_tabs {
+  play(() => {
+    county = rated_county()
+    tab = county.trial.adviser.open_tab(county.trial.address("results"))
+    rate_by_name(county.trial, county.bo, county.field_id("Strip"), "Desiree", 3)
+    expect becomes_true(5s, () => with_verdict(tab, :dependable) == ["Orla", "Sarpo"])
+  })
+}
+
+test "moving the line judges the fields again" with test_tabs {
+  play(() => {
+    trial = rated_county().trial
+    _ = trial.adviser.send(Server.seasons.change(trial.id, Edit.of(potatoes, Plan {
+      ..potatoes,
+      hard_below: 4,
+    })))
+
+    tab = trial.adviser.open_tab(trial.address("results"))
+    expect tab.texts(css(".stats dd")) == ["2", "5", "1", "2"]
+    expect with_verdict(tab, :too_early).size == 4
+  })
+}
+
+test "a grower sees the results once the season is closed, and not before" with test_tabs {
+  play(() => {
+    County { trial, ann, .. } = rated_county()
+    tab = ann.open_tab(trial.address("results"))
+    expect tab.is_visible("The results will be here once an adviser has closed the season.")
+    expect not tab.is_visible("Results")
+
+    close_trial(trial)
+    tab.visit(trial.address("my-fields"))
+    tab.click("Results")
+    expect tab.texts(css(".hard .bar b")) == ["+1.7", "−1.0", "−0.7", "+3.0"]
+  })
+}
