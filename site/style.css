@@ -22,9 +22,17 @@ h1, h2, h3, p { overflow-wrap: anywhere }
 .verdict.dependable { color: var(--success) }
 .verdict.needs_good_year { color: var(--warning) }
 .verdict.too_early { color: var(--muted-foreground) }
+.stats { display: grid; grid-template-columns: repeat(auto-fit, minmax(9rem, 1fr)); gap: 0.5rem }
+.stats > div {
+  padding: 0.75rem 1rem;
+  border: 0;
+  border-radius: var(--radius);
+  background: var(--tone-soft, var(--muted));
+}
 .stats :is(.hard, .kind) dd { color: var(--tone) }
 
 .scale-key { display: grid; grid-template-columns: auto 1fr; gap: 0.15rem 0.75rem }
+.scale-key > * { margin: 0; font-size: inherit }
 .scale-key dt { font-weight: 600 }
 
 /* Layouts that several screens use. */
@@ -49,6 +57,7 @@ h1, h2, h3, p { overflow-wrap: anywhere }
 .season-panel { display: grid; grid-template-columns: minmax(0, 1fr); gap: 1.5rem }
 .heading-row { display: flex; flex-wrap: wrap; gap: 0.75rem 2rem; align-items: center }
 .heading-row > :first-child { flex: 1 1 18rem }
+aside > .card.stack { --gap: 0.5rem }
 .with-aside { display: grid; gap: 2rem; align-items: start }
 @media (width >= 56rem) {
   .with-aside:has(> aside) { grid-template-columns: minmax(0, 1fr) 20rem }

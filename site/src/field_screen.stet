@@ -31,11 +31,15 @@ view FieldScreen(season_id: Text, id: Text) at "/seasons/{season_id}/fields/{id}
     if @field.may_edit { <FieldButtons season_id={season_id} field={@field}/> }
     if @season.closed_at is not none { <SeasonStatus closed_at={@season.closed_at}/> }
   </header>
+  if @field.may_edit and not @season.plan.guidance.is_blank() {
+    <div class="alert primary">
+      <p class="written"><strong>"From the advisers: "</strong>{@season.plan.guidance}</p>
+    </div>
+  }
   <div class="with-aside">
     <ScoreSheet season_id={season_id} season={@season} field={@field} listed={@listed}/>
     <aside class="stack">
       <NoteCard title="How the season went" text={@field.details.note}/>
-      <NoteCard title="From the advisers" text={@season.plan.guidance}/>
       <div class="card stack">
         <h3>"The scale"</h3>
         <dl class="scale-key">

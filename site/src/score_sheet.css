@@ -16,6 +16,7 @@ hgroup { margin-bottom: 0.75rem }
   position: relative;
   display: grid;
   grid-template-columns: 1fr;
+  place-content: center;
   place-items: center;
   height: 2.75rem;
   border-radius: var(--radius);
@@ -34,6 +35,7 @@ hgroup { margin-bottom: 0.75rem }
   display: flex;
   gap: 0.75rem;
   align-items: center;
+  max-width: none;
   min-height: 4rem;
   padding: 0.5rem 1rem;
   border-radius: var(--radius);
