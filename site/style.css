@@ -58,9 +58,12 @@ h1, h2, h3, p { overflow-wrap: anywhere }
 .heading-row { display: flex; flex-wrap: wrap; gap: 0.75rem 2rem; align-items: center }
 .heading-row > :first-child { flex: 1 1 18rem }
 aside > .card.stack { --gap: 0.5rem }
-.with-aside { display: grid; gap: 2rem; align-items: start }
+.with-aside, .side-by-side { display: grid; grid-template-columns: minmax(0, 1fr); gap: 2rem; align-items: start }
 @media (width >= 56rem) {
   .with-aside:has(> aside) { grid-template-columns: minmax(0, 1fr) 20rem }
+}
+@media (width >= 70rem) {
+  .side-by-side { grid-template-columns: minmax(0, 3fr) minmax(0, 4fr) }
 }
 
 /* Signing in. */

@@ -57,13 +57,15 @@ pub fn unwrap<T>(user: User, stored: Private<T>) -> read T? {
 
 pub data VisibleField { grower_id: Text, details: Field }
 
+pub fn find_field(db: State, user: User, season_id: Str, id: Str) -> VisibleField? {
+  stored = try db.fields.get((season_id, id))
+  VisibleField { grower_id: stored.owner, details: try unwrap(user, stored) }
+}
+
 // Another grower is told the same as if the field weren't there.
 pub fn field(db: State, user: User, season_id: Str, id: Str) -> VisibleField {
-  if db.fields.get((season_id, id)) is some(stored) and unwrap(user, stored) is some(details) {
-    return VisibleField { grower_id: stored.owner, details }
-  }
-
-  fail calls.not_found("There's no such field. It may have been deleted.")
+  find_field(db, user, season_id, id)
+    else fail calls.not_found("There's no such field. It may have been deleted.")
 }
 
 pub fn own_field_ids(db: State, user: User, season_id: Str) -> List<Text> {

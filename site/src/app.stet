@@ -9,6 +9,7 @@ import ./home_screen
 import ./my_fields_screen
 import ./new_season_screen
 import ./people_screen
+import ./report_screen
 import ./reset_screens
 import ./results_screen
 import ./sign_in { Welcome }

@@ -6,7 +6,7 @@ import ../../src/results { VarietyResult }
 import ./badges { VerdictLabel }
 import ./wording
 
-pub view LeadChart(varieties: List<VarietyResult>) {
+pub view LeadChart(season_id: Text, varieties: List<VarietyResult>) {
   // Both columns share one scale, so that any two bars can be compared.
   live reach = longest_lead(varieties)
 
@@ -30,7 +30,7 @@ pub view LeadChart(varieties: List<VarietyResult>) {
         </div>
         for variety in group {
           <div class="chart-row">
-            <span class="name">{variety.name}</span>
+            <a class="name" href="/seasons/{season_id}/results/{variety.id}">{variety.name}</a>
             <LeadBar condition={:hard} tally={variety.assessment.hard} reach={@reach}/>
             <LeadBar condition={:kind} tally={variety.assessment.kind} reach={@reach}/>
           </div>

@@ -20,7 +20,7 @@ view Results(season_id: Text) at "/seasons/{season_id}/results" in SeasonLayout 
   if @overview.varieties.is_empty() {
     <p class="empty">"Only the standards are listed, so there's nothing to compare."</p>
   } else {
-    <LeadChart varieties={@overview.varieties}/>
+    <LeadChart season_id={season_id} varieties={@overview.varieties}/>
   }
 }
 
