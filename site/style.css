@@ -16,7 +16,7 @@ h1, h2, h3, p { overflow-wrap: anywhere }
 /* Hard fields are the color of dry clay everywhere, and kind ones the color of water. */
 .hard { --tone: light-dark(#a5481a, #f0a070); --tone-soft: light-dark(#fcefe5, #35231a) }
 .kind { --tone: light-dark(#1b6491, #7dbde6); --tone-soft: light-dark(#e8f3fa, #182a36) }
-.badge.condition { background: var(--tone-soft); color: var(--tone) }
+.badge:is(.hard, .kind) { background: var(--tone-soft); color: var(--tone) }
 
 .verdict { display: inline-flex; gap: 0.4em; align-items: center }
 .verdict.dependable { color: var(--success) }

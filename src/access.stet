@@ -72,6 +72,11 @@ pub fn own_field_ids(db: State, user: User, season_id: Str) -> List<Text> {
   db.fields.all_with_key(it => it.grower, (season_id, user.id)).keys().map(key => key.1)
 }
 
+pub fn all_field_ids(db: State, user: User, season_id: Str) -> List<Text> {
+  check_adviser(user)
+  db.fields.keys_in(:under(season_id)).map(key => key.1)
+}
+
 pub fn may_edit(db: State, user: User, season_id: Str, found: VisibleField) -> Bool {
   found.grower_id == user.id and not db.is_closed(season_id)
 }

@@ -72,6 +72,7 @@ fn set_up_users(name: Str) -> Customer {
     staff: [copy admin, copy clerk],  // They may see every user's data.
     staff_only: [
       "/_calls/closing/*",
+      "/_calls/oversight/*",
       "/_calls/people/*",
       "/_calls/seasons/* except /_calls/seasons/list /_calls/seasons/one",
       "/_calls/varieties/* except /_calls/varieties/list",

@@ -19,6 +19,7 @@ pub data ShownField {
   details: Details,
   grower: Text,
   ratings: Scorecard,
+  is_mine: Bool,
   may_edit: Bool,
 }
 
@@ -26,13 +27,14 @@ fn Details.new(saved: Field) -> Details {
   Details { name: saved.name, soil: saved.soil, note: saved.note }
 }
 
-fn shown(db: State, user: User, season_id: Str, id: Str) -> ShownField {
+pub fn shown(db: State, user: User, season_id: Str, id: Str) -> ShownField {
   found = access.field(db, user, season_id, id)
   ShownField {
     id,
     details: Details(found.details),
     grower: account.name_of(db, found.grower_id),
     ratings: access.scorecard(db, user, season_id, id),
+    is_mine: found.grower_id == user.id,
     may_edit: access.may_edit(db, user, season_id, found),
   }
 }

@@ -5,6 +5,7 @@ import ./account
 import ./account_mail
 import ./closing
 import ./fields
+import ./oversight
 import ./people
 import ./reset
 import ./results
@@ -25,6 +26,7 @@ pub fn add(edit router: backend.Router) {
   account.add_routes(edit router)
   closing.add_routes(edit router)
   fields.add_routes(edit router)
+  oversight.add_routes(edit router)
   people.add_routes(edit router)
   reset.add_routes(edit router)
   results.add_routes(edit router)

@@ -4,6 +4,7 @@ import calls { CallError }
 import site
 import ./layout { Layout }
 import ./account_screen
+import ./all_fields_screen
 import ./field_screen
 import ./home_screen
 import ./my_fields_screen

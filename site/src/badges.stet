@@ -1,20 +1,16 @@
 // How the screens name a kind of field, a verdict and the state of a season.
 import icons { Icon }
 import locale
-import ../../share/scoring { Condition }
 import ../../share/verdicts { Verdict }
+import ./field_rows { Status }
 import ./wording
 
-pub view ConditionBadge(condition: Condition?) {
-  match condition {
-    some(:hard) => <span class="badge condition hard">
-      <Icon name={icons.mountain}/>"Hard field"
-    </span>
-    some(:kind) => <span class="badge condition kind">
-      <Icon name={icons.droplets}/>"Kind field"
-    </span>
-    none => <span class="badge">"Not counted"</span>
-  }
+pub view StatusBadge(status: Status) {
+  <span class="badge {status.name}">
+    if status is :hard { <Icon name={icons.mountain}/> }
+    if status is :kind { <Icon name={icons.droplets}/> }
+    {status.label}
+  </span>
 }
 
 pub view SeasonStatus(closed_at: Moment?) {

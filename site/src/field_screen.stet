@@ -16,12 +16,13 @@ view FieldScreen(season_id: Text, id: Text) at "/seasons/{season_id}/fields/{id}
   live season = await Server.seasons.one(season_id)
   live field = await Server.fields.one(season_id, id)
   live listed = await Server.varieties.list(season_id)
+  live section = if @field.is_mine { "my-fields" } else { "all-fields" }
 
   <title>{@field.details.name}</title>
   <header>
     <hgroup>
       <p>
-        <a class="back" href="/seasons/{season_id}/my-fields">
+        <a class="back" href="/seasons/{season_id}/{@section}">
           <Icon name={icons.chevron_left}/>{@season.plan.title()}
         </a>
       </p>

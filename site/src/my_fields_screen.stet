@@ -1,10 +1,10 @@
 // A grower's own fields in one season.
 import icons { Icon }
-import ../../share/scoring
-import ../../src/fields { ShownField }
-import ../../src/seasons { ShownSeason }
-import ./badges { ConditionBadge }
+import ../../src/fields
+import ../../src/seasons
+import ./badges { StatusBadge }
 import ./field_forms { NewFieldDialog }
+import ./field_rows { FieldRow }
 import ./season_layout { SeasonLayout }
 
 view MyFields(season_id: Text) at "/seasons/{season_id}/my-fields" in SeasonLayout {
@@ -26,7 +26,7 @@ view MyFields(season_id: Text) at "/seasons/{season_id}/my-fields" in SeasonLayo
   if @mine.is_empty() { <p class="empty">"You have no fields in this season."</p> }
   <ul class="cards">
     for field in @mine {
-      <FieldCard season_id={season_id} season={@season} field={field}/>
+      <FieldCard season_id={season_id} row={FieldRow(@season, field)}/>
     }
   </ul>
   if @is_adding {
@@ -34,20 +34,17 @@ view MyFields(season_id: Text) at "/seasons/{season_id}/my-fields" in SeasonLayo
   }
 }
 
-view FieldCard(season_id: Text, season: ShownSeason, field: ShownField) {
-  live yardstick = scoring.yardstick_of(field.ratings, season.standards)
-  live on_trial = field.ratings.count((id, _) => not season.standards.has(id))
-
+view FieldCard(season_id: Text, row: FieldRow) {
   <li class="card stack">
-    <h3><a class="cover" href="/seasons/{season_id}/fields/{field.id}">{field.details.name}</a></h3>
+    <h3><a class="cover" href="/seasons/{season_id}/fields/{row.id}">{row.name}</a></h3>
     <p class="muted">
-      "{field.details.soil.label()} · {@on_trial.with_noun("trial variety", "trial varieties")} rated"
+      "{row.soil} · {row.rated.with_noun("trial variety", "trial varieties")} rated"
     </p>
     <p class="row">
-      <ConditionBadge condition={@yardstick?.condition(season.plan.hard_below)}/>
+      <StatusBadge status={row.status}/>
       <small>
-        if @yardstick is some(yardstick) {
-          "Standards average {yardstick.average().to_fixed(1)}"
+        if row.standards is some(average) {
+          "Standards average {average.to_fixed(1)}"
         } else {
           "Both standards need a rating"
         }

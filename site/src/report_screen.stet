@@ -7,7 +7,8 @@ import ../../share/trial { HardLine }
 import ../../share/verdicts { Comparison, Tally }
 import ../../src/seasons
 import ../../src/variety_report { Finding }
-import ./badges { ConditionBadge, VerdictLabel }
+import ./badges { StatusBadge, VerdictLabel }
+import ./field_rows { Status }
 import ./layout { Shell }
 import ./scatter_chart { ScatterChart }
 import ./wording
@@ -118,7 +119,7 @@ view Findings(season_id: Text, rows: List<Row>) {
               {row.name}
             </a> <small class="muted">" {row.grower}"</small>
           </span>
-          "condition" => <ConditionBadge condition={row.condition}/>
+          "condition" => <StatusBadge status={Status.of(row.condition)}/>
           "standards" => "{row.standards.to_fixed(1)}"
           "rating" => "{row.rating}"
           else => <strong>{wording.lead(row.lead)}</strong>

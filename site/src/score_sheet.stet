@@ -5,7 +5,8 @@ import ../../share/trial { HardLine }
 import ../../src/fields { Plot, ShownField }
 import ../../src/seasons { ShownSeason }
 import ../../src/varieties { ListedVariety }
-import ./badges { ConditionBadge }
+import ./badges { StatusBadge }
+import ./field_rows { Status }
 
 pub view ScoreSheet(
   season_id: Text,
@@ -99,7 +100,7 @@ view RatingRow(variety: ListedVariety, rating: Rating?, may_edit: Bool, on.rate:
 
 view Judgement(yardstick: Yardstick?, hard_below: HardLine) {
   <p class="judgement" role="status">
-    <ConditionBadge condition={yardstick?.condition(hard_below)}/>
+    <StatusBadge status={Status.of(yardstick?.condition(hard_below))}/>
     <span>
       if yardstick is some(found) {
         relation = if found.condition(hard_below) is :hard { "is" } else { "isn't" }

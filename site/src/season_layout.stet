@@ -5,27 +5,31 @@ import router
 import widgets/dialog
 import widgets/tabs
 import ../../share/trial { Plan }
+import ../../src/account
 import ../../src/seasons { ShownSeason }
 import ./badges { SeasonStatus }
 import ./close_dialog { CloseDialog }
 import ./layout { Shell }
 import ./plan_inputs { PlanInputs }
 
-table Section | label: Str  | path: Str {
-  results     | "Results"   | "results"
-  my_fields   | "My fields" | "my-fields"
-  varieties   | "Varieties" | "varieties"
+table Section | label: Str   | path: Str {
+  results     | "Results"    | "results"
+  all_fields  | "All fields" | "all-fields"
+  my_fields   | "My fields"  | "my-fields"
+  varieties   | "Varieties"  | "varieties"
 }
 
-fn is_offered(section: Section, season: ShownSeason) -> Bool {
+fn is_offered(section: Section, season: ShownSeason, is_adviser: Bool) -> Bool {
   match section {
     :results => season.may_see_results
+    :all_fields => is_adviser
     :my_fields | :varieties => true
   }
 }
 
 pub view SeasonLayout(season_id: Text, children: view()) at "/seasons/{season_id}" in Shell {
   live season = await Server.seasons.one(season_id)
+  live is_adviser = await Server.account.is_adviser()
   live plan = @season.plan
   live current = Section.all.first_where(it => router.segments().get(2) == it.path) else :varieties
   var is_editing = false
@@ -48,7 +52,7 @@ pub view SeasonLayout(season_id: Text, children: view()) at "/seasons/{season_id
   <tabs.Tabs
     id="season"
     aria-label="This season"
-    items={Section.all.filter(section => is_offered(section, @season))}
+    items={Section.all.filter(section => is_offered(section, @season, @is_adviser))}
     selected={@current}
     on.select={router.push("/seasons/{season_id}/{value.path}")}
   >

@@ -1,0 +1,67 @@
+// A field as a row of a list or a spreadsheet.
+import csv
+import fields
+import ../../share/scoring { Condition }
+import ../../src/fields as server_fields { ShownField }
+import ../../src/seasons { ShownSeason }
+import ../../src/varieties { ListedVariety }
+
+pub table Status | label: Str {
+  hard           | "Hard field"
+  kind           | "Kind field"
+  unfinished     | "Not counted"
+}
+
+pub fn Status.of(condition: Condition?) -> Status {
+  match condition {
+    some(:hard) => :hard
+    some(:kind) => :kind
+    none => :unfinished
+  }
+}
+
+// `standards` is their average, and `rated` counts the other varieties.
+pub data FieldRow {
+  key id: Text,
+  name: Text,
+  grower: Text,
+  soil: Text,
+  status: Status,
+  standards: F64?,
+  rated: Int,
+}
+
+pub FieldRow is fields.Fields { writes_null = true }
+
+pub fn FieldRow.new(season: ShownSeason, field: ShownField) -> FieldRow {
+  yardstick = scoring.yardstick_of(field.ratings, season.standards)
+  FieldRow {
+    id: field.id,
+    name: field.details.name,
+    grower: field.grower,
+    soil: field.details.soil.label(),
+    status: Status.of(yardstick?.condition(season.plan.hard_below)),
+    standards: yardstick?.average(),
+    rated: field.ratings.count((id, _) => not season.standards.has(id)),
+  }
+}
+
+// There's a row for each field, and a column for each variety.
+pub fn spreadsheet(
+  season: ShownSeason,
+  listed: [ListedVariety],
+  every_field: [ShownField],
+) -> Text {
+  var sheet = csv.Writer.for_people(',', [:words, :words, :words, :words, :words])
+  headings: List<Text> = ["Grower", "Field", "Soil", "Note", "Judged"]
+  sheet.write_row(headings + listed.map(variety => Text(variety.details.name)))
+  for field in every_field {
+    row = FieldRow(season, field)
+    about: List<Text> = [row.grower, row.name, row.soil, field.details.note, row.status.label]
+    ratings = listed.map(variety => field.ratings.get(variety.id).map(rating => "{rating}") else "")
+    sheet.write_row(about + ratings)
+  }
+
+  // Without this mark, Excel garbles accented letters.
+  "\u{feff}{sheet.take_text()}"
+}

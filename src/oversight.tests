@@ -1,0 +1,49 @@
+import test_tabs { css }
+import server/scenarios
+import ./account { joined }
+import ./fields { add_rated_field }
+import ./main { play }
+import ./results { rated_county }
+import ./seasons { start_trial }
+
+with scenarios
+
+test "an adviser sees how every field was judged, and how they're spread" with test_tabs {
+  play(() => {
+    county = rated_county()
+    _ = add_rated_field(county.trial, county.ann, "Ley", [("Cara", 7), ("Desiree", 9)])
+    tab = county.trial.adviser.open_tab(county.trial.address("results"))
+    tab.click("All fields")
+    expect tab.texts(css("td a"))
+      == ["Bank", "Home", "Ley", "Top", "Holme", "Lea", "Marsh", "Scar", "Strip"]
+    expect tab.texts(css("td"))[..6] == ["Bank", "ann", "Soil not noted", "Hard field", "4.0", "3"]
+    expect tab.texts(css("td"))[48..] == ["Strip", "bo", "Soil not noted", "Not counted", "–", "1"]
+    expect tab.texts(css("li.hard b")) == ["1", "1", "1", "1"]
+      and tab.texts(css("li.kind b")) == ["1", "1", "2"]
+    expect tab.texts(css(`[data-average="8.0"] b`)) == ["2"]
+  })
+}
+
+test "an adviser downloads every rating, and no name runs as a formula" with test_tabs {
+  play(() => {
+    (trial, ann) = (start_trial(), joined("ann"))
+    _ = add_rated_field(trial, ann, "Top", [("Orla", 6), ("Cara", 2), ("Desiree", 3)])
+    _ = add_rated_field(trial, ann, "Bank", [("Desiree", 8)])
+    _ = add_rated_field(trial, ann, "=1+1", [])
+    tab = trial.adviser.open_tab(trial.address("all-fields"))
+    tab.click("Download all ratings")
+    sheet = tab.downloads()[0].text()
+    expect sheet.lines()[0].ends_with("Grower,Field,Soil,Note,Judged,Cara,Desiree,Orla")
+    expect sheet.lines()[1] == "ann,Top,Soil not noted,,Hard field,2,3,6"
+    expect sheet.lines()[2] == "ann,Bank,Soil not noted,,Not counted,,8,"
+    expect sheet.lines()[3].contains("'=1+1")
+  })
+}
+
+test "a grower can't list everyone's fields" with test_tabs {
+  play(() => {
+    (trial, ann) = (start_trial(), joined("ann"))
+    expect not ann.open_tab(trial.address("my-fields")).is_visible("All fields")
+    expect ann.send(Server.oversight.all_fields(trial.id)) fails e and e.kind is :forbidden
+  })
+}
