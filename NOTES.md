@@ -33,3 +33,12 @@ Results:
 - A variety that never beat the standards in a hard field isn't called dependable, however well it did in kind ones.
 
 ## Other rules that a user would notice
+- An adviser may set a field aside, with a reason that its grower sees. It then doesn't count until an adviser brings it back, whatever the grower changes.
+- Once a season is closed, a grower sees the ratings from every field that counts, but only their own fields are named.
+- While a season is open, an adviser may move the line between hard and kind. Every field is then judged again.
+- An adviser may correct a variety's name, and its ratings stay with it.
+- A season can be deleted only while it's open and has no fields.
+- Advisers may have fields of their own, as growers do.
+- Names are compared without regard to case or outer spaces. No two seasons share a crop and a year, no two of a season's varieties share a name, and nor do two of one grower's fields in it.
+- A grower has at most 100 fields in a season.
+- Figures are shown to one decimal place, and verdicts use the exact ones. A lead that isn't exactly level shows as at least 0.1.

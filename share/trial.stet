@@ -3,6 +3,9 @@
 pub type Name = Text
   where not it.is_blank() and it.char_count() <= 60, "Enter a name of up to 60 characters."
 
+pub type Reason = Text
+  where not it.is_blank() and it.char_count() <= 200, "Give a reason, in up to 200 characters."
+
 pub type Note = Text where it.char_count() <= 500, "Keep this to 500 characters."
 pub type Year = Int where 1900 <= it <= 2999, "Enter a year, such as 2027."
 

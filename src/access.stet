@@ -98,6 +98,11 @@ pub fn field_to_edit(db: State, user: User, season_id: Str, id: Str) -> Field {
   found.details
 }
 
+pub fn set_aside_for(db: State, user: User, season_id: Str, field_id: Str) -> Text? {
+  stored = try db.set_aside.get((season_id, field_id))
+  Text(try unwrap(user, stored))
+}
+
 // ## Ratings
 
 // This is empty for a field that the user may not see.
@@ -120,13 +125,16 @@ pub fn may_see_results(db: State, user: User, season_id: Str) -> Bool {
 
 pub fn rating_for_results(db: State, user: User, key: RatingKey) -> Rating? {
   claim if result is not none { roles.is_adviser(user.role) or db.is_closed(key.0) }
+  claim if db.set_aside.has((key.0, key.1)) { result is none }
 
   if not may_see_results(db, user, key.0) { return none }
+  if db.set_aside.has((key.0, key.1)) { return none }
   stored = try db.ratings.get(key)
   try stored.read(private_rows.read_as(stored.owner))
 }
 
-// One field's part in the results. Its ids mustn't be sent to another grower.
+// One field's part in the results, which is a blank card if it's been set aside. Its ids mustn't be
+// sent to another grower.
 pub type Entry { pub field_id: Text, pub grower_id: Text, pub card: Scorecard }
 
 pub fn entries(db: State, user: User, season_id: Str) -> List<Entry> {

@@ -19,6 +19,7 @@ pub data ShownField {
   details: Details,
   grower: Text,
   ratings: Scorecard,
+  set_aside_for: Text?,
   is_mine: Bool,
   may_edit: Bool,
 }
@@ -34,6 +35,7 @@ pub fn shown(db: State, user: User, season_id: Str, id: Str) -> ShownField {
     details: Details(found.details),
     grower: account.name_of(db, found.grower_id),
     ratings: access.scorecard(db, user, season_id, id),
+    set_aside_for: access.set_aside_for(db, user, season_id, id),
     is_mine: found.grower_id == user.id,
     may_edit: access.may_edit(db, user, season_id, found),
   }
@@ -84,6 +86,7 @@ export mutation remove(user: User, edit db: State, season_id: Text, seen: Seen<S
   seen.check_unchanged(shown(db, user, season_id, id))
   for key in db.ratings.keys_in(:under((season_id, id))) { check_own_rating(db, user, key) }
   _ = db.ratings.remove_range(:under((season_id, id)))
+  db.set_aside.remove((season_id, id))
   db.fields.remove((season_id, id))
 }
 

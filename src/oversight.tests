@@ -1,7 +1,8 @@
 import test_tabs { css }
 import server/scenarios
 import ./account { joined }
-import ./fields { add_rated_field }
+import ./closing { close_trial }
+import ./fields { add_rated_field, rate_by_name }
 import ./main { play }
 import ./results { rated_county }
 import ./seasons { start_trial }
@@ -45,5 +46,48 @@ test "a grower can't list everyone's fields" with test_tabs {
     (trial, ann) = (start_trial(), joined("ann"))
     expect not ann.open_tab(trial.address("my-fields")).is_visible("All fields")
     expect ann.send(Server.oversight.all_fields(trial.id)) fails e and e.kind is :forbidden
+  })
+}
+
+test "a field that's set aside stops counting until it's brought back, and its grower sees why"
+    with test_tabs {
+  play(() => {
+    county = rated_county()
+    (trial, top) = (county.trial, county.trial.address("fields/{county.field_id("Top")}"))
+    tab = trial.adviser.open_tab(top)
+    tab.click("Set aside")
+    tab.type("Reason", "Deer ate the Cara")
+    tab.click("Leave it out of the results")
+    rate_by_name(trial, county.ann, county.field_id("Top"), "Sarpo", 6)
+    tab.visit(trial.address("results"))
+    expect tab.texts(css(".stats dd")) == ["3", "3", "2", "2"] and not tab.is_visible("Dependable")
+    tab.click("All fields")
+    expect tab.texts(css("li.hard b")) == ["1", "1", "1"] and tab.is_visible("Set aside")
+
+    anns = county.ann.open_tab(top)
+    expect anns.has_text(css(".alert"), "Deer ate the Cara")
+      and not anns.is_visible("Bring it back")
+
+    tab.visit(top)
+    tab.click("Bring it back")
+    tab.visit(trial.address("results"))
+    expect tab.texts(css(".stats dd")) == ["4", "3", "1", "2"] and tab.is_visible("Dependable")
+  })
+}
+
+test "only an adviser sets a field aside, as they saw it, and while the season is open" {
+  play(() => {
+    (trial, ann) = (start_trial(), joined("ann"))
+    id = add_rated_field(trial, ann, "Top", [("Cara", 2)])
+    seen = Seen.of(trial.adviser.send(Server.fields.one(trial.id, id)))
+    call = each(
+      Server.oversight.set_aside(trial.id, seen, "Deer"),
+      Server.oversight.bring_back(trial.id, seen),
+    )
+    expect ann.send(call) fails e and e.kind is :forbidden
+    rate_by_name(trial, ann, id, "Cara", 3)
+    expect trial.adviser.send(call) fails e and e.code == "changed_elsewhere"
+    close_trial(trial)
+    expect trial.adviser.send(call) fails e and e.message.contains("has been closed")
   })
 }

@@ -5,7 +5,7 @@ import server/private_rows { Private }
 import server/saved_state
 import server/store
 import ../share/scoring { Rating }
-import ../share/trial { Name, Note, Plan, Soil, Standards }
+import ../share/trial { Name, Note, Plan, Reason, Soil, Standards }
 import ./roles { Role }
 
 // A form shows the message that follows each `where`.
@@ -50,6 +50,9 @@ pub type State {
     store.Table(),
   pub ratings: store.Table<RatingKey, Private<Rating>, store.InMemory, RatingIndexes> =
     store.Table(),
+
+  // Why an adviser has left a field out of the results. It has the field's key and its owner.
+  pub set_aside: store.Table<(Text, Text), Private<Reason>> = store.Table(),
 }
 
 pub State is store.Tables
@@ -90,7 +93,7 @@ pub State is saved_state.Stored {
   // This runs after every change, whichever mutation, job or sign-up made it. If a rule is broken,
   // nothing is saved. `stet prove` shows that no mutation breaks one that says `keeps_rule`.
   fn rules(before: State, after: State, edit tx: saved_state.Tx) {
-    State { names, seasons, varieties, fields, ratings } = after
+    State { names, seasons, varieties, fields, ratings, set_aside } = after
     is_adviser = roles.is_adviser(tx.role)
 
     only_own_name = names.all_changes(before.names, (member_id, _, _) => member_id == tx.user_id)
@@ -100,6 +103,15 @@ pub State is saved_state.Stored {
       and varieties.all_changes(before.varieties, (_, _, _) => is_adviser)
     kept_only_advisers = tx.keeps_rule("only an adviser runs a season", only_advisers)
     proved require kept_only_advisers
+
+    // The reason goes when a grower deletes the field.
+    advisers_set_aside = set_aside.all_changes(before.set_aside, (key, _, now) => {
+      is_adviser or (now is none and not fields.has(key))
+    })
+
+    kept_advisers_set_aside =
+      tx.keeps_rule("only an adviser sets a field aside or brings it back", advisers_set_aside)
+    proved require kept_advisers_set_aside
 
     only_own = fields.all_old_rows(before.fields, field => field.owner == tx.user_id)
       and fields.all_new_values(before.fields, field => field.owner, id => id == tx.user_id)
@@ -112,6 +124,7 @@ pub State is saved_state.Stored {
       and varieties.all_changes(before.varieties, (key, _, _) => not before.is_closed(key.0))
       and fields.all_changes(before.fields, (key, _, _) => not before.is_closed(key.0))
       and ratings.all_changes(before.ratings, (key, _, _) => not before.is_closed(key.0))
+      and set_aside.all_changes(before.set_aside, (key, _, _) => not before.is_closed(key.0))
     kept_only_while_open = tx.keeps_rule("nothing in a closed season changes", only_while_open)
     proved require kept_only_while_open
 

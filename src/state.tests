@@ -16,6 +16,7 @@ fn sample_state() -> State {
     }
 
     sample.fields.put((season, "top"), field_of("ann"))
+    sample.set_aside.put((season, "top"), grazed())
     sample.ratings.put((season, "top", "rated"), rating_by("ann", 4))
   }
 
@@ -23,6 +24,7 @@ fn sample_state() -> State {
 }
 
 fn rating_by(grower_id: Str, rating: Rating) -> Private<Rating> { Private(grower_id, rating) }
+fn grazed() -> Private<Reason> { Private("ann", "Grazed") }
 fn field_of(grower_id: Str) -> Private<Field> { Private(grower_id, Field { name: "Top" }) }
 
 // Ada is an adviser, and everyone else is a grower.
@@ -97,6 +99,14 @@ test "nothing in a closed season changes" {
   is_open = season == "open"
   expect is_allowed("ada", db => db.seasons.put(season, oats)) == is_open
   expect is_allowed("ada", db => db.varieties.remove((season, "spare"))) == is_open
+  expect is_allowed("ada", db => db.set_aside.remove((season, "top"))) == is_open
   expect is_allowed("bo", db => db.fields.put((season, "new"), field_of("bo"))) == is_open
   expect is_allowed("ann", db => db.ratings.remove((season, "top", "rated"))) == is_open
+}
+
+test "only an adviser sets a field aside or brings it back" {
+  who = each("ada", "ann", "bo")
+  expect is_allowed(who, db => db.set_aside.remove(("open", "top"))) == (who == "ada")
+  expect is_allowed(who, db => db.set_aside.put(("open", "top"), Private("ann", "Hail")))
+    == (who == "ada")
 }

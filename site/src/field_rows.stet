@@ -10,6 +10,7 @@ pub table Status | label: Str {
   hard           | "Hard field"
   kind           | "Kind field"
   unfinished     | "Not counted"
+  set_aside      | "Set aside"
 }
 
 pub fn Status.of(condition: Condition?) -> Status {
@@ -35,12 +36,13 @@ pub FieldRow is fields.Fields { writes_null = true }
 
 pub fn FieldRow.new(season: ShownSeason, field: ShownField) -> FieldRow {
   yardstick = scoring.yardstick_of(field.ratings, season.standards)
+  condition = yardstick?.condition(season.plan.hard_below)
   FieldRow {
     id: field.id,
     name: field.details.name,
     grower: field.grower,
     soil: field.details.soil.label(),
-    status: Status.of(yardstick?.condition(season.plan.hard_below)),
+    status: if field.set_aside_for is none { Status.of(condition) } else { :set_aside },
     standards: yardstick?.average(),
     rated: field.ratings.count((id, _) => not season.standards.has(id)),
   }

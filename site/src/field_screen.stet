@@ -11,6 +11,7 @@ import ./badges { SeasonStatus }
 import ./field_forms { FieldEditor }
 import ./layout { Shell }
 import ./score_sheet { ScoreSheet }
+import ./setting_aside { SetAsideButton }
 
 view FieldScreen(season_id: Text, id: Text) at "/seasons/{season_id}/fields/{id}" in Shell {
   live season = await Server.seasons.one(season_id)
@@ -30,8 +31,14 @@ view FieldScreen(season_id: Text, id: Text) at "/seasons/{season_id}/fields/{id}
       <p>"{@field.grower} · {@field.details.soil.label()}"</p>
     </hgroup>
     if @field.may_edit { <FieldButtons season_id={season_id} field={@field}/> }
+    if @season.may_run { <SetAsideButton season_id={season_id} field={@field}/> }
     if @season.closed_at is not none { <SeasonStatus closed_at={@season.closed_at}/> }
   </header>
+  if @field.set_aside_for is some(reason) {
+    <div class="alert warning">
+      <p><strong>"An adviser has left this field out of the results: "</strong>{reason}</p>
+    </div>
+  }
   if @field.may_edit and not @season.plan.guidance.is_blank() {
     <div class="alert primary">
       <p class="written"><strong>"From the advisers: "</strong>{@season.plan.guidance}</p>

@@ -47,7 +47,7 @@ pub view ScoreSheet(
             on.rate={Server.fields.rate(plot, value)}
           />
         }
-        if is_standard {
+        if is_standard and field.set_aside_for is none {
           <Judgement
             yardstick={scoring.yardstick_of(@card, season.standards)}
             hard_below={season.plan.hard_below}
