@@ -2,17 +2,40 @@
 import calls { Edit }
 import unicode
 import server/backend { Tx, User }
+import ../share/scoring
 import ../share/trial { Name, Plan, Standards }
 import ./access
 import ./state { Season, State, Variety }
 import ./varieties
 
-pub data ListedSeason { key id: Text, plan: Plan }
+// `unfinished` counts the user's fields that lack a standard's rating, while they can still give
+// it.
+pub data ListedSeason {
+  key id: Text,
+  season: ShownSeason,
+  on_trial: Int,
+  own_fields: Int,
+  unfinished: Int,
+}
 
 // The latest year comes first.
-export query list(_user: User, db: State) -> List<ListedSeason> {
-  listed = db.seasons.all().map(row => ListedSeason { id: row.key(), plan: row.value().plan })
-  listed.sorted_by(season => (-season.plan.year, unicode.name_key(season.plan.crop)))
+export query list(user: User, db: State) -> List<ListedSeason> {
+  db.seasons.all()
+    .keys()
+    .map(id => listed(db, user, id))
+    .sorted_by(it => (-it.season.plan.year, unicode.name_key(it.season.plan.crop)))
+}
+
+fn listed(db: State, user: User, id: Str) -> ListedSeason {
+  season = one(user, db, id)
+  field_ids = access.own_field_ids(db, user, id)
+  unfinished = field_ids.count(field_id => {
+    season.closed_at is none
+      and scoring.yardstick_of(access.scorecard(db, user, id, field_id), season.standards) is none
+  })
+
+  on_trial = db.varieties.count_under(id) - season.standard_names.size
+  ListedSeason { id, season, on_trial, own_fields: field_ids.size, unfinished }
 }
 
 pub data ShownSeason {

@@ -2,6 +2,8 @@ import test_tabs { css }
 import server/scenarios { TestClient, anonymous }
 import ./account { joined, signed_in }
 import ./main { play }
+import ./results
+import ./closing
 
 with scenarios
 
@@ -73,5 +75,24 @@ test "an adviser changes a season's plan, and a grower can't" with test_tabs {
     expect not anns.is_visible("Edit season")
     change = Server.seasons.change(trial.id, Edit.of(Plan { ..potatoes, hard_below: 4 }, potatoes))
     expect ann.send(change) fails e and e.kind is :forbidden
+  })
+}
+
+test "a season's card reminds a grower of unfinished fields, and leads to the results once closed"
+    with test_tabs {
+  play(() => {
+    county = results.rated_county()
+    (anns, bos) = (county.ann.open_tab("/"), county.bo.open_tab("/"))
+    expect anns.is_visible("4 varieties against Cara and Desiree")
+    expect anns.texts(css(".own")) == ["You have 3 fields."]
+    expect bos.texts(css(".own"))
+      == ["You have 5 fields. 1 won't count until both standards are rated."]
+
+    closing.close_trial(county.trial)
+    bos.reload()
+    expect bos.is_visible("Final results") and not bos.is_visible("Open for ratings")
+    expect bos.texts(css(".own")) == ["You have 5 fields."]
+    bos.click("Potatoes 2027")
+    expect bos.address() == county.trial.address("results")
   })
 }

@@ -1,7 +1,9 @@
 // The first screen, which lists the seasons.
 import icons { Icon }
+import ../../share/verdicts { enough_fields }
 import ../../src/account
 import ../../src/seasons { ListedSeason }
+import ./badges { SeasonStatus }
 import ./layout { Shell }
 
 view Home() at "/" in Shell {
@@ -25,13 +27,66 @@ view Home() at "/" in Shell {
       <p>"Once an adviser has started one, growers can add their fields here."</p>
     </div>
   }
-  <ul class="cards">
-    for season in @listed { <SeasonCard season={season}/> }
-  </ul>
+  <Seasons title="Open for ratings" listed={@listed.filter(it => it.season.closed_at is none)}/>
+  <Seasons title="Final results" listed={@listed.filter(it => it.season.closed_at is not none)}/>
+  <HowItWorks/>
 }
 
-view SeasonCard(season: ListedSeason) {
+view Seasons(title: Str, listed: List<ListedSeason>) {
+  if not listed.is_empty() {
+    <div class="stack">
+      <h2>{title}</h2>
+      <ul class="cards">
+        for one in listed { <SeasonCard listed={one}/> }
+      </ul>
+    </div>
+  }
+}
+
+view SeasonCard(listed: ListedSeason) {
+  live season = listed.season
+  live section = if @season.may_see_results { "results" } else { "my-fields" }
+
   <li class="card stack season">
-    <h3><a class="cover" href="/seasons/{season.id}/my-fields">{season.plan.title()}</a></h3>
+    <p><SeasonStatus closed_at={@season.closed_at}/></p>
+    <h3><a class="cover" href="/seasons/{listed.id}/{@section}">{@season.plan.title()}</a></h3>
+    standards = @season.standard_names.join(" and ")
+    <p class="muted">"{listed.on_trial.with_noun("variety", "varieties")} against {standards}"</p>
+    if listed.own_fields > 0 {
+      <p class="own">
+        "You have {listed.own_fields.with_noun("field", "fields")}."
+        if listed.unfinished > 0 {
+          <strong class="warning">
+            " {listed.unfinished} won't count until both standards are rated."
+          </strong>
+        }
+      </p>
+    }
   </li>
+}
+
+view HowItWorks() {
+  <section>
+    <h2>"How it works"</h2>
+    <div class="columns">
+      <hgroup>
+        <h3>"1. Rate side by side"</h3>
+        <p>
+          "In each field, growers rate every variety that they planted from 1 to 9, including two standards that everyone grows."
+        </p>
+      </hgroup>
+      <hgroup>
+        <h3>"2. The standards judge the field"</h3>
+        <p>
+          "Where they did badly, the field was hard. Where they did well, it was kind. A field without both doesn't count."
+        </p>
+      </hgroup>
+      <hgroup>
+        <h3>"3. See what holds up"</h3>
+        <p>
+          "A variety that's ahead of the standards across {enough_fields} or more hard fields is dependable. One that's only ahead in kind fields needs a good year."
+        </p>
+      </hgroup>
+    </div>
+  </section>
 }
