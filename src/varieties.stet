@@ -29,6 +29,21 @@ export mutation add(
   id
 }
 
+// Adds those of another season's varieties that aren't listed yet, and returns how many that was.
+export mutation copy_list(
+  user: User,
+  edit db: State,
+  edit tx: Tx,
+  season_id: Text,
+  source_id: Text,
+) -> Int {
+  _ = access.season_to_run(db, user, season_id)
+  missing =
+    list(user, db, source_id).filter(variety => named(db, season_id, variety.details.name) is none)
+  for variety in missing { save(edit db, season_id, tx.new_id(), variety.details) }
+  missing.size
+}
+
 export mutation change(
   user: User,
   edit db: State,
@@ -61,12 +76,15 @@ pub fn take_off_list(edit db: State, season_id: Str, id: Str) {
   db.varieties.remove((season_id, id))
 }
 
+fn named(db: State, season_id: Str, name: Str) -> ListedVariety? {
+  wanted = unicode.name_key(name)
+  listed = in_season(db, season_id)
+  listed.first_where(variety => unicode.name_key(variety.details.name) == wanted)
+}
+
 fn save(edit db: State, season_id: Str, id: Str, details: Details) {
-  name = unicode.name_key(details.name)
-  for other in in_season(db, season_id) {
-    if other.id != id and unicode.name_key(other.details.name) == name {
-      fail calls.invalid("{other.details.name} is already on the list.", field: "name")
-    }
+  if named(db, season_id, details.name) is some(other) and other.id != id {
+    fail calls.invalid("{other.details.name} is already on the list.", field: "name")
   }
 
   db.varieties.put((season_id, id), Variety { name: details.name, note: details.note })

@@ -1,6 +1,7 @@
 import tasks
 import test_tabs { css }
 import server/scenarios
+import ../share/trial { Plan }
 import ./account { joined }
 import ./main { play }
 import ./seasons { Trial, start_trial }
@@ -53,6 +54,7 @@ test "a grower reads the list, and can't change it" with test_tabs {
     id = add_variety(trial, "Orla")
     tab = ann.open_tab(trial.address("varieties"))
     expect tab.is_visible("Orla") and tab.count(css(".season-panel button")) == 0
+    expect ann.send(Server.varieties.copy_list(trial.id, trial.id)) fails e and e.kind is :forbidden
     expect ann.send(Server.varieties.add(trial.id, Details { name: "Mine" })) fails e
       and e.kind is :forbidden
     expect ann.send(Server.varieties.change(trial.id, id, Edit.of(orla, orla))) fails e
@@ -71,5 +73,18 @@ test "a variety that's added three times at once is listed once" {
       expect replies.count(reply => reply.status() == 200) == 1
       expect trial.adviser.send(Server.varieties.list(trial.id)).size == 3
     })
+  })
+}
+
+test "last year's list is copied, without the varieties that are already there" with test_tabs {
+  play(() => {
+    (last_year, trial) = (start_trial(Plan { crop: "Potatoes", year: 2026 }), start_trial())
+    for name in ["Orla", "Sarpo"] { _ = add_variety(last_year, name) }
+    _ = add_variety(trial, "ORLA")
+    tab = trial.adviser.open_tab(trial.address("varieties"))
+    tab.type("Or copy another season's list", "Potatoes 2026")
+    tab.click("Copy its varieties")
+    expect tab.is_visible("Added 1 variety.")
+    expect tab.texts(css(".list strong")) == ["Cara", "Desiree", "ORLA", "Sarpo"]
   })
 }

@@ -3,6 +3,7 @@ import calls
 import editing { Draft }
 import icons { Icon }
 import widgets/dialog
+import widgets/toasts
 import ../../src/seasons
 import ../../src/varieties { Details, ListedVariety }
 import ./layout { Input }
@@ -24,7 +25,11 @@ view Varieties(season_id: Text) at "/seasons/{season_id}/varieties" in SeasonLay
         <p class="empty">"Only the standards are listed so far."</p>
       }
     </div>
-    if @season.may_run { <aside><NewVarietyForm season_id={season_id}/></aside> }
+    if @season.may_run {
+      <aside class="stack">
+        <NewVarietyForm season_id={season_id}/><CopyListForm season_id={season_id}/>
+      </aside>
+    }
   </div>
 }
 
@@ -83,6 +88,32 @@ view NewVarietyForm(season_id: Text) {
     <Input label="What growers should know" value={edit @draft.note} autocomplete="off"/>
     <button class="primary">"Add to the list"</button>
   </form>
+}
+
+view CopyListForm(season_id: Text) {
+  live every_season = Server.seasons.list()
+  live others = (@every_season else []).filter(listed => listed.id != season_id)
+
+  if not @others.is_empty() {
+    <form
+      class="card"
+      on.submit={
+        added = await Server.varieties.copy_list(season_id, form)
+        toasts.show("Added {added.with_noun("variety", "varieties")}.")
+      }
+    >
+      <label>
+        "Or copy another season's list"
+        <select name="source_id" aria-label="Or copy another season's list" required>
+          <option value="">"Choose a season"</option>
+          for other in @others {
+            <option value={other.id}>{other.season.plan.title()}</option>
+          }
+        </select>
+      </label>
+      <button>"Copy its varieties"</button>
+    </form>
+  }
 }
 
 view VarietyEditor(season_id: Text, variety: ListedVariety, on.close) {
