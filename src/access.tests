@@ -1,34 +1,35 @@
-import calls { Seen }
+import calls { Edit, Seen }
 import server/access_test { Customer }
-import server/scenarios { anonymous }
+import server/scenarios { TestClient, anonymous }
 import server/two_worlds
-import ../share/trial { Plan, Year }
+import ../share/trial { Name, Plan, Year }
 import ./account { joined, signed_in }
+import ./closing { close_trial }
+import ./fields { Plot, add_rated_field }
 import ./main { play }
 import ./people { invited }
-import ./seasons { Trial }
-import ./varieties
-import ./fields
+import ./results
+import ./seasons { Trial, potatoes, start_trial }
+import ./varieties { add_variety, variety_named }
+import ./variety_report
 
-// This fails if a user can see or change what's another's, or use what's only for staff. It finds
-// each export by itself, so keep it when you replace the example. If the app is meant to share
-// something, list that here.
+// This fails if a grower can see or change what's another's, or use what's only for advisers. It
+// finds each export by itself.
 test "each route keeps users apart" with scenarios {
   set_time_limit(5m)
   access_test.run(play, set_up_users, [
     :shared("/_calls/account/join"),
     :shared("/_calls/reset/*"),
-    :shared("/_calls/seasons/list /_calls/seasons/one /_calls/varieties/list"),
     // Every grower takes part in the same seasons, and rates the same varieties.
-    :shared_input("/_calls/fields/*", "season_id"),
-    :shared_input("/_calls/fields/rate", "variety_id"),
+    :shared("/_calls/seasons/list /_calls/seasons/one /_calls/varieties/list"),
+    :shared_input("/_calls/fields/* /_calls/results/* /_calls/variety_report/*", "season_id"),
+    :shared_input("/_calls/fields/rate /_calls/variety_report/*", "variety_id"),
   ])
 }
 
 // The test above lets a `:shared` route send anything. This one plays a scene twice, changing only
-// a secret, and fails if any route then sends an outsider something different. Copy it for each
-// thing that your app hides, such as a private title or a bid.
-test "only staff can tell what a member's email address is" with scenarios {
+// a secret, and fails if any route then sends an outsider something different.
+test "only advisers can tell what a member's email address is" with scenarios {
   set_time_limit(5m)
   two_worlds.run(play, worlds => {
     (admin, (bo, _)) = (signed_in("admin"), invited("bo"))
@@ -39,6 +40,58 @@ test "only staff can tell what a member's email address is" with scenarios {
       () => admin.post_call(Server.people.invite("Ann", "amy@example.com", :grower)),
     )
   })
+}
+
+const usual_ratings: [(Str, Rating)] = [("Cara", 2), ("Desiree", 3), ("Orla", 5)]
+
+test "while a season is open, a grower can't tell how a neighbor rated a variety" with scenarios {
+  set_time_limit(5m)
+  two_worlds.run(play, worlds => {
+    (trial, ann, bo) = (start_trial(), joined("ann"), joined("bo"))
+    field_id = add_rated_field(trial, ann, "Top", usual_ratings)
+    plot = Plot { season_id: trial.id, field_id, variety_id: variety_named(trial, "Cara") }
+    _ = worlds.secretly_either(
+      owner: ann,
+      outsiders: [bo, anonymous()],
+      () => ann.post_call(Server.fields.rate(plot, 1)),
+      () => ann.post_call(Server.fields.rate(plot, 9)),
+    )
+    pry(bo, plot)
+  })
+}
+
+test "even in a closed season, a grower can't tell what a neighbor wrote about a field"
+    with scenarios {
+  set_time_limit(5m)
+  two_worlds.run(play, worlds => {
+    (trial, ann, bo) = (start_trial(), joined("ann"), joined("bo"))
+    field_id = add_rated_field(trial, ann, "Top", usual_ratings)
+    change = Edit.of(
+      fields.Details { name: "Top" },
+      fields.Details { name: "Bog", soil: :peat, note: "Eelworm" },
+    )
+    _ = worlds.secretly(
+      owner: ann,
+      outsiders: [bo, anonymous()],
+      () => ann.post_call(Server.fields.change(trial.id, field_id, change)),
+    )
+    close_trial(trial)
+    pry(bo, Plot { season_id: trial.id, field_id, variety_id: variety_named(trial, "Orla") })
+  })
+}
+
+// Makes the calls for which two_worlds can't make up the arguments.
+fn pry(outsider: TestClient, plot: Plot) {
+  preview = closing.Preview {
+    plan: potatoes,
+    progress: results.Progress { hard: 1, kind: 0, uncounted: 0, growers: 1 },
+  }
+
+  _ = outsider.post_call(Server.fields.rate(plot, 1))
+  _ = outsider.post_call(Server.seasons.start(potatoes, "Cara", "Orla"))
+  _ = outsider.post_call(Server.seasons.change(plot.season_id, Edit.of(potatoes, potatoes)))
+  _ = outsider.post_call(Server.closing.close(plot.season_id, Seen.of(preview)))
+  _ = outsider.post_call(Server.closing.delete(plot.season_id, Seen.of(potatoes)))
 }
 
 // List what a lower role may use after `except`, so that a route that's added later is refused too.
@@ -54,18 +107,14 @@ fn set_up_users(name: Str) -> Customer {
   expect signed_out.post("/_calls/sign_out", "").status() == 204
   ((clerk, _), (leaver, leaver_id)) =
     (invited("clerk-{name}", :adviser), invited("left-{name}", :adviser))
-  season_id = admin.send(
-    Server.seasons.start(Plan { crop: "Oats", year: year_of(name) }, "Mascani", "Dalguise")
-  )
-  spare = varieties.Details { name: "Merlin" }
-  spare_id = admin.send(Server.varieties.add(season_id, spare))
-  admin.send(Server.varieties.remove(season_id, spare_id, Seen.of(spare)))
-  for grower in [copy user, copy leaver] {
-    id = fields.add_rated_field(Trial { adviser: admin, id: season_id }, grower, "{name} meadow", [
-      ("Mascani", 4),
-    ])
-    _ = grower.send(Server.fields.one(season_id, id))
-  }
+  open = set_up_season(name, "Oats", [copy user, copy leaver])
+  spare = Seen.of(varieties.Details { name: "Merlin" })
+  admin.send(Server.varieties.remove(open.id, add_variety(open, "Merlin"), spare))
+
+  closed = set_up_season(name, "Rye", [copy user])
+  close_trial(closed)
+  _ = user.send(Server.results.overview(closed.id))
+  _ = user.send(Server.variety_report.one(closed.id, variety_named(closed, "Orla")))
 
   Customer {
     people: [user],
@@ -82,7 +131,14 @@ fn set_up_users(name: Str) -> Customer {
   }
 }
 
-// Everyone may see a season, so its title mustn't have the name that the test takes for a leak.
-fn year_of(name: Str) -> Year {
-  if name == access_test.names[0] { 2026 } else { 2027 }
+fn set_up_season(name: Str, crop: Name, growers: [TestClient]) -> Trial {
+  // Everyone may see a season, so its title mustn't have the name that the test takes for a leak.
+  year: Year = if name == access_test.names[0] { 2026 } else { 2027 }
+  trial = start_trial(Plan { crop, year })
+  for grower in growers {
+    id = add_rated_field(trial, grower, "{name} meadow", usual_ratings)
+    _ = grower.send(Server.fields.one(trial.id, id))
+  }
+
+  trial
 }
