@@ -12,6 +12,7 @@ import ./results
 import ./seasons { Trial, potatoes, start_trial }
 import ./varieties { add_variety, variety_named }
 import ./variety_report
+import ./reset
 
 // This fails if a grower can see or change what's another's, or use what's only for advisers. It
 // finds each export by itself.
@@ -39,6 +40,7 @@ test "only advisers can tell what a member's email address is" with scenarios {
       () => admin.post_call(Server.people.invite("Ann", "ann@example.com", :grower)),
       () => admin.post_call(Server.people.invite("Ann", "amy@example.com", :grower)),
     )
+    pry(bo, Plot { season_id: "none", field_id: "none", variety_id: "none" })
   })
 }
 
@@ -87,6 +89,7 @@ fn pry(outsider: TestClient, plot: Plot) {
     progress: results.Progress { hard: 1, kind: 0, uncounted: 0, growers: 1 },
   }
 
+  _ = outsider.post_call(Server.reset.set_password("a-guess", "another-password"))
   _ = outsider.post_call(Server.fields.rate(plot, 1))
   _ = outsider.post_call(Server.seasons.start(potatoes, "Cara", "Orla"))
   _ = outsider.post_call(Server.seasons.change(plot.season_id, Edit.of(potatoes, potatoes)))
@@ -108,8 +111,10 @@ fn set_up_users(name: Str) -> Customer {
   ((clerk, _), (leaver, leaver_id)) =
     (invited("clerk-{name}", :adviser), invited("left-{name}", :adviser))
   open = set_up_season(name, "Oats", [copy user, copy leaver])
-  spare = Seen.of(varieties.Details { name: "Merlin" })
-  admin.send(Server.varieties.remove(open.id, add_variety(open, "Merlin"), spare))
+  (merlin, merlin_id) = (varieties.Details { name: "Merlin" }, add_variety(open, "Merlin"))
+  _ = admin.send(Server.varieties.change(open.id, merlin_id, Edit.of(merlin, merlin)))
+  spare = Seen.of(varieties.Details { name: "Lion" })
+  admin.send(Server.varieties.remove(open.id, add_variety(open, "Lion"), spare))
 
   closed = set_up_season(name, "Rye", [copy user])
   close_trial(closed)
