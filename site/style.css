@@ -36,6 +36,11 @@ h1, h2, h3, p { overflow-wrap: anywhere }
 .scale-key dt { font-weight: 600 }
 
 /* Layouts that several screens use. */
+dialog form > p { margin-block: 0 }
+.alert p { max-width: none }
+.flow > :is(.with-aside, .side-by-side), .season-group + .season-group { padding-top: 1rem }
+.how-it-works { padding: 1.5rem; border: 0; border-radius: var(--radius); background: var(--selected) }
+.how-it-works h3 { color: var(--primary-text); font-family: var(--font-heading) }
 .short-form { max-width: 40rem }
 .pair { display: grid; grid-template-columns: repeat(auto-fit, minmax(12rem, 1fr)); gap: 1rem }
 .cards {
@@ -56,7 +61,7 @@ h1, h2, h3, p { overflow-wrap: anywhere }
 .written { white-space: pre-line }
 .season-panel { display: grid; grid-template-columns: minmax(0, 1fr); gap: 1.5rem }
 .heading-row { display: flex; flex-wrap: wrap; gap: 0.75rem 2rem; align-items: center }
-.heading-row > :first-child { flex: 1 1 18rem }
+.heading-row > :first-child { flex: 1 1 18rem; margin: 0 }
 aside > .card.stack { --gap: 0.5rem }
 .with-aside, .side-by-side { display: grid; grid-template-columns: minmax(0, 1fr); gap: 2rem; align-items: start }
 @media (width >= 56rem) {

@@ -26,9 +26,9 @@ view ErrorPage(error: CallError) at else in Layout {
   if error.kind is :signed_out and not Server.session_ended {
     <Welcome/>
   } else {
-    <main class="flow narrow">
-      <h1>{error.message}</h1>
+    <div class="empty">
+      <h2>{error.message}</h2>
       <a href="/">"Go to the seasons"</a>
-    </main>
+    </div>
   }
 }

@@ -34,7 +34,7 @@ view Home() at "/" in Shell {
 
 view Seasons(title: Str, listed: List<ListedSeason>) {
   if not listed.is_empty() {
-    <div class="stack">
+    <div class="stack season-group">
       <h2>{title}</h2>
       <ul class="cards">
         for one in listed { <SeasonCard listed={one}/> }
@@ -66,8 +66,7 @@ view SeasonCard(listed: ListedSeason) {
 }
 
 view HowItWorks() {
-  <section>
-    <h2>"How it works"</h2>
+  <section class="how-it-works" aria-label="How it works">
     <div class="columns">
       <hgroup>
         <h3>"1. Rate side by side"</h3>
@@ -84,7 +83,7 @@ view HowItWorks() {
       <hgroup>
         <h3>"3. See what holds up"</h3>
         <p>
-          "A variety that's ahead of the standards across {enough_fields} or more hard fields is dependable. One that's only ahead in kind fields needs a good year."
+          "A variety that beats the standards on average across {enough_fields} or more hard fields is dependable. One that's only ahead in kind fields needs a good year."
         </p>
       </hgroup>
     </div>

@@ -29,6 +29,11 @@ view MyFields(season_id: Text) at "/seasons/{season_id}/my-fields" in SeasonLayo
       <FieldCard season_id={season_id} row={FieldRow(@season, field)}/>
     }
   </ul>
+  if not @season.may_see_results {
+    <p class="muted">
+      "You'll see the results from everyone's fields once an adviser closes the season."
+    </p>
+  }
   if @is_adding {
     <NewFieldDialog season_id={season_id} on.close={@is_adding = false}/>
   }

@@ -35,8 +35,8 @@ view NewSeason() at "/new-season" in Shell {
       <Input label="Second standard" name="second_standard" required/>
     </div>
     <footer>
-      <button class="primary">"Start the season"</button>
       <button type="button" on.click={router.push("/")}>"Cancel"</button>
+      <button class="primary">"Start the season"</button>
     </footer>
   </form>
 }

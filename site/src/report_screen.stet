@@ -96,7 +96,7 @@ fn rows_of(findings: [Finding], hard_below: HardLine) -> List<Row> {
 view Findings(season_id: Text, rows: List<Row>) {
   live columns = [
     column("name", "Field", cell_class: "wrap"),
-    column("condition", "Judged"),
+    column("condition", "Judged", cell_class: "card-top"),
     column("standards", "Standards"),
     column("rating", "Rating"),
     column("lead", "Lead"),

@@ -10,7 +10,7 @@ pub table verdict_title(verdict: Verdict) -> Str {
 
 pub fn verdict_reason(verdict: Verdict) -> Text {
   match verdict {
-    :dependable => "Ahead of the standards across {enough_fields} or more hard fields."
+    :dependable => "Ahead of the standards on average, across {enough_fields} or more hard fields."
     :needs_good_year => "Ahead of the standards in kind fields, but not in hard ones."
     :no_better => "Ahead of the standards in neither kind of field."
     :too_early => "It takes {enough_fields} hard fields, and {enough_fields} kind ones too unless it's ahead in the hard ones."
