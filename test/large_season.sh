@@ -1,0 +1,3 @@
+#!/bin/sh
+# Fills a large season through the built server, and checks its results against a plain model.
+exec python3 "$(dirname "$0")/support/large_season.py" "$PROGRAM"
