@@ -22,6 +22,10 @@ test "an adviser sees how every field was judged, and how they're spread" with t
     expect tab.texts(css("li.hard b")) == ["1", "1", "1", "1"]
       and tab.texts(css("li.kind b")) == ["1", "1", "2"]
     expect tab.texts(css(`[data-average="8.0"] b`)) == ["2"]
+    for (average, height) in [("8.0", 75), ("4.5", 37)] {
+      style = tab.attribute(css("[data-average='{average}'] .fill"), "style")
+      expect style?.contains("height: {height}%") == true
+    }
   })
 }
 

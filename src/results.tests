@@ -106,9 +106,9 @@ test "an adviser watches a variety become dependable as its third hard field is 
   })
 }
 
-test "moving the line judges the fields again" with test_tabs {
+test "moving the line judges the fields again, on every screen" with test_tabs {
   play(() => {
-    trial = rated_county().trial
+    County { trial, ann, .. } = rated_county()
     _ = trial.adviser.send(Server.seasons.change(trial.id, Edit.of(potatoes, Plan {
       ..potatoes,
       hard_below: 4,
@@ -117,6 +117,13 @@ test "moving the line judges the fields again" with test_tabs {
     tab = trial.adviser.open_tab(trial.address("results"))
     expect tab.texts(css(".stats dd")) == ["2", "5", "1", "2"]
     expect with_verdict(tab, :too_early).size == 4
+    tab.click("Sarpo")
+    expect tab.count(css(".dot.hard")) == 1 and tab.count(css("td .badge.hard")) == 1
+
+    anns = ann.open_tab(trial.address("my-fields"))
+    expect anns.texts(css(".card .badge")) == ["Hard field", "Kind field", "Kind field"]
+    anns.click("Bank")
+    expect anns.is_visible("The standards average 4.0, which isn't below 4.")
   })
 }
 

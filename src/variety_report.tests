@@ -38,6 +38,7 @@ test "each field is drawn where its ratings put it, and those on one spot are co
     expect tab.attribute(css(".zone.kind rect"), "x") == "237"
     ends = ["x1", "y1", "x2", "y2"].map(name => tab.attribute(css(".trend"), name) else "")
     expect ends == ["189", "183", "331", "143"]
+    expect tab.count(css(`.level[x1="50"][y1="396"][x2="446"][y2="0"]`)) == 1
   })
 }
 
