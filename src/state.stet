@@ -80,7 +80,7 @@ pub const store_options: saved_state.Options = saved_state.Options {
     token_transport: :cookie,
     names: :confirmed_emails,
     // So that an admin who leaves can be removed by another. Any admin can then demote or disable
-    // the rest, so say that in your README.
+    // the rest.
     top_role: Role.admin.rank(),
   },
 }
@@ -140,6 +140,7 @@ pub State is saved_state.Stored {
   fn invariants(before: State, after: State, edit checks: saved_state.Checks) {
     State { seasons, varieties, fields, ratings, .. } = after
 
+    // An edit can't swap a season's standards, so only a new season needs testing.
     standards_listed = seasons.all_changes(before.seasons, (id, was, now) => {
       season = now else return true
       was is not none
