@@ -57,18 +57,27 @@ pub type State {
 
 pub State is store.Tables
 
+// The rules and the mutations both call the next three, so each has a claim that would notice a
+// mistake in it.
 pub fn State.is_closed(self, season_id: Str) -> Bool {
-  // The rules and the code both call this, so only this claim would notice a mistake in it.
   claim result == (@seasons.get(season_id) is some(season) and season.closed_at is not none)
 
   @seasons.get(season_id)?.closed_at is not none
 }
 
 pub fn State.is_standard(self, season_id: Str, variety_id: Str) -> Bool {
+  claim result
+    == (@seasons.get(season_id)?.standards is some(ids)
+      and (ids.first == variety_id or ids.second == variety_id))
+
   @seasons.get(season_id) is some(season) and season.standards.has(variety_id)
 }
 
 pub fn State.is_rated(self, season_id: Str, variety_id: Str) -> Bool {
+  claim every field_id: Text {
+    if @ratings.has((season_id, field_id, variety_id)) { result }
+  }
+
   @ratings.count_by(it => it.variety, (season_id, variety_id)) > 0
 }
 
