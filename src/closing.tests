@@ -81,20 +81,20 @@ test "a rating that arrives after the closing is taken back, with the reason" wi
 
 test "if a field is completed as the season closes, just one of those happens" {
   play(() => {
-    simulate(only: [], () => {
-      (trial, ann) = (start_trial(), joined("ann"))
-      field_id = add_rated_field(trial, ann, "Top", [("Cara", 2)])
-      plot = fields.Plot {
-        season_id: trial.id,
-        field_id,
-        variety_id: varieties.variety_named(trial, "Desiree"),
-      }
+    (trial, ann) = (start_trial(), joined("ann"))
+    field_id = add_rated_field(trial, ann, "Top", [("Cara", 2)])
+    plot = fields.Plot {
+      season_id: trial.id,
+      field_id,
+      variety_id: varieties.variety_named(trial, "Desiree"),
+    }
 
-      seen = Seen.of(trial.adviser.send(Server.closing.preview(trial.id)))
-      racers = [
-        (ann, Server.fields.rate(plot, 3)),
-        (trial.adviser, Server.closing.close(trial.id, seen)),
-      ]
+    seen = Seen.of(trial.adviser.send(Server.closing.preview(trial.id)))
+    racers = [
+      (ann, Server.fields.rate(plot, 3)),
+      (trial.adviser, Server.closing.close(trial.id, seen)),
+    ]
+    simulate(only: [], () => {
       saved = tasks.map_index(2, i => racers[i].0.post_call(racers[i].1).status() < 300)
       expect saved[0] != saved[1]
       expect saved[0] == (trial.adviser.send(Server.closing.preview(trial.id)).progress.hard == 1)

@@ -191,15 +191,15 @@ test "a rated variety stays on the list until its last field is deleted" {
 
 test "if a variety is rated and removed at once, just one of those happens" {
   play(() => {
-    simulate(only: [], () => {
-      (trial, ann) = (start_trial(), joined("ann"))
-      plot = Plot {
-        season_id: trial.id,
-        field_id: add_field(trial, ann, "Top"),
-        variety_id: add_variety(trial, "Orla"),
-      }
+    (trial, ann) = (start_trial(), joined("ann"))
+    plot = Plot {
+      season_id: trial.id,
+      field_id: add_field(trial, ann, "Top"),
+      variety_id: add_variety(trial, "Orla"),
+    }
 
-      racers = [(ann, Server.fields.rate(plot, 6)), (trial.adviser, remove_orla(trial))]
+    racers = [(ann, Server.fields.rate(plot, 6)), (trial.adviser, remove_orla(trial))]
+    simulate(only: [], () => {
       replies = tasks.map_index(2, i => racers[i].0.post_call(racers[i].1))
       expect replies.count(reply => reply.status() < 300) == 1
     })

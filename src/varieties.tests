@@ -66,9 +66,9 @@ test "a grower reads the list, and can't change it" with test_tabs {
 
 test "a variety that's added three times at once is listed once" {
   play(() => {
+    trial = start_trial()
+    adding = Server.varieties.add(trial.id, Details { name: "Orla" })
     simulate(only: [], () => {
-      trial = start_trial()
-      adding = Server.varieties.add(trial.id, Details { name: "Orla" })
       replies = tasks.map_index(3, _ => trial.adviser.post_call(adding))
       expect replies.count(reply => reply.status() == 200) == 1
       expect trial.adviser.send(Server.varieties.list(trial.id)).size == 3
