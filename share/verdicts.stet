@@ -26,6 +26,8 @@ pub fn assess(cards: [Scorecard], question: Question) -> Assessment {
   spec kind_lead = cards.sum(card => lead_in(card, question, :kind))
 
   claim result.hard.fields == hard_fields and result.kind.fields == kind_fields
+  claim adds_up(result.hard, cards, question, :hard)
+    and adds_up(result.kind, cards, question, :kind)
   claim (result.verdict == :dependable) == (hard_fields >= 3 and hard_lead > 0)
   claim (result.verdict == :needs_good_year)
     == (hard_fields >= 3 and hard_lead <= 0 and kind_fields >= 3 and kind_lead > 0)
@@ -47,6 +49,14 @@ pub fn assess(cards: [Scorecard], question: Question) -> Assessment {
 }
 
 pub fn compare(card: Scorecard, question: Question) -> Comparison? {
+  claim (result is not none)
+    == (was_tried(card, question, :hard) or was_tried(card, question, :kind))
+  claim if result is some(found) {
+    card.get(question.variety_id) == found.rating
+      and card.get(question.standards.first) == found.yardstick.first
+      and card.get(question.standards.second) == found.yardstick.second
+  }
+
   Comparison {
     rating: try card.get(question.variety_id),
     yardstick: try scoring.yardstick_of(card, question.standards),
@@ -54,7 +64,7 @@ pub fn compare(card: Scorecard, question: Question) -> Comparison? {
 }
 
 fn tally(cards: [Scorecard], question: Question, condition: Condition) -> Tally {
-  claim result.fields == cards.count(card => was_tried(card, question, condition))
+  claim adds_up(result, cards, question, condition)
   claim 2 * result.points - result.standard_points
     == cards.sum(card => lead_in(card, question, condition))
 
@@ -105,6 +115,21 @@ spec fn was_tried(card: Scorecard, question: Question, condition: Condition) -> 
     and card.get(question.standards.first) is some(first)
     and card.get(question.standards.second) is some(second)
     and (first + second < 2 * question.hard_below) == (condition == :hard)
+}
+
+// The tally has the variety's ratings and both standards', from just the fields of that kind in
+// which all three were rated.
+spec fn adds_up(
+  total: Tally,
+  cards: [Scorecard],
+  question: Question,
+  condition: Condition,
+) -> Bool {
+  Standards { first, second } = question.standards
+  tried = cards.filter(card => was_tried(card, question, condition))
+  total.fields == tried.size
+    and total.points == tried.sum(card => points(card, question.variety_id))
+    and total.standard_points == tried.sum(card => points(card, first) + points(card, second))
 }
 
 // Twice the variety's lead over the average of the standards.

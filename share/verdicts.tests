@@ -46,3 +46,17 @@ test "the standards are averaged over just the fields where the variety was rate
   expect found.hard.averages() == Averages { variety: 4.5, standards: 3.5, lead: 1.0 }
   expect found.kind.averages() is none
 }
+
+test "the averages stay on the scale, and a lead's sign never contradicts the verdict" (
+  fields: List<(Rating, Rating, Rating)>,
+) {
+  found = assessed(fields.map(((first, second, own)) => (Int(first), Int(second), Int(own))))
+  for shown in [found.hard, found.kind].filter_map(total => total.averages()) {
+    expect 1.0 <= shown.variety <= 9.0 and 1.0 <= shown.standards <= 9.0
+    expect (shown.lead - (shown.variety - shown.standards)).abs() < 1e-9
+  }
+
+  hard = found.hard.averages() else return
+  expect hard.standards < 5.0
+  expect (found.verdict == :dependable) == (found.hard.fields >= 3 and hard.lead > 0.0)
+}
