@@ -4,6 +4,7 @@ import calls
 import server/backend { User }
 import server/private_rows { Private }
 import ../share/scoring { Rating, Scorecard }
+import ./on_record
 import ./roles
 import ./state { Field, RatingKey, Season, State, Variety }
 
@@ -50,6 +51,7 @@ pub fn unwrap<T>(user: User, stored: Private<T>) -> read T? {
   from stored
 
   claim (result is not none) == (stored.owner == user.id or roles.is_adviser(user.role))
+  claim if result is some(row) { identical(on_record.inside(some(stored)), some(row)) }
 
   reading_for = if roles.is_adviser(user.role) { stored.owner } else { user.id }
   stored.read(private_rows.read_as(reading_for))
@@ -107,8 +109,18 @@ pub fn set_aside_for(db: State, user: User, season_id: Str, field_id: Str) -> Te
 
 // This is empty for a field that the user may not see.
 pub fn scorecard(db: State, user: User, season_id: Str, field_id: Str) -> Scorecard {
+  claim every variety_id: Text {
+    result.get(variety_id) == on_record.rating_shown_to(db, user, (season_id, field_id, variety_id))
+  }
+
   var card: Scorecard = Map()
   for row in db.ratings.all().under((season_id, field_id)) {
+    invariant every variety_id: Text {
+      key = (season_id, field_id, variety_id)
+      card.get(variety_id)
+        == if _rest.rows_left().has(key) { none } else { on_record.rating_shown_to(db, user, key) }
+    }
+
     stored = row.value()
     if unwrap(user, stored) is some(rating) { card[row.key().2] = rating }
   }
@@ -124,6 +136,10 @@ pub fn may_see_results(db: State, user: User, season_id: Str) -> Bool {
 }
 
 pub fn rating_for_results(db: State, user: User, key: RatingKey) -> Rating? {
+  claim if on_record.has_results_for(db, user, key.0) {
+    result == on_record.counted_rating(db, key)
+  }
+
   claim if result is not none { roles.is_adviser(user.role) or db.is_closed(key.0) }
   claim if db.set_aside.has((key.0, key.1)) { result is none }
 
