@@ -154,16 +154,37 @@ pub fn rating_for_results(db: State, user: User, key: RatingKey) -> Rating? {
 pub type Entry { pub field_id: Text, pub grower_id: Text, pub card: Scorecard }
 
 pub fn entries(db: State, user: User, season_id: Str) -> List<Entry> {
+  claim succeeds == on_record.has_results_for(db, user, season_id)
+  claim if succeeds { on_record.are_entries(db, season_id, result) }
+
   if not may_see_results(db, user, season_id) {
     fail calls.forbidden("The results will be here once an adviser has closed the season.")
   }
 
-  db.fields.all().under(season_id).map(row => {
-    var entry = Entry { field_id: row.key().1, grower_id: row.value().owner, card: Map() }
-    for key in db.ratings.keys_in(:under((season_id, entry.field_id))) {
-      if rating_for_results(db, user, key) is some(rating) { entry.card[key.2] = rating }
+  db.fields.all().under(season_id).to_list().map(((key, stored)) => Entry {
+    field_id: key.1,
+    grower_id: stored.owner,
+    card: card_for_results(db, user, season_id, key.1),
+  })
+}
+
+fn card_for_results(db: State, user: User, season_id: Str, field_id: Str) -> Scorecard {
+  proved require on_record.has_results_for(db, user, season_id)
+  claim every id: Text {
+    result.get(id) == on_record.counted_rating(db, (season_id, field_id, id))
+  }
+
+  var card: Scorecard = Map()
+  for row in db.ratings.all().under((season_id, field_id)) {
+    invariant every id: Text {
+      plot = (season_id, field_id, id)
+      card.get(id)
+        == if _rest.rows_left().has(plot) { none } else { on_record.counted_rating(db, plot) }
     }
 
-    entry
-  })
+    key = row.key()
+    if rating_for_results(db, user, key) is some(rating) { card[key.2] = rating }
+  }
+
+  card
 }

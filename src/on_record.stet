@@ -3,6 +3,7 @@
 import server/backend { User }
 import server/private_rows { Private }
 import ../share/scoring { Rating }
+import ./access { Entry }
 import ./roles { Role }
 import ./state { RatingKey, State }
 
@@ -27,4 +28,19 @@ pub spec fn counted_rating(db: State, key: RatingKey) -> Rating? {
 
 pub spec fn has_results_for(db: State, user: User, season_id: Str) -> Bool {
   is_adviser(user) or db.seasons.row(season_id)?.closed_at is not none
+}
+
+// Each of the season's fields is there exactly once, with its own grower and its own ratings.
+pub spec fn are_entries(db: State, season_id: Str, entries: [Entry]) -> Bool {
+  entries.all_distinct(entry => entry.field_id)
+    and (every entry in entries { is_entry(db, season_id, entry) })
+    and every id: Text {
+      db.fields.row((season_id, id)) is none or any entry in entries { entry.field_id == id }
+    }
+}
+
+spec fn is_entry(db: State, season_id: Str, entry: Entry) -> Bool {
+  db.fields.row((season_id, entry.field_id))?.owner == entry.grower_id and every id: Text {
+    entry.card.get(id) == counted_rating(db, (season_id, entry.field_id, id))
+  }
 }
