@@ -2,8 +2,11 @@
 // and shares no code with the functions that it checks.
 import server/backend { User }
 import server/private_rows { Private }
-import ../share/scoring { Rating }
+import ../share/scoring { Condition, Rating }
+import ../share/trial { Name, Standards }
+import ../share/verdicts { Assessment, Question }
 import ./access { Entry }
+import ./results { Progress }
 import ./roles { Role }
 import ./state { RatingKey, State }
 
@@ -43,4 +46,86 @@ spec fn is_entry(db: State, season_id: Str, entry: Entry) -> Bool {
   db.fields.row((season_id, entry.field_id))?.owner == entry.grower_id and every id: Text {
     entry.card.get(id) == counted_rating(db, (season_id, entry.field_id, id))
   }
+}
+
+// This is none for a field that doesn't count.
+spec fn condition_of(db: State, season_id: Str, field_id: Str) -> Condition? {
+  season = try db.seasons.row(season_id)
+  first = try counted_rating(db, (season_id, field_id, season.standards.first))
+  second = try counted_rating(db, (season_id, field_id, season.standards.second))
+  if first + second < 2 * season.plan.hard_below { :hard } else { :kind }
+}
+
+pub spec fn is_progress(db: State, season_id: Str, entries: [Entry], found: Progress) -> Bool {
+  found.hard == entries.count(entry => condition_of(db, season_id, entry.field_id) == :hard)
+    and found.kind == entries.count(entry => condition_of(db, season_id, entry.field_id) == :kind)
+    and found.uncounted == entries.size - found.hard - found.kind
+}
+
+// ## Verdicts
+
+// This is none for a standard, and for a variety that isn't on the season's list.
+pub spec fn name_on_trial(db: State, season_id: Str, variety_id: Str) -> Name? {
+  Standards { first, second } = (try db.seasons.row(season_id)).standards
+  if variety_id == first or variety_id == second { return none }
+  db.varieties.row((season_id, variety_id))?.name
+}
+
+// The variety was judged on those entries, by this season's own standards and line.
+pub spec fn is_judged(
+  db: State,
+  season_id: Str,
+  entries: [Entry],
+  variety_id: Str,
+  found: Assessment,
+) -> Bool {
+  season = db.seasons.row(season_id) else return false
+  question = Question {
+    variety_id,
+    standards: season.standards,
+    hard_below: season.plan.hard_below,
+  }
+
+  found == verdicts.assess(entries.map(entry => entry.card), question)
+}
+
+pub spec fn has_three_hard_fields(db: State, season_id: Str, variety_id: Str) -> Bool {
+  any a: Text {
+    any b: Text {
+      any c: Text {
+        a != b
+          and b != c
+          and a != c
+          and has_hard_result(db, (season_id, a, variety_id))
+          and has_hard_result(db, (season_id, b, variety_id))
+          and has_hard_result(db, (season_id, c, variety_id))
+      }
+    }
+  }
+}
+
+spec fn has_hard_result(db: State, key: RatingKey) -> Bool {
+  (season_id, field_id, _) = key
+  db.fields.row((season_id, field_id)) is not none
+    and rating(db, key) is not none
+    and condition_of(db, season_id, field_id) == :hard
+}
+
+pub proof fn dependable_has_three_hard_fields(
+  db: State,
+  season_id: Str,
+  entries: [Entry],
+  variety_id: Str,
+  found: Assessment,
+) {
+  require are_entries(db, season_id, entries), is_judged(db, season_id, entries, variety_id, found)
+  claim if found.verdict == :dependable { has_three_hard_fields(db, season_id, variety_id) }
+
+  if found.verdict != :dependable { return }
+  hard = entries.filter(entry => has_hard_result(db, (season_id, entry.field_id, variety_id)))
+  prove hard.size == found.hard.fields
+  prove hard.all_distinct(entry => entry.field_id)
+  prove has_hard_result(db, (season_id, hard[0].field_id, variety_id))
+  prove has_hard_result(db, (season_id, hard[1].field_id, variety_id))
+  prove has_hard_result(db, (season_id, hard[2].field_id, variety_id))
 }

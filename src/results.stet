@@ -1,8 +1,9 @@
 // What a season's fields add up to. share/verdicts.stet has the rules.
 import server/backend { User }
-import ../share/scoring
+import ../share/scoring { Condition }
 import ../share/verdicts { Assessment, Question }
 import ./access { Entry }
+import ./on_record
 import ./state { Season, State }
 import ./varieties
 
@@ -11,6 +12,41 @@ pub data Overview { progress: Progress, varieties: List<VarietyResult> }
 
 // The varieties that did best in hard fields come first.
 export query overview(user: User, db: State, season_id: Text) -> Overview {
+  claim succeeds == (db.seasons.has(season_id) and on_record.has_results_for(db, user, season_id))
+
+  // Each variety on trial is there exactly once, under its own name.
+  claim if succeeds { result.varieties.all_distinct(variety => variety.id) }
+  claim if succeeds {
+    every variety in result.varieties {
+      on_record.name_on_trial(db, season_id, variety.id) == variety.name
+    }
+  }
+
+  claim every id: Text {
+    if succeeds and on_record.name_on_trial(db, season_id, id) is not none {
+      any variety in result.varieties { variety.id == id }
+    }
+  }
+
+  claim if succeeds {
+    on_record.is_progress(db, season_id, access.entries(db, user, season_id), result.progress)
+  }
+
+  claim if succeeds {
+    gathered = access.entries(db, user, season_id)
+    every variety in result.varieties {
+      on_record.is_judged(db, season_id, gathered, variety.id, variety.assessment)
+    }
+  }
+
+  // Nobody is told to depend on a variety that hasn't been through three hard fields.
+  claim if succeeds {
+    every variety in result.varieties {
+      variety.assessment.verdict != :dependable
+        or on_record.has_three_hard_fields(db, season_id, variety.id)
+    }
+  }
+
   season = access.season(db, user, season_id)
   entries = access.entries(db, user, season_id)
   cards = entries.map(entry => entry.card)
@@ -22,6 +58,15 @@ export query overview(user: User, db: State, season_id: Text) -> Overview {
   })
 
   ranked.sort_with((a, b) => hard_lead(a) > hard_lead(b))
+  prove every variety in ranked {
+    variety.assessment.verdict != :dependable
+      or on_record.has_three_hard_fields(db, season_id, variety.id)
+  } by {
+    on_record.dependable_has_three_hard_fields(
+      db, season_id, entries, variety.id, variety.assessment,
+    )
+  }
+
   Overview { progress: Progress(season, entries), varieties: ranked }
 }
 
@@ -36,6 +81,10 @@ pub fn question_about(season: Season, variety_id: Str) -> Question {
 pub data Progress { hard: Int, kind: Int, uncounted: Int, growers: Int }
 
 pub fn Progress.new(season: Season, entries: [Entry]) -> Progress {
+  claim result.hard == entries.count(entry => is_judged_as(entry, season, :hard))
+  claim result.kind == entries.count(entry => is_judged_as(entry, season, :kind))
+  claim result.hard + result.kind + result.uncounted == entries.size
+
   conditions = entries.filter_map(entry => {
     scoring.yardstick_of(entry.card, season.standards)?.condition(season.plan.hard_below)
   })
@@ -49,3 +98,9 @@ pub fn Progress.new(season: Season, entries: [Entry]) -> Progress {
 }
 
 fn count_growers(entries: [Entry]) -> Int { Set.of(entries.map(entry => entry.grower_id)).size }
+
+spec fn is_judged_as(entry: Entry, season: Season, condition: Condition) -> Bool {
+  entry.card.get(season.standards.first) is some(first)
+    and entry.card.get(season.standards.second) is some(second)
+    and (first + second < 2 * season.plan.hard_below) == (condition == :hard)
+}

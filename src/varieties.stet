@@ -92,9 +92,20 @@ fn save(edit db: State, season_id: Str, id: Str, details: Details) {
 
 // The standards come first, and then the rest by name.
 pub fn in_season(db: State, season_id: Str) -> List<ListedVariety> {
-  listed = db.varieties.all().under(season_id).map(row => {
-    (_, id) = row.key()
-    ListedVariety { id, details: Details(row.value()), is_standard: db.is_standard(season_id, id) }
+  claim result.all_distinct(variety => variety.id)
+  claim every variety in result {
+    db.varieties.row((season_id, variety.id))?.name == variety.details.name
+      and variety.is_standard == db.is_standard(season_id, variety.id)
+  }
+
+  claim every id: Text {
+    if db.varieties.has((season_id, id)) {
+      any variety in result { variety.id == id }
+    }
+  }
+
+  listed = db.varieties.all().under(season_id).to_list().map((((_, id), saved)) => {
+    ListedVariety { id, details: Details(saved), is_standard: db.is_standard(season_id, id) }
   })
 
   listed.sorted_by(variety => (not variety.is_standard, unicode.name_key(variety.details.name)))
