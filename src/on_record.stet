@@ -71,7 +71,13 @@ pub spec fn name_on_trial(db: State, season_id: Str, variety_id: Str) -> Name? {
   db.varieties.row((season_id, variety_id))?.name
 }
 
-// The variety was judged on those entries, by this season's own standards and line.
+// A variety is judged by its own season's standards and line.
+pub spec fn question(db: State, season_id: Str, variety_id: Str) -> Question? {
+  season = try db.seasons.row(season_id)
+  Question { variety_id, standards: season.standards, hard_below: season.plan.hard_below }
+}
+
+// `assess` has claims of its own, which say what every part of its answer is.
 pub spec fn is_judged(
   db: State,
   season_id: Str,
@@ -79,14 +85,8 @@ pub spec fn is_judged(
   variety_id: Str,
   found: Assessment,
 ) -> Bool {
-  season = db.seasons.row(season_id) else return false
-  question = Question {
-    variety_id,
-    standards: season.standards,
-    hard_below: season.plan.hard_below,
-  }
-
-  found == verdicts.assess(entries.map(entry => entry.card), question)
+  question(db, season_id, variety_id) is some(asked)
+    and found == verdicts.assess(entries.map(entry => entry.card), asked)
 }
 
 pub spec fn has_three_hard_fields(db: State, season_id: Str, variety_id: Str) -> Bool {

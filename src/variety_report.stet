@@ -4,6 +4,7 @@ import server/backend { User }
 import ../share/verdicts { Assessment, Comparison }
 import ./access { Entry }
 import ./account
+import ./on_record
 import ./results
 import ./state { State }
 
@@ -21,6 +22,35 @@ pub data Report {
 }
 
 export query one(user: User, db: State, season_id: Text, variety_id: Text) -> Report {
+  claim succeeds
+    == (on_record.has_results_for(db, user, season_id)
+      and on_record.name_on_trial(db, season_id, variety_id) is not none)
+  claim if succeeds {
+    on_record.name_on_trial(db, season_id, variety_id) == result.name
+  }
+
+  claim if succeeds {
+    gathered = access.entries(db, user, season_id)
+    on_record.is_judged(db, season_id, gathered, variety_id, result.assessment)
+  }
+
+  claim if succeeds and result.assessment.verdict == :dependable {
+    on_record.has_three_hard_fields(db, season_id, variety_id)
+  }
+
+  // There's one finding for each field behind the verdict, and no other.
+  claim if succeeds and on_record.question(db, season_id, variety_id) is some(asked) {
+    is_permutation(
+      result.findings.map(finding => finding.comparison),
+      access.entries(db, user, season_id).filter_map(entry => verdicts.compare(entry.card, asked)),
+    )
+  }
+
+  // A grower is never told what a neighbor's field is called, or whose it is.
+  claim if succeeds {
+    every finding in result.findings { is_fit_to_show(db, user, season_id, finding.source) }
+  }
+
   season = access.season(db, user, season_id)
   entries = access.entries(db, user, season_id)
   variety = access.variety(db, user, season_id, variety_id)
@@ -44,20 +74,32 @@ export query one(user: User, db: State, season_id: Text, variety_id: Text) -> Re
     (yardstick.total(), rating, yardstick.first, finding.source is none)
   })
 
+  assessment = verdicts.assess(entries.map(entry => entry.card), question)
+  proof on_record.dependable_has_three_hard_fields(db, season_id, entries, variety_id, assessment)
   Report {
     name: variety.name,
     note: variety.note,
-    assessment: verdicts.assess(entries.map(entry => entry.card), question),
+    assessment,
     hard_field_growers: hard_field_growers.size,
     findings,
   }
 }
 
 fn source_of(db: State, user: User, season_id: Str, entry: Entry) -> Source? {
+  claim is_fit_to_show(db, user, season_id, result)
+
   found = try access.find_field(db, user, season_id, entry.field_id)
   Source {
     field_id: entry.field_id,
     name: found.details.name,
     grower: account.name_of(db, found.grower_id),
   }
+}
+
+spec fn is_fit_to_show(db: State, user: User, season_id: Str, source: Source?) -> Bool {
+  named = source else return true
+  stored = db.fields.row((season_id, named.field_id)) else return false
+  (stored.owner == user.id or on_record.is_adviser(user))
+    and on_record.inside(some(stored))?.name == named.name
+    and (db.names.row(stored.owner) == named.grower or named.grower == "")
 }
