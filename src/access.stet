@@ -35,6 +35,8 @@ pub fn may_run(db: State, user: User, season_id: Str) -> Bool {
 }
 
 pub fn season_to_run(db: State, user: User, id: Str) -> Season {
+  claim succeeds == (on_record.is_adviser(user) and on_record.is_open(db, id))
+
   check_adviser(user)
   open_season(db, user, id)
 }

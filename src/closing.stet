@@ -3,6 +3,7 @@ import calls { Seen }
 import server/backend { Tx, User }
 import ../share/trial { Plan }
 import ./access
+import ./on_record
 import ./results { Progress }
 import ./state { State }
 import ./varieties
@@ -11,6 +12,10 @@ import ./varieties
 pub data Preview { plan: Plan, progress: Progress }
 
 export query preview(user: User, db: State, season_id: Text) -> Preview {
+  claim if succeeds {
+    on_record.is_progress(db, season_id, access.entries(db, user, season_id), result.progress)
+  }
+
   access.check_adviser(user)
   season = access.season(db, user, season_id)
   Preview { plan: season.plan, progress: Progress(season, access.entries(db, user, season_id)) }
@@ -23,6 +28,14 @@ export mutation close(
   season_id: Text,
   seen: Seen<Preview>,
 ) {
+  // It closes just that season, with the line where the adviser saw it.
+  claim if succeeds {
+    db.seasons.row(season_id) is some(closed)
+      and closed.closed_at is not none
+      and closed.plan == seen.value.plan
+      and db.seasons.differs_only_at(old db.seasons, season_id)
+  }
+
   var season = access.season_to_run(db, user, season_id)
   seen.check_unchanged(preview(user, db, season_id))
   season.closed_at = tx.now

@@ -7,6 +7,7 @@ import ../share/scoring { Rating, Scorecard }
 import ../share/trial { Name, Note, Soil }
 import ./access
 import ./account
+import ./on_record
 import ./state { Field, RatingKey, State }
 
 // Anyone can join, so this keeps one account from swamping a season.
@@ -81,6 +82,19 @@ export mutation change(
 }
 
 export mutation remove(user: User, edit db: State, season_id: Text, seen: Seen<ShownField>) {
+  // The field and its ratings go, and the grower's other fields keep theirs.
+  spec removed = (season_id, seen.value.id)
+  claim if succeeds {
+    not db.fields.has(removed) and db.fields.differs_only_at(old db.fields, removed)
+  }
+
+  claim every key: RatingKey {
+    if succeeds {
+      on_record.rating(db, key)
+        == if (key.0, key.1) == removed { none } else { on_record.rating(old db, key) }
+    }
+  }
+
   id = seen.value.id
   _ = access.field_to_edit(db, user, season_id, id)
   seen.check_unchanged(shown(db, user, season_id, id))
@@ -95,6 +109,17 @@ pub data Plot { season_id: Text, field_id: Text, variety_id: Text }
 
 // A rating of none takes back the one that was given.
 export mutation rate(user: User, edit db: State, plot: Plot, rating: Rating?) {
+  spec rated = (plot.season_id, plot.field_id, plot.variety_id)
+  claim succeeds
+    == (on_record.is_open(old db, plot.season_id)
+      and (old db).fields.row((plot.season_id, plot.field_id))?.owner == user.id
+      and (old db).varieties.has((plot.season_id, plot.variety_id)))
+  claim if succeeds {
+    on_record.rating(db, rated) == rating and db.ratings.differs_only_at(old db.ratings, rated)
+  }
+
+  claim identical(db, State { ..old db, ratings: db.ratings })
+
   Plot { season_id, field_id, variety_id } = plot
   _ = access.field_to_edit(db, user, season_id, field_id)
   _ = access.variety(db, user, season_id, variety_id)

@@ -29,6 +29,10 @@ pub spec fn counted_rating(db: State, key: RatingKey) -> Rating? {
   if db.set_aside.row((key.0, key.1)) is none { rating(db, key) } else { none }
 }
 
+pub spec fn is_open(db: State, season_id: Str) -> Bool {
+  db.seasons.row(season_id) is some(season) and season.closed_at is none
+}
+
 pub spec fn has_results_for(db: State, user: User, season_id: Str) -> Bool {
   is_adviser(user) or db.seasons.row(season_id)?.closed_at is not none
 }

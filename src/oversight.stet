@@ -5,6 +5,7 @@ import server/private_rows { Private }
 import ../share/trial { Reason }
 import ./access
 import ./fields { ShownField }
+import ./on_record
 import ./state { State }
 
 export query all_fields(user: User, db: State, season_id: Text) -> List<ShownField> {
@@ -20,11 +21,22 @@ export mutation set_aside(
   seen: Seen<ShownField>,
   reason: Reason,
 ) {
+  spec chosen = (season_id, seen.value.id)
+  claim if succeeds {
+    on_record.inside(db.set_aside.row(chosen)) == reason
+      and db.set_aside.differs_only_at(old db.set_aside, chosen)
+  }
+
   grower_id = field_to_decide(db, user, season_id, seen).grower_id
   db.set_aside.put((season_id, seen.value.id), Private(grower_id, reason))
 }
 
 export mutation bring_back(user: User, edit db: State, season_id: Text, seen: Seen<ShownField>) {
+  spec chosen = (season_id, seen.value.id)
+  claim if succeeds {
+    not db.set_aside.has(chosen) and db.set_aside.differs_only_at(old db.set_aside, chosen)
+  }
+
   _ = field_to_decide(db, user, season_id, seen)
   db.set_aside.remove((season_id, seen.value.id))
 }
