@@ -147,7 +147,7 @@ pub State is saved_state.Stored {
 
   // These are about how rows agree. A release also tests them on the rows that it starts with.
   fn invariants(before: State, after: State, edit checks: saved_state.Checks) {
-    State { seasons, varieties, fields, ratings, .. } = after
+    State { seasons, varieties, fields, ratings, set_aside, .. } = after
 
     // An edit can't swap a season's standards, so only a new season needs testing.
     standards_listed = seasons.all_changes(before.seasons, (id, was, now) => {
@@ -184,6 +184,18 @@ pub State is saved_state.Stored {
       )
     kept_in_own_field = checks.keeps_rule("a rating is in its grower's field", in_own_field)
     proved require kept_in_own_field
+
+    // Otherwise the field would drop out of the results, and its grower couldn't read why.
+    told_to_grower = set_aside.all_changes(before.set_aside, (key, _, now) => {
+      now is none or fields.get(key)?.owner == now?.owner
+    })
+      and fields.all_changes(
+        before.fields,
+        (key, _, now) => now is not none or not set_aside.has(key),
+      )
+    kept_told_to_grower =
+      checks.keeps_rule("a reason for setting aside is for the field's grower", told_to_grower)
+    proved require kept_told_to_grower
 
     of_listed = ratings.all_changes(before.ratings, ((season_id, _, variety_id), _, now) => {
       now is none or varieties.has((season_id, variety_id))

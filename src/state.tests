@@ -58,6 +58,11 @@ test "a season's standards are never swapped" {
 test "a season's standards are on its list" {
   expect not is_allowed("ada", db => db.varieties.remove(("open", each("a", "b"))))
   expect not is_allowed("ada", db => db.seasons.put("new", oats))
+  listed: List<Text> = each(["a"], ["b"], ["a", "b"])
+  expect is_allowed("ada", db => {
+    db.seasons.put("new", oats)
+    for id in listed { db.varieties.put(("new", id), Variety { name: "Mascani" }) }
+  }) == (listed.size == 2)
 }
 
 test "only its grower changes a field" {
@@ -109,4 +114,15 @@ test "only an adviser sets a field aside or brings it back" {
   expect is_allowed(who, db => db.set_aside.remove(("open", "top"))) == (who == "ada")
   expect is_allowed(who, db => db.set_aside.put(("open", "top"), Private("ann", "Hail")))
     == (who == "ada")
+}
+
+test "a reason for setting aside is for the field's grower, and goes when the field does" {
+  expect not is_allowed("ada", db => db.set_aside.put(("open", "top"), Private("ada", "Hail")))
+  expect not is_allowed("ada", db => db.set_aside.put(("open", "missing"), grazed()))
+  takes_reason = each(true, false)
+  expect is_allowed("ann", db => {
+    db.ratings.remove(("open", "top", "rated"))
+    db.fields.remove(("open", "top"))
+    if takes_reason { db.set_aside.remove(("open", "top")) }
+  }) == takes_reason
 }
