@@ -1,0 +1,329 @@
+// Takes drawn steps in two rated seasons, on the server and on a plain model of NOTES.md, and
+// compares what each person then sees. The model calls none of the code that judges.
+import calls { Edit, Seen }
+import random
+import server/scenarios { TestClient, kill, start }
+import ../share/scoring { Rating }
+import ../share/trial { HardLine, Plan }
+import ../share/verdicts { Assessment, Tally, Verdict }
+import ./account { joined, signed_in }
+import ./closing
+import ./fields { Plot, ShownField, add_field }
+import ./main { play }
+import ./oversight
+import ./results { Progress }
+import ./seasons { Trial, start_trial }
+import ./varieties { variety_named }
+import ./variety_report
+
+with scenarios
+
+table Person | called: Str {
+  ann        | "ann"
+  bo         | "bo"
+  adviser    | "Admin"
+}
+
+type Crop = oats | rye
+type Variety = cara | desiree | orla | sarpo  // The first two are the standards.
+
+table Land | grower: Person {
+  top      | :ann
+  bank     | :ann
+  home     | :ann
+  marsh    | :bo
+  scar     | :bo
+  holme    | :bo
+  lea      | :bo
+  plot     | :adviser
+}
+
+// A drawn list has about as many of each case, so some cases do two opposite things.
+type Action =
+  | rate(Land, Variety, Rating)
+  | clear(Land, Variety)
+  | delete_or_add(Land)
+  | set_aside_or_bring_back(Land)
+  | move_line(HardLine)
+
+// `meddler` tries the action first, if they're someone who may not.
+data Step { crop: Crop, action: Action, meddler: Person }
+type Steps = List<Step> where it.size <= 12
+
+test "everyone sees what a plain model gives, as two seasons are changed and closed" (
+  seed: u64,
+  both_open: Steps,
+  closes_first: Crop,
+  one_closed: Steps,
+) {
+  set_time_limit(5m)
+  play(() => {
+    var county = County.rated_at_random(seed)
+    for step in both_open { county.take_step(step) }
+    county.close(closes_first)
+    for step in one_closed { county.take_step(step) }
+    kill()
+    start([])
+    for person in Person.all { county.compare(person) }
+  })
+}
+
+// ## The model
+
+data Field { id: Text, ratings: Map<Variety, Rating> = Map(), is_set_aside: Bool = false }
+
+data Season {
+  trial: Trial,
+  plan: Plan,
+  variety_ids: List<Text>,
+  fields: Map<Land, Field> = Map(),
+  is_closed: Bool = false,
+}
+
+fn Season.id_of(self, variety: Variety) -> Text { @variety_ids[Int(variety)] }
+
+fn Season.shown(self, land: Land, viewer: Person) -> ShownField {
+  field = @fields[land]
+  ShownField {
+    id: field.id,
+    details: fields.Details { name: land.name },
+    grower: land.grower.called,
+    ratings: Map.of(field.ratings.keys(), variety => (@id_of(variety), field.ratings[variety])),
+    set_aside_for: if field.is_set_aside { "Deer" } else { none },
+    is_mine: land.grower == viewer,
+    may_edit: land.grower == viewer and not @is_closed,
+  }
+}
+
+// One variety's result in a field that counts.
+data Outcome { land: Land, rating: Int, first: Int, second: Int, is_hard: Bool }
+
+fn Season.outcomes(self, variety: Variety) -> List<Outcome> {
+  var found = List<Outcome>()
+  for land, field in @fields {
+    if field.is_set_aside { continue }
+    first = field.ratings.get(:cara) else continue
+    second = field.ratings.get(:desiree) else continue
+    rating = field.ratings.get(variety) else continue
+    is_hard = F64(first + second) / 2.0 < F64(@plan.hard_below)
+    found.push(Outcome { land, rating, first, second, is_hard })
+  }
+
+  found
+}
+
+fn Season.progress(self) -> Progress {
+  counted = @outcomes(:cara)
+  Progress {
+    hard: counted.count(it => it.is_hard),
+    kind: counted.count(it => not it.is_hard),
+    uncounted: @fields.size - counted.size,
+    growers: count_growers(@fields.keys()),
+  }
+}
+
+fn count_growers(lands: [Land]) -> Int {
+  Person.all.count(person => lands.any(land => land.grower == person))
+}
+
+fn assessment_of(outcomes: [Outcome]) -> Assessment {
+  hard = tally_of(outcomes.filter(it => it.is_hard))
+  kind = tally_of(outcomes.filter(it => not it.is_hard))
+  Assessment { hard, kind, verdict: verdict_of(hard, kind) }
+}
+
+fn tally_of(outcomes: [Outcome]) -> Tally {
+  Tally {
+    fields: outcomes.size,
+    points: outcomes.sum(it => it.rating),
+    standard_points: outcomes.sum(it => it.first + it.second),
+  }
+}
+
+fn verdict_of(hard: Tally, kind: Tally) -> Verdict {
+  if hard.fields < 3 { return :too_early }
+  if 2 * hard.points > hard.standard_points { return :dependable }
+  if kind.fields < 3 { return :too_early }
+  if 2 * kind.points > kind.standard_points { :needs_good_year } else { :no_better }
+}
+
+// ## Taking steps
+
+data County { clients: List<TestClient>, seasons: List<Season> = [] }
+
+// Drawn steps alone would seldom fill three hard fields, so both seasons begin nearly full.
+fn County.rated_at_random(seed: u64) -> County {
+  var dice = random.new(seed)
+  var county = County { clients: [joined("ann"), joined("bo"), signed_in("admin")] }
+  for crop in Crop.all {
+    plan = Plan { crop: crop.name, year: 2027, hard_below: if crop is :oats { 5 } else { 6 } }
+    trial = start_trial(plan)
+    variety_ids = ["Cara", "Desiree", "Orla", "Sarpo"].map(name => variety_named(trial, name))
+    var season = Season { trial, plan, variety_ids }
+    for land in Land.all {
+      grower = county.client(land.grower)
+      season.act(grower, :delete_or_add(land))
+      for variety in Variety.all {
+        rating = Rating.of(dice.below(10)) else continue
+        season.act(grower, :rate(land, variety, rating))
+      }
+    }
+
+    county.seasons.push(season)
+  }
+
+  county
+}
+
+fn County.client(self, person: Person) -> TestClient { @clients[Int(person)] }
+
+fn County.close(edit self, crop: Crop) {
+  closing.close_trial(@seasons[Int(crop)].trial)
+  @seasons[Int(crop)].is_closed = true
+}
+
+fn County.take_step(edit self, step: Step) {
+  action = @seasons[Int(step.crop)].possible(step.action)
+  rightful = who_may(action)
+  (meddler, client) = (@client(step.meddler), @client(rightful))
+  edit season = @seasons[Int(step.crop)]
+  if season.is_closed {
+    expect season.act(client, action) fails e and e.message.contains("has been closed")
+  } else {
+    is_for_anyone = action is :delete_or_add(land) and not season.fields.has(land)
+    if step.meddler != rightful and not is_for_anyone {
+      expect season.act(meddler, action) fails e and e.message == refusal(step.meddler, action)
+    }
+
+    season.act(client, action)
+  }
+
+  @compare(:adviser)
+}
+
+fn who_may(action: Action) -> Person {
+  match action {
+    :rate(land, _, _) | :clear(land, _) | :delete_or_add(land) => land.grower
+    :set_aside_or_bring_back(_) | :move_line(_) => :adviser
+  }
+}
+
+fn refusal(meddler: Person, action: Action) -> Str {
+  match action {
+    :set_aside_or_bring_back(_) | :move_line(_) => "Only an adviser can do that."
+    _ if meddler == :adviser => "Only its grower can change a field."
+    else => "There's no such field. It may have been deleted."
+  }
+}
+
+// An action on a field that was deleted adds it again instead.
+fn Season.possible(self, action: Action) -> Action {
+  match action {
+    :rate(land, _, _) | :clear(land, _) | :set_aside_or_bring_back(land) if not @fields.has(land) =>
+      :delete_or_add(land)
+    else => action
+  }
+}
+
+// Each case calls the server first, so a refusal leaves the model as it was.
+fn Season.act(edit self, client: TestClient, action: Action) {
+  match action {
+    :rate(land, variety, rating) => {
+      client.send(Server.fields.rate(@plot(land, variety), rating))
+      @fields[land].ratings[variety] = rating
+    }
+    :clear(land, variety) => {
+      client.send(Server.fields.rate(@plot(land, variety), none))
+      _ = @fields[land].ratings.swap_remove(variety)
+    }
+    :delete_or_add(land) if @fields.has(land) => {
+      client.send(Server.fields.remove(@trial.id, Seen.of(@shown(land, land.grower))))
+      _ = @fields.swap_remove(land)
+    }
+    :delete_or_add(land) => @fields[land] = Field { id: add_field(@trial, client, land.name) }
+    :set_aside_or_bring_back(land) if @fields[land].is_set_aside => {
+      client.send(Server.oversight.bring_back(@trial.id, Seen.of(@shown(land, :adviser))))
+      @fields[land].is_set_aside = false
+    }
+    :set_aside_or_bring_back(land) => {
+      client.send(Server.oversight.set_aside(@trial.id, Seen.of(@shown(land, :adviser)), "Deer"))
+      @fields[land].is_set_aside = true
+    }
+    :move_line(hard_below) => {
+      moved = Plan { ..@plan, hard_below }
+      _ = client.send(Server.seasons.change(@trial.id, Edit.of(@plan, moved)))
+      @plan = moved
+    }
+  }
+}
+
+fn Season.plot(self, land: Land, variety: Variety) -> Plot {
+  Plot { season_id: @trial.id, field_id: @fields[land].id, variety_id: @id_of(variety) }
+}
+
+// ## Comparing
+
+fn County.compare(self, person: Person) {
+  client = @client(person)
+  for season in @seasons {
+    season.compare_fields(client, person)
+    if person == :adviser or season.is_closed {
+      season.compare_overview(client)
+      for variety in [Variety.orla, :sarpo] { season.compare_report(client, person, variety) }
+    } else {
+      report = Server.variety_report.one(season.trial.id, season.id_of(:orla))
+      expect client.send(report) fails e and e.kind is :forbidden
+      expect client.send(Server.results.overview(season.trial.id)) fails e and e.kind is :forbidden
+    }
+  }
+}
+
+fn Season.compare_fields(self, client: TestClient, person: Person) {
+  oldest_first = @fields.keys().map(land => @shown(land, person)).sorted_by(it => it.id)
+  expect client.send(Server.fields.mine(@trial.id)) == oldest_first.filter(it => it.is_mine)
+  if person == :adviser {
+    expect client.send(Server.oversight.all_fields(@trial.id)) == oldest_first
+  }
+}
+
+fn Season.compare_overview(self, client: TestClient) {
+  overview = client.send(Server.results.overview(@trial.id))
+  expect overview.progress == @progress()
+
+  // The best in hard fields comes first, and a tie goes by name.
+  ranked = [Variety.orla, :sarpo]
+    .map(variety => (@id_of(variety), assessment_of(@outcomes(variety))))
+    .sorted_by(((_, found)) => {
+      Tally { fields, points, standard_points } = found.hard
+
+      // 840 is a multiple of every count of fields, so nothing is rounded.
+      (fields == 0, 840 * (standard_points - 2 * points) / max(fields, 1))
+    })
+
+  expect overview.varieties.map(it => (it.id, it.assessment)) == ranked
+}
+
+fn Season.compare_report(self, client: TestClient, person: Person, variety: Variety) {
+  report = client.send(Server.variety_report.one(@trial.id, @id_of(variety)))
+  outcomes = @outcomes(variety)
+  expect report.assessment == assessment_of(outcomes)
+  expect report.hard_field_growers
+    == count_growers(outcomes.filter(it => it.is_hard).map(it => it.land))
+
+  shown = report.findings.map(it => {
+    yardstick = it.comparison.yardstick
+    (
+      Int(it.comparison.rating),
+      Int(yardstick.first),
+      Int(yardstick.second),
+      Text(it.source?.name else ""),
+    )
+  })
+
+  expected = outcomes.map(it => {
+    is_named = person == :adviser or it.land.grower == person
+    (it.rating, it.first, it.second, Text(if is_named { it.land.name } else { "" }))
+  })
+
+  expect shown.sorted() == expected.sorted()
+}
