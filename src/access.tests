@@ -1,11 +1,11 @@
 import calls { Edit, Seen }
 import server/access_test { Customer }
-import server/scenarios { TestClient, anonymous }
+import server/scenarios { Reply, TestClient, anonymous }
 import server/two_worlds
-import ../share/trial { Name, Plan, Year }
+import ../share/trial { Name, Plan, Reason, Year }
 import ./account { joined, signed_in }
 import ./closing { close_trial }
-import ./fields { Plot, add_rated_field }
+import ./fields { Plot, add_field, add_rated_field, rate_by_name }
 import ./main { play }
 import ./people { invited }
 import ./results
@@ -13,6 +13,7 @@ import ./seasons { Trial, potatoes, start_trial }
 import ./varieties { add_variety, variety_named }
 import ./variety_report
 import ./reset
+import ./oversight
 
 // This fails if a grower can see or change what's another's, or use what's only for advisers. It
 // finds each export by itself.
@@ -82,6 +83,88 @@ test "even in a closed season, a grower can't tell what a neighbor wrote about a
   })
 }
 
+test "while a season is open, a grower can't tell whether a neighbor has rated a variety"
+    with scenarios {
+  set_time_limit(5m)
+  two_worlds.run(play, worlds => {
+    (trial, ann, bo) = (start_trial(), joined("ann"), joined("bo"))
+    field_id = add_field(trial, ann, "Top")
+    plot = Plot { season_id: trial.id, field_id, variety_id: variety_named(trial, "Orla") }
+    _ = worlds.secretly(
+      owner: ann,
+      outsiders: [bo, anonymous()],
+      () => ann.post_call(Server.fields.rate(plot, 4)),
+    )
+    pry(bo, plot)
+  })
+}
+
+// The two cards have the same average and the same lead, so only the last tie-break in a report's
+// order keeps it from showing which field was added first.
+test "even in a closed season, a grower can't tell which neighbor gave which ratings"
+    with scenarios {
+  set_time_limit(5m)
+  two_worlds.run(play, worlds => {
+    (trial, ann, bo, cy) = (start_trial(), joined("ann"), joined("bo"), joined("cy"))
+    top = add_rated_field(trial, ann, "Top", [("Orla", 5)])
+    lea = add_rated_field(trial, cy, "Lea", [("Orla", 5)])
+    _ = worlds.secretly_either(
+      owner: ann,
+      outsiders: [bo, anonymous()],
+      () => {
+        _ = rate_standards(trial, cy, lea, 2, 3)
+        rate_standards(trial, ann, top, 3, 2)
+      },
+      () => {
+        _ = rate_standards(trial, cy, lea, 3, 2)
+        rate_standards(trial, ann, top, 2, 3)
+      },
+    )
+    close_trial(trial)
+    pry(bo, Plot { season_id: trial.id, field_id: top, variety_id: variety_named(trial, "Orla") })
+  })
+}
+
+fn rate_standards(
+  trial: Trial,
+  grower: TestClient,
+  field_id: Str,
+  cara: Rating,
+  desiree: Rating,
+) -> Reply {
+  rate_by_name(trial, grower, field_id, "Cara", cara)
+  plot = Plot { season_id: trial.id, field_id, variety_id: variety_named(trial, "Desiree") }
+  grower.post_call(Server.fields.rate(plot, desiree))
+}
+
+test "even in a closed season, a grower can't tell how a set-aside field was rated, or why it was set aside"
+    with scenarios {
+  set_time_limit(5m)
+  two_worlds.run(play, worlds => {
+    (trial, ann, bo) = (start_trial(), joined("ann"), joined("bo"))
+    top = add_rated_field(trial, ann, "Top", [("Orla", 5)])
+    _ = worlds.secretly_either(
+      owner: ann,
+      outsiders: [bo, anonymous()],
+      () => {
+        _ = rate_standards(trial, ann, top, 1, 2)
+        set_aside(trial, top, "Deer")
+      },
+      () => {
+        _ = rate_standards(trial, ann, top, 8, 9)
+        set_aside(trial, top, "Hail")
+      },
+    )
+    close_trial(trial)
+    pry(bo, Plot { season_id: trial.id, field_id: top, variety_id: variety_named(trial, "Orla") })
+  })
+}
+
+fn set_aside(trial: Trial, field_id: Str, reason: Reason) -> Reply {
+  seen = Seen.of(trial.adviser.send(Server.fields.one(trial.id, field_id)))
+  trial.adviser.post_call(Server.oversight.set_aside(trial.id, seen, reason))
+}
+
 // Makes the calls for which two_worlds can't make up the arguments.
 fn pry(outsider: TestClient, plot: Plot) {
   preview = closing.Preview {
@@ -89,6 +172,7 @@ fn pry(outsider: TestClient, plot: Plot) {
     progress: results.Progress { hard: 1, kind: 0, uncounted: 0, growers: 1 },
   }
 
+  _ = invited("di")  // This shows two_worlds a call of set_password that works.
   _ = outsider.post_call(Server.reset.set_password("a-guess", "another-password"))
   _ = outsider.post_call(Server.fields.rate(plot, 1))
   _ = outsider.post_call(Server.seasons.start(potatoes, "Cara", "Orla"))
