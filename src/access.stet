@@ -73,6 +73,10 @@ pub fn field(db: State, user: User, season_id: Str, id: Str) -> VisibleField {
 }
 
 pub fn own_field_ids(db: State, user: User, season_id: Str) -> List<Text> {
+  claim every id: Text {
+    result.has(id) == (db.fields.row((season_id, id))?.owner == user.id)
+  }
+
   db.fields.all_with_key(it => it.grower, (season_id, user.id)).keys().map(key => key.1)
 }
 

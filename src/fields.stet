@@ -30,6 +30,11 @@ fn Details.new(saved: Field) -> Details {
 }
 
 pub fn shown(db: State, user: User, season_id: Str, id: Str) -> ShownField {
+  claim succeeds
+    == (db.fields.row((season_id, id)) is some(stored)
+      and (stored.owner == user.id or on_record.is_adviser(user)))
+  claim if succeeds { result.id == id and is_as_saved(db, user, season_id, result) }
+
   found = access.field(db, user, season_id, id)
   ShownField {
     id,
@@ -43,6 +48,10 @@ pub fn shown(db: State, user: User, season_id: Str, id: Str) -> ShownField {
 }
 
 export query mine(user: User, db: State, season_id: Text) -> List<ShownField> {
+  claim succeeds and result.map(field => field.id) == access.own_field_ids(db, user, season_id)
+  claim succeeds
+    and every field in result { field.is_mine and is_as_saved(db, user, season_id, field) }
+
   access.own_field_ids(db, user, season_id).map(id => shown(db, user, season_id, id))
 }
 
@@ -151,4 +160,18 @@ fn check_name_is_free(db: State, user: User, season_id: Str, id: Str, name: Str)
       fail calls.invalid("You already have a field called {other.name}.", field: "name")
     }
   }
+}
+
+spec fn is_as_saved(db: State, user: User, season_id: Str, field: ShownField) -> Bool {
+  key = (season_id, field.id)
+  stored = db.fields.row(key) else return false
+  Field { name, soil, note } = on_record.inside(some(stored)) else return false
+  field.details == Details { name, soil, note }
+    and field.grower == account.name_of(db, stored.owner)
+    and field.set_aside_for == on_record.shown_to(user, db.set_aside.row(key))
+    and field.is_mine == (stored.owner == user.id)
+    and field.may_edit == (field.is_mine and not db.is_closed(season_id))
+    and every id: Text {
+      field.ratings.get(id) == on_record.rating_shown_to(db, user, (season_id, field.id, id))
+    }
 }

@@ -17,11 +17,15 @@ pub spec fn inside<T>(row: Private<T>?) -> T? {
   try stored.read(private_rows.read_as(stored.owner))
 }
 
+pub spec fn shown_to<T>(user: User, row: Private<T>?) -> T? {
+  if row?.owner == user.id or is_adviser(user) { inside(row) } else { none }
+}
+
 pub spec fn rating(db: State, key: RatingKey) -> Rating? { inside(db.ratings.row(key)) }
 
 // A rating as it should be on the user's screen of its field.
 pub spec fn rating_shown_to(db: State, user: User, key: RatingKey) -> Rating? {
-  if db.ratings.row(key)?.owner == user.id or is_adviser(user) { rating(db, key) } else { none }
+  shown_to(user, db.ratings.row(key))
 }
 
 // A rating as the results should see it.

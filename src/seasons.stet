@@ -5,6 +5,7 @@ import server/backend { Tx, User }
 import ../share/scoring
 import ../share/trial { Name, Plan, Standards }
 import ./access
+import ./on_record
 import ./state { Season, State, Variety }
 import ./varieties
 
@@ -26,7 +27,12 @@ export query list(user: User, db: State) -> List<ListedSeason> {
     .sorted_by(it => (-it.season.plan.year, unicode.name_key(it.season.plan.crop)))
 }
 
-fn listed(db: State, user: User, id: Str) -> ListedSeason {
+pub fn listed(db: State, user: User, id: Str) -> ListedSeason {
+  claim if succeeds {
+    result.unfinished
+      == access.own_field_ids(db, user, id).count(field_id => is_unfinished(db, user, id, field_id))
+  }
+
   season = one(user, db, id)
   field_ids = access.own_field_ids(db, user, id)
   unfinished = field_ids.count(field_id => {
@@ -100,4 +106,11 @@ fn check_title_is_free(db: State, id: Str, plan: Plan) {
       fail calls.invalid("There's already a season called {other.title()}.", field: "crop")
     }
   }
+}
+
+pub spec fn is_unfinished(db: State, user: User, season_id: Str, field_id: Str) -> Bool {
+  season = db.seasons.row(season_id) else return false
+  first = on_record.rating_shown_to(db, user, (season_id, field_id, season.standards.first))
+  second = on_record.rating_shown_to(db, user, (season_id, field_id, season.standards.second))
+  season.closed_at is none and (first is none or second is none)
 }
