@@ -1,4 +1,7 @@
-"""Three growers each enter the most fields that they may, with 20 varieties on trial."""
+"""Three growers each enter the most fields that they may, with 20 varieties on trial.
+
+The season is then revised and closed, beside a smaller one that mustn't be touched by any of that.
+"""
 import http.client
 import json
 import os
@@ -10,6 +13,7 @@ import sys
 import tempfile
 import time
 import uuid
+from dataclasses import dataclass
 from fractions import Fraction
 from pathlib import Path
 
@@ -75,48 +79,143 @@ def random_card(dice, strengths):
     }
 
 
-def expected_verdict(cards, standards, variety):
-    hard, kind = [], []
-    for card in cards:
-        if all(needed in card for needed in [variety, *standards]):
-            average = Fraction(sum(card[standard] for standard in standards), 2)
-            (hard if average < 5 else kind).append(card[variety] - average)
-    if len(hard) >= 3 and sum(hard) > 0:
-        return "dependable", len(hard), len(kind)
+def expected_verdict(hard, kind):
+    def lead(findings):
+        return sum(own - Fraction(first + second, 2) for own, first, second, _ in findings)
+
+    if len(hard) >= 3 and lead(hard) > 0:
+        return "dependable"
     if len(hard) < 3 or len(kind) < 3:
-        return "too_early", len(hard), len(kind)
-    return "needs_good_year" if sum(kind) > 0 else "no_better", len(hard), len(kind)
+        return "too_early"
+    return "needs_good_year" if lead(kind) > 0 else "no_better"
 
 
-def check_season(port, log):
+def expected_tally(findings):
+    return {
+        "fields": len(findings),
+        "points": sum(own for own, _, _, _ in findings),
+        "standard_points": sum(first + second for _, first, second, _ in findings),
+    }
+
+
+def as_finding(shown):
+    comparison, source = shown["comparison"], shown.get("source")
+    first, second = comparison["yardstick"]["first"], comparison["yardstick"]["second"]
+    return comparison["rating"], first, second, source["field_id"] if source else ""
+
+
+@dataclass
+class Field:
+    grower: Client
+    card: dict
+    is_set_aside: bool = False
+
+
+class Season:
+    """Makes each change on the server, and keeps its own record of what should be there."""
+
+    def __init__(self, adviser, dice, crop, hard_below):
+        self.adviser, self.dice, self.fields = adviser, dice, {}
+        self.plan = {"crop": crop, "year": 2027, "hard_below": hard_below, "guidance": ""}
+        self.id = adviser.call(
+            "seasons/start", plan=self.plan, first_standard="A", second_standard="B"
+        )
+        self.standards = [listed["id"] for listed in self.call(adviser, "varieties/list")]
+        self.strengths = dict.fromkeys(self.standards, (0, 0))
+        for number in range(20):
+            variety = self.call(adviser, "varieties/add", details={"name": f"V{number}"})
+            self.strengths[variety] = (dice.randint(-1, 1), dice.randint(-1, 1))
+
+    def call(self, client, export, **arguments):
+        return client.call(export, season_id=self.id, **arguments)
+
+    def add_fields(self, grower, count):
+        for number in range(count):
+            field_id = self.call(grower, "fields/add", details={"name": f"F{number}"})
+            self.fields[field_id] = Field(grower, {})
+            for variety, rating in random_card(self.dice, self.strengths).items():
+                self.rate(field_id, variety, rating)
+
+    def rate(self, field_id, variety, rating):
+        field = self.fields[field_id]
+        plot = {"season_id": self.id, "field_id": field_id, "variety_id": variety}
+        field.grower.call("fields/rate", plot=plot, rating=rating)
+        field.card[variety] = rating
+
+    def revise(self):
+        for field_id in self.dice.choices(list(self.fields), k=300):
+            variety = self.dice.choice(list(self.strengths))
+            self.rate(field_id, variety, self.dice.choice([None, self.dice.randint(1, 9)]))
+        for field_id in self.dice.sample(list(self.fields), 30):
+            seen = self.call(self.adviser, "fields/one", id=field_id)
+            self.call(self.adviser, "oversight/set_aside", seen=seen, reason="Deer")
+            self.fields[field_id].is_set_aside = True
+        for field_id in self.dice.sample(list(self.fields), 30):
+            grower = self.fields.pop(field_id).grower
+            self.call(grower, "fields/remove", seen=self.call(grower, "fields/one", id=field_id))
+
+    def move_line(self, hard_below):
+        change = {"was": self.plan, "now": dict(self.plan, hard_below=hard_below)}
+        self.call(self.adviser, "seasons/change", plan=change)
+        self.plan = change["now"]
+
+    def close(self):
+        self.call(self.adviser, "closing/close", seen=self.call(self.adviser, "closing/preview"))
+
+    def expected_findings(self, viewer, variety):
+        """Returns those in hard fields and those in kind ones."""
+        hard, kind = [], []
+        for field_id, field in self.fields.items():
+            own, first, second = (field.card.get(needed) for needed in [variety, *self.standards])
+            if own and first and second and not field.is_set_aside:
+                source = field_id if viewer in (field.grower, self.adviser) else ""
+                is_hard = Fraction(first + second, 2) < self.plan["hard_below"]
+                (hard if is_hard else kind).append((own, first, second, source))
+        return hard, kind
+
+    def check(self, viewer):
+        began = time.monotonic()
+        overview = self.call(viewer, "results/overview")
+        print(f"{len(self.fields)} fields were judged in {time.monotonic() - began:.3f} s")
+        hard, kind = self.expected_findings(viewer, self.standards[0])
+        assert overview["progress"] == {
+            "hard": len(hard),
+            "kind": len(kind),
+            "uncounted": len(self.fields) - len(hard) - len(kind),
+            "growers": 3,
+        }, overview["progress"]
+        assert len(overview["varieties"]) == 20
+        for result in overview["varieties"]:
+            self.check_variety(viewer, result)
+        assert len(self.call(self.adviser, "oversight/all_fields")) == len(self.fields)
+
+    def check_variety(self, viewer, result):
+        hard, kind = self.expected_findings(viewer, result["id"])
+        report = self.call(viewer, "variety_report/one", variety_id=result["id"])
+        assert result["assessment"] == report["assessment"] == {
+            "hard": expected_tally(hard),
+            "kind": expected_tally(kind),
+            "verdict": expected_verdict(hard, kind),
+        }, result
+        assert sorted(map(as_finding, report["findings"])) == sorted(hard + kind), result
+
+
+def check_seasons(port, log):
     adviser, dice = signed_in(port, "admin"), random.Random(1)
-    plan = {"crop": "Oats", "year": 2027, "hard_below": 5, "guidance": ""}
-    season = adviser.call("seasons/start", plan=plan, first_standard="A", second_standard="B")
-    standards = [listed["id"] for listed in adviser.call("varieties/list", season_id=season)]
-    strengths = dict.fromkeys(standards, (0, 0))
-    for number in range(20):
-        variety = adviser.call("varieties/add", season_id=season, details={"name": f"V{number}"})
-        strengths[variety] = (dice.randint(-1, 1), dice.randint(-1, 1))
+    oats, rye = Season(adviser, dice, "Oats", 5), Season(adviser, dice, "Rye", 7)
+    growers = [invited(adviser, name, log) for name in ["ann", "bo", "cy"]]
+    for grower in growers:
+        oats.add_fields(grower, 100)
+        rye.add_fields(grower, 5)
+    oats.check(adviser)
 
-    cards = []
-    for name in ["ann", "bo", "cy"]:
-        grower = invited(adviser, name, log)
-        for number in range(100):
-            field = grower.call("fields/add", season_id=season, details={"name": f"F{number}"})
-            cards.append(random_card(dice, strengths))
-            for variety, rating in cards[-1].items():
-                plot = {"season_id": season, "field_id": field, "variety_id": variety}
-                grower.call("fields/rate", plot=plot, rating=rating)
+    oats.revise()
+    oats.move_line(4)
+    oats.check(adviser)
 
-    began = time.monotonic()
-    results = adviser.call("results/overview", season_id=season)["varieties"]
-    print(f"{sum(map(len, cards))} ratings were judged in {time.monotonic() - began:.3f} s")
-    assert len(results) == 20
-    for result in results:
-        found = result["assessment"]
-        got = found["verdict"], found["hard"]["fields"], found["kind"]["fields"]
-        assert got == expected_verdict(cards, standards, result["id"]), result
-    assert len(adviser.call("oversight/all_fields", season_id=season)) == len(cards)
+    oats.close()
+    oats.check(growers[0])
+    rye.check(adviser)
 
 
 def main():
@@ -131,7 +230,7 @@ def main():
         server = subprocess.Popen([sys.argv[1]], env=settings, stdout=log, stderr=log)
         try:
             wait_for(lambda: is_listening(port))
-            check_season(port, Path(log.name))
+            check_seasons(port, Path(log.name))
         finally:
             server.terminate()
             server.wait()
