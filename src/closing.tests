@@ -113,6 +113,18 @@ test "a grower can't close or delete a season" with test_tabs {
   })
 }
 
+test "a season isn't closed or deleted from a screen that has an older plan" {
+  play(() => {
+    trial = start_trial()
+    seen = Seen.of(trial.adviser.send(Server.closing.preview(trial.id)))
+    moving = Edit.of(potatoes, Plan { ..potatoes, hard_below: 4 })
+    _ = trial.adviser.send(Server.seasons.change(trial.id, moving))
+    call =
+      each(Server.closing.close(trial.id, seen), Server.closing.delete(trial.id, Seen.of(potatoes)))
+    expect trial.adviser.send(call) fails e and e.code == "changed_elsewhere"
+  })
+}
+
 test "only a season with no fields can be deleted" with test_tabs {
   play(() => {
     (trial, mistake) = (start_trial(), start_trial(Plan { crop: "Oops", year: 2027 }))

@@ -103,6 +103,16 @@ test "an adviser can read a field but not change it, and a neighbor can do neith
   })
 }
 
+test "a field isn't deleted from a screen that hasn't shown its latest rating" {
+  play(() => {
+    (trial, ann) = (start_trial(), joined("ann"))
+    id = add_field(trial, ann, "Top")
+    seen = Seen.of(ann.send(Server.fields.one(trial.id, id)))
+    rate_by_name(trial, ann, id, "Cara", 3)
+    expect ann.send(Server.fields.remove(trial.id, seen)) fails e and e.code == "changed_elsewhere"
+  })
+}
+
 test "a field is added once, whatever the network does" with test_tabs {
   play(() => {
     (trial, ann) = (start_trial(), joined("ann"))

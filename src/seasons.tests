@@ -78,6 +78,24 @@ test "an adviser changes a season's plan, and a grower can't" with test_tabs {
   })
 }
 
+test "a change of plan can't take another season's title, or undo one that it didn't see" {
+  play(() => {
+    (trial, oats) = (start_trial(), Plan { crop: "Oats", year: 2027 })
+    _ = start_trial(oats)
+    expect change_plan(trial, Plan { ..oats, crop: "OATS " }) fails e
+      and e.message == "There's already a season called Oats 2027."
+    _ = change_plan(trial, Plan { ..potatoes, hard_below: 4 })
+    expect change_plan(trial, Plan { ..potatoes, hard_below: 6 }) fails e
+      and e.code == "changed_elsewhere"
+    expect trial.adviser.send(Server.seasons.one(trial.id)).plan
+      == Plan { ..potatoes, hard_below: 4 }
+  })
+}
+
+fn change_plan(trial: Trial, plan: Plan) -> Plan {
+  trial.adviser.send(Server.seasons.change(trial.id, Edit.of(potatoes, plan)))
+}
+
 test "a season's card reminds a grower of unfinished fields, and leads to the results once closed"
     with test_tabs {
   play(() => {

@@ -4,7 +4,9 @@ import server/scenarios
 import ../share/trial { Plan }
 import ./account { joined }
 import ./main { play }
+import ./results { rated_county }
 import ./seasons { Trial, start_trial }
+import ./variety_report
 
 with scenarios
 
@@ -34,6 +36,23 @@ test "an adviser adds, corrects and removes varieties, which follow the standard
     tab.click("Remove Orla")
     tab.click("Remove")
     expect tab.texts(css(".list strong")) == ["Cara", "Desiree", "alouette", "Sarpo Mira"]
+  })
+}
+
+test "a renamed variety needs a free name, keeps its ratings, and isn't removed by its old name" {
+  play(() => {
+    trial = rated_county().trial
+    (id, sarpo) = (variety_named(trial, "Sarpo"), Details { name: "Sarpo" })
+    clash = Server.varieties.change(trial.id, id, Edit.of(sarpo, Details { name: "cara" }))
+    expect trial.adviser.send(clash) fails e and e.message == "Cara is already on the list."
+
+    correction = Edit.of(sarpo, Details { name: "Mira" })
+    _ = trial.adviser.send(Server.varieties.change(trial.id, id, correction))
+    report = trial.adviser.send(Server.variety_report.one(trial.id, id))
+    expect report.name == "Mira" and report.findings.size == 6
+    expect report.assessment.verdict == :dependable
+    expect trial.adviser.send(Server.varieties.remove(trial.id, id, Seen.of(sarpo))) fails e
+      and e.code == "changed_elsewhere"
   })
 }
 
