@@ -10,6 +10,7 @@ The brief leaves these open. Each says what the app does for now.
 5. **May a closed season be reopened?** No. Closing is final, so a published result never changes.
 6. **Do growers see the results?** Only once the season is closed, so that nobody's rating is swayed by the others'.
 7. **Do seasons add up?** No. Each season is one crop's trial, and is judged by itself.
+8. **May a grower delete a field that was set aside?** Yes, as with any of theirs. If they enter it again, it's a new field, and counts until an adviser sets that one aside too. Nothing tells the adviser.
 
 ## Rules that must always hold
 Who may see and do what:
@@ -24,8 +25,10 @@ Fields and ratings:
 - Nothing in a closed season ever changes.
 - A season has two different standards, and they're never swapped or removed.
 - A rating is of a variety on that season's list, in a field of that season. A variety that has been rated stays on the list.
+- A field's grower can always read why it was set aside.
 
 Results:
+- A season's results use each of its fields once, unless it's set aside, and nothing from another season.
 - A field counts only if both standards were rated there.
 - A field is hard or kind by the average of its two standards, and by nothing else.
 - A variety is only compared with the standards in the fields where it was rated.

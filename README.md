@@ -22,29 +22,54 @@ For every mutation, including any that's added later (src/state.stet):
 - Nothing in a closed season changes.
 - A season's standards are never swapped or taken off its list, and nor is a rated variety removed.
 - A field is saved in a season that exists, and a rating in its grower's field, for a listed variety.
+- The reason for setting a field aside is saved for its grower to read, and goes when the field does.
 
 That a rating which is being replaced or removed is the caller's own is checked on every call, and the first proof rests on that check.
 
 For any set of scorecards (share/scoring.stet and share/verdicts.stet):
 - A field counts toward a variety's verdict exactly when it and both standards were rated there, and is hard exactly when the standards average below the line.
+- The totals behind the charts are the variety's ratings and the standards', each added up over just those fields.
 - A variety is dependable exactly when it has three or more hard fields and beats the standards' average across them. The other verdicts are pinned down in the same way.
 - A variety that failed everywhere, or never beat the standards in a hard field, isn't dependable.
 
-Only two functions can look inside a saved field or rating (src/access.stet). One does so just for its grower or an adviser. The other gives a rating just to an adviser or once its season is closed, and never from a field that's been set aside.
+From the saved ratings to the server's reply (src/access.stet, src/results.stet and src/variety_report.stet):
+- The results use each of the season's fields exactly once, with all of its saved ratings and no others. A field that's been set aside gives none.
+- The overview has each variety on trial exactly once. There and in its report, a variety is judged on those fields, by that season's own standards and line.
+- Neither calls a variety dependable unless it was rated in three different hard fields of that season, none of them set aside.
+- The counts of hard, kind and uncounted fields are right, and a report lists just the ratings behind its verdict.
+- Advisers always get a season's results, and growers get them exactly when it's closed.
 
-The proofs take Stet's store and sign-in on trust.
+What's saved (src/fields.stet, src/oversight.stet and src/closing.stet):
+- A rating is accepted exactly when it's for the caller's own field and a listed variety, in an open season. It's saved or cleared as asked, and nothing else changes.
+- Deleting a field removes it and its ratings, and no other field or rating. Setting a field aside, or bringing it back, does that to just the chosen one.
+- Closing a season closes just that one, with its line where the adviser saw it.
+
+Who sees what (src/access.stet, src/fields.stet and src/secrecy.stet):
+- Only two functions can look inside a saved field or rating. One does so just for its grower or an adviser. The other gives a rating just to an adviser or once its season is closed, and never from a field that's been set aside.
+- A field is given to its grower and to advisers, with its saved details and ratings, and refused to everyone else. A grower's list has all of their fields and no others.
+- A report never gives a grower the id, the name or the grower of a neighbor's field.
+- Giving, changing or clearing a neighbor's rating makes no difference to the reply or the refusal that a grower gets from any of today's queries about that season, while it's open. In the list of seasons, that covers the season's own card. It says nothing of timing, of the order of a field's ratings, or of a query that's added later.
+
+The proofs take Stet's store and sign-in on trust, and say nothing of a call that panics. They end at the value that the server returns, so none covers what the page draws.
+
+## What's checked as it runs
+- Every change is refused if it breaks a rule in src/state.stet. One of those is only checked, and not proved: that only an adviser sets someone else's name.
+- A new release won't start on rows that disagree, such as a rating with no field.
 
 ## What's only tested
-- Gathering a season's scorecards, and handing the right ones to the verdict.
-- That a mutation saves what was asked for, and the words of each refusal.
-- That no reply tells a grower about a neighbor's field, or about their ratings while the season is open.
-- Everything on the page, including the averages, the charts and the spreadsheet. Tests read them back against figures that were worked out by hand.
+- The order of the results, the counts of growers, and turning totals into averages.
+- That a report names the fields that its reader may see, and that the advisers' table has every field.
+- That the other mutations save what was asked for, that a valid request is accepted by any mutation but rating, and the words of each refusal.
+- That no other reply tells a grower about a neighbor's ratings while the season is open. Once it's closed, that no reply depends on what a neighbor wrote, on the ratings or the reason of a field that was set aside, or on which of two neighbors' fields had which ratings.
+- Everything on the page, including the charts and the spreadsheet. Tests read them back against figures that were worked out by hand.
 - People acting at once, screens that are out of date, lost replies and restarts.
-- Accounts, unique names, the limit on fields, and a season of 300 fields through the built server.
+- Accounts, unique names and the limit on fields.
+
+Two tests compare the whole server with a plain model. src/model.tests draws changes to two rated seasons: changed and cleared ratings, deleted and set-aside fields, a moved line and a closing. test/large_season.sh does the same to a season of 300 fields, through the built server.
 
 ## Finding your way
 - share/ has the judging, which both sides use. Start with verdicts.stet.
-- src/ is the server. state.stet has the saved data and its rules, and access.stet says who may see and do what.
+- src/ is the server. state.stet has the saved data and its rules, and access.stet says who may see and do what. on_record.stet and secrecy.stet are only for the proofs.
 - site/src/ is the page, with a file for each screen and each chart.
 
 The page uses Stet's look, data tables, dialogs, tabs, menus, toasts and icons. Stet has no part for charts, so the three here are drawn by hand. They leave out its tooltips, and print their figures instead, since growers read them on phones and on paper. The score sheet uses radio buttons and not the data table's editable grid, so that a rating takes one tap.

@@ -1,5 +1,5 @@
 // What the saved rows say, in the brief's words. Only claims use this. It reads the tables itself,
-// and shares no code with the functions that it checks.
+// and never asks src/access.stet, so a mistake there can't change both sides of a claim.
 import server/backend { User }
 import server/private_rows { Private }
 import ../share/scoring { Condition, Rating }
@@ -12,6 +12,7 @@ import ./state { RatingKey, State }
 
 pub spec fn is_adviser(user: User) -> Bool { user.role >= Role.adviser.rank() }
 
+// No running code can call a spec function, so this opens no way into a private row.
 pub spec fn inside<T>(row: Private<T>?) -> T? {
   stored = try row
   try stored.read(private_rows.read_as(stored.owner))

@@ -27,6 +27,7 @@ export query list(user: User, db: State) -> List<ListedSeason> {
     .sorted_by(it => (-it.season.plan.year, unicode.name_key(it.season.plan.crop)))
 }
 
+// This is public for the proof in src/secrecy.stet.
 pub fn listed(db: State, user: User, id: Str) -> ListedSeason {
   claim if succeeds {
     result.unfinished
