@@ -5,6 +5,7 @@ import server/scenarios { becomes_true, kill, start, wait }
 import ./account { joined }
 import ./fields { add_field, add_rated_field, rate_by_name }
 import ./main { play }
+import ./people { invited }
 import ./seasons { Trial, potatoes, start_trial }
 import ./varieties { add_variety }
 
@@ -136,5 +137,17 @@ test "only a season with no fields can be deleted" with test_tabs {
     tab.click("Close season")
     tab.click("Delete it instead")
     expect tab.texts(css(".season h3")) == ["Potatoes 2027"]
+  })
+}
+
+test "a season isn't deleted along with a variety that a colleague has just listed" with test_tabs {
+  play(() => {
+    trial = start_trial()
+    tab = invited("bea", :adviser).0.open_tab(trial.address("results"))
+    tab.click("Close season")
+    _ = add_variety(trial, "Orla")
+    wait(2s)
+    tab.click("Delete it instead")
+    expect trial.adviser.send(Server.varieties.list(trial.id)).size == 3
   })
 }
