@@ -2,12 +2,13 @@ import calls { Edit }
 import tasks
 import test_tabs { css }
 import server/scenarios { becomes_true, kill, start, wait }
+import ../share/trial { Name }
 import ./account { joined }
 import ./fields { add_field, add_rated_field, rate_by_name }
 import ./main { play }
 import ./people { invited }
 import ./seasons { Trial, potatoes, start_trial }
-import ./varieties { add_variety }
+import ./varieties { add_variety, variety_named }
 
 with scenarios
 
@@ -149,5 +150,50 @@ test "a season isn't deleted along with a variety that a colleague has just list
     wait(2s)
     tab.click("Delete it instead")
     expect trial.adviser.send(Server.varieties.list(trial.id)).size == 3
+  })
+}
+
+// Each of the ways to change what deleting a season would destroy.
+type Work = list_variety | copy_list | rename_variety | note_variety | rename_standard | guide
+
+fn Work.do_in(self, trial: Trial) {
+  match self {
+    :list_variety => _ = add_variety(trial, "Sarpo")
+    :copy_list => {
+      source = start_trial(Plan { crop: "Potatoes", year: 2026 })
+      _ = add_variety(source, "Sarpo")
+      _ = trial.adviser.send(Server.varieties.copy_list(trial.id, source.id))
+    }
+    :rename_variety => correct(trial, "Orla", varieties.Details { name: "Orlah" })
+    :note_variety => correct(trial, "Orla", varieties.Details { name: "Orla", note: "Early" })
+    :rename_standard => correct(trial, "Cara", varieties.Details { name: "Kara" })
+    :guide => {
+      change = Edit.of(potatoes, Plan { ..potatoes, guidance: "Judge at lifting" })
+      _ = trial.adviser.send(Server.seasons.change(trial.id, change))
+    }
+  }
+}
+
+fn correct(trial: Trial, name: Name, details: varieties.Details) {
+  change = Edit.of(varieties.Details { name }, details)
+  _ = trial.adviser.send(Server.varieties.change(trial.id, variety_named(trial, name), change))
+}
+
+test "deleting a season stops once for any work that's been done in it since the dialog opened"
+    with test_tabs {
+  set_time_limit(2m)
+  play(() => {
+    trial = start_trial()
+    _ = add_variety(trial, "Orla")
+    tab = invited("bea", :adviser).0.open_tab(trial.address("results"))
+    tab.click("Close season")
+    tab.set_network(each(:ok, :hold_streams))  // The page hears of the work, or it doesn't.
+    each(Work.all).do_in(trial)
+    wait(2s)
+    tab.click("Delete it instead")
+    expect trial.adviser.send(Server.seasons.list()).any(it => it.id == trial.id)
+    wait(2s)
+    tab.click("Delete it instead")
+    expect not trial.adviser.send(Server.seasons.list()).any(it => it.id == trial.id)
   })
 }
