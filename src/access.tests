@@ -178,7 +178,8 @@ fn pry(outsider: TestClient, plot: Plot) {
   _ = outsider.post_call(Server.seasons.start(potatoes, "Cara", "Orla"))
   _ = outsider.post_call(Server.seasons.change(plot.season_id, Edit.of(potatoes, potatoes)))
   _ = outsider.post_call(Server.closing.close(plot.season_id, Seen.of(preview)))
-  _ = outsider.post_call(Server.closing.delete(plot.season_id, Seen.of(potatoes)))
+  contents = closing.Contents { plan: potatoes, varieties: [] }
+  _ = outsider.post_call(Server.closing.delete(plot.season_id, Seen.of(contents)))
 }
 
 // List what a lower role may use after `except`, so that a route that's added later is refused too.

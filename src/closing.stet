@@ -6,7 +6,7 @@ import ./access
 import ./on_record
 import ./results { Progress }
 import ./state { State }
-import ./varieties
+import ./varieties { ListedVariety }
 
 // What an adviser looks at before closing a season.
 pub data Preview { plan: Plan, progress: Progress }
@@ -42,8 +42,16 @@ export mutation close(
   db.seasons.put(season_id, season)
 }
 
-export mutation delete(user: User, edit db: State, season_id: Text, seen: Seen<Plan>) {
-  seen.check_unchanged(access.season_to_run(db, user, season_id).plan)
+// All that goes when a season is deleted, since it can't have any fields.
+pub data Contents { plan: Plan, varieties: List<ListedVariety> }
+
+export mutation delete(user: User, edit db: State, season_id: Text, seen: Seen<Contents>) {
+  season = access.season_to_run(db, user, season_id)
+  seen.check_unchanged(Contents {
+    plan: season.plan,
+    varieties: varieties.in_season(db, season_id),
+  })
+
   if db.fields.count_under(season_id) > 0 {
     fail calls.invalid("Growers have added fields to this season, so it can't be deleted.")
   }

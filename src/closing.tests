@@ -17,6 +17,13 @@ pub fn close_trial(trial: Trial) {
   trial.adviser.send(Server.closing.close(trial.id, seen))
 }
 
+fn seen_contents(trial: Trial) -> Seen<Contents> {
+  Seen.of(Contents {
+    plan: trial.adviser.send(Server.seasons.one(trial.id)).plan,
+    varieties: trial.adviser.send(Server.varieties.list(trial.id)),
+  })
+}
+
 const refusal = "Potatoes 2027 has been closed, so nothing in it can change."
 
 test "an adviser sees what counts and closes the season, which locks a grower's screen"
@@ -64,7 +71,7 @@ test "a closed season refuses every change, even after a restart" {
       trial.adviser.post_call(Server.seasons.change(trial.id, Edit.of(potatoes, potatoes))),
       trial.adviser.post_call(Server.varieties.change(trial.id, orla_id, Edit.of(orla, orla))),
       trial.adviser.post_call(Server.varieties.remove(trial.id, orla_id, Seen.of(orla))),
-      trial.adviser.post_call(Server.closing.delete(trial.id, Seen.of(potatoes))),
+      trial.adviser.post_call(Server.closing.delete(trial.id, seen_contents(trial))),
     ]
     expect replies.all(reply => reply.contains(refusal))
   })
@@ -110,7 +117,7 @@ test "a grower can't close or delete a season" with test_tabs {
     expect not ann.open_tab(trial.address("varieties")).is_visible("Close season")
     seen = Seen.of(trial.adviser.send(Server.closing.preview(trial.id)))
     expect ann.send(Server.closing.close(trial.id, seen)) fails e and e.kind is :forbidden
-    expect ann.send(Server.closing.delete(trial.id, Seen.of(potatoes))) fails e
+    expect ann.send(Server.closing.delete(trial.id, seen_contents(trial))) fails e
       and e.kind is :forbidden
   })
 }
@@ -119,10 +126,10 @@ test "a season isn't closed or deleted from a screen that has an older plan" {
   play(() => {
     trial = start_trial()
     seen = Seen.of(trial.adviser.send(Server.closing.preview(trial.id)))
+    contents = seen_contents(trial)
     moving = Edit.of(potatoes, Plan { ..potatoes, hard_below: 4 })
     _ = trial.adviser.send(Server.seasons.change(trial.id, moving))
-    call =
-      each(Server.closing.close(trial.id, seen), Server.closing.delete(trial.id, Seen.of(potatoes)))
+    call = each(Server.closing.close(trial.id, seen), Server.closing.delete(trial.id, contents))
     expect trial.adviser.send(call) fails e and e.code == "changed_elsewhere"
   })
 }
@@ -131,7 +138,7 @@ test "only a season with no fields can be deleted" with test_tabs {
   play(() => {
     (trial, mistake) = (start_trial(), start_trial(Plan { crop: "Oops", year: 2027 }))
     _ = add_field(trial, joined("ann"), "Top")
-    expect trial.adviser.send(Server.closing.delete(trial.id, Seen.of(potatoes))) fails e
+    expect trial.adviser.send(Server.closing.delete(trial.id, seen_contents(trial))) fails e
       and e.message == "Growers have added fields to this season, so it can't be deleted."
 
     tab = mistake.adviser.open_tab(mistake.address("varieties"))
@@ -150,6 +157,7 @@ test "a season isn't deleted along with a variety that a colleague has just list
     wait(2s)
     tab.click("Delete it instead")
     expect trial.adviser.send(Server.varieties.list(trial.id)).size == 3
+    expect tab.has_text(css("dialog"), "along with its list of 3 varieties")
   })
 }
 
@@ -187,8 +195,11 @@ test "deleting a season stops once for any work that's been done in it since the
     _ = add_variety(trial, "Orla")
     tab = invited("bea", :adviser).0.open_tab(trial.address("results"))
     tab.click("Close season")
-    tab.set_network(each(:ok, :hold_streams))  // The page hears of the work, or it doesn't.
+    out_of_date = Server.closing.delete(trial.id, seen_contents(trial))
     each(Work.all).do_in(trial)
+
+    // The server stops a page that hasn't heard of the work, and one that has stops itself.
+    expect trial.adviser.send(out_of_date) fails e and e.code == "changed_elsewhere"
     wait(2s)
     tab.click("Delete it instead")
     expect trial.adviser.send(Server.seasons.list()).any(it => it.id == trial.id)

@@ -4,23 +4,25 @@ import router
 import widgets/dialog
 import widgets/toasts
 import ../../share/verdicts { enough_fields }
-import ../../src/closing { Preview }
+import ../../src/closing { Contents, Preview }
+import ../../src/varieties { ListedVariety }
 
 pub view CloseDialog(season_id: Text, on.close) {
   live found = Server.closing.preview(season_id)
+  live listed = Server.varieties.list(season_id)
 
   <dialog.AlertDialog aria-label="Close the season" on.close={on.close()}>
-    if @found is some(preview) {
-      <CloseForm season_id={season_id} preview={preview} on.close={on.close()}/>
+    if @found is some(preview) and @listed is some(listed) {
+      <CloseForm season_id={season_id} preview={preview} listed={listed} on.close={on.close()}/>
     } else {
       <p aria-busy="true">"Counting the fields…"</p>
     }
   </dialog.AlertDialog>
 }
 
-view CloseForm(season_id: Text, preview: Preview, on.close) {
+view CloseForm(season_id: Text, preview: Preview, listed: List<ListedVariety>, on.close) {
   live decision = calls.deciding_on(preview)
-  live plan_decision = calls.deciding_on(preview.plan)
+  live deletion = calls.deciding_on(Contents { plan: preview.plan, varieties: listed })
   live progress = preview.progress
 
   <form
@@ -47,12 +49,17 @@ view CloseForm(season_id: Text, preview: Preview, on.close) {
     <p>
       "Growers will see the results, and nobody will be able to change anything. This can't be undone."
     </p>
+    if @progress.growers == 0 {
+      <p class="muted">
+        "It has no fields, so you can delete it instead, along with its list of {listed.size} varieties."
+      </p>
+    }
     <footer>
       if @progress.growers == 0 {
         <button
           type="button"
           on.click={
-            await Server.closing.delete(season_id, @plan_decision.seen)
+            await Server.closing.delete(season_id, @deletion.seen)
             router.replace("/")
           }
         >
