@@ -95,3 +95,18 @@ test "only an adviser sets a field aside, as they saw it, and while the season i
     expect trial.adviser.send(call) fails e and e.message.contains("has been closed")
   })
 }
+
+test "a grower isn't told that rating its standards will make a set-aside field count"
+    with test_tabs {
+  play(() => {
+    (trial, ann) = (start_trial(), joined("ann"))
+    id = add_rated_field(trial, ann, "Top", [("Cara", 2)])
+    seen = Seen.of(trial.adviser.send(Server.fields.one(trial.id, id)))
+    trial.adviser.send(Server.oversight.set_aside(trial.id, seen, "Deer ate the Desiree"))
+    tab = ann.open_tab("/")
+    expect tab.texts(css(".own")) == ["You have 1 field."]
+    tab.click("Potatoes 2027")
+    expect tab.texts(css(".card .badge")) == ["Set aside"]
+    expect not tab.is_visible("Both standards need a rating")
+  })
+}
