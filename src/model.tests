@@ -122,6 +122,17 @@ fn Season.progress(self) -> Progress {
   }
 }
 
+// How many more fields would count if this grower went and rated both standards in all of theirs.
+fn Season.left_to_gain(self, grower: Person) -> Int {
+  if @is_closed { return 0 }
+  var finished = copy self
+  for land in @fields.keys().filter(it => it.grower == grower) {
+    for standard in [Variety.cara, :desiree] { finished.fields[land].ratings[standard] = 5 }
+  }
+
+  finished.outcomes(:cara).size - @outcomes(:cara).size
+}
+
 fn count_growers(lands: [Land]) -> Int {
   Person.all.count(person => lands.any(land => land.grower == person))
 }
@@ -266,6 +277,7 @@ fn Season.plot(self, land: Land, variety: Variety) -> Plot {
 fn County.compare(self, person: Person) {
   client = @client(person)
   for season in @seasons {
+    season.compare_card(client, person)
     season.compare_fields(client, person)
     if person == :adviser or season.is_closed {
       season.compare_overview(client)
@@ -276,6 +288,12 @@ fn County.compare(self, person: Person) {
       expect client.send(Server.results.overview(season.trial.id)) fails e and e.kind is :forbidden
     }
   }
+}
+
+fn Season.compare_card(self, client: TestClient, person: Person) {
+  cards = client.send(Server.seasons.list()).filter(it => it.id == @trial.id)
+  expect cards.map(it => (it.own_fields, it.unfinished))
+    == [(@fields.keys().count(land => land.grower == person), @left_to_gain(person))]
 }
 
 fn Season.compare_fields(self, client: TestClient, person: Person) {

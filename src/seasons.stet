@@ -113,5 +113,7 @@ pub spec fn is_unfinished(db: State, user: User, season_id: Str, field_id: Str) 
   season = db.seasons.row(season_id) else return false
   first = on_record.rating_shown_to(db, user, (season_id, field_id, season.standards.first))
   second = on_record.rating_shown_to(db, user, (season_id, field_id, season.standards.second))
-  season.closed_at is none and (first is none or second is none)
+  season.closed_at is none
+    and on_record.shown_to(user, db.set_aside.row((season_id, field_id))) is none
+    and (first is none or second is none)
 }
