@@ -9,8 +9,7 @@ import ./on_record
 import ./state { Season, State, Variety }
 import ./varieties
 
-// `unfinished` counts the user's fields that lack a standard's rating, while they can still give
-// it.
+// `unfinished` is how many more of the user's fields would count if they rated the standards now.
 pub data ListedSeason {
   key id: Text,
   season: ShownSeason,
@@ -38,6 +37,7 @@ pub fn listed(db: State, user: User, id: Str) -> ListedSeason {
   field_ids = access.own_field_ids(db, user, id)
   unfinished = field_ids.count(field_id => {
     season.closed_at is none
+      and access.set_aside_for(db, user, id, field_id) is none
       and scoring.yardstick_of(access.scorecard(db, user, id, field_id), season.standards) is none
   })
 

@@ -50,7 +50,7 @@ view FieldCard(season_id: Text, row: FieldRow) {
       <small>
         if row.standards is some(average) {
           "Standards average {average.to_fixed(1)}"
-        } else {
+        } else if row.status is :unfinished {
           "Both standards need a rating"
         }
       </small>
