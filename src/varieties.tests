@@ -107,3 +107,12 @@ test "last year's list is copied, without the varieties that are already there" 
     expect tab.texts(css(".list strong")) == ["Cara", "Desiree", "ORLA", "Sarpo"]
   })
 }
+
+test "a stray space doesn't get a variety listed twice" {
+  play(() => {
+    trial = start_trial()
+    _ = add_variety(trial, "Maris Piper")
+    expect add_variety(trial, "Maris  Piper") fails e
+      and e.message == "Maris Piper is already on the list."
+  })
+}
