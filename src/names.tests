@@ -1,0 +1,78 @@
+// Wherever a name has to be unique, two that look alike on the page are the same name.
+import calls { Edit }
+import server/scenarios
+import ../share/trial { Name, Plan }
+import ./account { joined }
+import ./fields { add_field }
+import ./main { play }
+import ./seasons { potatoes, start_trial }
+import ./varieties { add_variety }
+
+with scenarios
+
+// What can be typed or pasted between two words, and is drawn as one space.
+table Gap  | text: Str {
+  space    | " "
+  doubled  | "  "
+  tab      | "\t"
+  broken   | "\r\n"
+  no_break | "\u{a0}"
+  padded   | " \u{200b} "
+}
+
+// What can be anywhere in a name, and isn't drawn at all.
+table Unseen  | text: Str {
+  nothing     | ""
+  zero_width  | "\u{200b}"
+  soft_hyphen | "\u{ad}"
+  direction   | "\u{200e}"
+  joiner      | "\u{2060}"
+  mark        | "\u{feff}"
+}
+
+// One way to write "Belle Hélène".
+data Spelling { lead: Gap?, gap: Gap, inside: Unseen, end: Unseen, is_loud: Bool, is_split: Bool }
+
+fn Spelling.written(self) -> Name {
+  first = if @is_loud { "BELLE" } else { "Belle" }
+  accented = if @is_split { "e{@inside.text}\u{301}" } else { "é{@inside.text}" }
+  Name.of("{@lead?.text else ""}{first}{@gap.text}H{accented}lène{@end.text}")
+    else panic("it's short enough")
+}
+
+test "no form takes a name that looks like one that's taken" (taken: Spelling, again: Spelling) {
+  set_time_limit(2m)
+  play(() => {
+    (name, twin) = (taken.written(), again.written())
+    (trial, source) = (start_trial(), start_trial(Plan { crop: name, year: 2027 }))
+    (adviser, ann) = (copy trial.adviser, joined("ann"))
+    (_, _) = (add_variety(trial, name), add_field(trial, ann, name))
+    _ = add_variety(source, twin)
+    expect adviser.send(Server.varieties.copy_list(trial.id, source.id)) == 0
+
+    twin_plan = Plan { crop: twin, year: 2027 }
+    (orla, top) = (add_variety(trial, "Orla"), add_field(trial, ann, "Top"))
+    to_variety = Edit.of(varieties.Details { name: "Orla" }, varieties.Details { name: twin })
+    to_field = Edit.of(fields.Details { name: "Top" }, fields.Details { name: twin })
+    replies = [
+      adviser.post_call(Server.seasons.start(twin_plan, "Cara", "Desiree")),
+      adviser.post_call(Server.seasons.change(trial.id, Edit.of(potatoes, twin_plan))),
+      adviser.post_call(Server.varieties.add(trial.id, varieties.Details { name: twin })),
+      adviser.post_call(Server.varieties.change(trial.id, orla, to_variety)),
+      ann.post_call(Server.fields.add(trial.id, fields.Details { name: twin })),
+      ann.post_call(Server.fields.change(trial.id, top, to_field)),
+    ]
+    expect replies.all(reply => reply.contains("already"))
+    expect adviser.send(Server.seasons.start(Plan { crop: "Oats", year: 2027 }, name, twin)) fails e
+      and e.message == "Choose two different standards."
+  })
+}
+
+test "names that look different are different" {
+  play(() => {
+    trial = start_trial()
+    names = ["Belle Hélène", "BelleHélène", "Belle-Hélène", "Belle Helene", "Belle Hélène 2"]
+    for name in names { _ = add_variety(trial, name) }
+    expect trial.adviser.send(Server.varieties.list(trial.id)).size == 7
+  })
+}
