@@ -1,12 +1,12 @@
 // The fields in which growers have planted a season's varieties side by side.
 import calls { Edit, Seen }
-import unicode
 import server/backend { Tx, User }
 import server/private_rows { Private }
 import ../share/scoring { Rating, Scorecard }
 import ../share/trial { Name, Note, Soil }
 import ./access
 import ./account
+import ./names
 import ./on_record
 import ./state { Field, RatingKey, State }
 
@@ -156,7 +156,7 @@ fn as_row(user: User, details: Details) -> Private<Field> {
 fn check_name_is_free(db: State, user: User, season_id: Str, id: Str, name: Str) {
   for other_id in access.own_field_ids(db, user, season_id) {
     other = access.field(db, user, season_id, other_id).details
-    if other_id != id and unicode.name_key(other.name) == unicode.name_key(name) {
+    if other_id != id and names.key(other.name) == names.key(name) {
       fail calls.invalid("You already have a field called {other.name}.", field: "name")
     }
   }

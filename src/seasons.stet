@@ -1,10 +1,10 @@
 // A season is one year's trial of one crop.
 import calls { Edit }
-import unicode
 import server/backend { Tx, User }
 import ../share/scoring
 import ../share/trial { Name, Plan, Standards }
 import ./access
+import ./names
 import ./on_record
 import ./state { Season, State, Variety }
 import ./varieties
@@ -23,7 +23,7 @@ export query list(user: User, db: State) -> List<ListedSeason> {
   db.seasons.all()
     .keys()
     .map(id => listed(db, user, id))
-    .sorted_by(it => (-it.season.plan.year, unicode.name_key(it.season.plan.crop)))
+    .sorted_by(it => (-it.season.plan.year, names.key(it.season.plan.crop)))
 }
 
 // This is public for the proof in src/secrecy.stet.
@@ -80,7 +80,7 @@ export mutation start(
   access.check_adviser(user)
   id = tx.new_id()
   check_title_is_free(db, id, plan)
-  if unicode.name_key(first_standard) == unicode.name_key(second_standard) {
+  if names.key(first_standard) == names.key(second_standard) {
     fail calls.invalid("Choose two different standards.", field: "second_standard")
   }
 
@@ -100,10 +100,10 @@ export mutation change(user: User, edit db: State, season_id: Text, plan: Edit<P
 }
 
 fn check_title_is_free(db: State, id: Str, plan: Plan) {
-  crop = unicode.name_key(plan.crop)
+  crop = names.key(plan.crop)
   for row in db.seasons.all() {
     other = row.value().plan
-    if row.key() != id and other.year == plan.year and unicode.name_key(other.crop) == crop {
+    if row.key() != id and other.year == plan.year and names.key(other.crop) == crop {
       fail calls.invalid("There's already a season called {other.title()}.", field: "crop")
     }
   }

@@ -1,9 +1,9 @@
 // The varieties on trial in a season, including its two standards.
 import calls { Edit, Seen }
-import unicode
 import server/backend { Tx, User }
 import ../share/trial { Name, Note }
 import ./access
+import ./names
 import ./state { State, Variety }
 
 pub data Details { name: Name, note: Note = "" }
@@ -38,10 +38,16 @@ export mutation copy_list(
   source_id: Text,
 ) -> Int {
   _ = access.season_to_run(db, user, season_id)
-  missing =
-    list(user, db, source_id).filter(variety => named(db, season_id, variety.details.name) is none)
-  for variety in missing { save(edit db, season_id, tx.new_id(), variety.details) }
-  missing.size
+  var taken = Set.of(in_season(db, season_id).map(variety => names.key(variety.details.name)))
+  var added = 0
+  for variety in list(user, db, source_id) {
+    Details { name, note } = variety.details
+    if not taken.add(names.key(name)) { continue }
+    db.varieties.insert((season_id, tx.new_id()), Variety { name, note })
+    added += 1
+  }
+
+  added
 }
 
 export mutation change(
@@ -77,9 +83,9 @@ pub fn take_off_list(edit db: State, season_id: Str, id: Str) {
 }
 
 fn named(db: State, season_id: Str, name: Str) -> ListedVariety? {
-  wanted = unicode.name_key(name)
+  wanted = names.key(name)
   listed = in_season(db, season_id)
-  listed.first_where(variety => unicode.name_key(variety.details.name) == wanted)
+  listed.first_where(variety => names.key(variety.details.name) == wanted)
 }
 
 fn save(edit db: State, season_id: Str, id: Str, details: Details) {
@@ -108,7 +114,7 @@ pub fn in_season(db: State, season_id: Str) -> List<ListedVariety> {
     ListedVariety { id, details: Details(saved), is_standard: db.is_standard(season_id, id) }
   })
 
-  listed.sorted_by(variety => (not variety.is_standard, unicode.name_key(variety.details.name)))
+  listed.sorted_by(variety => (not variety.is_standard, names.key(variety.details.name)))
 }
 
 pub fn name_of(db: State, season_id: Str, id: Str) -> Text {
