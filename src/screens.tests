@@ -2,8 +2,9 @@
 import test_tabs { BrowserTab, css }
 import server/scenarios
 import ./account { joined }
+import ./fields { add_field }
 import ./main { play }
-import ./seasons { start_trial }
+import ./seasons { Trial, start_trial }
 
 with scenarios, test_tabs
 
@@ -21,5 +22,43 @@ test "a stray tap beside the form for a new field doesn't lose its note" {
     tab.type("How the season went", "Flooded in May")
     click_beside_dialog(tab)
     expect tab.value("How the season went") == "Flooded in May"
+  })
+}
+
+// Each dialog that's typed in, with its screen, the button that opens it, and one of its inputs.
+table Form   | screen: Str | button: Str      | input: Str {
+  new_field  | "my-fields" | "Add a field"    | "Field name"
+  field      | "field"     | "Edit details"   | "How the season went"
+  set_aside  | "field"     | "Set aside"      | "Reason"
+  season     | "varieties" | "Edit season"    | "Guidance for growers"
+  variety    | "varieties" | "Edit Cara"      | "Note"
+  invitation | "people"    | "Invite someone" | "Their name"
+}
+
+fn address_of(screen: Str, trial: Trial, field_id: Str) -> Text {
+  match screen {
+    "people" => "/people"
+    "field" => trial.address("fields/{field_id}")
+    else => trial.address(screen)
+  }
+}
+
+test "every form in a dialog keeps its typing until it's canceled on purpose" {
+  set_time_limit(3m)
+  play(() => {
+    trial = start_trial()
+    field_id = add_field(trial, trial.adviser, "Top")
+    tab = trial.adviser.open_tab("/")
+    for form in Form.all {
+      tab.visit(address_of(form.screen, trial, field_id))
+      tab.click(form.button)
+      tab.type(form.input, "Not saved yet")
+      click_beside_dialog(tab)
+      expect tab.count(css("dialog")) == 1 and tab.value(form.input) == "Not saved yet"
+      tab.click("Cancel")
+      tab.click(form.button)
+      tab.press("escape")
+      expect tab.count(css("dialog")) == 0
+    }
   })
 }
