@@ -1,15 +1,14 @@
 // The dialogs that add a field and change its details.
 import editing { Draft }
 import router
-import widgets/dialog
 import ../../share/trial { Soil }
 import ../../src/fields { Details, ShownField }
-import ./layout { Input }
+import ./layout { FormDialog, Input }
 
 pub view NewFieldDialog(season_id: Text, on.close) {
   var draft = Draft<Details>.blank()
 
-  <dialog.Dialog aria-label="New field" on.close={on.close()}>
+  <FormDialog label="New field" on.close={on.close()}>
     <form
       edits={edit @draft}
       key={season_id}
@@ -25,13 +24,13 @@ pub view NewFieldDialog(season_id: Text, on.close) {
         <button class="primary">"Add and rate it"</button>
       </footer>
     </form>
-  </dialog.Dialog>
+  </FormDialog>
 }
 
 pub view FieldEditor(season_id: Text, field: ShownField, on.close) {
   var draft = Draft.of(field.details)
 
-  <dialog.Dialog aria-label="Edit the field" on.close={on.close()}>
+  <FormDialog label="Edit the field" on.close={on.close()}>
     <form
       edits={edit @draft}
       key={field.id}
@@ -47,7 +46,7 @@ pub view FieldEditor(season_id: Text, field: ShownField, on.close) {
         <button class="primary">"Save"</button>
       </footer>
     </form>
-  </dialog.Dialog>
+  </FormDialog>
 }
 
 view FieldInputs(edit details: Draft<Details>) {

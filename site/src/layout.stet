@@ -62,3 +62,11 @@ pub view Shell(children: view()) in Layout {
 // An input and its label. If what's typed is refused, Stet puts the reason after the label, inside
 // the div.
 pub view Input(label: Str, ...input) {<div><label>{label} <input .../></label></div>}
+
+// A dialog that's typed in. A click outside does nothing, since that's also how people put a
+// phone's keyboard away.
+pub view FormDialog(label: Str, children: view(), on.close) {
+  <dialog.AlertDialog role="dialog" aria-label={label} on.close={on.close()}>
+    children()
+  </dialog.AlertDialog>
+}

@@ -2,14 +2,13 @@
 import editing { Draft }
 import icons { Icon }
 import router
-import widgets/dialog
 import widgets/tabs
 import ../../share/trial { Plan }
 import ../../src/account
 import ../../src/seasons { ShownSeason }
 import ./badges { SeasonStatus }
 import ./close_dialog { CloseDialog }
-import ./layout { Shell }
+import ./layout { FormDialog, Shell }
 import ./plan_inputs { PlanInputs }
 
 table Section | label: Str   | path: Str {
@@ -70,7 +69,7 @@ pub view SeasonLayout(season_id: Text, children: view()) at "/seasons/{season_id
 view PlanEditor(season_id: Text, plan: Plan, on.close) {
   var draft = Draft.of(plan)
 
-  <dialog.Dialog aria-label="Edit the season" on.close={on.close()}>
+  <FormDialog label="Edit the season" on.close={on.close()}>
     <form
       edits={edit @draft}
       key={season_id}
@@ -86,5 +85,5 @@ view PlanEditor(season_id: Text, plan: Plan, on.close) {
         <button class="primary">"Save"</button>
       </footer>
     </form>
-  </dialog.Dialog>
+  </FormDialog>
 }

@@ -1,10 +1,9 @@
 // An adviser's buttons for leaving a field out of the results, and for bringing it back.
 import calls
 import icons { Icon }
-import widgets/dialog
 import ../../src/fields { ShownField }
 import ../../src/oversight
-import ./layout { Input }
+import ./layout { FormDialog, Input }
 
 pub view SetAsideButton(season_id: Text, field: ShownField) {
   live decision = calls.deciding_on(field)
@@ -18,7 +17,7 @@ pub view SetAsideButton(season_id: Text, field: ShownField) {
     </button>
   }
   if @is_asking {
-    <dialog.Dialog aria-label="Set the field aside" on.close={@is_asking = false}>
+    <FormDialog label="Set the field aside" on.close={@is_asking = false}>
       <form
         on.submit={
           await Server.oversight.set_aside(season_id, @decision.seen, form)
@@ -41,6 +40,6 @@ pub view SetAsideButton(season_id: Text, field: ShownField) {
           <button class="primary">"Leave it out of the results"</button>
         </footer>
       </form>
-    </dialog.Dialog>
+    </FormDialog>
   }
 }

@@ -6,7 +6,7 @@ import widgets/dialog
 import widgets/toasts
 import ../../src/seasons
 import ../../src/varieties { Details, ListedVariety }
-import ./layout { Input }
+import ./layout { FormDialog, Input }
 import ./season_layout { SeasonLayout }
 
 view Varieties(season_id: Text) at "/seasons/{season_id}/varieties" in SeasonLayout {
@@ -119,7 +119,7 @@ view CopyListForm(season_id: Text) {
 view VarietyEditor(season_id: Text, variety: ListedVariety, on.close) {
   var draft = Draft.of(variety.details)
 
-  <dialog.Dialog aria-label="Edit the variety" on.close={on.close()}>
+  <FormDialog label="Edit the variety" on.close={on.close()}>
     <form
       edits={edit @draft}
       key={variety.id}
@@ -137,5 +137,5 @@ view VarietyEditor(season_id: Text, variety: ListedVariety, on.close) {
         <button class="primary">"Save"</button>
       </footer>
     </form>
-  </dialog.Dialog>
+  </FormDialog>
 }
