@@ -5,6 +5,7 @@ import ./account { joined }
 import ./fields { add_field }
 import ./main { play }
 import ./seasons { Trial, start_trial }
+import ./varieties { add_variety }
 
 with scenarios, test_tabs
 
@@ -60,5 +61,14 @@ test "every form in a dialog keeps its typing until it's canceled on purpose" {
       tab.press("escape")
       expect tab.count(css("dialog")) == 0
     }
+  })
+}
+
+test "a variety's long name doesn't push its chart off a phone" {
+  play(() => {
+    trial = start_trial()
+    tab = trial.adviser.open_tab(trial.address("results/{add_variety(trial, "W".repeat(60))}"))
+    tab.resize(360, 740)
+    expect not tab.overflows_horizontally(css("html"))
   })
 }
