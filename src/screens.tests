@@ -1,9 +1,13 @@
 // What has to be true of every screen and dialog. These need a layout, so they run in Chromium.
+import calls { Seen }
 import test_tabs { BrowserTab, css }
 import server/scenarios
-import ./account { joined }
-import ./fields { add_field }
+import ../share/trial { Plan }
+import ./account { joined, signed_in }
+import ./fields { add_field, add_rated_field }
 import ./main { play }
+import ./oversight
+import ./people
 import ./seasons { Trial, start_trial }
 import ./varieties { add_variety }
 
@@ -70,5 +74,41 @@ test "a variety's long name doesn't push its chart off a phone" {
     tab = trial.adviser.open_tab(trial.address("results/{add_variety(trial, "W".repeat(60))}"))
     tab.resize(360, 740)
     expect not tab.overflows_horizontally(css("html"))
+  })
+}
+
+test "every screen fits a phone, with the longest text that each form takes" {
+  set_time_limit(3m)
+  play(() => {
+    (name, note) = ("W".repeat(60), "W".repeat(500))
+    (first, second) = ("M".repeat(60), "N".repeat(60))
+    adviser = signed_in("admin")
+    plan = Plan { crop: name, year: 2027, guidance: note }
+    trial = Trial { adviser, id: adviser.send(Server.seasons.start(plan, first, second)) }
+    _ = start_trial(Plan { ..plan, year: 2026 })
+    variety_id = adviser.send(Server.varieties.add(trial.id, varieties.Details { name, note }))
+    adviser.send(Server.people.invite("W".repeat(100), "{"w".repeat(60)}@example.com", :grower))
+    _ = add_rated_field(trial, adviser, first, [(first, 3), (second, 3), (name, 9)])
+    field_id = adviser.send(Server.fields.add(trial.id, fields.Details { name, note }))
+    seen = Seen.of(adviser.send(Server.fields.one(trial.id, field_id)))
+    adviser.send(Server.oversight.set_aside(trial.id, seen, "W".repeat(200)))
+
+    tab = adviser.open_tab("/")
+    tab.resize(360, 740)
+    sections: List<Text> = [
+      "results",
+      "all-fields",
+      "my-fields",
+      "varieties",
+      "fields/{field_id}",
+      "results/{variety_id}",
+    ]
+    outside: List<Text> = ["/", "/people"]
+    too_wide = (outside + sections.map(section => trial.address(section))).filter(address => {
+      tab.visit(address)
+      tab.overflows_horizontally(css("html"))
+    })
+
+    expect too_wide == []
   })
 }
