@@ -1,4 +1,5 @@
 figure { display: grid; gap: 0.5rem; max-width: 34rem; margin: 0 }
+figcaption { overflow-wrap: anywhere }
 svg { width: 100%; height: auto; font-size: 14px }
 
 .zone rect { fill: var(--tone-soft) }
