@@ -4,13 +4,16 @@
 The brief leaves these open. Each says what the app does for now.
 
 1. **What is the scale, and where does hard end?** Ratings run from 1 (failed) to 9 (outstanding). A field is hard if its standards average below a line that an adviser sets for the season, 5 by default. A field exactly on the line is kind.
-2. **What makes a variety dependable, besides three hard fields?** On average it has to beat the standards that grew beside it in those fields. A tie isn't enough, or a variety that failed along with both standards would be dependable. How it does in kind fields is shown, but can't take the title away.
+2. **What makes a variety dependable, besides three hard fields?** On average it has to beat the standards that grew beside it in those fields. A tie isn't enough, or a variety that failed along with both standards would be dependable. How it does in kind fields is shown, but can't take the title away. One good field can outweigh the rest: ratings of 1, 1 and 8 against standards of 3 are dependable, though it failed in two fields of three. The alternative is to ask as well that it beat them in most of its hard fields.
 3. **How much does "needs a good year" need?** Three hard fields in which it didn't beat the standards, and three kind ones in which it did, each on average.
-4. **May the three hard fields be one grower's?** Yes. The results say how many growers they came from.
+4. **May the three hard fields be one grower's?** Yes. A variety's report says how many growers its hard fields came from. The count on the season's results is of everyone with a field, even one that doesn't count.
 5. **May a closed season be reopened?** No. Closing is final, so a published result never changes.
 6. **Do growers see the results?** Only once the season is closed, so that nobody's rating is swayed by the others'.
 7. **Do seasons add up?** No. Each season is one crop's trial, and is judged by itself.
-8. **May a grower delete a field that was set aside?** Yes, as with any of theirs. If they enter it again, it's a new field, and counts until an adviser sets that one aside too. Nothing tells the adviser.
+8. **May a grower enter a set-aside field again?** Nothing stops them, whether they delete it first or give the copy another name. It's a new field, and counts until an adviser sets that one aside too. Nothing tells the adviser. Forbidding the deletion wouldn't be enough. The alternative is that such a grower's new fields wait for an adviser's approval.
+9. **Should anyone who joins be able to sway a verdict?** They can. Every field weighs the same, so one made-up field can make a variety dependable, and one account may have 100. Its fields still count after it's disabled, until each is set aside. It may also take a real grower's name, and the advisers' table of fields shows only names. The alternatives are to join by invitation only (share/joining.stet), or to leave out a disabled grower's fields.
+10. **May a variety be renamed once it's been rated?** Yes, so that a slip can be corrected, and its ratings stay with it. So an adviser who swaps two names, even with a standard's, changes which variety the growers seem to have rated, and they aren't told. The alternative is to fix a name at its first rating, or to show what it was.
+11. **Is leaving out the names private enough in a small trial?** A closed season shows every field's ratings and the count of growers. Someone who knows who else took part, or who alone grew a variety, can tell whose they are. The alternative is to show growers only the averages.
 
 ## Rules that must always hold
 Who may see and do what:
@@ -36,12 +39,13 @@ Results:
 - A variety that never beat the standards in a hard field isn't called dependable, however well it did in kind ones.
 
 ## Other rules that a user would notice
-- An adviser may set a field aside, with a reason that its grower sees. It then doesn't count until an adviser brings it back, whatever the grower changes.
+- An adviser may set a field aside, with a reason that its grower sees. It then doesn't count until an adviser brings it back, whatever the grower changes, and they aren't reminded to rate its standards.
 - Once a season is closed, a grower sees the ratings from every field that counts, but only their own fields are named.
 - While a season is open, an adviser may move the line between hard and kind. Every field is then judged again.
 - An adviser may correct a variety's name, and its ratings stay with it.
-- A season can be deleted only while it's open and has no fields.
+- A season can be deleted only while it's open and has no fields. Its list of varieties goes too, so the adviser is stopped once if that has just changed.
 - Advisers may have fields of their own, as growers do.
-- Names are compared without regard to case or outer spaces. No two seasons share a crop and a year, no two of a season's varieties share a name, and nor do two of one grower's fields in it.
+- Names are compared without regard to case, extra spaces or invisible characters. No two seasons share a crop and a year, no two of a season's varieties share a name, and nor do two of one grower's fields in it.
 - A grower has at most 100 fields in a season.
+- A form in a dialog closes at Cancel or Escape, and not at a click outside it.
 - Figures are shown to one decimal place, and verdicts use the exact ones. A lead that isn't exactly level shows as at least 0.1.

@@ -12,7 +12,7 @@ It's written in Stet. Running it this way needs Node 22.15 or later.
 Open http://127.0.0.1:8081, sign in with those, and start a season. Growers join with a code that's mailed to them, and `stet run` prints that mail. Under People, an admin makes someone an adviser. Advisers can invite and disable growers, and any admin can demote or disable another.
 
     stet prove              # proves the claims
-    stet test --scripts     # runs the tests, two of which need Chromium and Python 3
+    stet test --scripts     # runs the tests, some of which need Chromium or Python 3
     stet accept             # records the saved types, after they change
 
 ## What's proved
@@ -23,6 +23,8 @@ For every mutation, including any that's added later (src/state.stet):
 - A season's standards are never swapped or taken off its list, and nor is a rated variety removed.
 - A field is saved in a season that exists, and a rating in its grower's field, for a listed variety.
 - The reason for setting a field aside is saved for its grower to read, and goes when the field does.
+
+None of that fixes a variety's name. While the season is open, an adviser can rename one that's been rated, or a standard (NOTES.md, question 10).
 
 That a rating which is being replaced or removed is the caller's own is checked on every call, and the first proof rests on that check.
 
@@ -47,6 +49,7 @@ What's saved (src/fields.stet, src/oversight.stet and src/closing.stet):
 Who sees what (src/access.stet, src/fields.stet and src/secrecy.stet):
 - Only two functions can look inside a saved field or rating. One does so just for its grower or an adviser. The other gives a rating just to an adviser or once its season is closed, and never from a field that's been set aside.
 - A field is given to its grower and to advisers, with its saved details and ratings, and refused to everyone else. A grower's list has all of their fields and no others.
+- While a season is open, its card counts as unfinished just the grower's own fields that lack a standard's rating and aren't set aside.
 - A report never gives a grower the id, the name or the grower of a neighbor's field.
 - Giving, changing or clearing a neighbor's rating makes no difference to the reply or the refusal that a grower gets from any of today's queries about that season, while it's open. In the list of seasons, that covers the season's own card. It says nothing of timing, of the order of a field's ratings, or of a query that's added later.
 
@@ -61,9 +64,10 @@ The proofs take Stet's store and sign-in on trust, and say nothing of a call tha
 - That a report names the fields that its reader may see, and that the advisers' table has every field.
 - That the other mutations save what was asked for, that a valid request is accepted by any mutation but rating, and the words of each refusal.
 - That no other reply tells a grower about a neighbor's ratings while the season is open. Once it's closed, that no reply depends on what a neighbor wrote, on the ratings or the reason of a field that was set aside, or on which of two neighbors' fields had which ratings.
-- Everything on the page, including the charts and the spreadsheet. Tests read them back against figures that were worked out by hand.
+- Everything on the page, including the charts and the spreadsheet. Tests read them back against figures that were worked out by hand, and check that the screens fit a phone.
 - People acting at once, screens that are out of date, lost replies and restarts.
 - Accounts, unique names and the limit on fields.
+- That a season is deleted only with the varieties that the adviser saw.
 
 Two tests compare the whole server with a plain model. src/model.tests draws changes to two rated seasons: changed and cleared ratings, deleted and set-aside fields, a moved line and a closing. test/large_season.sh does the same to a season of 300 fields, through the built server.
 
