@@ -5,7 +5,7 @@ import ../share/scoring { Rating }
 import ../share/trial { Plan }
 import ./account { joined }
 import ./closing { close_trial }
-import ./fields { add_field, rate_by_name }
+import ./fields { add_field, add_rated_field, rate_by_name }
 import ./main { play }
 import ./seasons { Trial, potatoes, start_trial }
 
@@ -138,5 +138,36 @@ test "a grower sees the results once the season is closed, and not before" with 
     tab.visit(trial.address("my-fields"))
     tab.click("Results")
     expect tab.texts(css(".hard .bar b")) == ["+1.7", "−1.0", "−0.7", "+3.0"]
+  })
+}
+
+// Adds a field for each of the variety's ratings, with Cara and Desiree the same in all of them.
+fn add_fields(
+  trial: Trial,
+  grower: TestClient,
+  standards: (Rating, Rating),
+  variety: Str,
+  ratings: [Rating],
+) -> List<Text> {
+  taken = grower.send(Server.fields.mine(trial.id)).size
+  var ids = List<Text>()
+  for number, rating in ratings {
+    card: [(Str, Rating)] = [("Cara", standards.0), ("Desiree", standards.1), (variety, rating)]
+    ids.push(add_rated_field(trial, grower, "Field {taken + number}", card))
+  }
+
+  ids
+}
+
+test "one lucky field makes a variety hit and miss, whatever it does in kind ones" with test_tabs {
+  play(() => {
+    (trial, ann) = (start_trial(), joined("ann"))
+    _ = add_fields(trial, ann, (3, 3), "Sarpo", [1, 1, 8])
+    tab = trial.adviser.open_tab(trial.address("results"))
+    expect tab.texts(css(".verdict")) == ["Hit and miss"] and tab.texts(css(".bar b")) == ["+0.3"]
+
+    _ = add_fields(trial, ann, (6, 6), "Sarpo", [8, 8, 8])
+    tab.reload()
+    expect tab.texts(css(".verdict")) == ["Hit and miss"]
   })
 }
