@@ -24,18 +24,20 @@ pub fn assess(cards: [Scorecard], question: Question) -> Assessment {
   spec kind_fields = cards.count(card => was_tried(card, question, :kind))
   spec hard_lead = cards.sum(card => lead_in(card, question, :hard))
   spec kind_lead = cards.sum(card => lead_in(card, question, :kind))
+  spec hard_wins = cards.count(card => lead_in(card, question, :hard) > 0)
 
   claim result.hard.fields == hard_fields and result.kind.fields == kind_fields
   claim adds_up(result.hard, cards, question, :hard)
     and adds_up(result.kind, cards, question, :kind)
-  claim (result.verdict == :dependable) == (hard_fields >= 3 and hard_lead > 0)
+  claim (result.verdict == :dependable)
+    == (hard_fields >= 3 and hard_lead > 0 and 2 * hard_wins > hard_fields)
   claim (result.verdict == :needs_good_year)
     == (hard_fields >= 3 and hard_lead <= 0 and kind_fields >= 3 and kind_lead > 0)
   claim (result.verdict == :no_better)
     == (hard_fields >= 3 and hard_lead <= 0 and kind_fields >= 3 and kind_lead <= 0)
 
-  // Nobody is told to depend on a variety that failed wherever it was rated, or on one that never
-  // beat the standards in a hard field.
+  // Nobody is told to depend on a variety that failed wherever it was rated, or on one that beat
+  // the standards in just one hard field or in none.
   claim if every card in cards { (card.get(question.variety_id) else 1) == 1 } {
     result.verdict != :dependable
   }
@@ -43,6 +45,8 @@ pub fn assess(cards: [Scorecard], question: Question) -> Assessment {
   claim if every card in cards { lead_in(card, question, :hard) <= 0 } {
     result.verdict != :dependable
   }
+
+  claim if hard_wins <= 1 { result.verdict != :dependable }
 
   (hard, kind) = (tally(cards, question, :hard), tally(cards, question, :kind))
   Assessment { hard, kind, verdict: verdict_for(hard.standing(), kind.standing()) }
