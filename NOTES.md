@@ -35,8 +35,7 @@ Results:
 - A field counts only if both standards were rated there.
 - A field is hard or kind by the average of its two standards, and by nothing else.
 - A variety is only compared with the standards in the fields where it was rated.
-- No variety is called dependable without results from at least three hard fields.
-- A variety that never beat the standards in a hard field isn't called dependable, however well it did in kind ones.
+- No variety is called dependable unless it was ahead in more than half of its hard fields, and on average, over at least three. It's ahead in a field when its rating is above the average of the two standards there, and level isn't ahead.
 
 ## Other rules that a user would notice
 - An adviser may set a field aside, with a reason that its grower sees. It then doesn't count until an adviser brings it back, whatever the grower changes, and they aren't reminded to rate its standards.

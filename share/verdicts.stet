@@ -5,7 +5,7 @@ import ./trial { HardLine, Standards }
 // It takes this many fields of one kind to say how a variety does in that kind.
 pub const enough_fields = 3
 
-pub type Verdict = dependable | needs_good_year | no_better | too_early
+pub type Verdict = dependable | hit_and_miss | needs_good_year | no_better | too_early
 
 // Which variety is being judged, and by what.
 pub data Question { variety_id: Text, standards: Standards, hard_below: HardLine }
@@ -14,8 +14,8 @@ pub data Question { variety_id: Text, standards: Standards, hard_below: HardLine
 pub data Comparison { rating: Rating, yardstick: Yardstick }
 
 // A variety's results in one kind of field. `standard_points` adds up both standards' ratings, in
-// just those fields.
-pub data Tally { fields: Int = 0, points: Int = 0, standard_points: Int = 0 }
+// just those fields. `ahead_in` counts those in which it was rated above the standards' average.
+pub data Tally { fields: Int = 0, ahead_in: Int = 0, points: Int = 0, standard_points: Int = 0 }
 
 pub data Assessment { hard: Tally, kind: Tally, verdict: Verdict }
 
@@ -31,6 +31,8 @@ pub fn assess(cards: [Scorecard], question: Question) -> Assessment {
     and adds_up(result.kind, cards, question, :kind)
   claim (result.verdict == :dependable)
     == (hard_fields >= 3 and hard_lead > 0 and 2 * hard_wins > hard_fields)
+  claim (result.verdict == :hit_and_miss)
+    == (hard_fields >= 3 and hard_lead > 0 and 2 * hard_wins <= hard_fields)
   claim (result.verdict == :needs_good_year)
     == (hard_fields >= 3 and hard_lead <= 0 and kind_fields >= 3 and kind_lead > 0)
   claim (result.verdict == :no_better)
@@ -77,6 +79,7 @@ fn tally(cards: [Scorecard], question: Question, condition: Condition) -> Tally 
     Comparison { rating, yardstick } = compare(card, question) else continue
     if yardstick.condition(question.hard_below) != condition { continue }
     total.fields += 1
+    if 2 * rating > yardstick.total() { total.ahead_in += 1 }
     total.points += rating
     total.standard_points += yardstick.total()
   }
@@ -84,18 +87,20 @@ fn tally(cards: [Scorecard], question: Question, condition: Condition) -> Tally 
   total
 }
 
-type Standing = unknown | ahead | not_ahead
+type Standing = unknown | mostly_ahead | only_on_average | not_ahead
 
 fn Tally.standing(self) -> Standing {
   if @fields < enough_fields { return :unknown }
-  if 2 * @points > @standard_points { :ahead } else { :not_ahead }
+  if 2 * @points <= @standard_points { return :not_ahead }
+  if 2 * @ahead_in > @fields { :mostly_ahead } else { :only_on_average }
 }
 
 table verdict_for(hard: Standing, kind: Standing) -> Verdict {
-  :ahead     | _          => :dependable
-  :not_ahead | :ahead     => :needs_good_year
-  :not_ahead | :not_ahead => :no_better
-  _          | _          => :too_early
+  :mostly_ahead    | _                                 => :dependable
+  :only_on_average | _                                 => :hit_and_miss
+  :not_ahead       | :mostly_ahead or :only_on_average => :needs_good_year
+  :not_ahead       | :not_ahead                        => :no_better
+  _                | _                                 => :too_early
 }
 
 // ## Averages, which are only for showing
@@ -132,6 +137,7 @@ spec fn adds_up(
   Standards { first, second } = question.standards
   tried = cards.filter(card => was_tried(card, question, condition))
   total.fields == tried.size
+    and total.ahead_in == cards.count(card => lead_in(card, question, condition) > 0)
     and total.points == tried.sum(card => points(card, question.variety_id))
     and total.standard_points == tried.sum(card => points(card, first) + points(card, second))
 }

@@ -33,6 +33,17 @@ test "failing along with the standards isn't dependable" {
   expect assessed([(1, 1, 1), (1, 1, 1), (1, 1, 1)]).verdict == :too_early
 }
 
+test "level isn't ahead, and half of the hard fields isn't most" {
+  expect assessed([(3, 3, 9), (3, 3, 3), (2, 4, 3)]).verdict == :hit_and_miss
+  expect assessed([(3, 3, 9), (3, 3, 3), (2, 3, 3)]).verdict == :dependable
+  expect assessed([(3, 3, 9), (3, 3, 3), (2, 3, 3), (3, 4, 3)]).verdict == :hit_and_miss
+}
+
+test "needing a good year takes a lead in kind fields only on average" {
+  expect assessed([(3, 3, 2), (3, 3, 2), (3, 3, 2), (6, 6, 9), (6, 6, 5), (6, 6, 5)]).verdict
+    == :needs_good_year
+}
+
 test "a variety that trails in hard fields is judged by three kind ones" {
   expect assessed([(3, 3, 2), (3, 3, 2), (3, 3, 4), (6, 6, 9), (6, 6, 9)]).verdict == :too_early
   expect assessed([(3, 3, 2), (3, 3, 2), (3, 3, 4), (6, 6, 6), (6, 6, 6), (6, 7, 7)]).verdict
@@ -58,5 +69,6 @@ test "the averages stay on the scale, and a lead's sign never contradicts the ve
 
   hard = found.hard.averages() else return
   expect hard.standards < 5.0
-  expect (found.verdict == :dependable) == (found.hard.fields >= 3 and hard.lead > 0.0)
+  expect (found.verdict is :dependable | :hit_and_miss)
+    == (found.hard.fields >= 3 and hard.lead > 0.0)
 }

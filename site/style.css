@@ -20,7 +20,7 @@ h1, h2, h3, p { overflow-wrap: anywhere }
 
 .verdict { display: inline-flex; gap: 0.4em; align-items: center }
 .verdict.dependable { color: var(--success) }
-.verdict.needs_good_year { color: var(--warning) }
+.verdict:is(.hit_and_miss, .needs_good_year) { color: var(--warning) }
 .verdict.too_early { color: var(--muted-foreground) }
 .stats { display: grid; grid-template-columns: repeat(auto-fit, minmax(9rem, 1fr)); gap: 0.5rem }
 .stats > div {

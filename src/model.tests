@@ -146,6 +146,7 @@ fn assessment_of(outcomes: [Outcome]) -> Assessment {
 fn tally_of(outcomes: [Outcome]) -> Tally {
   Tally {
     fields: outcomes.size,
+    ahead_in: outcomes.count(it => F64(it.rating) > F64(it.first + it.second) / 2.0),
     points: outcomes.sum(it => it.rating),
     standard_points: outcomes.sum(it => it.first + it.second),
   }
@@ -153,7 +154,10 @@ fn tally_of(outcomes: [Outcome]) -> Tally {
 
 fn verdict_of(hard: Tally, kind: Tally) -> Verdict {
   if hard.fields < 3 { return :too_early }
-  if 2 * hard.points > hard.standard_points { return :dependable }
+  if 2 * hard.points > hard.standard_points {
+    return if hard.ahead_in > hard.fields - hard.ahead_in { :dependable } else { :hit_and_miss }
+  }
+
   if kind.fields < 3 { return :too_early }
   if 2 * kind.points > kind.standard_points { :needs_good_year } else { :no_better }
 }
@@ -312,7 +316,7 @@ fn Season.compare_overview(self, client: TestClient) {
   ranked = [Variety.orla, :sarpo]
     .map(variety => (@id_of(variety), assessment_of(@outcomes(variety))))
     .sorted_by(((_, found)) => {
-      Tally { fields, points, standard_points } = found.hard
+      Tally { fields, points, standard_points, .. } = found.hard
 
       // 840 is a multiple of every count of fields, so nothing is rounded.
       (fields == 0, 840 * (standard_points - 2 * points) / max(fields, 1))

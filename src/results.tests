@@ -1,4 +1,4 @@
-import calls { Edit }
+import calls { Edit, Seen }
 import test_tabs { BrowserTab, css }
 import server/scenarios { TestClient, becomes_true }
 import ../share/scoring { Rating }
@@ -7,6 +7,7 @@ import ./account { joined }
 import ./closing { close_trial }
 import ./fields { add_field, add_rated_field, rate_by_name }
 import ./main { play }
+import ./oversight
 import ./seasons { Trial, potatoes, start_trial }
 
 with scenarios
@@ -169,5 +170,34 @@ test "one lucky field makes a variety hit and miss, whatever it does in kind one
     _ = add_fields(trial, ann, (6, 6), "Sarpo", [8, 8, 8])
     tab.reload()
     expect tab.texts(css(".verdict")) == ["Hit and miss"]
+  })
+}
+
+test "a level field makes a variety hit and miss, until it's set aside" with test_tabs {
+  play(() => {
+    (trial, ann) = (start_trial(), joined("ann"))
+    _ = add_fields(trial, ann, (3, 3), "Sarpo", [4, 4, 3])
+    tab = trial.adviser.open_tab(trial.address("results"))
+    expect tab.texts(css(".verdict")) == ["Dependable"] and tab.texts(css(".bar b")) == ["+0.7"]
+
+    fourth = add_fields(trial, ann, (3, 3), "Sarpo", [3])[0]
+    tab.reload()
+    expect tab.texts(css(".verdict")) == ["Hit and miss"] and tab.texts(css(".bar b")) == ["+0.5"]
+
+    seen = Seen.of(trial.adviser.send(Server.fields.one(trial.id, fourth)))
+    trial.adviser.send(Server.oversight.set_aside(trial.id, seen, "Deer"))
+    tab.reload()
+    expect tab.texts(css(".verdict")) == ["Dependable"]
+  })
+}
+
+test "hit and miss comes straight after dependable, even with the larger lead" with test_tabs {
+  play(() => {
+    County { trial, ann, .. } = rated_county()
+    _ = add_fields(trial, ann, (1, 1), "Vale", [1, 1, 9])
+    close_trial(trial)
+    tab = ann.open_tab(trial.address("results"))
+    expect tab.texts(css(".verdict"))[..3] == ["Dependable", "Hit and miss", "Needs a good year"]
+    expect tab.texts(css(".name"))[..3] == ["Sarpo", "Vale", "Piper"]
   })
 }

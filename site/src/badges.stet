@@ -29,6 +29,7 @@ pub view VerdictLabel(verdict: Verdict) {
   <span class="verdict {verdict.name}">
     match verdict {
       :dependable => <Icon name={icons.shield_check}/>
+      :hit_and_miss => <Icon name={icons.dices}/>
       :needs_good_year => <Icon name={icons.cloud_sun}/>
       :no_better => <Icon name={icons.circle_minus}/>
       :too_early => <Icon name={icons.hourglass}/>

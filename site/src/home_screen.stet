@@ -83,7 +83,7 @@ view HowItWorks() {
       <hgroup>
         <h3>"3. See what holds up"</h3>
         <p>
-          "A variety that beats the standards on average across {enough_fields} or more hard fields is dependable. One that's only ahead in kind fields needs a good year."
+          "A variety that beats the standards on average across {enough_fields} or more hard fields, and in most of them, is dependable. One that's only ahead in kind fields needs a good year."
         </p>
       </hgroup>
     </div>

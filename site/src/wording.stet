@@ -3,6 +3,7 @@ import ../../share/verdicts { Tally, Verdict, enough_fields }
 
 pub table verdict_title(verdict: Verdict) -> Str {
   :dependable      => "Dependable"
+  :hit_and_miss => "Hit and miss"
   :needs_good_year => "Needs a good year"
   :no_better       => "No better than the standards"
   :too_early       => "Too few fields to say"
@@ -10,9 +11,10 @@ pub table verdict_title(verdict: Verdict) -> Str {
 
 pub fn verdict_reason(verdict: Verdict) -> Text {
   match verdict {
-    :dependable => "Ahead of the standards on average, across {enough_fields} or more hard fields."
-    :needs_good_year => "Ahead of the standards in kind fields, but not in hard ones."
-    :no_better => "Ahead of the standards in neither kind of field."
+    :dependable => "Ahead of the standards on average across {enough_fields} or more hard fields, and in more than half of them."
+    :hit_and_miss => "Ahead of the standards on average in hard fields, but in only half of them or fewer."
+    :needs_good_year => "Ahead of the standards on average in kind fields, but not in hard ones."
+    :no_better => "Ahead of the standards on average in neither kind of field."
     :too_early => "It takes {enough_fields} hard fields, and {enough_fields} kind ones too unless it's ahead in the hard ones."
   }
 }

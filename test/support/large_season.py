@@ -79,12 +79,16 @@ def random_card(dice, strengths):
     }
 
 
+def count_ahead(findings):
+    return sum(own > Fraction(first + second, 2) for own, first, second, _ in findings)
+
+
 def expected_verdict(hard, kind):
     def lead(findings):
         return sum(own - Fraction(first + second, 2) for own, first, second, _ in findings)
 
     if len(hard) >= 3 and lead(hard) > 0:
-        return "dependable"
+        return "dependable" if count_ahead(hard) > Fraction(len(hard), 2) else "hit_and_miss"
     if len(hard) < 3 or len(kind) < 3:
         return "too_early"
     return "needs_good_year" if lead(kind) > 0 else "no_better"
@@ -93,6 +97,7 @@ def expected_verdict(hard, kind):
 def expected_tally(findings):
     return {
         "fields": len(findings),
+        "ahead_in": count_ahead(findings),
         "points": sum(own for own, _, _, _ in findings),
         "standard_points": sum(first + second for _, first, second, _ in findings),
     }
