@@ -83,6 +83,7 @@ test "the chart gives each variety's verdict, leads and evidence" with test_tabs
       "No fields",
     ]
     expect tab.texts(css(".kind .evidence"))[1] == "8.0 against 6.5 in 3 fields"
+    expect tab.texts(css(".lack")) == ["Lacks 1 hard field.", "Lacks 3 hard fields."]
   })
 }
 
@@ -170,6 +171,11 @@ test "one lucky field makes a variety hit and miss, whatever it does in kind one
     _ = add_fields(trial, ann, (6, 6), "Sarpo", [8, 8, 8])
     tab.reload()
     expect tab.texts(css(".verdict")) == ["Hit and miss"]
+    expect tab.texts(css(".hard .times-ahead")) == ["ahead in 1 of 3"]
+    expect tab.texts(css(".kind .times-ahead")) == ["ahead in 3 of 3"]
+    tab.click("Sarpo")
+    expect tab.texts(css(".verdict")) == ["Hit and miss"]
+    expect tab.texts(css(".times-ahead")) == ["ahead in 1 of 3", "ahead in 3 of 3"]
   })
 }
 
@@ -179,10 +185,12 @@ test "a level field makes a variety hit and miss, until it's set aside" with tes
     _ = add_fields(trial, ann, (3, 3), "Sarpo", [4, 4, 3])
     tab = trial.adviser.open_tab(trial.address("results"))
     expect tab.texts(css(".verdict")) == ["Dependable"] and tab.texts(css(".bar b")) == ["+0.7"]
+    expect tab.texts(css(".times-ahead")) == ["ahead in 2 of 3"]
 
     fourth = add_fields(trial, ann, (3, 3), "Sarpo", [3])[0]
     tab.reload()
     expect tab.texts(css(".verdict")) == ["Hit and miss"] and tab.texts(css(".bar b")) == ["+0.5"]
+    expect tab.texts(css(".times-ahead")) == ["ahead in 2 of 4"]
 
     seen = Seen.of(trial.adviser.send(Server.fields.one(trial.id, fourth)))
     trial.adviser.send(Server.oversight.set_aside(trial.id, seen, "Deer"))
@@ -199,5 +207,26 @@ test "hit and miss comes straight after dependable, even with the larger lead" w
     tab = ann.open_tab(trial.address("results"))
     expect tab.texts(css(".verdict"))[..3] == ["Dependable", "Hit and miss", "Needs a good year"]
     expect tab.texts(css(".name"))[..3] == ["Sarpo", "Vale", "Piper"]
+  })
+}
+
+test "a variety with too few fields is said to lack hard ones, or else kind ones" with test_tabs {
+  play(() => {
+    (trial, ann) = (start_trial(), joined("ann"))
+    rate_by_name(trial, ann, add_fields(trial, ann, (3, 4), "Orla", [4, 4, 1])[0], "Piper", 1)
+    tab = trial.adviser.open_tab(trial.address("results"))
+    expect with_verdict(tab, :too_early) == ["Orla", "Piper"]
+    expect tab.texts(css(".lack")) == ["Lacks 3 kind fields.", "Lacks 2 hard fields."]
+    expect tab.texts(css(".bar b"))[0] == "−0.5"
+      and tab.texts(css(".times-ahead"))[0] == "ahead in 2 of 3"
+
+    _ = add_fields(trial, ann, (6, 6), "Orla", [7, 7])
+    tab.click("Orla")
+    expect tab.has_text(css(".reason"), "Lacks 1 kind field.")
+
+    _ = add_fields(trial, ann, (6, 6), "Orla", [7])
+    tab.visit(trial.address("results"))
+    expect with_verdict(tab, :needs_good_year) == ["Orla"]
+    expect tab.texts(css(".lack")) == ["Lacks 2 hard fields."]
   })
 }

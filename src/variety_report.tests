@@ -16,8 +16,14 @@ test "a variety's report lists the fields behind its verdict, hardest first" wit
     tab.click("Sarpo")
     expect tab.texts(css("h2 .verdict")) == ["Dependable"]
     expect tab.has_text(css(".reason"), "come from 2 growers")
-    expect tab.texts(css(".stats dd"))
-      == ["+1.7", "5.3 against 3.7 in 3 fields", "−0.5", "6.0 against 6.5 in 3 fields"]
+    expect tab.texts(css(".stats dd")) == [
+      "+1.7",
+      "5.3 against 3.7 in 3 fields",
+      "ahead in 3 of 3",
+      "−0.5",
+      "6.0 against 6.5 in 3 fields",
+      "ahead in 0 of 3",
+    ]
     expect tab.texts(css("td a")) == ["Top", "Bank", "Marsh", "Home", "Holme", "Lea"]
     expect tab.texts(css("td"))[..5] == ["Top ann", "Hard field", "2.5", "5", "+2.5"]
     expect tab.texts(css("td strong")) == ["+2.5", "+2.0", "+0.5", "level", "−0.5", "−1.0"]

@@ -3,10 +3,12 @@
 .group-title h3 { display: flex }
 
 .chart-row { display: grid; grid-template-columns: 13rem 1fr 1fr; gap: 0 0.5rem; margin-bottom: 2px }
-.name { align-self: center; padding-inline-start: 1.6rem; font-weight: 600; overflow-wrap: anywhere }
+.variety { display: grid; align-self: center; justify-items: start; padding-inline-start: 1.6rem }
+.name { font-weight: 600; overflow-wrap: anywhere }
 .cell {
   position: relative;
   display: grid;
+  align-content: start;
   min-width: 0;
   padding: 0.3rem 0.5rem;
   border-radius: 4px;
@@ -29,10 +31,10 @@
 .bar.behind b { left: auto; right: 100% }
 .bar.hollow { background: none; box-shadow: inset 0 0 0 1.5px var(--tone) }
 .bar, .cell { print-color-adjust: exact }
-.evidence { color: var(--muted-foreground); font-size: 0.75rem }
+.evidence, .times-ahead { color: var(--muted-foreground); font-size: 0.75rem }
 
 @media (width < 48rem) {
   .chart-row { grid-template-columns: 1fr 1fr }
   .chart-row > :first-child { grid-column: 1 / -1 }
-  .name { padding: 0.4rem 0 0.2rem }
+  .variety { padding: 0.4rem 0 0.2rem }
 }

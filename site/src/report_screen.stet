@@ -34,6 +34,7 @@ view ReportScreen(season_id: Text, id: Text) at "/seasons/{season_id}/results/{i
     <h2><VerdictLabel verdict={@assessment.verdict}/></h2>
     <p class="reason">
       {wording.verdict_reason(@assessment.verdict)}
+      if wording.lack(@assessment) is some(lack) { " {lack}" }
       if @report.hard_field_growers > 0 {
         " Its results in hard fields come from {@report.hard_field_growers.with_noun("grower", "growers")}."
       }
@@ -57,6 +58,7 @@ view Lead(condition: Condition, tally: Tally) {
       if tally.averages() is some(averages) { {wording.lead(averages.lead)} } else { "–" }
     </dd>
     <dd>{wording.evidence(tally)}</dd>
+    if tally.fields > 0 { <dd class="times-ahead">{wording.times_ahead(tally)}</dd> }
   </div>
 }
 

@@ -1,5 +1,5 @@
 // The words and figures in which results are given.
-import ../../share/verdicts { Tally, Verdict, enough_fields }
+import ../../share/verdicts { Assessment, Tally, Verdict, enough_fields }
 
 pub table verdict_title(verdict: Verdict) -> Str {
   :dependable      => "Dependable"
@@ -15,8 +15,19 @@ pub fn verdict_reason(verdict: Verdict) -> Text {
     :hit_and_miss => "Ahead of the standards on average in hard fields, but in only half of them or fewer."
     :needs_good_year => "Ahead of the standards on average in kind fields, but not in hard ones."
     :no_better => "Ahead of the standards on average in neither kind of field."
-    :too_early => "It takes {enough_fields} hard fields, and {enough_fields} kind ones too unless it's ahead in the hard ones."
+    :too_early => "More fields are needed for a verdict."
   }
+}
+
+// This is none for a variety that has its verdict.
+pub fn lack(assessment: Assessment) -> Text? {
+  Assessment { hard, kind, verdict } = assessment
+  if verdict != :too_early { return none }
+  if hard.fields < enough_fields {
+    return "Lacks {(enough_fields - hard.fields).with_noun("hard field", "hard fields")}."
+  }
+
+  "Lacks {(enough_fields - kind.fields).with_noun("kind field", "kind fields")}."
 }
 
 // A verdict turns on the sign, so a narrow lead is never rounded to nothing.
@@ -28,6 +39,8 @@ pub fn lead(points: F64) -> Text {
 
 expect lead(1.66) == "+1.7" and lead(-0.5) == "−0.5"
 expect lead(0.0) == "level" and lead(0.02) == "+0.1"
+
+pub fn times_ahead(tally: Tally) -> Text { "ahead in {tally.ahead_in} of {tally.fields}" }
 
 pub fn evidence(tally: Tally) -> Text {
   averages = tally.averages() else return "No fields"
