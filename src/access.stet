@@ -4,6 +4,7 @@ import calls
 import server/backend { User }
 import server/private_rows { Private }
 import ../share/scoring { Rating, Scorecard }
+import ../share/tap_order { TapTimes }
 import ./on_record
 import ./roles
 import ./state { Field, RatingKey, Season, State, Variety }
@@ -132,6 +133,12 @@ pub fn scorecard(db: State, user: User, season_id: Str, field_id: Str) -> Scorec
   }
 
   card
+}
+
+// This is empty for anyone but the field's grower.
+pub fn own_tap_times(db: State, user: User, season_id: Str, field_id: Str) -> TapTimes {
+  stored = db.tap_times.get((season_id, field_id)) else return Map()
+  if stored.owner == user.id and unwrap(user, stored) is some(times) { times } else { Map() }
 }
 
 // ## Results

@@ -3,6 +3,7 @@ import calls { Edit, Seen }
 import server/backend { Tx, User }
 import server/private_rows { Private }
 import ../share/scoring { Rating, Scorecard }
+import ../share/tap_order { TapTimes }
 import ../share/trial { Name, Note, Soil }
 import ./access
 import ./account
@@ -109,6 +110,8 @@ export mutation remove(user: User, edit db: State, season_id: Text, seen: Seen<S
   seen.check_unchanged(shown(db, user, season_id, id))
   for key in db.ratings.keys_in(:under((season_id, id))) { check_own_rating(db, user, key) }
   _ = db.ratings.remove_range(:under((season_id, id)))
+  check_own_tap_times(db, user, season_id, id)
+  db.tap_times.remove((season_id, id))
   db.set_aside.remove((season_id, id))
   db.fields.remove((season_id, id))
 }
@@ -116,35 +119,78 @@ export mutation remove(user: User, edit db: State, season_id: Text, seen: Seen<S
 // Where one variety grew in one field.
 pub data Plot { season_id: Text, field_id: Text, variety_id: Text }
 
-// A rating of none takes back the one that was given.
-export mutation rate(user: User, edit db: State, plot: Plot, rating: Rating?) {
+export query tap_times(user: User, db: State, season_id: Text, id: Text) -> TapTimes {
+  _ = access.field(db, user, season_id, id)
+  access.own_tap_times(db, user, season_id, id)
+}
+
+// A rating of none takes back the one that was given. One with no time was tapped just now.
+export mutation rate(
+  user: User,
+  edit db: State,
+  edit tx: Tx,
+  plot: Plot,
+  rating: Rating?,
+  tapped_at: Moment? = none,
+) {
   spec rated = (plot.season_id, plot.field_id, plot.variety_id)
-  claim succeeds
-    == (on_record.is_open(old db, plot.season_id)
-      and (old db).fields.row((plot.season_id, plot.field_id))?.owner == user.id
-      and (old db).varieties.has((plot.season_id, plot.variety_id)))
-  claim if succeeds {
+  spec is_overtaken = tapped_at is some(time)
+    and on_record.last_tap(old db, user, rated) is some(last)
+    and time <= last
+
+  claim if is_overtaken { succeeds and identical(db, old db) }
+  claim if not is_overtaken {
+    succeeds
+      == (on_record.is_open(old db, plot.season_id)
+        and (old db).fields.row((plot.season_id, plot.field_id))?.owner == user.id
+        and (old db).varieties.has((plot.season_id, plot.variety_id)))
+  }
+
+  claim if succeeds and not is_overtaken {
     on_record.rating(db, rated) == rating and db.ratings.differs_only_at(old db.ratings, rated)
   }
 
-  claim identical(db, State { ..old db, ratings: db.ratings })
+  claim if succeeds and not is_overtaken and tapped_at is not none {
+    on_record.last_tap(db, user, rated) == tapped_at
+  }
+
+  claim every key: RatingKey {
+    key == rated or on_record.last_tap(db, user, key) == on_record.last_tap(old db, user, key)
+  }
+
+  claim identical(db, State { ..old db, ratings: db.ratings, tap_times: db.tap_times })
 
   Plot { season_id, field_id, variety_id } = plot
+  var times = access.own_tap_times(db, user, season_id, field_id)
+
+  // This comes first, so that a tap that's sent again after the season has closed isn't said to be
+  // lost if it was saved the first time.
+  if tapped_at is some(time) and times.get(variety_id) is some(last) and time <= last { return }
+
   _ = access.field_to_edit(db, user, season_id, field_id)
   _ = access.variety(db, user, season_id, variety_id)
   key: RatingKey = (season_id, field_id, variety_id)
   check_own_rating(db, user, key)
+  check_own_tap_times(db, user, season_id, field_id)
+  times[variety_id] = tapped_at else tap_order.next_time(tx.now, times.get(variety_id))
+  db.tap_times.put((season_id, field_id), Private(user.id, times))
   match rating {
     some(given) => db.ratings.put(key, Private(user.id, given))
     none => db.ratings.remove(key)
   }
 }
 
-// An invariant already says this of a grower's own field, but the rules' proofs don't assume the
-// invariants.
+// The invariants already say the next two of a grower's own field, but the rules' proofs don't
+// assume them.
 fn check_own_rating(db: State, user: User, key: RatingKey) {
   if db.ratings.get(key) is some(rating) and rating.owner != user.id {
     panic("a rating is in its grower's field")
+  }
+}
+
+fn check_own_tap_times(db: State, user: User, season_id: Str, field_id: Str) {
+  if db.tap_times.get((season_id, field_id)) is some(times) and times.owner != user.id {
+    panic("the times of taps are for their grower's field")
   }
 }
 

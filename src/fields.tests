@@ -216,6 +216,33 @@ test "if a variety is rated and removed at once, just one of those happens" {
   })
 }
 
+test "of taps that arrive at once, the latest wins, even if it's a clearing" {
+  play(() => {
+    (trial, ann) = (start_trial(), joined("ann"))
+    field_id = add_field(trial, ann, "Top")
+    plot = Plot { season_id: trial.id, field_id, variety_id: variety_named(trial, "Cara") }
+    taps: List<Rating?> = [3, 8, each(some(5), none)]
+    simulate(only: [], () => {
+      _ = tasks.map_index(
+        3,
+        i => ann.post_call(Server.fields.rate(plot, taps[i], Clock.now() - 1h + 1m * i)),
+      )
+      expect ann.send(Server.fields.one(trial.id, field_id)).ratings.get(plot.variety_id) == taps[2]
+    })
+  })
+}
+
+test "a rating with no time replaces one from a clock that's ahead" {
+  play(() => {
+    (trial, ann) = (start_trial(), joined("ann"))
+    field_id = add_field(trial, ann, "Top")
+    plot = Plot { season_id: trial.id, field_id, variety_id: variety_named(trial, "Cara") }
+    early = Server.fields.rate(plot, 3, Clock.now() + 24h)
+    for call in [copy early, Server.fields.rate(plot, 8), copy early] { ann.send(call) }
+    expect ann.send(Server.fields.one(trial.id, field_id)).ratings.values() == [8]
+  })
+}
+
 test "ratings outlast a restart" {
   play(() => {
     (trial, ann) = (start_trial(), joined("ann"))

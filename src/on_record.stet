@@ -24,6 +24,12 @@ pub spec fn shown_to<T>(user: User, row: Private<T>?) -> T? {
 
 pub spec fn rating(db: State, key: RatingKey) -> Rating? { inside(db.ratings.row(key)) }
 
+// This is none unless it was the user who tapped.
+pub spec fn last_tap(db: State, user: User, key: RatingKey) -> Moment? {
+  row = db.tap_times.row((key.0, key.1))
+  if row?.owner == user.id { try (try inside(row)).get(key.2) } else { none }
+}
+
 // A rating as it should be on the user's screen of its field.
 pub spec fn rating_shown_to(db: State, user: User, key: RatingKey) -> Rating? {
   shown_to(user, db.ratings.row(key))

@@ -5,6 +5,7 @@ import error
 import server/backend { User }
 import server/private_rows { Private }
 import ../share/scoring { Rating }
+import ../share/tap_order { TapTimes }
 import ./access
 import ./closing
 import ./fields
@@ -16,8 +17,8 @@ import ./state { RatingKey, State }
 import ./varieties
 import ./variety_report
 
-// A rating is given, changed or cleared.
-pub data Rerating { key: RatingKey, rating: Private<Rating>? }
+// A rating is given, changed or cleared, and the time of that is saved.
+pub data Rerating { key: RatingKey, rating: Private<Rating>?, times: Private<TapTimes> }
 
 // This doesn't ask src/access.stet, or a mistake there would change the rule along with the code.
 fn Rerating.is_secret_from(self, db: State, user: User) -> Bool {
@@ -25,10 +26,13 @@ fn Rerating.is_secret_from(self, db: State, user: User) -> Bool {
     and db.seasons.get(@key.0)?.closed_at is none
     and db.ratings.get(@key)?.owner != user.id
     and @rating?.owner != user.id
+    and db.tap_times.get((@key.0, @key.1))?.owner != user.id
+    and @times.owner != user.id
 }
 
 fn Rerating.save(self, edit db: State) {
   if @rating is some(given) { db.ratings.put(@key, given) } else { db.ratings.remove(@key) }
+  db.tap_times.put((@key.0, @key.1), @times)
 }
 
 // A server's own errors can't be compared, so the proofs show that there are none.
@@ -87,6 +91,12 @@ pub fn in_field(edit db: State, user: User, change: Rerating, id: Text) -> Bool 
   claim result
 
   change.is_unseen(edit db, user, it => fields.one(user, it, change.key.0, id))
+}
+
+pub fn in_tap_times(edit db: State, user: User, change: Rerating, id: Text) -> Bool {
+  claim result
+
+  change.is_unseen(edit db, user, it => fields.tap_times(user, it, change.key.0, id))
 }
 
 pub fn in_my_fields(edit db: State, user: User, change: Rerating) -> Bool {

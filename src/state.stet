@@ -5,6 +5,7 @@ import server/private_rows { Private }
 import server/saved_state
 import server/store
 import ../share/scoring { Rating }
+import ../share/tap_order { TapTimes }
 import ../share/trial { Name, Note, Plan, Reason, Soil, Standards }
 import ./roles { Role }
 
@@ -50,6 +51,9 @@ pub type State {
     store.Table(),
   pub ratings: store.Table<RatingKey, Private<Rating>, store.InMemory, RatingIndexes> =
     store.Table(),
+
+  // These have the field's key and its owner. A rating that's been cleared still has a time.
+  pub tap_times: store.Table<(Text, Text), Private<TapTimes>> = store.Table(),
 
   // Why an adviser has left a field out of the results. It has the field's key and its owner.
   pub set_aside: store.Table<(Text, Text), Private<Reason>> = store.Table(),
@@ -102,7 +106,7 @@ pub State is saved_state.Stored {
   // This runs after every change, whichever mutation, job or sign-up made it. If a rule is broken,
   // nothing is saved. `stet prove` shows that no mutation breaks one that says `keeps_rule`.
   fn rules(before: State, after: State, edit tx: saved_state.Tx) {
-    State { names, seasons, varieties, fields, ratings, set_aside } = after
+    State { names, seasons, varieties, fields, ratings, tap_times, set_aside } = after
     is_adviser = roles.is_adviser(tx.role)
 
     only_own_name = names.all_changes(before.names, (member_id, _, _) => member_id == tx.user_id)
@@ -126,6 +130,8 @@ pub State is saved_state.Stored {
       and fields.all_new_values(before.fields, field => field.owner, id => id == tx.user_id)
       and ratings.all_old_rows(before.ratings, rating => rating.owner == tx.user_id)
       and ratings.all_new_values(before.ratings, rating => rating.owner, id => id == tx.user_id)
+      and tap_times.all_old_rows(before.tap_times, times => times.owner == tx.user_id)
+      and tap_times.all_new_values(before.tap_times, times => times.owner, id => id == tx.user_id)
     kept_only_own = tx.keeps_rule("only its grower changes a field or a rating", only_own)
     proved require kept_only_own
 
@@ -133,6 +139,7 @@ pub State is saved_state.Stored {
       and varieties.all_changes(before.varieties, (key, _, _) => not before.is_closed(key.0))
       and fields.all_changes(before.fields, (key, _, _) => not before.is_closed(key.0))
       and ratings.all_changes(before.ratings, (key, _, _) => not before.is_closed(key.0))
+      and tap_times.all_changes(before.tap_times, (key, _, _) => not before.is_closed(key.0))
       and set_aside.all_changes(before.set_aside, (key, _, _) => not before.is_closed(key.0))
     kept_only_while_open = tx.keeps_rule("nothing in a closed season changes", only_while_open)
     proved require kept_only_while_open
@@ -147,7 +154,7 @@ pub State is saved_state.Stored {
 
   // These are about how rows agree. A release also tests them on the rows that it starts with.
   fn invariants(before: State, after: State, edit checks: saved_state.Checks) {
-    State { seasons, varieties, fields, ratings, set_aside, .. } = after
+    State { seasons, varieties, fields, ratings, tap_times, set_aside, .. } = after
 
     // An edit can't swap a season's standards, so only a new season needs testing.
     standards_listed = seasons.all_changes(before.seasons, (id, was, now) => {
@@ -184,6 +191,17 @@ pub State is saved_state.Stored {
       )
     kept_in_own_field = checks.keeps_rule("a rating is in its grower's field", in_own_field)
     proved require kept_in_own_field
+
+    timed_in_own_field = tap_times.all_changes(before.tap_times, (key, _, now) => {
+      now is none or fields.get(key)?.owner == now?.owner
+    })
+      and fields.all_changes(
+        before.fields,
+        (key, _, now) => now is not none or not tap_times.has(key),
+      )
+    kept_timed_in_own_field =
+      checks.keeps_rule("the times of taps are for their grower's field", timed_in_own_field)
+    proved require kept_timed_in_own_field
 
     // Otherwise the field would drop out of the results, and its grower couldn't read why.
     told_to_grower = set_aside.all_changes(before.set_aside, (key, _, now) => {

@@ -18,12 +18,15 @@ fn sample_state() -> State {
     sample.fields.put((season, "top"), field_of("ann"))
     sample.set_aside.put((season, "top"), grazed())
     sample.ratings.put((season, "top", "rated"), rating_by("ann", 4))
+    sample.fields.put((season, "bank"), field_of("ann"))
+    sample.tap_times.put((season, "bank"), tapped_by("ann"))
   }
 
   sample
 }
 
 fn rating_by(grower_id: Str, rating: Rating) -> Private<Rating> { Private(grower_id, rating) }
+fn tapped_by(grower_id: Str) -> Private<TapTimes> { Private(grower_id, Map()) }
 fn grazed() -> Private<Reason> { Private("ann", "Grazed") }
 fn field_of(grower_id: Str) -> Private<Field> { Private(grower_id, Field { name: "Top" }) }
 
@@ -91,6 +94,18 @@ test "a rating is in its grower's field" {
   expect not is_allowed("ann", db => db.fields.remove(("open", "top")))
 }
 
+test "the times of taps are saved by a field's grower, and go when the field does" {
+  (who, owner, field) = (each("ann", "bo", "ada"), each("ann", "bo"), each("top", "missing"))
+  expect is_allowed(who, db => db.tap_times.put(("open", field), tapped_by(owner)))
+    == (who == "ann" and owner == "ann" and field == "top")
+  expect is_allowed(who, db => db.tap_times.remove(("open", "bank"))) == (who == "ann")
+  takes_times = each(true, false)
+  expect is_allowed("ann", db => {
+    db.fields.remove(("open", "bank"))
+    if takes_times { db.tap_times.remove(("open", "bank")) }
+  }) == takes_times
+}
+
 test "a rated variety is on the season's list" {
   expect not is_allowed(
     "ann",
@@ -107,6 +122,7 @@ test "nothing in a closed season changes" {
   expect is_allowed("ada", db => db.set_aside.remove((season, "top"))) == is_open
   expect is_allowed("bo", db => db.fields.put((season, "new"), field_of("bo"))) == is_open
   expect is_allowed("ann", db => db.ratings.remove((season, "top", "rated"))) == is_open
+  expect is_allowed("ann", db => db.tap_times.remove((season, "bank"))) == is_open
 }
 
 test "only an adviser sets a field aside or brings it back" {
