@@ -26,6 +26,8 @@ Who may see and do what:
 Fields and ratings:
 - Only its grower changes a field or its ratings. Not even an adviser can.
 - Nothing in a closed season ever changes.
+- A rating that waits for a signal is saved only as the grower who tapped it, and never into a closed season.
+- The last tap for a variety in a field wins, whichever reaches the server first.
 - A season has two different standards, and they're never swapped or removed.
 - A rating is of a variety on that season's list, in a field of that season. A variety that has been rated stays on the list.
 - A field's grower can always read why it was set aside.
@@ -43,6 +45,8 @@ Results:
 - While a season is open, an adviser may move the line between hard and kind. Every field is then judged again.
 - An adviser may correct a variety's name, and its ratings stay with it.
 - A season can be deleted only while it's open and has no fields. Its list of varieties goes too, so the adviser is stopped once if that has just changed.
+- A tap is timed by its device's clock, and always comes after the rating that its sheet had heard of. One that's been overtaken from another device is dropped without a message.
+- A waiting rating that the server refuses is reported on every visit from that device, until its grower dismisses the message.
 - Advisers may have fields of their own, as growers do.
 - Names are compared without regard to case, extra spaces or invisible characters. No two seasons share a crop and a year, no two of a season's varieties share a name, and nor do two of one grower's fields in it.
 - A grower has at most 100 fields in a season.

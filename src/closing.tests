@@ -84,7 +84,10 @@ test "a rating that arrives after the closing is taken back, with the reason" wi
     tab.set_network(:late_request(2s))
     tab.click("Cara 8")
     close_trial(trial)
-    expect becomes_true(15s, () => tab.is_visible(refusal) and tab.is_checked("Cara 2"))
+    expect becomes_true(
+      15s,
+      () => tab.is_visible("Cara in Top wasn't saved. {refusal}") and tab.is_checked("Cara 2"),
+    )
   })
 }
 

@@ -133,6 +133,10 @@ export mutation rate(
   rating: Rating?,
   tapped_at: Moment? = none,
 ) {
+  // Taps are put in order by their times, so one that's waiting for a signal needn't hold up the
+  // page.
+  run in background
+
   spec rated = (plot.season_id, plot.field_id, plot.variety_id)
   spec is_overtaken = tapped_at is some(time)
     and on_record.last_tap(old db, user, rated) is some(last)

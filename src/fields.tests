@@ -147,18 +147,6 @@ test "a field is judged as its standards are rated, and stops counting if one is
   })
 }
 
-test "a rating shows at once, and goes back if it can't be saved" with test_tabs {
-  play(() => {
-    (trial, ann) = (start_trial(), joined("ann"))
-    tab = ann.open_tab(trial.address("fields/{add_rated_field(trial, ann, "Top", [("Cara", 2)])}"))
-    tab.set_network(:offline)
-    tab.click("Cara 8")
-    expect tab.is_checked("Cara 8")
-    wait(1m)
-    expect tab.is_checked("Cara 2") and tab.has_text(css("body"), "The server can't be reached")
-  })
-}
-
 test "a grower's list has just their own fields, and says how each was judged" with test_tabs {
   play(() => {
     (trial, ann) = (start_trial(), joined("ann"))

@@ -1,12 +1,15 @@
 // Ratings that are tapped without a signal, from the grower's page to the server.
-import test_tabs { BrowserTab, css, open_blank_tab }
+import calls { Seen }
+import test_tabs { BrowserTab, css, open_blank_tab, open_tab }
 import server/scenarios { TestClient, becomes_true, kill, start, wait }
 import ../share/scoring { Rating }
-import ./account { joined }
-import ./fields { add_rated_field }
+import ./account { joined, sign_in_by_form }
+import ./closing { close_trial }
+import ./fields { Plot, add_rated_field }
 import ./main { play }
+import ./results
 import ./seasons { Trial, start_trial }
-import ./varieties { add_variety }
+import ./varieties { add_variety, variety_named }
 
 with scenarios, test_tabs
 
@@ -33,13 +36,23 @@ const varieties_on_sheet: [Str] = ["Cara", "Desiree", "Orla", "Sarpo"]
 
 // The same, as a sheet shows it.
 fn shown(tab: BrowserTab) -> List<Int> {
-  scores = [1, 2, 3, 4, 5, 6, 7, 8, 9]
+  (screen, scores) = (tab.screen(), [1, 2, 3, 4, 5, 6, 7, 8, 9])
   varieties_on_sheet.map(
-    name => scores.first_where(score => tab.is_checked("{name} {score}")) else 0
+    name => scores.first_where(score => screen.contains("[{name} {score}, on")) else 0
   )
 }
 
 fn count_marks(tab: BrowserTab) -> Int { tab.count(css(".variety *", text: "Not saved yet")) }
+
+fn Top.tap_without_signal(self, taps: [Str]) -> BrowserTab {
+  tab = @ann.open_tab(@address())
+  tab.set_network(:offline)
+  for tap in taps { tab.click(tap) }
+  wait(10s)
+  tab
+}
+
+const closed = "Potatoes 2027 has been closed, so nothing in it can change."
 
 // For a device whose page has been closed.
 fn give_signal(device: Str) {
@@ -51,9 +64,7 @@ fn give_signal(device: Str) {
 test "ratings that are tapped without a signal stay on the sheet, and are saved when it's back" {
   play(() => {
     top = Top()
-    tab = top.ann.open_tab(top.address())
-    tab.set_network(:offline)
-    for tap in ["Cara 3", "Desiree 4", "Orla 7", "Orla 6", "Clear Sarpo"] { tab.click(tap) }
+    tab = top.tap_without_signal(["Cara 3", "Desiree 4", "Orla 7", "Orla 6", "Clear Sarpo"])
     wait(10m)
     expect shown(tab) == [3, 4, 6, 0] and count_marks(tab) == 4
     expect top.saved() == [2, 0, 0, 5]
@@ -61,6 +72,215 @@ test "ratings that are tapped without a signal stay on the sheet, and are saved 
     tab.set_network(:ok)
     expect becomes_true(5s, () => count_marks(tab) == 0)
     expect shown(tab) == [3, 4, 6, 0] and top.saved() == [3, 4, 6, 0]
+  })
+}
+
+test "a rating outlasts its page, and is saved when its grower next opens the app" {
+  play(() => {
+    top = Top()
+    top.tap_without_signal(["Cara 3"]).close()
+    wait(24h)
+    give_signal("ann")
+    tab = top.ann.open_tab("/")
+    expect becomes_true(5s, () => top.saved() == [3, 0, 0, 5])
+
+    // Stet says of an ordinary call that it was lost with its page.
+    wait(15s)
+    expect not tab.screen().contains("saved") and tab.browser_messages() == []
+  })
+}
+
+test "a rating that waits is neither shown to the device's next user nor sent as them" {
+  play(() => {
+    (top, bo) = (Top(), joined("bo"))
+    bos_field = add_rated_field(top.trial, bo, "Marsh", [])
+    tab = top.tap_without_signal(["Cara 3"])
+    is_closed = each(true, false)
+    if is_closed { tab.close() }
+
+    // Ann's session ends, and Bo signs in on her device, where her page may still be open.
+    expect top.ann.post("/_calls/sign_out", "").status() == 204
+    give_signal("ann")
+    next = open_tab(top.trial.address("fields/{bos_field}"), browser: "ann")
+    sign_in_by_form(next, "bo", "a-password")
+    wait(2m)
+    expect shown(next) == [0, 0, 0, 0]
+      and count_marks(next) == 0
+      and not next.screen().contains("Top")
+    expect is_closed or not tab.screen().contains("Top")
+    expect bo.send(Server.fields.one(top.trial.id, bos_field)).ratings.is_empty()
+    expect top.saved() == [2, 0, 0, 5]
+
+    next.click("Sign out")
+    sign_in_by_form(next, "ann", "a-password")
+    expect becomes_true(5s, () => top.saved() == [3, 0, 0, 5])
+  })
+}
+
+test "a rating that waits while the season is closed is taken back, with the reason" {
+  play(() => {
+    top = Top()
+    tab = top.tap_without_signal(["Cara 8"])
+    close_trial(top.trial)
+    at_closing = top.trial.adviser.send(Server.results.overview(top.trial.id))
+    tab.set_network(:ok)
+    expect becomes_true(5s, () => tab.is_visible("Cara in Top wasn't saved. {closed}"))
+    expect shown(tab) == [2, 0, 0, 5] and count_marks(tab) == 0 and top.saved() == [2, 0, 0, 5]
+    expect top.trial.adviser.send(Server.results.overview(top.trial.id)) == at_closing
+
+    // The news is kept until she has read it.
+    wait(1h)
+    tab.reload()
+    expect tab.is_visible("Cara in Top wasn't saved. {closed}")
+    tab.click("OK")
+    expect tab.stored_keys(:unsent) == [] and tab.count(css(".toast")) == 0
+  })
+}
+
+test "a rating waits through its grower's sign-out" {
+  play(() => {
+    top = Top()
+    top.tap_without_signal(["Cara 3"]).click("Sign out")
+    wait(1m)
+    give_signal("ann")
+    tab = open_tab("/", browser: "ann")
+    wait(1m)
+    expect top.saved() == [2, 0, 0, 5]
+    sign_in_by_form(tab, "ann", "a-password")
+    expect becomes_true(5s, () => top.saved() == [3, 0, 0, 5])
+  })
+}
+
+test "a rating waits through the end of a session, however long ago it was tapped" {
+  play(() => {
+    top = Top()
+    tab = top.tap_without_signal(["Cara 3"])
+    is_closed = each(true, false)
+    if is_closed {
+      tab.close()
+      wait(600h)
+    }
+
+    expect top.ann.post("/_calls/sign_out", "").status() == 204
+    give_signal("ann")
+    current = if is_closed { open_tab("/", browser: "ann") } else { tab }
+    wait(1m)
+    sign_in_by_form(current, "ann", "a-password")
+    expect becomes_true(5s, () => top.saved() == [3, 0, 0, 5])
+  })
+}
+
+test "a rating that was saved just before the closing isn't said to be lost" {
+  play(() => {
+    top = Top()
+    tab = top.ann.open_tab(top.address())
+    tab.set_network(:lost_reply(1))
+    tab.click("Cara 8")
+    tab.close()
+    close_trial(top.trial)
+    wait(each(1m, 72h))
+    again = top.ann.open_tab(top.address())
+    wait(1m)
+    expect shown(again) == [8, 0, 0, 5] and not again.screen().contains("saved")
+  })
+}
+
+test "a variety that's been taken off the list is named, and holds up no other rating" {
+  play(() => {
+    top = Top()
+    tab = top.tap_without_signal(["Orla 7", "Cara 3"])
+    seen = Seen.of(varieties.Details { name: "Orla" })
+    top.trial.adviser.send(
+      Server.varieties.remove(top.trial.id, variety_named(top.trial, "Orla"), seen)
+    )
+    tab.set_network(:ok)
+    wait(5s)
+    expect tab.is_visible("Orla in Top wasn't saved. That variety isn't on this season's list.")
+    expect top.saved() == [3, 0, 5] and count_marks(tab) == 0
+  })
+}
+
+test "ratings for a field that's been deleted are named together, even on the page that says so" {
+  play(() => {
+    top = Top()
+    top.tap_without_signal(["Cara 3", "Orla 7"]).close()
+    seen = Seen.of(top.ann.send(Server.fields.one(top.trial.id, top.id)))
+    top.ann.send(Server.fields.remove(top.trial.id, seen))
+    give_signal("ann")
+    tab = top.ann.open_tab(top.address())
+    wait(5s)
+    expect tab.count(css(".toast")) == 1
+    expect tab.is_visible(
+      "Cara, Orla in Top weren't saved. There's no such field. It may have been deleted."
+    )
+  })
+}
+
+test "an old tap on a phone doesn't undo a later one on a laptop" {
+  play(() => {
+    top = Top()
+    phone = top.tap_without_signal(["Cara 3", "Orla 7", "Sarpo 9"])
+    laptop = top.ann.open_tab(top.address(), browser: "laptop")
+    for tap in ["Cara 5", "Clear Sarpo"] { laptop.click(tap) }
+    phone.set_network(:ok)
+    wait(5s)
+    expect top.saved() == [5, 0, 7, 0] and shown(phone) == [5, 0, 7, 0] and count_marks(phone) == 0
+  })
+}
+
+test "taps replace a rating from a device whose clock is ahead" {
+  play(() => {
+    top = Top()
+    plot = Plot {
+      season_id: top.trial.id,
+      field_id: top.id,
+      variety_id: variety_named(top.trial, "Cara"),
+    }
+
+    top.ann.send(Server.fields.rate(plot, 9, Clock.now() + 24h))
+    tab = top.ann.open_tab(top.address())
+    tab.click("Cara 3")
+    tab.set_network(:late_reply(1s))
+    for tap in ["Cara 4", "Cara 5"] { tab.click(tap) }
+    wait(5s)
+    expect top.saved() == [5, 0, 0, 5]
+  })
+}
+
+test "a rating is saved soon after the server is back, and never flickers" {
+  play(() => {
+    top = Top()
+    tab = top.ann.open_tab(top.address())
+    kill()
+    tab.click("Cara 3")
+    wait(10m)
+    always(
+      () => tab.is_checked("Cara 3"),
+      () => {
+        start([])
+        expect becomes_true(40s, () => count_marks(tab) == 0)
+      },
+    )
+
+    tab.set_network(:late_reply(1s))
+    tab.click("Cara 4")
+    always(() => tab.is_checked("Cara 4"), () => wait(5s))
+    expect top.saved() == [4, 0, 0, 5]
+  })
+}
+
+test "a grower whose device is full is told to keep the page open" {
+  play(() => {
+    top = Top()
+    tab = top.ann.open_tab(top.address())
+    tab.set_storage_full(true)
+    tab.set_network(:offline)
+    tab.click("Cara 3")
+    wait(1m)
+    expect tab.screen().contains("leave this page open") and count_marks(tab) == 1
+    tab.set_network(:ok)
+    wait(5s)
+    expect top.saved() == [3, 0, 0, 5] and not tab.screen().contains("leave this page open")
   })
 }
 
@@ -119,7 +339,7 @@ test "whatever goes wrong on the way, each variety ends up with its last tap" (s
       expected[row] = score
       is_closed = mishap is :closed_without_signal | :closed_with_late_request
       if is_closed { tab.close() }
-      wait(if is_long { 2m } else { 2s })
+      wait(if is_long { 45s } else { 2s })
 
       if mishap is :server_down { start([]) }
       if is_closed {
@@ -131,7 +351,7 @@ test "whatever goes wrong on the way, each variety ends up with its last tap" (s
     }
 
     for tab in tabs { tab.set_network(:ok) }
-    wait(2m)
+    wait(1m)
     expect top.saved() == expected
     for tab in tabs { expect shown(tab) == expected and count_marks(tab) == 0 }
   })

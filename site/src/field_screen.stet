@@ -17,6 +17,7 @@ view FieldScreen(season_id: Text, id: Text) at "/seasons/{season_id}/fields/{id}
   live season = await Server.seasons.one(season_id)
   live field = await Server.fields.one(season_id, id)
   live listed = await Server.varieties.list(season_id)
+  live tap_times = await Server.fields.tap_times(season_id, id)
   live section = if @field.is_mine { "my-fields" } else { "all-fields" }
 
   <title>{@field.details.name}</title>
@@ -45,7 +46,7 @@ view FieldScreen(season_id: Text, id: Text) at "/seasons/{season_id}/fields/{id}
     </div>
   }
   <div class="with-aside">
-    <ScoreSheet season_id={season_id} season={@season} field={@field} listed={@listed}/>
+    <ScoreSheet season_id={season_id} season={@season} field={@field} listed={@listed} tap_times={@tap_times}/>
     <aside class="stack">
       <NoteCard title="How the season went" text={@field.details.note}/>
       <div class="card stack">
@@ -54,7 +55,7 @@ view FieldScreen(season_id: Text, id: Text) at "/seasons/{season_id}/fields/{id}
           for rating in reverse 1..=9 { <dt>"{rating}"</dt> <dd>{scoring.describe(rating)}</dd> }
         </dl>
         if @field.may_edit {
-          <p class="muted">"Each rating is saved as you choose it."</p>
+          <p class="muted">"Each rating is saved as you choose it. Without a signal, it waits on this device until there is one."</p>
         }
       </div>
     </aside>

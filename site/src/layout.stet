@@ -6,6 +6,7 @@ import widgets/dialog
 import widgets/toasts
 import ../../src/account
 import ./sign_in { SignInAgain }
+import ./taps
 
 // Goes around every screen.
 pub view Layout(children: view()) {
@@ -57,6 +58,7 @@ pub view Shell(children: view()) in Layout {
   </div>
   <dialog.ConfirmDialog/>
   <toasts.ToastList/>
+  <taps.Refusals/>
 }
 
 // An input and its label. If what's typed is refused, Stet puts the reason after the label, inside

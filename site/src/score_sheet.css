@@ -11,6 +11,12 @@ hgroup { margin-bottom: 0.75rem }
 }
 .variety { display: grid; overflow-wrap: anywhere }
 
+/* The delay keeps this from flashing at every tap when there's a signal. */
+.not-saved { margin-inline-start: 0.4rem; animation: appear 0.2s 0.5s backwards }
+@keyframes appear { from { opacity: 0 } }
+
+.page-needed { position: sticky; bottom: 4.5rem }
+
 .scale { display: grid; grid-template-columns: repeat(9, 1fr); gap: 3px }
 .scale label {
   position: relative;

@@ -1,29 +1,34 @@
-// A field's ratings. Each tap is saved at once, since a grower may be standing in the field.
+// A field's ratings. There's no Save button, and taps.stet sends each tap as soon as it can.
 import icons { Icon }
 import ../../share/scoring { Rating, Scorecard, Yardstick }
+import ../../share/tap_order { TapTimes }
 import ../../share/trial { HardLine }
 import ../../src/fields { Plot, ShownField }
 import ../../src/seasons { ShownSeason }
 import ../../src/varieties { ListedVariety }
 import ./badges { StatusBadge }
 import ./field_rows { Status }
+import ./taps
 
 pub view ScoreSheet(
   season_id: Text,
   season: ShownSeason,
   field: ShownField,
   listed: List<ListedVariety>,
+  tap_times: TapTimes,
 ) {
+  live waiting = taps.waiting.filter(tap => tap.plot.field_id == field.id)
+
   // A tap shows before it's saved, and goes back if the server refuses it.
   live card = {
     var ratings = copy field.ratings
-    for call in Server.fields.rate.pending {
-      if call.args.plot.field_id == field.id {
-        set_rating(edit ratings, call.args.plot.variety_id, call.args.rating)
-      }
-    }
-
+    for tap in @waiting { set_rating(edit ratings, tap.plot.variety_id, tap.rating) }
     ratings
+  }
+
+  fn rate(variety: ListedVariety, rating: Rating?) {
+    plot = Plot { season_id, field_id: field.id, variety_id: variety.id }
+    taps.add(plot, rating, tap_times.get(variety.id), field.details.name, variety.details.name)
   }
 
   <div class="sheet">
@@ -39,12 +44,12 @@ pub view ScoreSheet(
           }
         </hgroup>
         for variety in listed if variety.is_standard == is_standard {
-          plot = Plot { season_id, field_id: field.id, variety_id: variety.id }
           <RatingRow
             variety={variety}
             rating={@card.get(variety.id)}
+            is_waiting={@waiting.any(tap => tap.plot.variety_id == variety.id)}
             may_edit={field.may_edit}
-            on.rate={Server.fields.rate(plot, value)}
+            on.rate={rate(variety, value)}
           />
         }
         if is_standard and field.set_aside_for is none {
@@ -54,6 +59,9 @@ pub view ScoreSheet(
           />
         }
       </div>
+    }
+    if taps.needs_this_page {
+      <p class="alert warning page-needed">"This device can't keep your ratings, so leave this page open until they're saved."</p>
     }
   </div>
 }
@@ -65,7 +73,7 @@ fn set_rating(edit card: Scorecard, variety_id: Str, rating: Rating?) {
   }
 }
 
-view RatingRow(variety: ListedVariety, rating: Rating?, may_edit: Bool, on.rate: Rating?) {
+view RatingRow(variety: ListedVariety, rating: Rating?, is_waiting: Bool, may_edit: Bool, on.rate: Rating?) {
   live name = variety.details.name
 
   <div class="rating-row">
@@ -73,6 +81,7 @@ view RatingRow(variety: ListedVariety, rating: Rating?, may_edit: Bool, on.rate:
       <strong>{@name}</strong>
       <small class="muted">
         if rating is some(given) { {scoring.describe(given)} } else { "Not rated" }
+        if is_waiting { " " <b class="not-saved warning">"Not saved yet"</b> }
       </small>
     </div>
     <div class="scale" role="radiogroup" aria-label={@name}>
