@@ -51,6 +51,21 @@ test "an adviser sees what counts and closes the season, which locks a grower's 
   })
 }
 
+test "an adviser with no signal can leave the closing dialog at once" with test_tabs {
+  play(() => {
+    trial = start_trial()
+    tab = trial.adviser.open_tab(trial.address("results"))
+    tab.set_network(:offline)
+    tab.click("Close season")
+    expect tab.is_visible("Counting the fields…")
+    tab.click("Keep it open")
+    expect tab.count(css("dialog")) == 0
+    tab.set_network(:ok)
+    wait(1m)
+    expect trial.adviser.send(Server.seasons.one(trial.id)).closed_at is none
+  })
+}
+
 test "a closed season refuses every change, even after a restart" {
   play(() => {
     (trial, ann, orla) = (start_trial(), joined("ann"), varieties.Details { name: "Orla" })
