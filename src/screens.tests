@@ -68,6 +68,35 @@ test "every form in a dialog keeps its typing until it's canceled on purpose" {
   })
 }
 
+// The dialogs that only ask, each with the button that says no.
+table Question   | screen: Str | button: Str    | way_out: Str {
+  close_season   | "varieties" | "Close season" | "Keep it open"
+  remove_variety | "varieties" | "Remove Orla"  | "Cancel"
+  delete_field   | "field"     | "Delete field" | "Cancel"
+}
+
+test "every dialog has a button that shuts it from the start, with a signal or without" {
+  set_time_limit(3m)
+  play(() => {
+    trial = start_trial()
+    _ = add_variety(trial, "Orla")
+    field_id = add_field(trial, trial.adviser, "Top")
+    tab = trial.adviser.open_tab("/")
+    dialogs = Form.all.map(it => (it.screen, it.button, "Cancel"))
+      + Question.all.map(it => (it.screen, it.button, it.way_out))
+    is_offline = each(true, false)
+    for (screen, button, way_out) in dialogs {
+      tab.visit(address_of(screen, trial, field_id))
+      if is_offline { tab.set_network(:offline) }
+      tab.click(button)
+      expect tab.count(css("dialog")) == 1 and tab.is_visible(way_out)
+      tab.click(way_out)
+      expect tab.count(css("dialog")) == 0
+      tab.set_network(:ok)
+    }
+  })
+}
+
 test "a variety's long name doesn't push its chart off a phone" {
   play(() => {
     trial = start_trial()
