@@ -40,7 +40,7 @@ test "an adviser sees what counts and closes the season, which locks a grower's 
       "With fewer than 3 hard fields, no variety will get a verdict.",
       "1 other field won't count.",
     ]
-    expect not tab.is_visible("Delete it instead")
+    expect not tab.is_visible("Delete it instead") and tab.is_focused("Keep it open")
 
     tab.click("Close for good")
     expect tab.is_visible("Closed Mar 1, 2027") and not tab.is_visible("Add to the list")

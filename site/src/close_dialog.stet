@@ -16,6 +16,7 @@ pub view CloseDialog(season_id: Text, on.close) {
       <CloseForm season_id={season_id} preview={preview} listed={listed} on.close={on.close()}/>
     } else {
       <p aria-busy="true">"Counting the fields…"</p>
+      <footer><button type="button" autofocus on.click={on.close()}>"Keep it open"</button></footer>
     }
   </dialog.AlertDialog>
 }
