@@ -230,3 +230,18 @@ test "a variety with too few fields is said to lack hard ones, or else kind ones
     expect tab.texts(css(".lack")) == ["Lacks 2 hard fields."]
   })
 }
+
+test "a grower is counted only once they have a field that counts" with test_tabs {
+  play(() => {
+    trial = start_trial()
+    _ = add_rated_field(trial, joined("other"), "Top", [("Cara", 3)])
+    tab = trial.adviser.open_tab(trial.address("results"))
+    expect tab.texts(css(".stats dd")) == ["0", "0", "1", "0"]
+    tab.click("Close season")
+    expect tab.is_visible("1 other field won't count.") and not tab.screen().contains("instead")
+
+    _ = add_rated_field(trial, joined("ann"), "Top", [("Cara", 3), ("Desiree", 3)])
+    tab.reload()
+    expect tab.texts(css(".stats dd")) == ["1", "0", "1", "1"]
+  })
+}
