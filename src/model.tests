@@ -118,7 +118,7 @@ fn Season.progress(self) -> Progress {
     hard: counted.count(it => it.is_hard),
     kind: counted.count(it => not it.is_hard),
     uncounted: @fields.size - counted.size,
-    growers: count_growers(@fields.keys()),
+    growers: count_growers(counted.map(it => it.land)),
   }
 }
 

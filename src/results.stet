@@ -84,6 +84,10 @@ pub fn Progress.new(season: Season, entries: [Entry]) -> Progress {
   claim result.hard == entries.count(entry => is_judged_as(entry, season, :hard))
   claim result.kind == entries.count(entry => is_judged_as(entry, season, :kind))
   claim result.hard + result.kind + result.uncounted == entries.size
+  claim result.growers == Set.of(entries.filter(entry => is_judged_as(entry, season, :hard) or is_judged_as(entry, season, :kind)).map(entry => entry.grower_id)).size
+
+  // The results never seem to rest on more growers than fields.
+  claim result.growers <= result.hard + result.kind
 
   conditions = entries.filter_map(entry => {
     scoring.yardstick_of(entry.card, season.standards)?.condition(season.plan.hard_below)
