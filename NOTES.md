@@ -36,6 +36,7 @@ Results:
 - A season's results use each of its fields once, unless it's set aside, and nothing from another season.
 - A field counts only if both standards were rated there.
 - A field is hard or kind by the average of its two standards, and by nothing else.
+- The results count a grower only if one of their fields counts.
 - A variety is only compared with the standards in the fields where it was rated.
 - No variety is called dependable unless it was ahead in more than half of its hard fields, and on average, over at least three. It's ahead in a field when its rating is above the average of the two standards there, and level isn't ahead.
 

@@ -77,14 +77,19 @@ pub fn question_about(season: Season, variety_id: Str) -> Question {
   Question { variety_id, standards: season.standards, hard_below: season.plan.hard_below }
 }
 
-// How many fields there are of each kind, and how many growers they came from.
+// How many fields there are of each kind, and how many growers the ones that count came from.
 pub data Progress { hard: Int, kind: Int, uncounted: Int, growers: Int }
 
 pub fn Progress.new(season: Season, entries: [Entry]) -> Progress {
   claim result.hard == entries.count(entry => is_judged_as(entry, season, :hard))
   claim result.kind == entries.count(entry => is_judged_as(entry, season, :kind))
   claim result.hard + result.kind + result.uncounted == entries.size
-  claim result.growers == Set.of(entries.filter(entry => is_judged_as(entry, season, :hard) or is_judged_as(entry, season, :kind)).map(entry => entry.grower_id)).size
+  claim result.growers
+    == Set.of(
+      entries
+        .filter(entry => is_judged_as(entry, season, :hard) or is_judged_as(entry, season, :kind))
+        .map(entry => entry.grower_id)
+    ).size
 
   // The results never seem to rest on more growers than fields.
   claim result.growers <= result.hard + result.kind
@@ -97,7 +102,9 @@ pub fn Progress.new(season: Season, entries: [Entry]) -> Progress {
     hard: conditions.count(condition => condition is :hard),
     kind: conditions.count(condition => condition is :kind),
     uncounted: entries.size - conditions.size,
-    growers: count_growers(entries),
+    growers: count_growers(
+      entries.filter(entry => scoring.yardstick_of(entry.card, season.standards) is not none)
+    ),
   }
 }
 

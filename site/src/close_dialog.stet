@@ -25,6 +25,7 @@ view CloseForm(season_id: Text, preview: Preview, listed: List<ListedVariety>, o
   live decision = calls.deciding_on(preview)
   live deletion = calls.deciding_on(Contents { plan: preview.plan, varieties: listed })
   live progress = preview.progress
+  live has_no_fields = @progress.hard + @progress.kind + @progress.uncounted == 0
 
   <form
     on.submit={
@@ -50,13 +51,13 @@ view CloseForm(season_id: Text, preview: Preview, listed: List<ListedVariety>, o
     <p>
       "Growers will see the results, and nobody will be able to change anything. This can't be undone."
     </p>
-    if @progress.growers == 0 {
+    if @has_no_fields {
       <p class="muted">
         "It has no fields, so you can delete it instead, along with its list of {listed.size} varieties."
       </p>
     }
     <footer>
-      if @progress.growers == 0 {
+      if @has_no_fields {
         <button
           type="button"
           on.click={

@@ -183,11 +183,12 @@ class Season:
         overview = self.call(viewer, "results/overview")
         print(f"{len(self.fields)} fields were judged in {time.monotonic() - began:.3f} s")
         hard, kind = self.expected_findings(viewer, self.standards[0])
+        counted = sum(self.expected_findings(self.adviser, self.standards[0]), [])
         assert overview["progress"] == {
             "hard": len(hard),
             "kind": len(kind),
             "uncounted": len(self.fields) - len(hard) - len(kind),
-            "growers": 3,
+            "growers": len({self.fields[field_id].grower for *_, field_id in counted}),
         }, overview["progress"]
         assert len(overview["varieties"]) == 20
         for result in overview["varieties"]:
