@@ -1,4 +1,4 @@
-import test_tabs { css }
+import test_tabs { BrowserTab, css, role }
 import server/scenarios
 import ./account { joined }
 import ./closing { close_trial }
@@ -43,6 +43,32 @@ test "an adviser downloads every rating, and no name runs as a formula" with tes
     expect sheet.lines()[2] == "ann,Bank,Soil not noted,,Not counted,,8,"
     expect sheet.lines()[3].contains("'=1+1")
   })
+}
+
+test "an adviser tells two growers of one name apart by their addresses" with test_tabs {
+  play(() => {
+    trial = start_trial()
+    _ = add_rated_field(trial, joined("other", called: "Ann"), "Bank", [("Cara", 3)])
+    _ = add_rated_field(trial, joined("ann", called: "Ann"), "Top", [("Cara", 3), ("Desiree", 3)])
+    tab = trial.adviser.open_tab(trial.address("all-fields"))
+    expect tab.texts(css("td:nth-child(-n+3)"))
+      == ["Top", "Ann", "ann@example.com", "Bank", "Ann", "other@example.com"]
+
+    tab.click("Download all ratings")
+    expect tab.downloads()[0].text().lines()[1..] == [
+      "Ann,other@example.com,Bank,Soil not noted,,Not counted,3,",
+      "Ann,ann@example.com,Top,Soil not noted,,Hard field,3,3",
+    ]
+
+    toggle_account(tab, "ann@example.com")
+    expect tab.texts(css("td a")) == ["Top"]
+  })
+}
+
+fn toggle_account(tab: BrowserTab, email: Str) {
+  tab.click("Filter by Email")
+  tab.click(role(:checkbox, email))
+  tab.press("escape")
 }
 
 test "a grower can't list everyone's fields" with test_tabs {
