@@ -1,11 +1,14 @@
 import test_tabs { BrowserTab, css, role }
 import server/scenarios
+import ../share/scoring { Rating }
 import ./account { joined }
 import ./closing { close_trial }
 import ./fields { add_rated_field, rate_by_name }
 import ./main { play }
+import ./people
 import ./results { rated_county }
 import ./seasons { start_trial }
+import ./varieties { variety_named }
 
 with scenarios
 
@@ -62,6 +65,50 @@ test "an adviser tells two growers of one name apart by their addresses" with te
 
     toggle_account(tab, "ann@example.com")
     expect tab.texts(css("td a")) == ["Top"]
+  })
+}
+
+// Each holds another, or differs only in punctuation.
+const look_alikes: [Str] = ["ann", "joann", "a.nn", "ann+1", "o'ann"]
+
+test "however alike accounts are, each field has its own grower's address, for advisers alone"
+    with test_tabs {
+  play(() => {
+    trial = start_trial()
+    growers = look_alikes.map(name => joined(name, called: "Ann"))
+    card: [(Str, Rating)] = [("Cara", 2), ("Desiree", 2), ("Orla", 5)]
+    var ids = List<Text>()
+    for i, name in look_alikes { ids.push(add_rated_field(trial, growers[i], name, card)) }
+    leaver =
+      trial.adviser.send(Server.people.list()).filter(it => it.email == "joann@example.com")[0]
+    trial.adviser.send(Server.people.set_disabled(leaver.id, true))
+
+    tab = trial.adviser.open_tab(trial.address("all-fields"))
+    tab.click("Download all ratings")
+    for name in look_alikes {
+      email: Text = "{name}@example.com"
+      expect tab.downloads()[0].text().contains("Ann,{email},{name},")
+      toggle_account(tab, email)
+      expect tab.texts(css("td:nth-child(-n+3)")) == [name, "Ann", email]
+      toggle_account(tab, email)
+    }
+
+    close_trial(trial)
+    anns = growers[0].open_tab("/people")
+    report: Text = "results/{variety_named(trial, "Orla")}"
+    for section in [
+      "all-fields",
+      "my-fields",
+      "results",
+      report,
+      "fields/{ids[0]}",
+      "fields/{ids[1]}",
+    ] {
+      anns.visit(trial.address(section))
+      expect not anns.received_text().contains("@example.com")
+    }
+
+    expect tab.received_text().contains("@example.com")
   })
 }
 
