@@ -19,6 +19,7 @@ The brief leaves these open. Each says what the app does for now.
 Who may see and do what:
 - A visitor sees nothing but the way in. Anyone may join, as a grower.
 - A grower sees every season and its varieties, and their own fields. They never see whose another field is, what it's called or what was noted about it.
+- No grower sees another's email address.
 - A grower learns nothing of anyone else's ratings until the season is closed.
 - Only an adviser starts, changes or closes a season, lists its varieties or sets a field aside. Advisers see every field, and the results as they come in.
 - An admin is an adviser who also gives out roles.

@@ -19,6 +19,7 @@ pub data Details { name: Name, soil: Soil = :unknown, note: Note = "" }
 pub data ShownField {
   key id: Text,
   details: Details,
+  grower_id: Text,
   grower: Text,
   ratings: Scorecard,
   set_aside_for: Text?,
@@ -40,6 +41,7 @@ pub fn shown(db: State, user: User, season_id: Str, id: Str) -> ShownField {
   ShownField {
     id,
     details: Details(found.details),
+    grower_id: found.grower_id,
     grower: account.name_of(db, found.grower_id),
     ratings: access.scorecard(db, user, season_id, id),
     set_aside_for: access.set_aside_for(db, user, season_id, id),
@@ -217,6 +219,7 @@ spec fn is_as_saved(db: State, user: User, season_id: Str, field: ShownField) ->
   stored = db.fields.row(key) else return false
   Field { name, soil, note } = on_record.inside(some(stored)) else return false
   field.details == Details { name, soil, note }
+    and field.grower_id == stored.owner
     and field.grower == account.name_of(db, stored.owner)
     and field.set_aside_for == on_record.shown_to(user, db.set_aside.row(key))
     and field.is_mine == (stored.owner == user.id)

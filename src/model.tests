@@ -11,6 +11,7 @@ import ./closing
 import ./fields { Plot, ShownField, add_field }
 import ./main { play }
 import ./oversight
+import ./people { id_of }
 import ./results { Progress }
 import ./seasons { Trial, start_trial }
 import ./varieties { variety_named }
@@ -70,7 +71,12 @@ test "everyone sees what a plain model gives, as two seasons are changed and clo
 
 // ## The model
 
-data Field { id: Text, ratings: Map<Variety, Rating> = Map(), is_set_aside: Bool = false }
+data Field {
+  id: Text,
+  grower_id: Text,
+  ratings: Map<Variety, Rating> = Map(),
+  is_set_aside: Bool = false,
+}
 
 data Season {
   trial: Trial,
@@ -87,6 +93,7 @@ fn Season.shown(self, land: Land, viewer: Person) -> ShownField {
   ShownField {
     id: field.id,
     details: fields.Details { name: land.name },
+    grower_id: field.grower_id,
     grower: land.grower.called,
     ratings: Map.of(field.ratings.keys(), variety => (@id_of(variety), field.ratings[variety])),
     set_aside_for: if field.is_set_aside { "Deer" } else { none },
@@ -255,7 +262,13 @@ fn Season.act(edit self, client: TestClient, action: Action) {
       client.send(Server.fields.remove(@trial.id, Seen.of(@shown(land, land.grower))))
       _ = @fields.swap_remove(land)
     }
-    :delete_or_add(land) => @fields[land] = Field { id: add_field(@trial, client, land.name) }
+    :delete_or_add(land) => {
+      id = add_field(@trial, client, land.name)
+      @fields[land] = Field {
+        id,
+        grower_id: id_of(@trial.adviser, land.grower.called.lower_ascii()),
+      }
+    }
     :set_aside_or_bring_back(land) if @fields[land].is_set_aside => {
       client.send(Server.oversight.bring_back(@trial.id, Seen.of(@shown(land, :adviser))))
       @fields[land].is_set_aside = false

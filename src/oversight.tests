@@ -5,7 +5,7 @@ import ./account { joined }
 import ./closing { close_trial }
 import ./fields { add_rated_field, rate_by_name }
 import ./main { play }
-import ./people
+import ./people { id_of }
 import ./results { rated_county }
 import ./seasons { start_trial }
 import ./varieties { variety_named }
@@ -20,8 +20,10 @@ test "an adviser sees how every field was judged, and how they're spread" with t
     tab.click("All fields")
     expect tab.texts(css("td a"))
       == ["Bank", "Home", "Ley", "Top", "Holme", "Lea", "Marsh", "Scar", "Strip"]
-    expect tab.texts(css("td"))[..6] == ["Bank", "ann", "Soil not noted", "Hard field", "4.0", "3"]
-    expect tab.texts(css("td"))[48..] == ["Strip", "bo", "Soil not noted", "Not counted", "–", "1"]
+    expect tab.texts(css("td"))[..7]
+      == ["Bank", "ann", "ann@example.com", "Soil not noted", "Hard field", "4.0", "3"]
+    expect tab.texts(css("td"))[56..]
+      == ["Strip", "bo", "bo@example.com", "Soil not noted", "Not counted", "–", "1"]
     expect tab.texts(css("li.hard b")) == ["1", "1", "1", "1"]
       and tab.texts(css("li.kind b")) == ["1", "1", "2"]
     expect tab.texts(css(`[data-average="8.0"] b`)) == ["2"]
@@ -41,9 +43,11 @@ test "an adviser downloads every rating, and no name runs as a formula" with tes
     tab = trial.adviser.open_tab(trial.address("all-fields"))
     tab.click("Download all ratings")
     sheet = tab.downloads()[0].text()
-    expect sheet.lines()[0].ends_with("Grower,Field,Soil,Note,Judged,Cara,Desiree,Orla")
-    expect sheet.lines()[1] == "ann,Top,Soil not noted,,Hard field,2,3,6"
-    expect sheet.lines()[2] == "ann,Bank,Soil not noted,,Not counted,,8,"
+    expect sheet.lines()[0].ends_with("Grower,Email,Field,Soil,Note,Judged,Cara,Desiree,Orla")
+    expect sheet.lines()[1]
+      == `"ann","ann@example.com","Top","Soil not noted","","Hard field","2","3","6"`
+    expect sheet.lines()[2]
+      == `"ann","ann@example.com","Bank","Soil not noted","","Not counted","","8",""`
     expect sheet.lines()[3].contains("'=1+1")
   })
 }
@@ -59,8 +63,8 @@ test "an adviser tells two growers of one name apart by their addresses" with te
 
     tab.click("Download all ratings")
     expect tab.downloads()[0].text().lines()[1..] == [
-      "Ann,other@example.com,Bank,Soil not noted,,Not counted,3,",
-      "Ann,ann@example.com,Top,Soil not noted,,Hard field,3,3",
+      `"Ann","other@example.com","Bank","Soil not noted","","Not counted","3",""`,
+      `"Ann","ann@example.com","Top","Soil not noted","","Hard field","3","3"`,
     ]
 
     toggle_account(tab, "ann@example.com")
@@ -79,15 +83,13 @@ test "however alike accounts are, each field has its own grower's address, for a
     card: [(Str, Rating)] = [("Cara", 2), ("Desiree", 2), ("Orla", 5)]
     var ids = List<Text>()
     for i, name in look_alikes { ids.push(add_rated_field(trial, growers[i], name, card)) }
-    leaver =
-      trial.adviser.send(Server.people.list()).filter(it => it.email == "joann@example.com")[0]
-    trial.adviser.send(Server.people.set_disabled(leaver.id, true))
+    trial.adviser.send(Server.people.set_disabled(id_of(trial.adviser, "joann"), true))
 
     tab = trial.adviser.open_tab(trial.address("all-fields"))
     tab.click("Download all ratings")
     for name in look_alikes {
       email: Text = "{name}@example.com"
-      expect tab.downloads()[0].text().contains("Ann,{email},{name},")
+      expect tab.downloads()[0].text().contains("\"Ann\",\"{email}\",\"{name}\",")
       toggle_account(tab, email)
       expect tab.texts(css("td:nth-child(-n+3)")) == [name, "Ann", email]
       toggle_account(tab, email)
@@ -113,7 +115,7 @@ test "however alike accounts are, each field has its own grower's address, for a
 }
 
 fn toggle_account(tab: BrowserTab, email: Str) {
-  tab.click("Filter by Email")
+  tab.click(css(`button[aria-label^="Filter by Email"]`))
   tab.click(role(:checkbox, email))
   tab.press("escape")
 }
@@ -122,6 +124,7 @@ test "a grower can't list everyone's fields" with test_tabs {
   play(() => {
     (trial, ann) = (start_trial(), joined("ann"))
     expect not ann.open_tab(trial.address("my-fields")).is_visible("All fields")
+    expect ann.open_tab(trial.address("all-fields")).is_visible("Only an adviser can do that.")
     expect ann.send(Server.oversight.all_fields(trial.id)) fails e and e.kind is :forbidden
   })
 }

@@ -3,6 +3,7 @@ import browser
 import icons { Icon }
 import extra/data_table { DataTable, FilterOption, column }
 import ../../src/oversight
+import ../../src/people
 import ../../src/seasons
 import ../../src/varieties
 import ./badges { StatusBadge }
@@ -14,10 +15,15 @@ view AllFields(season_id: Text) at "/seasons/{season_id}/all-fields" in SeasonLa
   live season = await Server.seasons.one(season_id)
   live every_field = await Server.oversight.all_fields(season_id)
   live listed = await Server.varieties.list(season_id)
-  live rows = @every_field.map(field => FieldRow(@season, field))
+
+  // Addresses come from the list of people, so that no reply which a grower can get has any.
+  live everyone = await Server.people.list()
+  live emails = Map.of(@everyone, person => (person.id, person.email))
+  live rows = @every_field.map(field => FieldRow(@season, field, @emails.get(field.grower_id) else ""))
   live columns = [
     column("name", "Field"),
     column("grower", "Grower", filter: true),
+    column("email", "Email", filter: true),
     column("soil", "Soil", filter: true),
     column("status", "Judged", options: Status.all.map(status => FilterOption {
       value: status.name,
@@ -26,10 +32,10 @@ view AllFields(season_id: Text) at "/seasons/{season_id}/all-fields" in SeasonLa
     column("standards", "Standards"),
     column("rated", "Others rated"),
   ]
-  live table = data_table.table(@rows, row => row.id, @columns, default_sort: "grower,name")
+  live table = data_table.table(@rows, row => row.id, @columns, default_sort: "grower,email,name")
 
   fn download() {
-    text = field_rows.spreadsheet(@season, @listed, @every_field)
+    text = field_rows.spreadsheet(@season, @listed, @every_field, @emails)
     Files.download(File([text], "{@season.plan.title()}.csv"))
   }
 

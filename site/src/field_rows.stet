@@ -21,11 +21,12 @@ pub fn Status.of(condition: Condition?) -> Status {
   }
 }
 
-// `standards` is their average, and `rated` counts the other varieties.
+// `standards` is their average, and `rated` counts the other varieties. Only advisers have `email`.
 pub data FieldRow {
   key id: Text,
   name: Text,
   grower: Text,
+  email: Text,
   soil: Text,
   status: Status,
   standards: F64?,
@@ -34,13 +35,14 @@ pub data FieldRow {
 
 pub FieldRow is fields.Fields { writes_null = true }
 
-pub fn FieldRow.new(season: ShownSeason, field: ShownField) -> FieldRow {
+pub fn FieldRow.new(season: ShownSeason, field: ShownField, email: Str = "") -> FieldRow {
   yardstick = scoring.yardstick_of(field.ratings, season.standards)
   condition = yardstick?.condition(season.plan.hard_below)
   FieldRow {
     id: field.id,
     name: field.details.name,
     grower: field.grower,
+    email,
     soil: field.details.soil.label(),
     status: if field.set_aside_for is none { Status.of(condition) } else { :set_aside },
     standards: yardstick?.average(),
@@ -48,18 +50,19 @@ pub fn FieldRow.new(season: ShownSeason, field: ShownField) -> FieldRow {
   }
 }
 
-// There's a row for each field, and a column for each variety.
+// There's a row for each field, and a column for each variety. `emails` is by user id.
 pub fn spreadsheet(
   season: ShownSeason,
   listed: [ListedVariety],
   every_field: [ShownField],
+  emails: Map<Text, Text>,
 ) -> Text {
-  var sheet = csv.Writer.for_people(',', [:words, :words, :words, :words, :words])
-  headings: List<Text> = ["Grower", "Field", "Soil", "Note", "Judged"]
+  var sheet = csv.Writer.for_people(',', [:words, :words, :words, :words, :words, :words])
+  headings: List<Text> = ["Grower", "Email", "Field", "Soil", "Note", "Judged"]
   sheet.write_row(headings + listed.map(variety => Text(variety.details.name)))
   for field in every_field {
-    row = FieldRow(season, field)
-    about: List<Text> = [row.grower, row.name, row.soil, field.details.note, row.status.label]
+    row = FieldRow(season, field, emails.get(field.grower_id) else "")
+    about: List<Text> = [row.grower, row.email, row.name, row.soil, field.details.note, row.status.label]
     ratings = listed.map(variety => field.ratings.get(variety.id).map(rating => "{rating}") else "")
     sheet.write_row(about + ratings)
   }
