@@ -37,6 +37,8 @@ h1, h2, h3, p { overflow-wrap: anywhere }
 
 /* Layouts that several screens use. */
 dialog form > p { margin-block: 0 }
+.toasts { max-height: 70dvh; overflow-y: auto }
+.toast > :not(button) { overflow-wrap: anywhere }
 .alert p { max-width: none }
 .flow > :is(.with-aside, .side-by-side), .season-group + .season-group { padding-top: 1rem }
 .how-it-works { padding: 1.5rem; border: 0; border-radius: var(--radius); background: var(--selected) }

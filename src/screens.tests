@@ -1,9 +1,10 @@
 // What has to be true of every screen and dialog. These need a layout, so they run in Chromium.
 import calls { Seen }
 import test_tabs { BrowserTab, css }
-import server/scenarios
+import server/scenarios { becomes_true }
 import ../share/trial { Plan }
 import ./account { joined, signed_in }
+import ./closing { close_trial }
 import ./fields { add_field, add_rated_field }
 import ./main { play }
 import ./oversight
@@ -117,6 +118,7 @@ test "every screen fits a phone, with the longest text that each form takes" {
     _ = start_trial(Plan { ..plan, year: 2026 })
     variety_id = adviser.send(Server.varieties.add(trial.id, varieties.Details { name, note }))
     adviser.send(Server.people.invite("W".repeat(100), "{"w".repeat(60)}@example.com", :grower))
+    _ = add_field(trial, joined("m".repeat(60), called: "M".repeat(100)), name)
     _ = add_rated_field(trial, adviser, first, [(first, 3), (second, 3), (name, 9)])
     field_id = adviser.send(Server.fields.add(trial.id, fields.Details { name, note }))
     seen = Seen.of(adviser.send(Server.fields.one(trial.id, field_id)))
@@ -139,5 +141,16 @@ test "every screen fits a phone, with the longest text that each form takes" {
     })
 
     expect too_wide == []
+
+    // A refusal has the longest names, and its button still has to be in reach.
+    tab.visit(trial.address("fields/{field_id}"))
+    tab.set_network(:offline)
+    for variety in [first, second, name] { tab.click("{variety} 5") }
+    expect not tab.overflows_horizontally(css("html"))
+    close_trial(trial)
+    tab.set_network(:ok)
+    expect becomes_true(20s, () => tab.count(css(".not-saved")) == 0 and tab.is_visible("OK"))
+    button = tab.bounding_box("OK")
+    expect button.x + button.width <= 360.0 and button.y >= 0.0
   })
 }
