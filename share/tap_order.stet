@@ -1,5 +1,5 @@
-// A tap may reach the server long after a later one, from another tab or device. So each has a time,
-// and only one that's later than the saved one counts.
+// A tap may reach the server long after a later one, from another tab or device. So each has a
+// time, and only one that's later than the saved one counts.
 
 // When each variety in a field was last rated or cleared, by variety id.
 pub type TapTimes = Map<Text, Moment>

@@ -19,7 +19,8 @@ view AllFields(season_id: Text) at "/seasons/{season_id}/all-fields" in SeasonLa
   // Addresses come from the list of people, so that no reply which a grower can get has any.
   live everyone = await Server.people.list()
   live emails = Map.of(@everyone, person => (person.id, person.email))
-  live rows = @every_field.map(field => FieldRow(@season, field, @emails.get(field.grower_id) else ""))
+  live rows =
+    @every_field.map(field => FieldRow(@season, field, @emails.get(field.grower_id) else ""))
   live columns = [
     column("name", "Field"),
     column("grower", "Grower", filter: true),

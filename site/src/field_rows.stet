@@ -62,7 +62,14 @@ pub fn spreadsheet(
   sheet.write_row(headings + listed.map(variety => Text(variety.details.name)))
   for field in every_field {
     row = FieldRow(season, field, emails.get(field.grower_id) else "")
-    about: List<Text> = [row.grower, row.email, row.name, row.soil, field.details.note, row.status.label]
+    about: List<Text> = [
+      row.grower,
+      row.email,
+      row.name,
+      row.soil,
+      field.details.note,
+      row.status.label,
+    ]
     ratings = listed.map(variety => field.ratings.get(variety.id).map(rating => "{rating}") else "")
     sheet.write_row(about + ratings)
   }

@@ -46,7 +46,13 @@ view FieldScreen(season_id: Text, id: Text) at "/seasons/{season_id}/fields/{id}
     </div>
   }
   <div class="with-aside">
-    <ScoreSheet season_id={season_id} season={@season} field={@field} listed={@listed} tap_times={@tap_times}/>
+    <ScoreSheet
+      season_id={season_id}
+      season={@season}
+      field={@field}
+      listed={@listed}
+      tap_times={@tap_times}
+    />
     <aside class="stack">
       <NoteCard title="How the season went" text={@field.details.note}/>
       <div class="card stack">
@@ -55,7 +61,9 @@ view FieldScreen(season_id: Text, id: Text) at "/seasons/{season_id}/fields/{id}
           for rating in reverse 1..=9 { <dt>"{rating}"</dt> <dd>{scoring.describe(rating)}</dd> }
         </dl>
         if @field.may_edit {
-          <p class="muted">"Each rating is saved as you choose it. Without a signal, it waits on this device until there is one."</p>
+          <p class="muted">
+            "Each rating is saved as you choose it. Without a signal, it waits on this device until there is one."
+          </p>
         }
       </div>
     </aside>

@@ -32,7 +32,9 @@ pub view LeadChart(season_id: Text, varieties: List<VarietyResult>) {
           <div class="chart-row">
             <div class="variety">
               <a class="name" href="/seasons/{season_id}/results/{variety.id}">{variety.name}</a>
-              if wording.lack(variety.assessment) is some(lack) { <small class="lack muted">{lack}</small> }
+              if wording.lack(variety.assessment) is some(lack) {
+                <small class="lack muted">{lack}</small>
+              }
             </div>
             <LeadBar condition={:hard} tally={variety.assessment.hard} reach={@reach}/>
             <LeadBar condition={:kind} tally={variety.assessment.kind} reach={@reach}/>
@@ -71,7 +73,9 @@ view LeadBar(condition: Condition, tally: Tally, reach: F64) {
       }
     </div>
     <small class="evidence">{wording.evidence(tally)}</small>
-    if tally.fields > 0 { <small class="times-ahead">{wording.times_ahead(tally)}</small> }
+    if tally.fields > 0 {
+      <small class="times-ahead">{wording.times_ahead(tally)}</small>
+    }
   </div>
 }
 

@@ -61,7 +61,9 @@ pub view ScoreSheet(
       </div>
     }
     if taps.needs_this_page {
-      <p class="alert warning page-needed">"This device can't keep your ratings, so leave this page open until they're saved."</p>
+      <p class="alert warning page-needed">
+        "This device can't keep your ratings, so leave this page open until they're saved."
+      </p>
     }
   </div>
 }
@@ -73,7 +75,13 @@ fn set_rating(edit card: Scorecard, variety_id: Str, rating: Rating?) {
   }
 }
 
-view RatingRow(variety: ListedVariety, rating: Rating?, is_waiting: Bool, may_edit: Bool, on.rate: Rating?) {
+view RatingRow(
+  variety: ListedVariety,
+  rating: Rating?,
+  is_waiting: Bool,
+  may_edit: Bool,
+  on.rate: Rating?,
+) {
   live name = variety.details.name
 
   <div class="rating-row">

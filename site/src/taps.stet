@@ -1,5 +1,5 @@
-// Each tap on a score sheet waits on the device until the server has answered it, since a grower may
-// be standing in a field with no signal.
+// Each tap on a score sheet waits on the device until the server has answered it, since a grower
+// may be standing in a field with no signal.
 import calls { SavedText }
 import json { Json }
 import typing
@@ -23,7 +23,9 @@ const no_saved_text = SavedText {}
 fn key_of(plot: Plot) -> Text { "{plot.field_id}/{plot.variety_id}" }
 fn why_refused(tap: Tap) -> Text? { @saver.refusal(key_of(tap.plot))?.message }
 
-live kept = @saver.edited_fields().filter_map(key => json.try_decode<Tap>(@saver.get(key, no_saved_text)))
+live kept =
+  @saver.edited_fields().filter_map(key => json.try_decode<Tap>(@saver.get(key, no_saved_text)))
+
 pub live waiting = @kept.filter(tap => why_refused(tap) is none)
 
 // This is true if the device wouldn't store a tap that's waiting.

@@ -3,7 +3,7 @@ import ../../share/verdicts { Assessment, Tally, Verdict, enough_fields }
 
 pub table verdict_title(verdict: Verdict) -> Str {
   :dependable      => "Dependable"
-  :hit_and_miss => "Hit and miss"
+  :hit_and_miss    => "Hit and miss"
   :needs_good_year => "Needs a good year"
   :no_better       => "No better than the standards"
   :too_early       => "Too few fields to say"
@@ -12,7 +12,8 @@ pub table verdict_title(verdict: Verdict) -> Str {
 pub fn verdict_reason(verdict: Verdict) -> Text {
   match verdict {
     :dependable => "Ahead of the standards on average across {enough_fields} or more hard fields, and in more than half of them."
-    :hit_and_miss => "Ahead of the standards on average in hard fields, but in only half of them or fewer."
+    :hit_and_miss =>
+      "Ahead of the standards on average in hard fields, but in only half of them or fewer."
     :needs_good_year => "Ahead of the standards on average in kind fields, but not in hard ones."
     :no_better => "Ahead of the standards on average in neither kind of field."
     :too_early => "More fields are needed for a verdict."
