@@ -119,7 +119,7 @@ pub fn Tally.averages(self) -> Averages? {
 // ## The brief's words, for the claims
 // These share no code with the functions that they check.
 
-spec fn was_tried(card: Scorecard, question: Question, condition: Condition) -> Bool {
+pub spec fn was_tried(card: Scorecard, question: Question, condition: Condition) -> Bool {
   card.has(question.variety_id)
     and card.get(question.standards.first) is some(first)
     and card.get(question.standards.second) is some(second)

@@ -137,6 +137,13 @@ pub proof fn dependable_has_three_hard_fields(
   claim if found.verdict == :dependable { has_three_hard_fields(db, season_id, variety_id) }
 
   if found.verdict != :dependable { return }
+  asked = question(db, season_id, variety_id) else return
+  prove every entry in entries {
+    has_hard_result(db, (season_id, entry.field_id, variety_id))
+      == verdicts.was_tried(entry.card, asked, :hard)
+  }
+
+  prove found.hard.fields == entries.count(entry => verdicts.was_tried(entry.card, asked, :hard))
   hard = entries.filter(entry => has_hard_result(db, (season_id, entry.field_id, variety_id)))
   prove hard.size == found.hard.fields
   prove hard.all_distinct(entry => entry.field_id)
