@@ -147,7 +147,21 @@ class Season:
         field.grower.call("fields/rate", plot=plot, rating=rating)
         field.card[variety] = rating
 
+    def tap_out_of_order(self, field_id, variety):
+        """Three taps that follow the saved one arrive in any order, and the latest has to win."""
+        field = self.fields[field_id]
+        plot = {"season_id": self.id, "field_id": field_id, "variety_id": variety}
+        saved = self.call(field.grower, "fields/tap_times", id=field_id)
+        assert saved.keys() == field.card.keys(), saved
+        taps = [(year, self.dice.choice([None, 1, 5, 9])) for year in [2997, 2998, 2999]]
+        field.card[variety] = taps[-1][1]
+        for year, rating in self.dice.sample(taps, 3):
+            tapped_at = f"{year}-01-01T00:00:00.000Z"
+            field.grower.call("fields/rate", plot=plot, rating=rating, tapped_at=tapped_at)
+
     def revise(self):
+        for field_id in self.dice.sample(list(self.fields), 100):
+            self.tap_out_of_order(field_id, self.dice.choice(list(self.strengths)))
         for field_id in self.dice.choices(list(self.fields), k=300):
             variety = self.dice.choice(list(self.strengths))
             self.rate(field_id, variety, self.dice.choice([None, self.dice.randint(1, 9)]))
