@@ -1,19 +1,19 @@
 # Notes
 
-## Open questions about the spec
-The brief leaves these open. Each says what the app does for now.
+## Questions about the spec
+None is open. The owner has decided these eleven, and README.md gives the limits that follow from 8 to 11.
 
-1. **What is the scale, and where does hard end?** Ratings run from 1 (failed) to 9 (outstanding). A field is hard if its standards average below a line that an adviser sets for the season, 5 by default. A field exactly on the line is kind.
-2. **What makes a variety dependable, besides three hard fields?** On average it has to beat the standards that grew beside it in those fields. A tie isn't enough, or a variety that failed along with both standards would be dependable. How it does in kind fields is shown, but can't take the title away. One good field can outweigh the rest: ratings of 1, 1 and 8 against standards of 3 are dependable, though it failed in two fields of three. The alternative is to ask as well that it beat them in most of its hard fields.
-3. **How much does "needs a good year" need?** Three hard fields in which it didn't beat the standards, and three kind ones in which it did, each on average.
-4. **May the three hard fields be one grower's?** Yes. A variety's report says how many growers its hard fields came from. The count on the season's results is of everyone with a field, even one that doesn't count.
-5. **May a closed season be reopened?** No. Closing is final, so a published result never changes.
-6. **Do growers see the results?** Only once the season is closed, so that nobody's rating is swayed by the others'.
-7. **Do seasons add up?** No. Each season is one crop's trial, and is judged by itself.
-8. **May a grower enter a set-aside field again?** Nothing stops them, whether they delete it first or give the copy another name. It's a new field, and counts until an adviser sets that one aside too. Nothing tells the adviser. Forbidding the deletion wouldn't be enough. The alternative is that such a grower's new fields wait for an adviser's approval.
-9. **Should anyone who joins be able to sway a verdict?** They can. Every field weighs the same, so one made-up field can make a variety dependable, and one account may have 100. Its fields still count after it's disabled, until each is set aside. It may also take a real grower's name, and the advisers' table of fields shows only names. The alternatives are to join by invitation only (share/joining.stet), or to leave out a disabled grower's fields.
-10. **May a variety be renamed once it's been rated?** Yes, so that a slip can be corrected, and its ratings stay with it. So an adviser who swaps two names, even with a standard's, changes which variety the growers seem to have rated, and they aren't told. The alternative is to fix a name at its first rating, or to show what it was.
-11. **Is leaving out the names private enough in a small trial?** A closed season shows every field's ratings and the count of growers. Someone who knows who else took part, or who alone grew a variety, can tell whose they are. The alternative is to show growers only the averages.
+1. **The scale.** Ratings run from 1 (failed) to 9 (outstanding). A field is hard if its standards average below a line that an adviser sets for the season, 5 by default. A field exactly on the line is kind.
+2. **"Dependable"** takes three or more hard fields, a lead over the standards on average across them, and being ahead in more than half of them. With the first two but not the last, a variety is "Hit and miss". Kind fields change neither verdict. This judges every season, even a closed one.
+3. **"Needs a good year"** takes three hard fields in which it didn't beat the standards, and three kind ones in which it did, each on average.
+4. **The three hard fields may be one grower's.** A variety's report says how many growers its hard fields came from. The season's results count just the growers with a field that counts.
+5. **A closed season can't be reopened.**
+6. **Growers see the results only once the season is closed,** so that nobody's rating is swayed by the others'.
+7. **Seasons don't add up.** Each is one crop's trial, and is judged by itself.
+8. **A grower may enter a set-aside field again.** It's a new field, and counts until an adviser sets that one aside too.
+9. **Anyone may join, and their fields count,** even after their account is disabled. Two growers may have one name, so the advisers' table of fields and its spreadsheet give each one's email address, and the table can be filtered to one account.
+10. **A variety may be renamed once it's been rated,** even a standard, and its ratings stay with it.
+11. **A closed season shows growers the ratings from every field that counts,** without the names, however small the trial.
 
 ## Rules that must always hold
 Who may see and do what:
@@ -45,12 +45,13 @@ Results:
 - An adviser may set a field aside, with a reason that its grower sees. It then doesn't count until an adviser brings it back, whatever the grower changes, and they aren't reminded to rate its standards.
 - Once a season is closed, a grower sees the ratings from every field that counts, but only their own fields are named.
 - While a season is open, an adviser may move the line between hard and kind. Every field is then judged again.
-- An adviser may correct a variety's name, and its ratings stay with it.
 - A season can be deleted only while it's open and has no fields. Its list of varieties goes too, so the adviser is stopped once if that has just changed.
+- Under "Too few fields to say", a variety is said to lack hard fields if it has fewer than three, and otherwise kind ones.
 - A tap is timed by its device's clock, and always comes after the rating that its sheet had heard of. One that's been overtaken from another device is dropped without a message.
 - A waiting rating that the server refuses is reported on every visit from that device, until its grower dismisses the message.
 - Advisers may have fields of their own, as growers do.
 - Names are compared without regard to case, extra spaces or invisible characters. No two seasons share a crop and a year, no two of a season's varieties share a name, and nor do two of one grower's fields in it.
 - A grower has at most 100 fields in a season.
+- Every dialog has a button that shuts it from the moment that it opens.
 - A form in a dialog closes at Cancel or Escape, and not at a click outside it.
 - Figures are shown to one decimal place, and verdicts use the exact ones. A lead that isn't exactly level shows as at least 0.1.

@@ -1,8 +1,22 @@
 # Good in a Bad Field
 
-A web app for a county's crop variety trials. Advisers start a season and list its varieties, two of which are standards that everyone grows. Growers rate what they planted in each field, from 1 to 9. The standards' average says whether a field was hard or kind, and every other variety is charted against them in both kinds, to show which are dependable and which need a good year.
+A web app for a county's crop variety trials. Advisers start a season and list its varieties, two of which are standards that everyone grows. Growers rate what they planted in each field, from 1 to 9. The standards' average says whether a field was hard or kind, and every other variety is charted against them in both kinds, to show which are dependable, which are hit and miss, and which need a good year.
 
 NOTES.md has the rules, and the choices that were made where SPEC.md is silent.
+
+## Rating without a signal
+Once a field's sheet is open, it can be rated without a signal. A rating or a clearing stays on the sheet, marked "Not saved yet", and is saved by itself when the server can be reached. If the page is closed or the grower signs out, it stays on the device, and is sent when that grower next opens the app there. If the server then refuses it, the sheet goes back to what's saved, and the grower is told which field and variety, and why.
+
+- **Opening the app, opening a field and adding a field still need a signal.**
+- Advisers can't see ratings that are waiting, so closing a season loses those. Clearing the browser's data does too.
+- The last tap for a variety in a field wins. Between two devices, if neither had heard of the other's tap, that goes by their clocks.
+
+## Limits
+The owner has accepted these. The numbers are those in NOTES.md.
+- **A set-aside field can be entered again (8),** after deleting it or under another name. The copy counts until it's set aside too, and nothing tells the adviser.
+- **Anyone who joins can sway a verdict (9).** Every field weighs the same, and one account may have 100. A disabled grower's fields still count until each is set aside. To find them, filter "All fields" by email address.
+- **Renaming moves ratings (10).** An adviser who swaps two names, even with a standard's, changes which variety the growers seem to have rated, and they aren't told.
+- **A small trial isn't anonymous (11).** Someone who knows who else took part, or who alone grew a variety, can tell whose a closed season's ratings are.
 
 ## Starting it
 It's written in Stet. Running it this way needs Node 22.15 or later.
@@ -17,32 +31,32 @@ Open http://127.0.0.1:8081, sign in with those, and start a season. Growers join
 
 ## What's proved
 For every mutation, including any that's added later (src/state.stet):
-- Only its grower changes a field or its ratings.
+- Only its grower changes a field, its ratings or the times of their taps.
 - Only an adviser changes a season or its varieties, sets a field aside or brings one back.
 - Nothing in a closed season changes.
 - A season's standards are never swapped or taken off its list, and nor is a rated variety removed.
 - A field is saved in a season that exists, and a rating in its grower's field, for a listed variety.
 - The reason for setting a field aside is saved for its grower to read, and goes when the field does.
 
-None of that fixes a variety's name. While the season is open, an adviser can rename one that's been rated, or a standard (NOTES.md, question 10).
+None of that fixes a variety's name. While the season is open, an adviser can rename one that's been rated, or a standard (see Limits).
 
-That a rating which is being replaced or removed is the caller's own is checked on every call, and the first proof rests on that check.
+That a rating or a time which is being replaced or removed is the caller's own is checked on every call, and the first proof rests on that check.
 
 For any set of scorecards (share/scoring.stet and share/verdicts.stet):
 - A field counts toward a variety's verdict exactly when it and both standards were rated there, and is hard exactly when the standards average below the line.
-- The totals behind the charts are the variety's ratings and the standards', each added up over just those fields.
-- A variety is dependable exactly when it has three or more hard fields and beats the standards' average across them. The other verdicts are pinned down in the same way.
-- A variety that failed everywhere, or never beat the standards in a hard field, isn't dependable.
+- The totals behind the charts are the variety's ratings and the standards', each added up over just those fields. It's counted as ahead in just those where it's rated above their average.
+- A variety is dependable exactly when it has three or more hard fields, beats the standards' average across them, and is ahead in more than half of them. With the first two but not the last, it's hit and miss. The other verdicts are pinned down in the same way.
+- A variety that failed everywhere, or was ahead in fewer than two hard fields, isn't dependable.
 
 From the saved ratings to the server's reply (src/access.stet, src/results.stet and src/variety_report.stet):
 - The results use each of the season's fields exactly once, with all of its saved ratings and no others. A field that's been set aside gives none.
 - The overview has each variety on trial exactly once. There and in its report, a variety is judged on those fields, by that season's own standards and line.
 - Neither calls a variety dependable unless it was rated in three different hard fields of that season, none of them set aside.
-- The counts of hard, kind and uncounted fields are right, and a report lists just the ratings behind its verdict.
+- The counts of hard, kind and uncounted fields are right, and a report lists just the ratings behind its verdict. The results count a grower exactly when one of their fields counts.
 - Advisers always get a season's results, and growers get them exactly when it's closed.
 
 What's saved (src/fields.stet, src/oversight.stet and src/closing.stet):
-- A rating is accepted exactly when it's for the caller's own field and a listed variety, in an open season. It's saved or cleared as asked, and nothing else changes.
+- A tap that's no later than its grower's last saved one for that variety and field changes nothing. Any other is accepted exactly when it's for the caller's own field and a listed variety, in an open season. It's saved or cleared as asked, with the time that it brought, and no other rating or time changes. Giving each tap its time is only tested.
 - Deleting a field removes it and its ratings, and no other field or rating. Setting a field aside, or bringing it back, does that to just the chosen one.
 - Closing a season closes just that one, with its line where the adviser saw it.
 
@@ -60,7 +74,9 @@ The proofs take Stet's store and sign-in on trust, and say nothing of a call tha
 - A new release won't start on rows that disagree, such as a rating with no field.
 
 ## What's only tested
-- The order of the results, the counts of growers, and turning totals into averages.
+- The order of the results, a report's count of growers, which fields a variety is said to lack, and turning totals into averages.
+- That ratings wait on the device, are sent as their own grower and no one else, and are reported if they're refused.
+- That each field in the advisers' table has its grower's email address, and that no grower is sent another's.
 - That a report names the fields that its reader may see, and that the advisers' table has every field.
 - That the other mutations save what was asked for, that a valid request is accepted by any mutation but rating, and the words of each refusal.
 - That no other reply tells a grower about a neighbor's ratings while the season is open. Once it's closed, that no reply depends on what a neighbor wrote, on the ratings or the reason of a field that was set aside, or on which of two neighbors' fields had which ratings.
@@ -69,14 +85,14 @@ The proofs take Stet's store and sign-in on trust, and say nothing of a call tha
 - Accounts, unique names and the limit on fields.
 - That a season is deleted only with the varieties that the adviser saw.
 
-Two tests compare the whole server with a plain model. src/model.tests draws changes to two rated seasons: changed and cleared ratings, deleted and set-aside fields, a moved line and a closing. test/large_season.sh does the same to a season of 300 fields, through the built server.
+Two tests compare the whole server with a plain model. src/model.tests draws changes to two rated seasons: changed and cleared ratings, deleted and set-aside fields, a moved line and a closing. test/large_season.sh does the same to a season of 300 fields, through the built server. src/waiting.tests draws taps on two devices, with outages, closed pages and lost or late requests, and checks that the last one wins.
 
 ## Finding your way
 - share/ has the judging, which both sides use. Start with verdicts.stet.
 - src/ is the server. state.stet has the saved data and its rules, and access.stet says who may see and do what. on_record.stet and secrecy.stet are only for the proofs.
-- site/src/ is the page, with a file for each screen and each chart.
+- site/src/ is the page, with a file for each screen and each chart. taps.stet keeps the ratings that are waiting, and share/tap_order.stet times them.
 
-The page uses Stet's look, data tables, dialogs, tabs, menus, toasts and icons. Stet has no part for charts, so the three here are drawn by hand. They leave out its tooltips, and print their figures instead, since growers read them on phones and on paper. The score sheet uses radio buttons and not the data table's editable grid, so that a rating takes one tap.
+The page uses Stet's look, data tables, dialogs, tabs, menus, toasts and icons, and its `typing.saver` keeps and resends taps. That part's own messages are left out, since they're for text fields. Stet has no part for charts, so the three here are drawn by hand. They leave out its tooltips, and print their figures instead, since growers read them on phones and on paper. The score sheet uses radio buttons and not the data table's editable grid, so that a rating takes one tap.
 
 ## Putting it online
 Stet's pages are experimental.
