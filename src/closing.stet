@@ -18,7 +18,9 @@ export query preview(user: User, db: State, season_id: Text) -> Preview {
 
   access.check_adviser(user)
   season = access.season(db, user, season_id)
-  Preview { plan: season.plan, progress: Progress(season, access.entries(db, user, season_id)) }
+  entries = access.entries(db, user, season_id)
+  proof on_record.progress_is_on_record(db, season_id, season, entries)
+  Preview { plan: season.plan, progress: Progress(season, entries) }
 }
 
 export mutation close(

@@ -8,7 +8,7 @@ import ../share/verdicts { Assessment, Question }
 import ./access { Entry }
 import ./results { Progress }
 import ./roles { Role }
-import ./state { RatingKey, State }
+import ./state { RatingKey, Season, State }
 
 pub spec fn is_adviser(user: User) -> Bool { user.role >= Role.adviser.rank() }
 
@@ -75,6 +75,23 @@ pub spec fn is_progress(db: State, season_id: Str, entries: [Entry], found: Prog
   found.hard == entries.count(entry => condition_of(db, season_id, entry.field_id) == :hard)
     and found.kind == entries.count(entry => condition_of(db, season_id, entry.field_id) == :kind)
     and found.uncounted == entries.size - found.hard - found.kind
+    and found.growers
+      == Set.of(
+        entries
+          .filter(entry => condition_of(db, season_id, entry.field_id) is not none)
+          .map(entry => entry.grower_id)
+      ).size
+}
+
+pub proof fn progress_is_on_record(db: State, season_id: Str, season: Season, entries: [Entry]) {
+  require are_entries(db, season_id, entries), db.seasons.row(season_id) == season
+  claim is_progress(db, season_id, entries, Progress(season, entries))
+
+  prove every entry in entries {
+    condition = condition_of(db, season_id, entry.field_id)
+    (condition == :hard) == results.is_judged_as(entry, season, :hard)
+      and (condition == :kind) == results.is_judged_as(entry, season, :kind)
+  }
 }
 
 // ## Verdicts

@@ -67,6 +67,7 @@ export query overview(user: User, db: State, season_id: Text) -> Overview {
     )
   }
 
+  proof on_record.progress_is_on_record(db, season_id, season, entries)
   Overview { progress: Progress(season, entries), varieties: ranked }
 }
 
@@ -110,7 +111,7 @@ pub fn Progress.new(season: Season, entries: [Entry]) -> Progress {
 
 fn count_growers(entries: [Entry]) -> Int { Set.of(entries.map(entry => entry.grower_id)).size }
 
-spec fn is_judged_as(entry: Entry, season: Season, condition: Condition) -> Bool {
+pub spec fn is_judged_as(entry: Entry, season: Season, condition: Condition) -> Bool {
   entry.card.get(season.standards.first) is some(first)
     and entry.card.get(season.standards.second) is some(second)
     and (first + second < 2 * season.plan.hard_below) == (condition == :hard)
