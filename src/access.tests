@@ -174,7 +174,11 @@ fn pry(outsider: TestClient, plot: Plot) {
 
   _ = invited("di")  // This shows two_worlds a call of set_password that works.
   _ = outsider.post_call(Server.reset.set_password("a-guess", "another-password"))
+  _ = outsider.post_call(Server.fields.one(plot.season_id, plot.field_id))
+  _ = outsider.post_call(Server.fields.tap_times(plot.season_id, plot.field_id))
+  _ = outsider.post_call(Server.variety_report.one(plot.season_id, plot.variety_id))
   _ = outsider.post_call(Server.fields.rate(plot, 1))
+  _ = outsider.post_call(Server.fields.rate(plot, 1, Moment.epoch()))
   _ = outsider.post_call(Server.seasons.start(potatoes, "Cara", "Orla"))
   _ = outsider.post_call(Server.seasons.change(plot.season_id, Edit.of(potatoes, potatoes)))
   _ = outsider.post_call(Server.closing.close(plot.season_id, Seen.of(preview)))
@@ -198,13 +202,15 @@ fn set_up_users(name: Str) -> Customer {
   open = set_up_season(name, "Oats", [copy user, copy leaver])
   (merlin, merlin_id) = (varieties.Details { name: "Merlin" }, add_variety(open, "Merlin"))
   _ = admin.send(Server.varieties.change(open.id, merlin_id, Edit.of(merlin, merlin)))
-  spare = Seen.of(varieties.Details { name: "Lion" })
-  admin.send(Server.varieties.remove(open.id, add_variety(open, "Lion"), spare))
 
   closed = set_up_season(name, "Rye", [copy user])
   close_trial(closed)
   _ = user.send(Server.results.overview(closed.id))
   _ = user.send(Server.variety_report.one(closed.id, variety_named(closed, "Orla")))
+
+  // This works only once, so it comes last.
+  spare = Seen.of(varieties.Details { name: "Lion" })
+  admin.send(Server.varieties.remove(open.id, add_variety(open, "Lion"), spare))
 
   Customer {
     people: [user],
@@ -228,6 +234,7 @@ fn set_up_season(name: Str, crop: Name, growers: [TestClient]) -> Trial {
   for grower in growers {
     id = add_rated_field(trial, grower, "{name} meadow", usual_ratings)
     _ = grower.send(Server.fields.one(trial.id, id))
+    _ = grower.send(Server.fields.tap_times(trial.id, id))
   }
 
   trial
