@@ -1,7 +1,9 @@
 # Notes
 
 ## Questions about the spec
-None is open. The owner has decided these eleven, and README.md gives the limits that follow from 8 to 11.
+One is open. **Which years does a record's spreadsheet give?** Every row has the chosen first and last year, as in "2025 to 2026", even if its variety was on trial in only some of them.
+
+The owner has decided these eleven, and README.md gives the limits that follow from 8 to 11.
 
 1. **The scale.** Ratings run from 1 (failed) to 9 (outstanding). A field is hard if its standards average below a line that an adviser sets for the season, 5 by default. A field exactly on the line is kind.
 2. **"Dependable"** takes three or more hard fields, a lead over the standards on average across them, and being ahead in more than half of them. With the first two but not the last, a variety is "Hit and miss". Kind fields change neither verdict. This judges every season, even a closed one.
@@ -9,7 +11,7 @@ None is open. The owner has decided these eleven, and README.md gives the limits
 4. **The three hard fields may be one grower's.** A variety's report says how many growers its hard fields came from. The season's results count just the growers with a field that counts.
 5. **A closed season can't be reopened.**
 6. **Growers see the results only once the season is closed,** so that nobody's rating is swayed by the others'.
-7. **Seasons don't add up.** Each is one crop's trial, and is judged by itself.
+7. **Closed seasons add up in a record, "Across the years",** if they have the same crop and the same two standards, in either order. Crops, standards and varieties are matched by name. A variety's fields from the chosen seasons are put together, each weighing the same, and 2 and 3 give the verdict. One that would be dependable there is "Proven" if it has six or more hard fields, from three or more growers, was ahead on average in the hard fields of two or more seasons, each taken by itself, and leads over all its hard fields by at least 1 point. A season's own results never say "Proven".
 8. **A grower may enter a set-aside field again.** It's a new field, and counts until an adviser sets that one aside too.
 9. **Anyone may join, and their fields count,** even after their account is disabled. Two growers may have one name, so the advisers' table of fields and its spreadsheet give each one's email address, and the table can be filtered to one account.
 10. **A variety may be renamed once it's been rated,** even a standard, and its ratings stay with it.
@@ -23,6 +25,7 @@ Who may see and do what:
 - A grower learns nothing of anyone else's ratings until the season is closed.
 - Only an adviser starts, changes or closes a season, lists its varieties or sets a field aside. Advisers see every field, and the results as they come in.
 - An admin is an adviser who also gives out roles.
+- Anyone who's signed in may read a record, and it names no field and no grower.
 
 Fields and ratings:
 - Only its grower changes a field or its ratings. Not even an adviser can.
@@ -41,6 +44,12 @@ Results:
 - A variety is only compared with the standards in the fields where it was rated.
 - No variety is called dependable unless it was ahead in more than half of its hard fields, and on average, over at least three. It's ahead in a field when its rating is above the average of the two standards there, and level isn't ahead.
 
+Records:
+- A record uses each field that counts in its chosen seasons exactly once, as its own season judged it, and nothing from any other season.
+- No variety is called proven unless it meets the rule for dependable and passes all four tests.
+- Nothing in an open season makes any difference to a record, even for an adviser.
+- A grower counts once in a record, by account, however many seasons they took part in.
+
 ## Other rules that a user would notice
 - An adviser may set a field aside, with a reason that its grower sees. It then doesn't count until an adviser brings it back, whatever the grower changes, and they aren't reminded to rate its standards.
 - Once a season is closed, a grower sees the ratings from every field that counts, but only their own fields are named.
@@ -54,4 +63,11 @@ Results:
 - A grower has at most 100 fields in a season.
 - Every dialog has a button that shuts it from the moment that it opens.
 - A form in a dialog closes at Cancel or Escape, and not at a click outside it.
-- Figures are shown to one decimal place, and verdicts use the exact ones. A lead that isn't exactly level shows as at least 0.1.
+- Figures are shown to one decimal place, and verdicts use the exact ones. Each is rounded by itself, as the chart says. A lead that isn't exactly level shows as at least 0.1.
+- A record is reached from the list of seasons, and from the results of any season in it. An open season leads to none.
+- A record opens on its latest five seasons. Choosing a first or a last year puts both in the address, and moves the other if they would cross. An address with only a last year has the latest five up to it.
+- A record names every closed season of its crop that has other standards, whichever years are chosen.
+- A record spells a variety as the latest chosen season that listed it does, and its crop and standards as its latest season does.
+- Under a variety that's only "Dependable", a record says every test that it misses.
+- A variety's page in a record has a row for each chosen season, latest first, with that season's own verdict and figures, or "Not on trial".
+- A record's spreadsheet has the varieties in the page's order. A lead there is a plain number, rounded as on the page. It's 0.0 if level, and blank with no fields.
