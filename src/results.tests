@@ -84,6 +84,7 @@ test "the chart gives each variety's verdict, leads and evidence" with test_tabs
     ]
     expect tab.texts(css(".kind .evidence"))[1] == "8.0 against 6.5 in 3 fields"
     expect tab.texts(css(".lack")) == ["Lacks 1 hard field.", "Lacks 3 hard fields."]
+    expect tab.has_text(css("figcaption"), "Each figure is rounded by itself")
   })
 }
 

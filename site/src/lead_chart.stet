@@ -44,6 +44,7 @@ pub view LeadChart(season_id: Text, varieties: List<VarietyResult>) {
     }
     <figcaption class="muted">
       "A bar is a variety's average rating, less that of the standards in the same fields. A hollow bar rests on fewer than {enough_fields} fields."
+      " Each figure is rounded by itself, so a lead may differ by 0.1 from the gap between the two averages under it."
     </figcaption>
   </figure>
 }
