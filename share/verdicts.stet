@@ -5,7 +5,8 @@ import ./trial { HardLine, Standards }
 // It takes this many fields of one kind to say how a variety does in that kind.
 pub const enough_fields = 3
 
-pub type Verdict = dependable | hit_and_miss | needs_good_year | no_better | too_early
+// Only a record gives `proven` (share/pooling.stet).
+pub type Verdict = proven | dependable | hit_and_miss | needs_good_year | no_better | too_early
 
 // Which variety is being judged, and by what.
 pub data Question { variety_id: Text, standards: Standards, hard_below: HardLine }
@@ -37,6 +38,7 @@ pub fn assess(cards: [Scorecard], question: Question) -> Assessment {
     == (hard_fields >= 3 and hard_lead <= 0 and kind_fields >= 3 and kind_lead > 0)
   claim (result.verdict == :no_better)
     == (hard_fields >= 3 and hard_lead <= 0 and kind_fields >= 3 and kind_lead <= 0)
+  claim result.verdict != :proven
 
   // Nobody is told to depend on a variety that failed wherever it was rated, or on one that beat
   // the standards in just one hard field or in none.
@@ -50,7 +52,10 @@ pub fn assess(cards: [Scorecard], question: Question) -> Assessment {
 
   claim if hard_wins <= 1 { result.verdict != :dependable }
 
-  (hard, kind) = (tally(cards, question, :hard), tally(cards, question, :kind))
+  weigh(tally(cards, question, :hard), tally(cards, question, :kind))
+}
+
+pub fn weigh(hard: Tally, kind: Tally) -> Assessment {
   Assessment { hard, kind, verdict: verdict_for(hard.standing(), kind.standing()) }
 }
 

@@ -19,7 +19,7 @@ h1, h2, h3, p { overflow-wrap: anywhere }
 .badge:is(.hard, .kind) { background: var(--tone-soft); color: var(--tone) }
 
 .verdict { display: inline-flex; gap: 0.4em; align-items: center }
-.verdict.dependable { color: var(--success) }
+.verdict:is(.proven, .dependable) { color: var(--success) }
 .verdict:is(.hit_and_miss, .needs_good_year) { color: var(--warning) }
 .verdict.too_early { color: var(--muted-foreground) }
 .stats { display: grid; grid-template-columns: repeat(auto-fit, minmax(9rem, 1fr)); gap: 0.5rem }

@@ -28,6 +28,7 @@ pub view SeasonStatus(closed_at: Moment?) {
 pub view VerdictLabel(verdict: Verdict) {
   <span class="verdict {verdict.name}">
     match verdict {
+      :proven => <Icon name={icons.award}/>
       :dependable => <Icon name={icons.shield_check}/>
       :hit_and_miss => <Icon name={icons.dices}/>
       :needs_good_year => <Icon name={icons.cloud_sun}/>

@@ -1,7 +1,9 @@
 // The words and figures in which results are given.
+import ../../share/pooling { proven_fields, proven_growers, proven_lead, proven_seasons }
 import ../../share/verdicts { Assessment, Tally, Verdict, enough_fields }
 
 pub table verdict_title(verdict: Verdict) -> Str {
+  :proven          => "Proven"
   :dependable      => "Dependable"
   :hit_and_miss    => "Hit and miss"
   :needs_good_year => "Needs a good year"
@@ -11,6 +13,7 @@ pub table verdict_title(verdict: Verdict) -> Str {
 
 pub fn verdict_reason(verdict: Verdict) -> Text {
   match verdict {
+    :proven => "Dependable, with a lead of at least {proven_lead} point across {proven_fields} or more hard fields from {proven_growers} or more growers, and ahead in the hard fields of {proven_seasons} or more seasons."
     :dependable => "Ahead of the standards on average across {enough_fields} or more hard fields, and in more than half of them."
     :hit_and_miss =>
       "Ahead of the standards on average in hard fields, but in only half of them or fewer."
