@@ -62,6 +62,7 @@ dialog form > p { margin-block: 0 }
 .back { display: inline-flex; gap: 0.25rem; align-items: center; text-decoration: none }
 .written { white-space: pre-line }
 .season-panel { display: grid; grid-template-columns: minmax(0, 1fr); gap: 1.5rem }
+.years { display: grid; grid-template-columns: repeat(2, minmax(0, 9rem)); gap: 1rem }
 .heading-row { display: flex; flex-wrap: wrap; gap: 0.75rem 2rem; align-items: center }
 .heading-row > :first-child { flex: 1 1 18rem; margin: 0 }
 aside > .card.stack { --gap: 0.5rem }

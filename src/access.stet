@@ -31,6 +31,11 @@ pub fn open_season(db: State, user: User, id: Str) -> Season {
   found
 }
 
+// Records are made of these alone, even for an adviser.
+pub fn closed_season_ids(db: State, _user: User) -> List<Text> {
+  db.seasons.all().keys().filter(id => db.is_closed(id))
+}
+
 pub fn may_run(db: State, user: User, season_id: Str) -> Bool {
   roles.is_adviser(user.role) and not db.is_closed(season_id)
 }

@@ -8,6 +8,7 @@ import ./closing { close_trial }
 import ./fields { Plot, add_field, add_rated_field, rate_by_name }
 import ./main { play }
 import ./people { invited }
+import ./records
 import ./results
 import ./seasons { Trial, potatoes, start_trial }
 import ./varieties { add_variety, variety_named }
@@ -26,6 +27,9 @@ test "each route keeps users apart" with scenarios {
     :shared("/_calls/seasons/list /_calls/seasons/one /_calls/varieties/list"),
     :shared_input("/_calls/fields/* /_calls/results/* /_calls/variety_report/*", "season_id"),
     :shared_input("/_calls/fields/rate /_calls/variety_report/*", "variety_id"),
+    // A record adds up everyone's closed seasons, and is the same for all who read it.
+    :shared_input("/_calls/records/one", "season_id"),
+    :shared_reply("/_calls/records/*"),
   ])
 }
 
@@ -177,6 +181,7 @@ fn pry(outsider: TestClient, plot: Plot) {
   _ = outsider.post_call(Server.fields.one(plot.season_id, plot.field_id))
   _ = outsider.post_call(Server.fields.tap_times(plot.season_id, plot.field_id))
   _ = outsider.post_call(Server.variety_report.one(plot.season_id, plot.variety_id))
+  _ = outsider.post_call(Server.records.one(plot.season_id, none, none))
   _ = outsider.post_call(Server.fields.rate(plot, 1))
   _ = outsider.post_call(Server.fields.rate(plot, 1, Moment.epoch()))
   _ = outsider.post_call(Server.seasons.start(potatoes, "Cara", "Orla"))
@@ -206,6 +211,7 @@ fn set_up_users(name: Str) -> Customer {
   closed = set_up_season(name, "Rye", [copy user])
   close_trial(closed)
   _ = user.send(Server.results.overview(closed.id))
+  _ = user.send(Server.records.one(closed.id, none, none))
   _ = user.send(Server.variety_report.one(closed.id, variety_named(closed, "Orla")))
 
   // This works only once, so it comes last.

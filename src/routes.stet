@@ -7,6 +7,7 @@ import ./closing
 import ./fields
 import ./oversight
 import ./people
+import ./records
 import ./reset
 import ./results
 import ./seasons
@@ -28,6 +29,7 @@ pub fn add(edit router: backend.Router) {
   fields.add_routes(edit router)
   oversight.add_routes(edit router)
   people.add_routes(edit router)
+  records.add_routes(edit router)
   reset.add_routes(edit router)
   results.add_routes(edit router)
   seasons.add_routes(edit router)

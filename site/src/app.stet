@@ -10,6 +10,7 @@ import ./home_screen
 import ./my_fields_screen
 import ./new_season_screen
 import ./people_screen
+import ./record_screen
 import ./report_screen
 import ./reset_screens
 import ./results_screen

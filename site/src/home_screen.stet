@@ -2,12 +2,15 @@
 import icons { Icon }
 import ../../share/verdicts { enough_fields }
 import ../../src/account
+import ../../src/records { Outline }
 import ../../src/seasons { ListedSeason }
 import ./badges { SeasonStatus }
 import ./layout { Shell }
+import ./wording
 
 view Home() at "/" in Shell {
   live listed = await Server.seasons.list()
+  live outlines = await Server.records.list()
   live is_adviser = await Server.account.is_adviser()
 
   <title>"Seasons"</title>
@@ -28,6 +31,7 @@ view Home() at "/" in Shell {
     </div>
   }
   <Seasons title="Open for ratings" listed={@listed.filter(it => it.season.closed_at is none)}/>
+  <Records outlines={@outlines}/>
   <Seasons title="Final results" listed={@listed.filter(it => it.season.closed_at is not none)}/>
   <HowItWorks/>
 }
@@ -63,6 +67,27 @@ view SeasonCard(listed: ListedSeason) {
       </p>
     }
   </li>
+}
+
+view Records(outlines: List<Outline>) {
+  if not outlines.is_empty() {
+    <div class="stack season-group">
+      <h2>"Across the years"</h2>
+      <ul class="cards">
+        for outline in outlines {
+          <li class="card stack record">
+            <h3>
+              <a class="cover" href="/seasons/{outline.id}/record">
+                {wording.record_title(outline.crop)}
+              </a>
+            </h3>
+            seasons = outline.years.size.with_noun("closed season", "closed seasons")
+            <p class="muted">"{seasons} against {outline.standard_names.join(" and ")}"</p>
+          </li>
+        }
+      </ul>
+    </div>
+  }
 }
 
 view HowItWorks() {

@@ -1,4 +1,5 @@
 // A season's results.
+import icons { Icon }
 import ../../src/results { Progress }
 import ../../src/seasons
 import ./lead_chart { LeadChart }
@@ -16,6 +17,11 @@ view Results(season_id: Text) at "/seasons/{season_id}/results" in SeasonLayout 
         <p>"These are the results so far. Growers will see them once the season is closed."</p>
       }
     </hgroup>
+    if @season.closed_at is not none {
+      <a class="button" href="/seasons/{season_id}/record">
+        <Icon name={icons.calendar_range}/>"Across the years"
+      </a>
+    }
   </div>
   if @overview.varieties.is_empty() {
     <p class="empty">"Only the standards are listed, so there's nothing to compare."</p>

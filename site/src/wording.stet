@@ -23,6 +23,8 @@ pub fn verdict_reason(verdict: Verdict) -> Text {
   }
 }
 
+pub fn record_title(crop: Str) -> Text { "{crop} across the years" }
+
 // This is none for a variety that has its verdict.
 pub fn lack(assessment: Assessment) -> Text? {
   Assessment { hard, kind, verdict } = assessment

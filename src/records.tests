@@ -1,0 +1,165 @@
+import test_tabs { BrowserTab, css }
+import server/scenarios { TestClient, anonymous, wait }
+import ../share/scoring { Rating }
+import ../share/trial { HardLine, Name, Plan, Year }
+import ./account { joined, signed_in }
+import ./closing { close_trial }
+import ./fields { add_rated_field }
+import ./main { play }
+import ./seasons { Trial, start_trial }
+
+with scenarios, test_tabs
+
+pub fn three_growers() -> List<TestClient> { [joined("ann"), joined("bo"), joined("cy")] }
+
+// Has a field for each of the variety's ratings, which go to the growers in turn.
+pub fn open_year(
+  year: Year,
+  growers: [TestClient],
+  ratings: [Rating],
+  variety: Str = "Orla",
+  crop: Name = "Potatoes",
+  standards: (Name, Name) = ("Cara", "Desiree"),
+  standards_rated: Rating = 3,
+  hard_below: HardLine = 5,
+) -> Trial {
+  adviser = signed_in("admin")
+  starting = Server.seasons.start(Plan { crop, year, hard_below }, standards.0, standards.1)
+  trial = Trial { id: adviser.send(starting), adviser }
+  for at, rating in ratings {
+    card: [(Str, Rating)] = [
+      (standards.0, standards_rated),
+      (standards.1, standards_rated),
+      (variety, rating),
+    ]
+    _ = add_rated_field(trial, growers[at], "Field {at}", card)
+  }
+
+  trial
+}
+
+pub fn closed(trial: Trial) -> Trial {
+  close_trial(trial)
+  trial
+}
+
+fn seasons_used(tab: BrowserTab) -> List<Text> { tab.texts(css(".used a")) }
+
+// ## Which seasons
+
+test "a record takes the closed seasons of one crop and two standards, however they're spelled" {
+  play(() => {
+    ann = [joined("ann")]
+    other = closed(open_year(2024, ann, [5], standards: ("Cara", "Estima")))
+    _ = closed(
+      open_year(2025, ann, [5], variety: "ORLA", crop: "potatoes", standards: ("desiree", "CARA"))
+    )
+    latest = closed(open_year(2026, ann, [5]))
+    oats = closed(open_year(2026, ann, [5], crop: "Oats"))
+    _ = open_year(2027, ann, [5], standards: ("Cara", "Piper"))
+
+    tab = ann[0].open_tab(latest.address("results"))
+    tab.click("Across the years")
+    expect tab.texts(css("h1")) == ["Potatoes across the years"]
+    expect seasons_used(tab) == ["potatoes 2025", "Potatoes 2026"]
+    expect tab.texts(css(".left-out"))
+      == ["Potatoes 2024 is left out, since its standards were Cara and Estima."]
+
+    tab.click("Potatoes 2024")
+    expect tab.address() == other.address("record") and seasons_used(tab) == ["Potatoes 2024"]
+    expect tab.texts(css(".left-out a")) == ["Potatoes 2026", "potatoes 2025"]
+
+    tab.visit(oats.address("record"))
+    expect seasons_used(tab) == ["Oats 2026"] and tab.count(css(".left-out")) == 0
+
+    tab.visit("/")
+    expect tab.texts(css(".record h3"))
+      == ["Oats across the years", "Potatoes across the years", "Potatoes across the years"]
+    expect tab.texts(css(".record p")) == [
+      "1 closed season against Cara and Desiree",
+      "2 closed seasons against Cara and Desiree",
+      "1 closed season against Cara and Estima",
+    ]
+    tab.click("Oats across the years")
+    expect seasons_used(tab) == ["Oats 2026"]
+  })
+}
+
+// The seasons are started out of order.
+fn seven_years(ann: TestClient) -> Trial {
+  years: [Year] = [2023, 2026, 2021, 2025, 2022, 2024]
+  for year in years { _ = closed(open_year(year, [copy ann], [4])) }
+  closed(open_year(2019, [copy ann], [4]))
+}
+
+test "a record opens on its latest five seasons, and its address keeps another choice" {
+  play(() => {
+    ann = joined("ann")
+    earliest = seven_years(ann)
+    tab = ann.open_tab(earliest.address("record"))
+    expect seasons_used(tab) == [2022, 2023, 2024, 2025, 2026].map(year => "Potatoes {year}")
+    expect tab.value("First year") == "2022" and tab.value("Last year") == "2026"
+
+    tab.type("First year", "2019")
+    expect tab.address() == earliest.address("record?from=2019&to=2026")
+    tab.reload()
+    expect seasons_used(tab).size == 7
+
+    tab.visit(earliest.address("record?from=2020&to=2020"))
+    expect tab.is_visible("There are no closed seasons in those years.") and seasons_used(tab) == []
+    expect tab.value("First year") == "2020" and tab.value("Last year") == "2020"
+  })
+}
+
+test "the chosen years never cross, and a slow signal loses neither choice" {
+  play(() => {
+    ann = joined("ann")
+    tab = ann.open_tab(seven_years(ann).address("record"))
+    tab.type("Last year", "2021")
+    expect seasons_used(tab) == ["Potatoes 2021"]
+    tab.type("First year", "2025")
+    expect seasons_used(tab) == ["Potatoes 2025"]
+
+    tab.set_network(:late_request(5s), only: "records/one")
+    tab.type("First year", "2019")
+    tab.type("Last year", "2021")
+    wait(20s)
+    expect seasons_used(tab) == ["Potatoes 2019", "Potatoes 2021"]
+  })
+}
+
+test "an address may give one year, or years that are crossed or far off" {
+  play(() => {
+    ann = joined("ann")
+    trial = seven_years(ann)
+    cases: [(Int?, Int?, [Int])] = [
+      (2025, none, [2026, 2025]),
+      (none, 2024, [2024, 2023, 2022, 2021, 2019]),
+      (none, 2021, [2021, 2019]),
+      (none, 2018, []),
+      (2030, none, []),
+      (2026, 2022, []),
+      (-1, 99999, [2026, 2025, 2024, 2023, 2022, 2021, 2019]),
+    ]
+    for (first, last, years) in cases {
+      expect ann.send(Server.records.one(trial.id, first, last)).seasons.map(it => it.year) == years
+    }
+  })
+}
+
+test "an open season leads to no record, even for an adviser, and a visitor gets none" {
+  play(() => {
+    trial = open_year(2026, [joined("ann")], [5])
+    tab = trial.adviser.open_tab(trial.address("results"))
+    expect not tab.is_visible("Across the years")
+    tab.visit("/")
+    expect not tab.is_visible("Across the years")
+    tab.visit(trial.address("record"))
+    expect tab.is_visible("There's no such closed season.")
+
+    close_trial(trial)
+    expect anonymous().send(Server.records.list()) fails e and e.kind is :signed_out
+    expect anonymous().send(Server.records.one(trial.id, none, none)) fails e
+      and e.kind is :signed_out
+  })
+}
