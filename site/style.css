@@ -22,6 +22,8 @@ h1, h2, h3, p { overflow-wrap: anywhere }
 .verdict:is(.proven, .dependable) { color: var(--success) }
 .verdict:is(.hit_and_miss, .needs_good_year) { color: var(--warning) }
 .verdict.too_early { color: var(--muted-foreground) }
+.misses { font-size: 0.875rem }
+.misses ul { margin: 0; padding-inline-start: 1.1rem }
 .stats { display: grid; grid-template-columns: repeat(auto-fit, minmax(9rem, 1fr)); gap: 0.5rem }
 .stats > div {
   padding: 0.75rem 1rem;

@@ -3,6 +3,7 @@
 import calls
 import server/backend { User }
 import ./access
+import ./adding_up { Totals }
 import ./names
 import ./state { State }
 import ./varieties
@@ -24,6 +25,7 @@ pub data Record {
   chosen: Years,
   seasons: List<ClosedSeason>,
   left_out: List<ClosedSeason>,
+  totals: Totals,
 }
 
 // The record with the latest season comes first.
@@ -45,11 +47,13 @@ export query one(user: User, db: State, season_id: Text, first: Int?, last: Int?
   members = of_crop.filter(season => Lineage(season) == lineage)
   outline = Outline(members)
   chosen = choose_years(outline.years, first, last)
+  seasons = members.filter(season => chosen.first <= season.year <= chosen.last)
   Record {
     outline,
     chosen,
-    seasons: members.filter(season => chosen.first <= season.year <= chosen.last),
+    seasons,
     left_out: of_crop.filter(season => Lineage(season) != lineage),
+    totals: adding_up.add_up(seasons.map(season => adding_up.part_of(db, user, season.id))),
   }
 }
 

@@ -64,6 +64,8 @@ test "a record takes the closed seasons of one crop and two standards, however t
     expect seasons_used(tab) == ["potatoes 2025", "Potatoes 2026"]
     expect tab.texts(css(".left-out"))
       == ["Potatoes 2024 is left out, since its standards were Cara and Estima."]
+    expect tab.texts(css(".name")) == ["Orla"]
+    expect tab.texts(css(".hard .evidence")) == ["5.0 against 3.0 in 2 fields"]
 
     tab.click("Potatoes 2024")
     expect tab.address() == other.address("record") and seasons_used(tab) == ["Potatoes 2024"]
@@ -99,15 +101,19 @@ test "a record opens on its latest five seasons, and its address keeps another c
     tab = ann.open_tab(earliest.address("record"))
     expect seasons_used(tab) == [2022, 2023, 2024, 2025, 2026].map(year => "Potatoes {year}")
     expect tab.value("First year") == "2022" and tab.value("Last year") == "2026"
+    expect tab.texts(css(".stats dd")) == ["5", "0", "0", "1"]
 
     tab.type("First year", "2019")
     expect tab.address() == earliest.address("record?from=2019&to=2026")
     tab.reload()
-    expect seasons_used(tab).size == 7
+    expect seasons_used(tab).size == 7 and tab.texts(css(".stats dd")) == ["7", "0", "0", "1"]
+    expect tab.texts(css(".verdict")) == ["Dependable"] and tab.texts(css(".bar b")) == ["+1.0"]
+    expect tab.texts(css(".misses li")) == ["Its hard fields come from 1 grower, and it needs 3."]
 
     tab.visit(earliest.address("record?from=2020&to=2020"))
     expect tab.is_visible("There are no closed seasons in those years.") and seasons_used(tab) == []
     expect tab.value("First year") == "2020" and tab.value("Last year") == "2020"
+    expect tab.count(css(".stats")) == 0
   })
 }
 

@@ -57,7 +57,7 @@ export query overview(user: User, db: State, season_id: Text) -> Overview {
     assessment: verdicts.assess(cards, question_about(season, variety.id)),
   })
 
-  ranked.sort_with((a, b) => hard_lead(a) > hard_lead(b))
+  ranked.sort_with((a, b) => hard_lead(a.assessment) > hard_lead(b.assessment))
   prove every variety in ranked {
     variety.assessment.verdict != :dependable
       or on_record.has_three_hard_fields(db, season_id, variety.id)
@@ -72,7 +72,7 @@ export query overview(user: User, db: State, season_id: Text) -> Overview {
 }
 
 // No real lead is as low as -9, so a variety with no hard fields comes last.
-fn hard_lead(variety: VarietyResult) -> F64 { variety.assessment.hard.averages()?.lead else -9.0 }
+pub fn hard_lead(assessment: Assessment) -> F64 { assessment.hard.averages()?.lead else -9.0 }
 
 pub fn question_about(season: Season, variety_id: Str) -> Question {
   Question { variety_id, standards: season.standards, hard_below: season.plan.hard_below }

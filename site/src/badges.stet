@@ -38,3 +38,15 @@ pub view VerdictLabel(verdict: Verdict) {
     {wording.verdict_title(verdict)}
   </span>
 }
+
+// Why a dependable variety isn't proven.
+pub view Misses(misses: List<Text>) {
+  if not misses.is_empty() {
+    <div class="misses muted">
+      "Not proven, since:"
+      <ul>
+        for miss in misses { <li>{miss}</li> }
+      </ul>
+    </div>
+  }
+}

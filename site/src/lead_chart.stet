@@ -1,15 +1,27 @@
 // Every variety's lead over the standards, in hard fields and in kind ones, grouped by verdict.
 import icons { Icon }
 import ../../share/scoring { Condition }
-import ../../share/verdicts { Tally, Verdict, enough_fields }
-import ../../src/results { VarietyResult }
-import ./badges { VerdictLabel }
+import ../../share/verdicts { Assessment, Tally, Verdict, enough_fields }
+import ./badges { Misses, VerdictLabel }
 import ./wording
 
-pub view LeadChart(season_id: Text, varieties: List<VarietyResult>) {
+// `details` is where its name leads. Only a record gives `misses`.
+pub data ChartedVariety {
+  key id: Text,
+  name: Text,
+  details: Href,
+  assessment: Assessment,
+  misses: List<Text> = [],
+}
+
+pub view LeadChart(varieties: List<ChartedVariety>) {
   // Both columns share one scale, so that any two bars can be compared.
   live reach = longest_lead(varieties)
 
+  if varieties.is_empty() {
+    <p class="empty">"Only the standards are listed, so there's nothing to compare."</p>
+    return
+  }
   <figure class="lead-chart">
     <div class="chart-row head">
       <span></span>
@@ -31,10 +43,11 @@ pub view LeadChart(season_id: Text, varieties: List<VarietyResult>) {
         for variety in group {
           <div class="chart-row">
             <div class="variety">
-              <a class="name" href="/seasons/{season_id}/results/{variety.id}">{variety.name}</a>
+              <a class="name" href={variety.details}>{variety.name}</a>
               if wording.lack(variety.assessment) is some(lack) {
                 <small class="lack muted">{lack}</small>
               }
+              <Misses misses={variety.misses}/>
             </div>
             <LeadBar condition={:hard} tally={variety.assessment.hard} reach={@reach}/>
             <LeadBar condition={:kind} tally={variety.assessment.kind} reach={@reach}/>
@@ -81,7 +94,7 @@ view LeadBar(condition: Condition, tally: Tally, reach: F64) {
 }
 
 // This is at least 2, so that small leads still look small when there are no large ones.
-fn longest_lead(varieties: [VarietyResult]) -> F64 {
+fn longest_lead(varieties: [ChartedVariety]) -> F64 {
   var longest = 2.0
   for variety in varieties {
     for tally in [variety.assessment.hard, variety.assessment.kind] {

@@ -1,6 +1,8 @@
 // A record of several seasons. Its address has the chosen years.
 import ../../src/records { ClosedSeason, Record, Years }
 import ./layout { Shell }
+import ./lead_chart { ChartedVariety, LeadChart }
+import ./results_screen { Counts }
 import ./wording
 
 view RecordScreen(
@@ -43,6 +45,23 @@ view RecordScreen(
     />
   </div>
   <SeasonsUsed record={@record}/>
+  if not @record.seasons.is_empty() {
+    <Counts progress={@record.totals.progress}/>
+    <div class="heading-row">
+      <h2>"Each variety against the standards"</h2>
+    </div>
+    <LeadChart varieties={charted(@record)}/>
+  }
+}
+
+fn charted(record: Record) -> List<ChartedVariety> {
+  record.totals.varieties.map(variety => ChartedVariety {
+    id: variety.name_key,
+    name: variety.name,
+    details: "/seasons/{variety.by_season[0].season_id}/results/{variety.by_season[0].variety_id}",
+    assessment: variety.judgment.assessment,
+    misses: wording.misses(variety.judgment),
+  })
 }
 
 view YearInput(label: Str, offered: List<Int>, year: Int, on.choose: Int) {

@@ -2,12 +2,18 @@
 import icons { Icon }
 import ../../src/results { Progress }
 import ../../src/seasons
-import ./lead_chart { LeadChart }
+import ./lead_chart { ChartedVariety, LeadChart }
 import ./season_layout { SeasonLayout }
 
 view Results(season_id: Text) at "/seasons/{season_id}/results" in SeasonLayout {
   live season = await Server.seasons.one(season_id)
   live overview = await Server.results.overview(season_id)
+  live charted = @overview.varieties.map(variety => ChartedVariety {
+    id: variety.id,
+    name: variety.name,
+    details: "/seasons/{season_id}/results/{variety.id}",
+    assessment: variety.assessment,
+  })
 
   <Counts progress={@overview.progress}/>
   <div class="heading-row">
@@ -23,14 +29,10 @@ view Results(season_id: Text) at "/seasons/{season_id}/results" in SeasonLayout 
       </a>
     }
   </div>
-  if @overview.varieties.is_empty() {
-    <p class="empty">"Only the standards are listed, so there's nothing to compare."</p>
-  } else {
-    <LeadChart season_id={season_id} varieties={@overview.varieties}/>
-  }
+  <LeadChart varieties={@charted}/>
 }
 
-view Counts(progress: Progress) {
+pub view Counts(progress: Progress) {
   <dl class="stats">
     <div class="hard"><dt>"Hard fields"</dt><dd>"{progress.hard}"</dd></div>
     <div class="kind"><dt>"Kind fields"</dt><dd>"{progress.kind}"</dd></div>

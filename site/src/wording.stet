@@ -1,5 +1,5 @@
 // The words and figures in which results are given.
-import ../../share/pooling { proven_fields, proven_growers, proven_lead, proven_seasons }
+import ../../share/pooling { Judgment, proven_fields, proven_growers, proven_lead, proven_seasons }
 import ../../share/verdicts { Assessment, Tally, Verdict, enough_fields }
 
 pub table verdict_title(verdict: Verdict) -> Str {
@@ -34,6 +34,17 @@ pub fn lack(assessment: Assessment) -> Text? {
   }
 
   "Lacks {(enough_fields - kind.fields).with_noun("kind field", "kind fields")}."
+}
+
+// A sentence for each test that keeps a dependable variety from being proven.
+pub fn misses(judgment: Judgment) -> List<Text> {
+  Judgment { assessment, growers, seasons_ahead } = judgment
+  judgment.missed().map(hurdle => match hurdle {
+    :fields => "It has {assessment.hard.fields} hard fields, and needs {proven_fields}."
+    :growers => "Its hard fields come from {growers.with_noun("grower", "growers")}, and it needs {proven_growers}."
+    :seasons => "It was ahead in the hard fields of {seasons_ahead.with_noun("season", "seasons")}, and needs {proven_seasons}."
+    :lead => "Its exact lead in hard fields is under {proven_lead} point."
+  })
 }
 
 // A verdict turns on the sign, so a narrow lead is never rounded to nothing.

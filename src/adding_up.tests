@@ -1,0 +1,169 @@
+import calls { Seen }
+import test_tabs { BrowserTab, css }
+import server/scenarios { TestClient, becomes_true }
+import ./account { joined }
+import ./closing { close_trial }
+import ./fields { add_rated_field }
+import ./main { play }
+import ./oversight
+import ./records { closed, open_year, three_growers }
+import ./seasons { Trial }
+import ./varieties { add_variety }
+
+with scenarios, test_tabs
+
+// The verdict, the lead and the times ahead, where there's one variety and only hard fields.
+fn headline(tab: BrowserTab) -> List<Text> {
+  tab.texts(css(".verdict")) + tab.texts(css(".bar b")) + tab.texts(css(".times-ahead"))
+}
+
+fn misses(tab: BrowserTab) -> List<Text> { tab.texts(css(".misses li")) }
+
+// Returns the two seasons in which Orla is just proven, with the latest last.
+pub fn proven_orla(growers: [TestClient]) -> List<Trial> {
+  [closed(open_year(2025, growers, [5, 4, 4])), closed(open_year(2026, growers, [4, 4, 3]))]
+}
+
+test "two thin seasons add up to a dependable variety, which misses all four tests" {
+  play(() => {
+    growers = three_growers()
+    trials = [closed(open_year(2025, growers, [5, 4])), closed(open_year(2026, growers, [2]))]
+    tab = growers[0].open_tab("/")
+    for trial in trials {
+      tab.visit(trial.address("results"))
+      expect tab.texts(css(".verdict")) == ["Too few fields to say"]
+    }
+
+    tab.click("Across the years")
+    expect tab.texts(css(".stats dd")) == ["3", "0", "0", "2"]
+    expect headline(tab) == ["Dependable", "+0.7", "ahead in 2 of 3"]
+    expect misses(tab) == [
+      "It has 3 hard fields, and needs 6.",
+      "Its hard fields come from 2 growers, and it needs 3.",
+      "It was ahead in the hard fields of 1 season, and needs 2.",
+      "Its exact lead in hard fields is under 1 point.",
+    ]
+    expect tab.has_text(css("figcaption"), "Each figure is rounded by itself")
+  })
+}
+
+test "a variety is proven in its record, and still dependable in each season" {
+  play(() => {
+    growers = three_growers()
+    tab = growers[0].open_tab("/")
+    for trial in proven_orla(growers) {
+      tab.visit(trial.address("results"))
+      expect tab.texts(css(".verdict")) == ["Dependable"] and misses(tab) == []
+      tab.click("Across the years")
+      expect headline(tab) == ["Proven", "+1.0", "ahead in 5 of 6"] and misses(tab) == []
+    }
+  })
+}
+
+test "with one point less, it misses only the lead" {
+  play(() => {
+    growers = three_growers()
+    _ = closed(open_year(2025, growers, [4, 4, 4]))
+    tab = growers[0].open_tab(closed(open_year(2026, growers, [4, 4, 3])).address("record"))
+    expect headline(tab) == ["Dependable", "+0.8", "ahead in 5 of 6"]
+    expect misses(tab) == ["Its exact lead in hard fields is under 1 point."]
+  })
+}
+
+test "with Cy's fields as Bo's, it misses only the three growers" {
+  play(() => {
+    (ann, bo) = (joined("ann"), joined("bo"))
+    tab = ann.open_tab(proven_orla([copy ann, copy bo, copy bo])[1].address("record"))
+    expect headline(tab) == ["Dependable", "+1.0", "ahead in 5 of 6"]
+    expect misses(tab) == ["Its hard fields come from 2 growers, and it needs 3."]
+  })
+}
+
+test "three growers of one name are three growers" {
+  play(() => {
+    growers = ["ann", "bo", "cy"].map(account => joined(account, called: "Ann"))
+    tab = growers[0].open_tab(proven_orla(growers)[1].address("record"))
+    expect tab.texts(css(".verdict")) == ["Proven"] and tab.texts(css(".stats dd"))[3] == "3"
+  })
+}
+
+test "with a field set aside, it misses only the six fields" {
+  play(() => {
+    growers = three_growers()
+    _ = closed(open_year(2025, growers, [5, 4, 4]))
+    trial = open_year(2026, growers, [4, 4, 3])
+    id = growers[2].send(Server.fields.mine(trial.id))[0].id
+    seen = Seen.of(trial.adviser.send(Server.fields.one(trial.id, id)))
+    trial.adviser.send(Server.oversight.set_aside(trial.id, seen, "Deer"))
+    tab = growers[0].open_tab(closed(trial).address("record"))
+    expect headline(tab) == ["Dependable", "+1.2", "ahead in 5 of 5"]
+    expect misses(tab) == ["It has 5 hard fields, and needs 6."]
+    expect tab.texts(css(".stats dd")) == ["5", "0", "1", "3"]
+  })
+}
+
+test "a level season isn't one that it was ahead in" {
+  play(() => {
+    growers = three_growers()
+    _ = closed(open_year(2025, growers, [7, 7, 7], variety: "Sarpo"))
+    trial = closed(open_year(2026, growers, [4, 3, 2], variety: "Sarpo"))
+    tab = growers[0].open_tab(trial.address("record"))
+    expect headline(tab) == ["Dependable", "+2.0", "ahead in 4 of 6"]
+    expect misses(tab) == ["It was ahead in the hard fields of 1 season, and needs 2."]
+  })
+}
+
+test "a field is hard or kind by its own season's line, and an unrated variety is there too" {
+  play(() => {
+    ann = [joined("ann")]
+    earlier = open_year(2025, ann, [7], standards_rated: 5, hard_below: 6)
+    _ = add_variety(earlier, "Piper")
+    close_trial(earlier)
+    tab = ann[0].open_tab(closed(open_year(2026, ann, [4], standards_rated: 5)).address("record"))
+    expect tab.texts(css(".stats dd")) == ["1", "1", "0", "1"]
+    expect tab.texts(css(".name")) == ["Orla", "Piper"]
+    expect tab.texts(css(".hard .bar b")) == ["+2.0"] and tab.texts(css(".kind .bar b")) == ["−1.0"]
+    expect tab.texts(css(".lack")) == ["Lacks 2 hard fields.", "Lacks 3 hard fields."]
+  })
+}
+
+test "an open season plays no part until it's closed, and earlier years can still be chosen" {
+  play(() => {
+    growers = three_growers()
+    address = proven_orla(growers)[1].address("record")
+    tab = growers[0].open_tab(address)
+    as_it_was = tab.texts(css("main"))
+    trial = open_year(2027, growers, [1, 1, 1])
+    tab.reload()
+    expect tab.texts(css("main")) == as_it_was
+    expect trial.adviser.open_tab(address).texts(css("main")) == as_it_was
+
+    close_trial(trial)
+    expect becomes_true(
+      5s,
+      () => headline(tab) == ["Too few fields to say", "level", "ahead in 5 of 9"],
+    )
+    expect tab.texts(css(".lack")) == ["Lacks 3 kind fields."]
+    tab.type("Last year", "2026")
+    expect headline(tab) == ["Proven", "+1.0", "ahead in 5 of 6"]
+    tab.reload()
+    expect headline(tab) == ["Proven", "+1.0", "ahead in 5 of 6"]
+  })
+}
+
+test "proven comes before dependable, and a name is spelled as the latest chosen season has it" {
+  play(() => {
+    growers = three_growers()
+    earlier = open_year(2025, growers, [5, 4, 4], variety: "ORLA")
+    for grower in growers {
+      _ = add_rated_field(earlier, grower, "Extra", [("Cara", 3), ("Desiree", 3), ("Sarpo", 9)])
+    }
+
+    close_trial(earlier)
+    tab = growers[0].open_tab(closed(open_year(2026, growers, [4, 4, 3])).address("record"))
+    expect tab.texts(css(".verdict")) == ["Proven", "Dependable"]
+    expect tab.texts(css(".name")) == ["Orla", "Sarpo"]
+    tab.type("Last year", "2025")
+    expect tab.texts(css(".name")) == ["Sarpo", "ORLA"]
+  })
+}
