@@ -24,6 +24,7 @@ h1, h2, h3, p { overflow-wrap: anywhere }
 .verdict.too_early { color: var(--muted-foreground) }
 .misses { font-size: 0.875rem }
 .misses ul { margin: 0; padding-inline-start: 1.1rem }
+.figures strong { color: var(--tone) }
 .stats { display: grid; grid-template-columns: repeat(auto-fit, minmax(9rem, 1fr)); gap: 0.5rem }
 .stats > div {
   padding: 0.75rem 1rem;

@@ -11,7 +11,13 @@ import ./varieties
 // How many seasons a record opens on.
 const usual_seasons = 5
 
-pub data ClosedSeason { key id: Text, crop: Text, year: Int, standard_names: List<Text> }
+pub data ClosedSeason {
+  key id: Text,
+  title: Text,
+  crop: Text,
+  year: Int,
+  standard_names: List<Text>,
+}
 
 // All of a record's years, with the latest first. The rest is from its latest season.
 pub data Outline { key id: Text, crop: Text, standard_names: List<Text>, years: List<Int> }
@@ -69,7 +75,13 @@ fn closed_season(db: State, user: User, id: Str) -> ClosedSeason {
   standard_names = [season.standards.first, season.standards.second].map(
     variety_id => varieties.name_of(db, id, variety_id)
   )
-  ClosedSeason { id, crop: season.plan.crop, year: season.plan.year, standard_names }
+  ClosedSeason {
+    id,
+    title: season.plan.title(),
+    crop: season.plan.crop,
+    year: season.plan.year,
+    standard_names,
+  }
 }
 
 // What the seasons of one record have in common, as the keys of their names.

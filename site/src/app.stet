@@ -16,6 +16,7 @@ import ./reset_screens
 import ./results_screen
 import ./sign_in { Welcome }
 import ./varieties_screen
+import ./year_by_year_screen
 
 // The page's settings, which an ordinary app leaves as they are.
 const config = site.Config {}

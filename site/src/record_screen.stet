@@ -1,5 +1,5 @@
 // A record of several seasons. Its address has the chosen years.
-import ../../src/records { ClosedSeason, Record, Years }
+import ../../src/records { Record, Years }
 import ./layout { Shell }
 import ./lead_chart { ChartedVariety, LeadChart }
 import ./results_screen { Counts }
@@ -50,15 +50,16 @@ view RecordScreen(
     <div class="heading-row">
       <h2>"Each variety against the standards"</h2>
     </div>
-    <LeadChart varieties={charted(@record)}/>
+    <LeadChart varieties={charted(season_id, @record)}/>
   }
 }
 
-fn charted(record: Record) -> List<ChartedVariety> {
+fn charted(season_id: Str, record: Record) -> List<ChartedVariety> {
+  Years { first, last } = record.chosen
   record.totals.varieties.map(variety => ChartedVariety {
     id: variety.name_key,
     name: variety.name,
-    details: "/seasons/{variety.by_season[0].season_id}/results/{variety.by_season[0].variety_id}",
+    details: "/seasons/{season_id}/record/variety?name={variety.name_key}&from={first}&to={last}",
     assessment: variety.judgment.assessment,
     misses: wording.misses(variety.judgment),
   })
@@ -82,14 +83,14 @@ view SeasonsUsed(record: Record) {
         "This uses {record.seasons.size.with_noun("season", "seasons")}: "
         for at, season in record.seasons.reversed() {
           if at > 0 { ", " }
-          <a href="/seasons/{season.id}/results">"{season.crop} {season.year}"</a>
+          <a href="/seasons/{season.id}/results">{season.title}</a>
         }
         "."
       </p>
     }
     for season in record.left_out {
       <p class="left-out muted">
-        <a href="/seasons/{season.id}/record">"{season.crop} {season.year}"</a>
+        <a href="/seasons/{season.id}/record">{season.title}</a>
         " is left out, since its standards were {season.standard_names.join(" and ")}."
       </p>
     }

@@ -51,7 +51,7 @@ view ReportScreen(season_id: Text, id: Text) at "/seasons/{season_id}/results/{i
   </div>
 }
 
-view Lead(condition: Condition, tally: Tally) {
+pub view Lead(condition: Condition, tally: Tally) {
   <div class={condition.name}>
     <dt>"Lead in {condition.name} fields"</dt>
     <dd>

@@ -25,6 +25,10 @@ pub fn verdict_reason(verdict: Verdict) -> Text {
 
 pub fn record_title(crop: Str) -> Text { "{crop} across the years" }
 
+pub fn years(first: Int, last: Int) -> Text {
+  if first == last { "{first}" } else { "{first} to {last}" }
+}
+
 // This is none for a variety that has its verdict.
 pub fn lack(assessment: Assessment) -> Text? {
   Assessment { hard, kind, verdict } = assessment

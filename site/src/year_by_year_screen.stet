@@ -1,0 +1,108 @@
+// One variety's verdict in a record, and how it did in each of the chosen seasons.
+import fields
+import icons { Icon }
+import extra/data_table { column }
+import ../../share/scoring { Condition }
+import ../../share/verdicts { Tally }
+import ../../src/adding_up { PooledVariety }
+import ../../src/records { ClosedSeason, Years }
+import ./badges { Misses, VerdictLabel }
+import ./layout { Shell }
+import ./report_screen { Lead }
+import ./wording
+
+// A variety has another id in each season, so `name` is the key of its name.
+view YearByYear(
+  season_id: Text,
+  name: Text = "",
+  from: Int? = none,
+  to: Int? = none,
+) at "/seasons/{season_id}/record/variety" in Shell {
+  live record = await Server.records.one(season_id, from, to)
+  live title = wording.record_title(@record.outline.crop)
+  live found = @record.totals.varieties.first_where(variety => variety.name_key == name)
+
+  Years { first, last } = @record.chosen
+
+  <header>
+    <hgroup>
+      <p>
+        <a class="back" href="/seasons/{season_id}/record?from={first}&to={last}">
+          <Icon name={icons.chevron_left}/>{@title}
+        </a>
+      </p>
+      <h1>{@found?.name else "Year by year"}</h1>
+      <p>{wording.years(first, last)}</p>
+    </hgroup>
+  </header>
+  if @found is some(variety) {
+    <title>{wording.record_title(variety.name)}</title>
+    <Summary variety={variety}/>
+    <Seasons variety={variety} seasons={@record.seasons}/>
+  } else {
+    <title>{@title}</title>
+    <p class="empty">"That variety wasn't on trial in a closed season in those years."</p>
+  }
+}
+
+view Summary(variety: PooledVariety) {
+  live assessment = variety.judgment.assessment
+
+  <hgroup>
+    <h2><VerdictLabel verdict={@assessment.verdict}/></h2>
+    <p class="reason">
+      {wording.verdict_reason(@assessment.verdict)}
+      if wording.lack(@assessment) is some(lack) { " {lack}" }
+    </p>
+  </hgroup>
+  <Misses misses={wording.misses(variety.judgment)}/>
+  <dl class="stats">
+    <Lead condition={:hard} tally={@assessment.hard}/>
+    <Lead condition={:kind} tally={@assessment.kind}/>
+  </dl>
+}
+
+data Row { season_id: Text, title: Text }
+
+Row is fields.Fields
+
+view Seasons(variety: PooledVariety, seasons: List<ClosedSeason>) {
+  live rows = seasons.map(season => Row { season_id: season.id, title: season.title })
+  live columns = [
+    column("title", "Season", sortable: false, cell_class: "wrap"),
+    column("verdict", "Verdict", cell_class: "card-top", has_data: false),
+    column("hard", "In hard fields", has_data: false),
+    column("kind", "In kind fields", has_data: false),
+  ]
+  live table = data_table.table(@rows, row => row.season_id, @columns)
+
+  <div class="stack">
+    <h2>"Year by year"</h2>
+    <data_table.Table table={@table} label="Year by year">
+      view cell(row, name) {
+        if variety.by_season.first_where(it => it.season_id == row.season_id) is some(own) {
+          match name {
+            "title" => <a href="/seasons/{own.season_id}/results/{own.variety_id}">{row.title}</a>
+            "verdict" => <VerdictLabel verdict={own.assessment.verdict}/>
+            "hard" => <Figures condition={:hard} tally={own.assessment.hard}/>
+            else => <Figures condition={:kind} tally={own.assessment.kind}/>
+          }
+        } else if name == "title" {
+          {row.title}
+        } else if name == "verdict" {
+          <span class="muted">"Not on trial"</span>
+        }
+      }
+    </data_table.Table>
+    if @table.page_count > 1 { <data_table.Footer table={@table}/> }
+  </div>
+}
+
+view Figures(condition: Condition, tally: Tally) {
+  <div class="figures {condition.name}">
+    if tally.averages() is some(averages) {
+      <div><strong>{wording.lead(averages.lead)}</strong>", {wording.times_ahead(tally)}"</div>
+    }
+    <small class="muted">{wording.evidence(tally)}</small>
+  </div>
+}
