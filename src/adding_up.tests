@@ -1,4 +1,5 @@
 import calls { Seen }
+import csv
 import test_tabs { BrowserTab, css }
 import server/scenarios { TestClient, becomes_true }
 import ./account { joined }
@@ -7,6 +8,7 @@ import ./fields { add_rated_field }
 import ./main { play }
 import ./oversight
 import ./records { closed, open_year, three_growers }
+import ./results { rated_county }
 import ./seasons { Trial }
 import ./varieties { add_variety, variety_named }
 
@@ -18,6 +20,12 @@ fn headline(tab: BrowserTab) -> List<Text> {
 }
 
 fn misses(tab: BrowserTab) -> List<Text> { tab.texts(css(".misses li")) }
+
+// The rows, without any quotes around their cells.
+fn downloaded(tab: BrowserTab) -> List<Text> {
+  tab.click("Download these years")
+  csv.rows(tab.downloads()[0].text(), ',').map(cells => cells.join(","))
+}
 
 // Returns the two seasons in which Orla is just proven, with the latest last.
 pub fn proven_orla(growers: [TestClient]) -> List<Trial> {
@@ -148,6 +156,7 @@ test "an open season plays no part until it's closed, and earlier years can stil
     expect headline(tab) == ["Proven", "+1.0", "ahead in 5 of 6"]
     tab.reload()
     expect headline(tab) == ["Proven", "+1.0", "ahead in 5 of 6"]
+    expect downloaded(tab)[1..] == ["Orla,Proven,2025 to 2026,6,5,1.0,0,0,"]
   })
 }
 
@@ -224,5 +233,29 @@ test "the chosen years go to a variety's page and come back, whatever it's calle
     expect tab.texts(css("td a")) == ["Potatoes 2025"]
     tab.click("Potatoes across the years")
     expect tab.texts(css(".used a")) == ["Potatoes 2025"]
+  })
+}
+
+// ## The spreadsheet
+
+test "the spreadsheet has the page's varieties in its order, and no name runs as a formula" {
+  play(() => {
+    county = rated_county()
+    _ = add_variety(county.trial, "=1+1")
+    close_trial(county.trial)
+    _ = closed(open_year(2028, [copy county.ann], [4]))
+    tab = county.bo.open_tab(county.trial.address("record"))
+    expect tab.texts(css(".name")) == ["Orla", "Sarpo", "Piper", "Pink", "=1+1"]
+    rows = downloaded(tab)
+    expect rows[0].ends_with(
+      "Variety,Verdict,Years,Hard fields,Ahead in hard fields,Lead in hard fields,Kind fields,Ahead in kind fields,Lead in kind fields"
+    )
+    expect rows[1..5] == [
+      "Orla,Dependable,2027 to 2028,3,3,2.3,1,0,0.0",
+      "Sarpo,Dependable,2027 to 2028,3,3,1.7,3,0,-0.5",
+      "Piper,Needs a good year,2027 to 2028,4,0,-1.0,3,3,1.5",
+      "Pink,No better than the standards,2027 to 2028,3,0,-0.7,3,0,-0.8",
+    ]
+    expect rows.size == 6 and rows[5].contains("'=1+1")
   })
 }

@@ -113,7 +113,7 @@ test "a record opens on its latest five seasons, and its address keeps another c
     tab.visit(earliest.address("record?from=2020&to=2020"))
     expect tab.is_visible("There are no closed seasons in those years.") and seasons_used(tab) == []
     expect tab.value("First year") == "2020" and tab.value("Last year") == "2020"
-    expect tab.count(css(".stats")) == 0
+    expect tab.count(css(".stats")) == 0 and not tab.is_visible("Download these years")
   })
 }
 

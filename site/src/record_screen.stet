@@ -1,7 +1,10 @@
 // A record of several seasons. Its address has the chosen years.
+import browser
+import icons { Icon }
 import ../../src/records { Record, Years }
 import ./layout { Shell }
 import ./lead_chart { ChartedVariety, LeadChart }
+import ./record_sheet
 import ./results_screen { Counts }
 import ./wording
 
@@ -19,6 +22,11 @@ view RecordScreen(
 
   // Both years go in the address, so that it shows the same seasons after another has closed.
   fn choose(first: Int, last: Int) { (@from, @to) = (first, last) }
+
+  fn download() {
+    name = "{@title}, {wording.years(@record.chosen)}.csv"
+    Files.download(File([record_sheet.spreadsheet(@record)], name))
+  }
 
   <title>{@title}</title>
   <header>
@@ -49,6 +57,7 @@ view RecordScreen(
     <Counts progress={@record.totals.progress}/>
     <div class="heading-row">
       <h2>"Each variety against the standards"</h2>
+      <button on.click={download()}><Icon name={icons.download}/>"Download these years"</button>
     </div>
     <LeadChart varieties={charted(season_id, @record)}/>
   }

@@ -1,6 +1,7 @@
 // The words and figures in which results are given.
 import ../../share/pooling { Judgment, proven_fields, proven_growers, proven_lead, proven_seasons }
 import ../../share/verdicts { Assessment, Tally, Verdict, enough_fields }
+import ../../src/records { Years }
 
 pub table verdict_title(verdict: Verdict) -> Str {
   :proven          => "Proven"
@@ -25,7 +26,8 @@ pub fn verdict_reason(verdict: Verdict) -> Text {
 
 pub fn record_title(crop: Str) -> Text { "{crop} across the years" }
 
-pub fn years(first: Int, last: Int) -> Text {
+pub fn years(chosen: Years) -> Text {
+  Years { first, last } = chosen
   if first == last { "{first}" } else { "{first} to {last}" }
 }
 
@@ -51,15 +53,24 @@ pub fn misses(judgment: Judgment) -> List<Text> {
   })
 }
 
-// A verdict turns on the sign, so a narrow lead is never rounded to nothing.
 pub fn lead(points: F64) -> Text {
   if points == 0.0 { return "level" }
   sign = if points > 0.0 { "+" } else { "−" }
-  "{sign}{max(points.abs(), 0.1).to_fixed(1)}"
+  "{sign}{size_of_lead(points)}"
 }
+
+// A spreadsheet can do sums with this.
+pub fn lead_as_number(points: F64) -> Text {
+  if points == 0.0 { return "0.0" }
+  "{if points < 0.0 { "-" } else { "" }}{size_of_lead(points)}"
+}
+
+// A verdict turns on the sign, so a narrow lead is never rounded to nothing.
+fn size_of_lead(points: F64) -> Text { max(points.abs(), 0.1).to_fixed(1) }
 
 expect lead(1.66) == "+1.7" and lead(-0.5) == "−0.5"
 expect lead(0.0) == "level" and lead(0.02) == "+0.1"
+expect [1.66, -0.02, 0.0].map(lead_as_number) == ["1.7", "-0.1", "0.0"]
 
 pub fn times_ahead(tally: Tally) -> Text { "ahead in {tally.ahead_in} of {tally.fields}" }
 

@@ -32,7 +32,7 @@ view YearByYear(
         </a>
       </p>
       <h1>{@found?.name else "Year by year"}</h1>
-      <p>{wording.years(first, last)}</p>
+      <p>{wording.years(@record.chosen)}</p>
     </hgroup>
   </header>
   if @found is some(variety) {
