@@ -22,7 +22,7 @@ h1, h2, h3, p { overflow-wrap: anywhere }
 .verdict:is(.proven, .dependable) { color: var(--success) }
 .verdict:is(.hit_and_miss, .needs_good_year) { color: var(--warning) }
 .verdict.too_early { color: var(--muted-foreground) }
-.misses { font-size: 0.875rem }
+.misses { font-size: 0.875rem; text-wrap: pretty }
 .misses ul { margin: 0; padding-inline-start: 1.1rem }
 .figures strong { color: var(--tone) }
 .stats { display: grid; grid-template-columns: repeat(auto-fit, minmax(9rem, 1fr)); gap: 0.5rem }
@@ -43,7 +43,7 @@ dialog form > p { margin-block: 0 }
 .toasts { max-height: 70dvh; overflow-y: auto }
 .toast > :not(button) { overflow-wrap: anywhere }
 .alert p { max-width: none }
-.flow > :is(.with-aside, .side-by-side), .season-group + .season-group { padding-top: 1rem }
+.flow > :is(.with-aside, .side-by-side, .heading-row, .year-by-year), .season-group + .season-group { padding-top: 1rem }
 .how-it-works { padding: 1.5rem; border: 0; border-radius: var(--radius); background: var(--selected) }
 .how-it-works h3 { color: var(--primary-text); font-family: var(--font-heading) }
 .short-form { max-width: 40rem }

@@ -2,13 +2,14 @@
 import calls { Seen }
 import test_tabs { BrowserTab, css }
 import server/scenarios { becomes_true }
-import ../share/trial { Plan }
+import ../share/trial { Name, Plan }
 import ./account { joined, signed_in }
 import ./closing { close_trial }
 import ./fields { add_field, add_rated_field }
 import ./main { play }
 import ./oversight
 import ./people
+import ./records { closed, open_year, three_growers }
 import ./seasons { Trial, start_trial }
 import ./varieties { add_variety }
 
@@ -104,6 +105,29 @@ test "a variety's long name doesn't push its chart off a phone" {
     tab = trial.adviser.open_tab(trial.address("results/{add_variety(trial, "W".repeat(60))}"))
     tab.resize(360, 740)
     expect not tab.overflows_horizontally(css("html"))
+  })
+}
+
+test "a record and a variety's years fit a phone, with the longest names" {
+  set_time_limit(3m)
+  play(() => {
+    (growers, name) = (three_growers(), "W".repeat(60))
+    standards: (Name, Name) = ("M".repeat(60), "N".repeat(60))
+    _ = closed(open_year(2024, growers, [], crop: name, standards: (standards.0, name)))
+    _ = closed(open_year(2025, growers, [], crop: name, standards: standards))
+    trial =
+      closed(open_year(2026, growers, [4, 4, 3], variety: name, crop: name, standards: standards))
+    tab = growers[0].open_tab("/")
+    tab.resize(360, 740)
+    expect not tab.overflows_horizontally(css("html"))
+    tab.visit(trial.address("results"))
+    for link in [css("a", text: "Across the years"), css(".name")] {
+      expect not tab.overflows_horizontally(css("html"))
+      tab.click(link)
+    }
+
+    expect tab.is_visible("Not on trial") and not tab.overflows_horizontally(css("html"))
+    expect not tab.overflows_horizontally(css("table"))
   })
 }
 

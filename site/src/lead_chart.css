@@ -4,6 +4,7 @@
 
 .chart-row { display: grid; grid-template-columns: 13rem 1fr 1fr; gap: 0 0.5rem; margin-bottom: 2px }
 .variety { display: grid; align-self: center; justify-items: start; padding-inline-start: 1.6rem }
+.under { grid-column: 2 / -1; padding: 0.4rem 0.5rem 0.75rem }
 .name { font-weight: 600; overflow-wrap: anywhere }
 .cell {
   position: relative;
@@ -35,6 +36,6 @@
 
 @media (width < 48rem) {
   .chart-row { grid-template-columns: 1fr 1fr }
-  .chart-row > :first-child { grid-column: 1 / -1 }
+  .chart-row > :first-child, .under { grid-column: 1 / -1 }
   .variety { padding: 0.4rem 0 0.2rem }
 }

@@ -47,10 +47,12 @@ pub view LeadChart(varieties: List<ChartedVariety>) {
               if wording.lack(variety.assessment) is some(lack) {
                 <small class="lack muted">{lack}</small>
               }
-              <Misses misses={variety.misses}/>
             </div>
             <LeadBar condition={:hard} tally={variety.assessment.hard} reach={@reach}/>
             <LeadBar condition={:kind} tally={variety.assessment.kind} reach={@reach}/>
+            if not variety.misses.is_empty() {
+              <div class="under"><Misses misses={variety.misses}/></div>
+            }
           </div>
         }
       </div>

@@ -71,12 +71,12 @@ view Seasons(variety: PooledVariety, seasons: List<ClosedSeason>) {
   live columns = [
     column("title", "Season", sortable: false, cell_class: "wrap"),
     column("verdict", "Verdict", cell_class: "card-top", has_data: false),
-    column("hard", "In hard fields", has_data: false),
-    column("kind", "In kind fields", has_data: false),
+    column("hard", "In hard fields", cell_class: "wrap", has_data: false),
+    column("kind", "In kind fields", cell_class: "wrap", has_data: false),
   ]
   live table = data_table.table(@rows, row => row.season_id, @columns)
 
-  <div class="stack">
+  <div class="stack year-by-year">
     <h2>"Year by year"</h2>
     <data_table.Table table={@table} label="Year by year">
       view cell(row, name) {
