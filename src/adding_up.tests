@@ -259,3 +259,21 @@ test "the spreadsheet has the page's varieties in its order, and no name runs as
     expect rows.size == 6 and rows[5].contains("'=1+1")
   })
 }
+
+// ## Old data
+
+test "a field counts once, even if an early release let its season list a name twice" {
+  assessment = verdicts.weigh(
+    verdicts.Tally { fields: 1, ahead_in: 1, points: 5, standard_points: 6 },
+    verdicts.Tally {},
+  )
+  on_trial = ["King Edward", "King  Edward"].map(name => Listing {
+    name_key: names.key(name),
+    result: SeasonResult { season_id: "old", variety_id: name, name, assessment },
+    hard_growers: ["ann"],
+  })
+
+  progress = Progress { hard: 1, kind: 0, uncounted: 0, growers: 1 }
+  pooled = add_up([Part { progress, growers: ["ann"], on_trial }]).varieties
+  expect pooled.map(it => it.judgment.assessment) == [assessment]
+}

@@ -3,8 +3,9 @@
 import calls { Edit, Seen }
 import random
 import server/scenarios { TestClient, kill, start }
+import ../share/pooling { Hurdle, Judgment }
 import ../share/scoring { Rating }
-import ../share/trial { HardLine, Plan }
+import ../share/trial { HardLine, Name, Plan, Year }
 import ../share/verdicts { Assessment, Tally, Verdict }
 import ./account { joined, signed_in }
 import ./closing
@@ -12,6 +13,7 @@ import ./fields { Plot, ShownField, add_field }
 import ./main { play }
 import ./oversight
 import ./people { id_of }
+import ./records
 import ./results { Progress }
 import ./seasons { Trial, start_trial }
 import ./varieties { variety_named }
@@ -69,6 +71,30 @@ test "everyone sees what a plain model gives, as two seasons are changed and clo
   })
 }
 
+// The model calls a season's standards `cara` and `desiree`, whichever these make them.
+table Pair | first: Str | second: Str {
+  usual    | "Cara"     | "Desiree"
+  swapped  | "DESIREE"  | "cara"
+  other    | "Cara"     | "Estima"
+}
+
+test "a record is what a plain model gives, for any chosen years" (seed: u64) {
+  set_time_limit(5m)
+  play(() => {
+    var dice = random.new(seed)
+    var county = County { clients: [joined("ann"), joined("bo"), signed_in("admin")] }
+    var years: List<Year> = [2019, 2020, 2021, 2022, 2024, 2025, 2026, 2027]
+    dice.shuffle(edit years)
+    for year in years { county.add_year(edit dice, year) }
+    for season in county.seasons {
+      client = county.client(Person.all[dice.below(3)])
+      first = 2018 + dice.below(9)
+      county.compare_record(client, season, none)
+      county.compare_record(client, season, (first, first + dice.below(6)))
+    }
+  })
+}
+
 // ## The model
 
 data Field {
@@ -84,6 +110,7 @@ data Season {
   variety_ids: List<Text>,
   fields: Map<Land, Field> = Map(),
   is_closed: Bool = false,
+  pair: Pair = :usual,
 }
 
 fn Season.id_of(self, variety: Variety) -> Text { @variety_ids[Int(variety)] }
@@ -169,6 +196,42 @@ fn verdict_of(hard: Tally, kind: Tally) -> Verdict {
   if 2 * kind.points > kind.standard_points { :needs_good_year } else { :no_better }
 }
 
+// The latest comes first.
+fn County.in_record(self, leading: Season, chosen: (Int, Int)?) -> List<Season> {
+  members = @closed_of_crop(leading).filter(it => (it.pair == :other) == (leading.pair == :other))
+  (first, last) = chosen else return members[..min(5, members.size)].map(it => copy it)
+  members.filter(it => first <= it.plan.year <= last)
+}
+
+fn County.closed_of_crop(self, leading: Season) -> List<Season> {
+  @seasons
+    .filter(it => it.is_closed and it.plan.crop == leading.plan.crop)
+    .sorted_by(it => -it.plan.year)
+}
+
+// Returns the tests that it misses too, if it's only dependable.
+fn judgment_of(seasons: [Season], variety: Variety) -> (Judgment, List<Hurdle>) {
+  outcomes = seasons.flat_map(season => season.outcomes(variety))
+  hard = outcomes.filter(it => it.is_hard)
+  growers = count_growers(hard.map(it => it.land))
+  seasons_ahead =
+    seasons.count(season => total_lead(season.outcomes(variety).filter(it => it.is_hard)) > 0.0)
+  var assessment = assessment_of(outcomes), missed = List<Hurdle>()
+  if assessment.verdict == :dependable {
+    if hard.size < 6 { missed.push(:fields) }
+    if growers < 3 { missed.push(:growers) }
+    if seasons_ahead < 2 { missed.push(:seasons) }
+    if total_lead(hard) < F64(hard.size) { missed.push(:lead) }
+    if missed.is_empty() { assessment.verdict = :proven }
+  }
+
+  (Judgment { assessment, growers, seasons_ahead }, missed)
+}
+
+fn total_lead(outcomes: [Outcome]) -> F64 {
+  outcomes.sum(it => F64(it.rating) - F64(it.first + it.second) / 2.0)
+}
+
 // ## Taking steps
 
 data County { clients: List<TestClient>, seasons: List<Season> = [] }
@@ -195,6 +258,38 @@ fn County.rated_at_random(seed: u64) -> County {
   }
 
   county
+}
+
+// Most are closed seasons of one record. Orla tends to be a little ahead, so that it's often near
+// being proven, and Sarpo isn't always listed.
+fn County.add_year(edit self, edit dice: random.Rng, year: Year) {
+  crop: Name = if dice.below(8) == 0 { "rye" } else { "oats" }
+  plan = Plan { crop, year, hard_below: if dice.below(2) == 0 { 4 } else { 5 } }
+  pair: Pair = if dice.below(8) == 0 { :other } else { Pair.all[dice.below(2)] }
+  adviser = @client(:adviser)
+  id = adviser.send(Server.seasons.start(plan, pair.first, pair.second))
+  trial = Trial { adviser, id }
+  listed = [pair.first, pair.second, "Orla", "Sarpo"][..3 + dice.below(2)].map(
+    name => variety_named(trial, name)
+  )
+  var season = Season { trial, plan, variety_ids: listed, pair }
+  for land in Land.all {
+    if dice.below(3) == 0 { continue }
+    grower = @client(land.grower)
+    season.act(grower, :delete_or_add(land))
+    for variety in Variety.all[..season.variety_ids.size] {
+      rating = Rating.of(dice.below(5) + (if variety is :orla { 3 } else { 2 })) else continue
+      if dice.below(10) > 0 { season.act(grower, :rate(land, variety, rating)) }
+    }
+
+    if dice.below(10) == 0 {
+      season.act(@client(:adviser), :set_aside_or_bring_back(land))
+    }
+  }
+
+  season.is_closed = dice.below(8) > 0
+  if season.is_closed { closing.close_trial(season.trial) }
+  @seasons.push(season)
 }
 
 fn County.client(self, person: Person) -> TestClient { @clients[Int(person)] }
@@ -296,6 +391,7 @@ fn County.compare(self, person: Person) {
   for season in @seasons {
     season.compare_card(client, person)
     season.compare_fields(client, person)
+    @compare_record(client, season, none)
     if person == :adviser or season.is_closed {
       season.compare_overview(client)
       for variety in [Variety.orla, :sarpo] { season.compare_report(client, person, variety) }
@@ -304,6 +400,36 @@ fn County.compare(self, person: Person) {
       expect client.send(report) fails e and e.kind is :forbidden
       expect client.send(Server.results.overview(season.trial.id)) fails e and e.kind is :forbidden
     }
+  }
+}
+
+fn County.compare_record(self, client: TestClient, leading: Season, chosen: (Int, Int)?) {
+  asking = Server.records.one(leading.trial.id, chosen.map(it => it.0), chosen.map(it => it.1))
+  if not leading.is_closed {
+    expect client.send(asking) fails e and e.kind is :not_found
+    return
+  }
+
+  (record, used) = (client.send(asking), @in_record(leading, chosen))
+  left_out = @closed_of_crop(leading).filter(it => (it.pair == :other) != (leading.pair == :other))
+  expect record.seasons.map(it => it.id) == used.map(it => it.trial.id)
+  expect record.left_out.map(it => it.id) == left_out.map(it => it.trial.id)
+  counted = used.flat_map(season => season.outcomes(:cara))
+  expect record.totals.progress == Progress {
+    hard: counted.count(it => it.is_hard),
+    kind: counted.count(it => not it.is_hard),
+    uncounted: used.sum(season => season.fields.size) - counted.size,
+    growers: count_growers(counted.map(it => it.land)),
+  }
+
+  for variety in [Variety.orla, :sarpo] {
+    listing = used.filter(season => Int(variety) < season.variety_ids.size)
+    shown = record.totals.varieties.filter(it => it.name_key == variety.name)
+    expect shown.size == min(listing.size, 1)
+    found = shown.first() else continue
+    expect (found.judgment, found.judgment.missed()) == judgment_of(listing, variety)
+    expect found.by_season.map(it => (it.season_id, it.variety_id, it.assessment))
+      == listing.map(it => (it.trial.id, it.id_of(variety), assessment_of(it.outcomes(variety))))
   }
 }
 

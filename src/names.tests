@@ -1,10 +1,11 @@
 // Wherever a name has to be unique, two that look alike on the page are the same name.
 import calls { Edit }
 import server/scenarios
-import ../share/trial { Name, Plan }
+import ../share/trial { Name, Plan, Year }
 import ./account { joined }
 import ./fields { add_field }
 import ./main { play }
+import ./records { closed, open_year }
 import ./seasons { potatoes, start_trial }
 import ./varieties { add_variety }
 
@@ -65,6 +66,25 @@ test "no form takes a name that looks like one that's taken" (taken: Spelling, a
     expect replies.all(reply => reply.contains("already"))
     expect adviser.send(Server.seasons.start(Plan { crop: "Oats", year: 2027 }, name, twin)) fails e
       and e.message == "Choose two different standards."
+  })
+}
+
+test "a record matches crops, standards and varieties that look alike" (
+  earlier: Spelling,
+  later: Spelling,
+) {
+  set_time_limit(2m)
+  play(() => {
+    ann = [joined("ann")]
+    for (year, name) in [(Year(2025), earlier.written()), (Year(2026), later.written())] {
+      _ = closed(open_year(year, ann, [5], variety: name, crop: name))
+      _ = closed(open_year(year, ann, [], standards: ("Cara", name)))
+    }
+
+    outlines = ann[0].send(Server.records.list())
+    expect outlines.map(it => it.years) == [[2026, 2025], [2026, 2025]]
+    pooled = ann[0].send(Server.records.one(outlines[0].id, none, none)).totals.varieties
+    expect pooled.map(it => (it.name, it.by_season.size)) == [(Text(later.written()), 2)]
   })
 }
 

@@ -6,6 +6,7 @@ import ./account { joined, signed_in }
 import ./closing { close_trial }
 import ./fields { add_rated_field }
 import ./main { play }
+import ./people { id_of }
 import ./seasons { Trial, start_trial }
 
 with scenarios, test_tabs
@@ -167,5 +168,20 @@ test "an open season leads to no record, even for an adviser, and a visitor gets
     expect anonymous().send(Server.records.list()) fails e and e.kind is :signed_out
     expect anonymous().send(Server.records.one(trial.id, none, none)) fails e
       and e.kind is :signed_out
+  })
+}
+
+test "every reader gets the same record, which names no field and no grower" {
+  play(() => {
+    growers = [joined("ann", called: "Annabel"), joined("bo")]
+    trial = closed(open_year(2026, growers, [5, 4]))
+    asking = Server.records.one(trial.id, none, none)
+    reply = trial.adviser.post_call(asking)
+    field_id = growers[0].send(Server.fields.mine(trial.id))[0].id
+    secrets: List<Text> = ["Annabel", "Field 0", field_id, id_of(trial.adviser, "ann")]
+    expect reply.contains("Orla") and not secrets.any(secret => reply.contains(secret))
+    for reader in growers[..] + [joined("cy")] {
+      expect reader.post_call(asking).body == reply.body
+    }
   })
 }
