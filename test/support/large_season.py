@@ -1,6 +1,7 @@
 """Three growers each enter the most fields that they may, with 20 varieties on trial.
 
 The season is then revised and closed, beside a smaller one that mustn't be touched by any of that.
+Last, it joins five earlier seasons in a record.
 """
 import http.client
 import json
@@ -83,10 +84,11 @@ def count_ahead(findings):
     return sum(own > Fraction(first + second, 2) for own, first, second, _ in findings)
 
 
-def expected_verdict(hard, kind):
-    def lead(findings):
-        return sum(own - Fraction(first + second, 2) for own, first, second, _ in findings)
+def lead(findings):
+    return sum(own - Fraction(first + second, 2) for own, first, second, _ in findings)
 
+
+def expected_verdict(hard, kind):
     if len(hard) >= 3 and lead(hard) > 0:
         return "dependable" if count_ahead(hard) > Fraction(len(hard), 2) else "hit_and_miss"
     if len(hard) < 3 or len(kind) < 3:
@@ -119,17 +121,19 @@ class Field:
 class Season:
     """Makes each change on the server, and keeps its own record of what should be there."""
 
-    def __init__(self, adviser, dice, crop, hard_below):
+    def __init__(self, adviser, dice, crop, hard_below, year=2027):
         self.adviser, self.dice, self.fields = adviser, dice, {}
-        self.plan = {"crop": crop, "year": 2027, "hard_below": hard_below, "guidance": ""}
+        self.plan = {"crop": crop, "year": year, "hard_below": hard_below, "guidance": ""}
         self.id = adviser.call(
             "seasons/start", plan=self.plan, first_standard="A", second_standard="B"
         )
         self.standards = [listed["id"] for listed in self.call(adviser, "varieties/list")]
         self.strengths = dict.fromkeys(self.standards, (0, 0))
-        for number in range(20):
+        self.on_trial = {}
+        for number in range(2027 - year, 2047 - year):
             variety = self.call(adviser, "varieties/add", details={"name": f"V{number}"})
             self.strengths[variety] = (dice.randint(-1, 1), dice.randint(-1, 1))
+            self.on_trial[f"V{number}"] = variety
 
     def call(self, client, export, **arguments):
         return client.call(export, season_id=self.id, **arguments)
@@ -220,6 +224,54 @@ class Season:
         assert sorted(map(as_finding, report["findings"])) == sorted(hard + kind), result
 
 
+VERDICTS = ["proven", "dependable", "hit_and_miss", "needs_good_year", "no_better", "too_early"]
+
+
+def expected_in_record(seasons, name):
+    """Returns where the variety belongs in the order, and its judgment."""
+    hard, kind, growers, seasons_ahead = [], [], set(), 0
+    for season in seasons:
+        if name in season.on_trial:
+            own_hard, own_kind = season.expected_findings(season.adviser, season.on_trial[name])
+            hard, kind = hard + own_hard, kind + own_kind
+            growers |= {season.fields[field_id].grower for *_, field_id in own_hard}
+            seasons_ahead += lead(own_hard) > 0
+    verdict, average = expected_verdict(hard, kind), lead(hard) / len(hard)
+    if len(hard) >= 6 and len(growers) >= 3 and seasons_ahead >= 2 and average >= 1:
+        verdict = "proven" if verdict == "dependable" else verdict
+    assessment = {"hard": expected_tally(hard), "kind": expected_tally(kind), "verdict": verdict}
+    judgment = {"assessment": assessment, "growers": len(growers), "seasons_ahead": seasons_ahead}
+    return (VERDICTS.index(verdict), -average, name), judgment
+
+
+def check_record(viewer, seasons, first=None, last=None):
+    """`seasons` are those that it should use, with the latest first."""
+    began = time.monotonic()
+    record = seasons[0].call(viewer, "records/one", first=first, last=last)
+    fields = sum(len(season.fields) for season in seasons)
+    print(f"{fields} fields were added up in {time.monotonic() - began:.3f} s")
+    assert [shown["id"] for shown in record["seasons"]] == [season.id for season in seasons]
+    names = {name for season in seasons for name in season.on_trial}
+    expected = sorted(expected_in_record(seasons, name) for name in names)
+    shown = [(variety["name"], variety["judgment"]) for variety in record["totals"]["varieties"]]
+    assert shown == [(place[2], judgment) for place, judgment in expected], shown
+    return {judgment["assessment"]["verdict"] for _, judgment in shown}
+
+
+def check_years(adviser, dice, growers, latest):
+    seasons = [latest]
+    for year in range(2026, 2021, -1):
+        season = Season(adviser, dice, "Oats", dice.randint(4, 6), year)
+        season.strengths[season.on_trial["V19"]] = (2, 2)
+        for grower in growers:
+            season.add_fields(grower, 20)
+        season.close()
+        seasons.append(season)
+    check_record(growers[0], seasons[:5])
+    check_record(adviser, seasons, 2022, 2027)
+    assert "proven" in check_record(growers[1], seasons[2:4], 2024, 2025)
+
+
 def check_seasons(port, log):
     adviser, dice = signed_in(port, "admin"), random.Random(1)
     oats, rye = Season(adviser, dice, "Oats", 5), Season(adviser, dice, "Rye", 7)
@@ -236,6 +288,7 @@ def check_seasons(port, log):
     oats.close()
     oats.check(growers[0])
     rye.check(adviser)
+    check_years(adviser, dice, growers, oats)
 
 
 def main():
