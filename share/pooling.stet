@@ -17,6 +17,32 @@ pub data Showing { assessment: Assessment, hard_growers: List<Text> }
 pub data Judgment { assessment: Assessment, growers: Int, seasons_ahead: Int }
 
 pub fn judge(showings: [Showing]) -> Judgment {
+  spec hard = result.assessment.hard
+  spec kind = result.assessment.kind
+  spec verdict = result.assessment.verdict
+
+  claim is_sum(hard, showings.map(showing => showing.assessment.hard))
+  claim is_sum(kind, showings.map(showing => showing.assessment.kind))
+  claim result.growers == Set.of(showings.flat_map(showing => showing.hard_growers)).size
+  claim result.seasons_ahead == showings.count(showing => is_ahead(showing.assessment.hard))
+
+  claim (verdict == :proven) == (is_dependable(hard) and passes_all(result))
+  claim (verdict == :dependable) == (is_dependable(hard) and not passes_all(result))
+  claim (verdict == :hit_and_miss)
+    == (hard.fields >= 3 and is_ahead(hard) and not is_dependable(hard))
+  claim (verdict == :needs_good_year)
+    == (hard.fields >= 3 and not is_ahead(hard) and kind.fields >= 3 and is_ahead(kind))
+  claim (verdict == :no_better)
+    == (hard.fields >= 3 and not is_ahead(hard) and kind.fields >= 3 and not is_ahead(kind))
+
+  // One lucky year proves nothing, and nor does one grower's word, however good the ratings.
+  claim if showings.size <= 1 { verdict != :proven }
+  claim every grower: Text {
+    if every showing in showings { showing.hard_growers.all(id => id == grower) } {
+      verdict != :proven
+    }
+  }
+
   var judgment = Judgment {
     assessment: verdicts.weigh(
       add_up(showings.map(showing => showing.assessment.hard)),
@@ -36,6 +62,10 @@ pub fn judge(showings: [Showing]) -> Judgment {
 // The tests that keep a dependable variety from being proven. With any other verdict, there are
 // none.
 pub fn Judgment.missed(self) -> List<Hurdle> {
+  claim every hurdle: Hurdle {
+    result.has(hurdle) == (@assessment.verdict == :dependable and not passes(self, hurdle))
+  }
+
   if @assessment.verdict != :dependable { return [] }
   Hurdle.all.filter(hurdle => not @clears(hurdle))
 }
@@ -61,3 +91,34 @@ fn add_up(tallies: [Tally]) -> Tally {
 
 // Twice the sum of the leads in its fields, so that nothing is rounded.
 fn double_lead(tally: Tally) -> Int { 2 * tally.points - tally.standard_points }
+
+// ## The ticket's words, for the claims
+// These share no code with the functions that they check.
+
+spec fn is_sum(total: Tally, parts: [Tally]) -> Bool {
+  total.fields == parts.sum(part => part.fields)
+    and total.ahead_in == parts.sum(part => part.ahead_in)
+    and total.points == parts.sum(part => part.points)
+    and total.standard_points == parts.sum(part => part.standard_points)
+}
+
+spec fn is_ahead(tally: Tally) -> Bool { 2 * tally.points > tally.standard_points }
+
+spec fn is_dependable(hard: Tally) -> Bool {
+  hard.fields >= 3 and is_ahead(hard) and 2 * hard.ahead_in > hard.fields
+}
+
+spec fn passes(judgment: Judgment, hurdle: Hurdle) -> Bool {
+  Tally { fields, points, standard_points, .. } = judgment.assessment.hard
+  match hurdle {
+    :fields => fields >= 6
+    :growers => judgment.growers >= 3
+    :seasons => judgment.seasons_ahead >= 2
+    // It's at least level with a point off each rating.
+    :lead => 2 * (points - fields) >= standard_points
+  }
+}
+
+spec fn passes_all(judgment: Judgment) -> Bool {
+  every hurdle: Hurdle { passes(judgment, hurdle) }
+}
