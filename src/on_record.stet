@@ -6,6 +6,8 @@ import ../share/scoring { Condition, Rating }
 import ../share/trial { Name, Standards }
 import ../share/verdicts { Assessment, Question }
 import ./access { Entry }
+import ./adding_up { Listing, Part }
+import ./names
 import ./results { Progress }
 import ./roles { Role }
 import ./state { RatingKey, Season, State }
@@ -64,7 +66,7 @@ spec fn is_entry(db: State, season_id: Str, entry: Entry) -> Bool {
 }
 
 // This is none for a field that doesn't count.
-spec fn condition_of(db: State, season_id: Str, field_id: Str) -> Condition? {
+pub spec fn condition_of(db: State, season_id: Str, field_id: Str) -> Condition? {
   season = try db.seasons.row(season_id)
   first = try counted_rating(db, (season_id, field_id, season.standards.first))
   second = try counted_rating(db, (season_id, field_id, season.standards.second))
@@ -167,4 +169,61 @@ pub proof fn dependable_has_three_hard_fields(
   prove has_hard_result(db, (season_id, hard[0].field_id, variety_id))
   prove has_hard_result(db, (season_id, hard[1].field_id, variety_id))
   prove has_hard_result(db, (season_id, hard[2].field_id, variety_id))
+}
+
+// ## Records
+
+// The part has that season's fields and each variety on trial there, judged as its own results are.
+pub spec fn is_part(db: State, season_id: Str, entries: [Entry], found: Part) -> Bool {
+  is_progress(db, season_id, entries, found.progress)
+    and found.growers
+      == entries
+        .filter(entry => condition_of(db, season_id, entry.field_id) is not none)
+        .map(entry => entry.grower_id)
+    and are_listings(db, season_id, entries, found.on_trial)
+}
+
+pub spec fn are_listings(db: State, season_id: Str, entries: [Entry], found: [Listing]) -> Bool {
+  (every listing in found { is_listing(db, season_id, entries, listing) }) and every id: Text {
+    name_on_trial(db, season_id, id) is none
+      or any listing in found { listing.result.variety_id == id }
+  }
+}
+
+spec fn is_listing(db: State, season_id: Str, entries: [Entry], found: Listing) -> Bool {
+  id = found.result.variety_id
+  found.result.season_id == season_id
+    and name_on_trial(db, season_id, id) == found.result.name
+    and found.name_key == names.key(found.result.name)
+    and is_judged(db, season_id, entries, id, found.result.assessment)
+    and found.hard_growers == hard_growers(db, season_id, entries, id)
+}
+
+pub spec fn hard_growers(
+  db: State,
+  season_id: Str,
+  entries: [Entry],
+  variety_id: Str,
+) -> List<Text> {
+  entries
+    .filter(entry => has_hard_result(db, (season_id, entry.field_id, variety_id)))
+    .map(entry => entry.grower_id)
+}
+
+pub proof fn hard_fields_are_on_record(
+  db: State,
+  season_id: Str,
+  entries: [Entry],
+  asked: Question,
+) {
+  require are_entries(db, season_id, entries), question(db, season_id, asked.variety_id) == asked
+  claim hard_growers(db, season_id, entries, asked.variety_id)
+    == entries
+      .filter(entry => verdicts.was_tried(entry.card, asked, :hard))
+      .map(entry => entry.grower_id)
+
+  prove every entry in entries {
+    has_hard_result(db, (season_id, entry.field_id, asked.variety_id))
+      == verdicts.was_tried(entry.card, asked, :hard)
+  }
 }
