@@ -33,6 +33,9 @@ pub fn open_season(db: State, user: User, id: Str) -> Season {
 
 // Records are made of these alone, even for an adviser.
 pub fn closed_season_ids(db: State, _user: User) -> List<Text> {
+  claim result.all_distinct(id => id)
+  claim every id: Text { result.has(id) == on_record.is_closed(db, id) }
+
   db.seasons.all().keys().filter(id => db.is_closed(id))
 }
 

@@ -173,6 +173,36 @@ pub proof fn dependable_has_three_hard_fields(
 
 // ## Records
 
+pub spec fn is_closed(db: State, season_id: Str) -> Bool {
+  db.seasons.row(season_id)?.closed_at is not none
+}
+
+// `other_id` is a closed season of the same crop.
+pub spec fn is_closed_of_crop(db: State, season_id: Str, other_id: Str) -> Bool {
+  db.seasons.row(season_id) is some(season)
+    and db.seasons.row(other_id) is some(other)
+    and other.closed_at is not none
+    and names.key(other.plan.crop) == names.key(season.plan.crop)
+}
+
+pub spec fn have_same_standards(db: State, season_id: Str, other_id: Str) -> Bool {
+  (first, second) = standard_keys(db, season_id) else return false
+  other = standard_keys(db, other_id) else return false
+  other == (first, second) or other == (second, first)
+}
+
+pub spec fn standard_keys(db: State, season_id: Str) -> (Text, Text)? {
+  Standards { first, second } = (try db.seasons.row(season_id)).standards
+  (
+    names.key((try db.varieties.row((season_id, first))).name),
+    names.key((try db.varieties.row((season_id, second))).name),
+  )
+}
+
+pub spec fn is_in_years(db: State, season_id: Str, first: Int, last: Int) -> Bool {
+  db.seasons.row(season_id) is some(season) and first <= season.plan.year <= last
+}
+
 // The part has that season's fields and each variety on trial there, judged as its own results are.
 pub spec fn is_part(db: State, season_id: Str, entries: [Entry], found: Part) -> Bool {
   is_progress(db, season_id, entries, found.progress)
