@@ -51,6 +51,7 @@ type Action =
 
 // `meddler` tries the action first, if they're someone who may not.
 data Step { crop: Crop, action: Action, meddler: Person }
+type Actions = List<Action> where it.size <= 6
 type Steps = List<Step> where it.size <= 12
 
 test "everyone sees what a plain model gives, as two seasons are changed and closed" (
@@ -85,12 +86,52 @@ test "a record is what a plain model gives, for any chosen years" (seed: u64) {
     var county = County { clients: [joined("ann"), joined("bo"), signed_in("admin")] }
     var years: List<Year> = [2019, 2020, 2021, 2022, 2024, 2025, 2026, 2027]
     dice.shuffle(edit years)
-    for year in years { county.add_year(edit dice, year) }
+
+    // Most are closed seasons of one record.
+    for year in years {
+      crop: Name = if dice.below(8) == 0 { "rye" } else { "oats" }
+      plan = Plan { crop, year, hard_below: if dice.below(2) == 0 { 4 } else { 5 } }
+      pair: Pair = if dice.below(8) == 0 { :other } else { Pair.all[dice.below(2)] }
+      county.add_year(edit dice, plan, pair, lists_sarpo: dice.below(2) == 0)
+      if dice.below(8) > 0 { county.close_last() }
+    }
+
     for season in county.seasons {
       client = county.client(Person.all[dice.below(3)])
       first = 2018 + dice.below(9)
       county.compare_record(client, season, none)
       county.compare_record(client, season, (first, first + dice.below(6)))
+    }
+  })
+}
+
+test "nothing in an open season changes a byte of a record" (
+  seed: u64,
+  actions: Actions,
+  pair: Pair,
+  is_latest: Bool,
+) {
+  set_time_limit(5m)
+  play(() => {
+    var dice = random.new(seed)
+    var county = County { clients: [joined("ann"), joined("bo"), signed_in("admin")] }
+    for year in [Year(2024), 2026] {
+      county.add_year(edit dice, Plan { crop: "oats", year }, :usual)
+      county.close_last()
+    }
+
+    as_it_was = county.record_replies()
+    county.add_year(
+      edit dice,
+      Plan { crop: "OATS", year: if is_latest { 2027 } else { 2025 } },
+      pair,
+    )
+    expect county.record_replies() == as_it_was
+    for action in actions {
+      possible = county.seasons[2].possible(action)
+      client = county.client(who_may(possible))
+      county.seasons[2].act(client, possible)
+      expect county.record_replies() == as_it_was
     }
   })
 }
@@ -260,16 +301,18 @@ fn County.rated_at_random(seed: u64) -> County {
   county
 }
 
-// Most are closed seasons of one record. Orla tends to be a little ahead, so that it's often near
-// being proven, and Sarpo isn't always listed.
-fn County.add_year(edit self, edit dice: random.Rng, year: Year) {
-  crop: Name = if dice.below(8) == 0 { "rye" } else { "oats" }
-  plan = Plan { crop, year, hard_below: if dice.below(2) == 0 { 4 } else { 5 } }
-  pair: Pair = if dice.below(8) == 0 { :other } else { Pair.all[dice.below(2)] }
+// Orla tends to be a little ahead, so that it's often near being proven.
+fn County.add_year(
+  edit self,
+  edit dice: random.Rng,
+  plan: Plan,
+  pair: Pair,
+  lists_sarpo: Bool = true,
+) {
   adviser = @client(:adviser)
   id = adviser.send(Server.seasons.start(plan, pair.first, pair.second))
   trial = Trial { adviser, id }
-  listed = [pair.first, pair.second, "Orla", "Sarpo"][..3 + dice.below(2)].map(
+  listed = [pair.first, pair.second, "Orla", "Sarpo"][..if lists_sarpo { 4 } else { 3 }].map(
     name => variety_named(trial, name)
   )
   var season = Season { trial, plan, variety_ids: listed, pair }
@@ -287,9 +330,13 @@ fn County.add_year(edit self, edit dice: random.Rng, year: Year) {
     }
   }
 
-  season.is_closed = dice.below(8) > 0
-  if season.is_closed { closing.close_trial(season.trial) }
   @seasons.push(season)
+}
+
+fn County.close_last(edit self) {
+  edit season = @seasons[@seasons.size - 1]
+  closing.close_trial(season.trial)
+  season.is_closed = true
 }
 
 fn County.client(self, person: Person) -> TestClient { @clients[Int(person)] }
@@ -401,6 +448,18 @@ fn County.compare(self, person: Person) {
       expect client.send(Server.results.overview(season.trial.id)) fails e and e.kind is :forbidden
     }
   }
+}
+
+// What a grower and an adviser are sent of the list of records, and of the first season's.
+fn County.record_replies(self) -> List<Text> {
+  [Person.ann, :adviser].flat_map(person => {
+    client = @client(person)
+    replies: List<Text> = [
+      client.post_call(Server.records.list()).body,
+      client.post_call(Server.records.one(@seasons[0].trial.id, none, none)).body,
+    ]
+    replies
+  })
 }
 
 fn County.compare_record(self, client: TestClient, leading: Season, chosen: (Int, Int)?) {

@@ -10,6 +10,7 @@ import ./access
 import ./closing
 import ./fields
 import ./oversight
+import ./records
 import ./results
 import ./roles { Role }
 import ./seasons
@@ -127,4 +128,11 @@ pub fn in_preview(edit db: State, user: User, change: Rerating) -> Bool {
   claim result
 
   change.is_unseen(edit db, user, it => closing.preview(user, it, change.key.0))
+}
+
+// Other seasons lead to records too, and src/records.stet proves that those use no open season.
+pub fn in_record(edit db: State, user: User, change: Rerating, first: Int?, last: Int?) -> Bool {
+  claim result
+
+  change.is_unseen(edit db, user, it => records.one(user, it, change.key.0, first, last))
 }
