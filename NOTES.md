@@ -65,7 +65,7 @@ Records:
 - A form in a dialog closes at Cancel or Escape, and not at a click outside it.
 - Figures are shown to one decimal place, and verdicts use the exact ones. Each is rounded by itself, as the chart says. A lead that isn't exactly level shows as at least 0.1.
 - A record is reached from the list of seasons, and from the results of any season in it. An open season leads to none.
-- A record opens on its latest five seasons. Choosing a first or a last year puts both in the address, and moves the other if they would cross. An address with only a last year has the latest five up to it.
+- A record opens on its latest five seasons. Choosing a first or a last year puts both in the address, and moves the other if they would cross. An address with only a last year has the latest five up to it, and one with only a first year runs to the latest.
 - A record names every closed season of its crop that has other standards, whichever years are chosen.
 - A record spells a variety as the latest chosen season that listed it does, and its crop and standards as its latest season does.
 - Under a variety that's only "Dependable", a record says every test that it misses.

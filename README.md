@@ -4,6 +4,13 @@ A web app for a county's crop variety trials. Advisers start a season and list i
 
 NOTES.md has the rules, and the choices that were made where SPEC.md is silent.
 
+## Across the years
+A record adds up the closed seasons that have one crop and the same two standards. Anyone who's signed in can open one from the list of seasons or from a closed season's results, choose its first and last year, see a variety year by year, and download a spreadsheet. Only a record calls a variety "Proven", and under one that's only "Dependable" it says what's missing.
+
+- **Seasons are matched by name, and a closed season can't be corrected.** So "Sarpo" in one year and "Sarpo Mira" in the next stay two varieties, and a misspelled crop or standard makes another record. Check the names before closing.
+- **Three growers are three accounts,** and anyone may join (see Limits).
+- An early release let one season list two names that differ only in spacing or invisible characters. A record takes just the first of those, so that no field counts twice.
+
 ## Rating without a signal
 Once a field's sheet is open, it can be rated without a signal. A rating or a clearing stays on the sheet, marked "Not saved yet", and is saved by itself when the server can be reached. If the page is closed or the grower signs out, it stays on the device, and is sent when that grower next opens the app there. If the server then refuses it, the sheet goes back to what's saved, and the grower is told which field and variety, and why.
 
@@ -45,7 +52,7 @@ That a rating or a time which is being replaced or removed is the caller's own i
 For any set of scorecards (share/scoring.stet and share/verdicts.stet):
 - A field counts toward a variety's verdict exactly when it and both standards were rated there, and is hard exactly when the standards average below the line.
 - The totals behind the charts are the variety's ratings and the standards', each added up over just those fields. It's counted as ahead in just those where it's rated above their average.
-- A variety is dependable exactly when it has three or more hard fields, beats the standards' average across them, and is ahead in more than half of them. With the first two but not the last, it's hit and miss. The other verdicts are pinned down in the same way.
+- A variety is dependable exactly when it has three or more hard fields, beats the standards' average across them, and is ahead in more than half of them. With the first two but not the last, it's hit and miss. The other verdicts are pinned down in the same way, and a season's own results never call a variety proven.
 - A variety that failed everywhere, or was ahead in fewer than two hard fields, isn't dependable.
 
 From the saved ratings to the server's reply (src/access.stet, src/results.stet and src/variety_report.stet):
@@ -54,6 +61,13 @@ From the saved ratings to the server's reply (src/access.stet, src/results.stet 
 - Neither calls a variety dependable unless it was rated in three different hard fields of that season, none of them set aside.
 - The counts of hard, kind and uncounted fields are right, and a report lists just the ratings behind its verdict. The results count a grower exactly when one of their fields counts.
 - Advisers always get a season's results, and growers get them exactly when it's closed.
+
+For a record, from the saved ratings to the server's reply (src/records.stet, src/adding_up.stet and share/pooling.stet):
+- Anyone who's signed in gets a record exactly when they ask by a closed season. It uses each closed season of that crop and those standards in the chosen years exactly once, and no other season, so none that's open. It lists as left out just the crop's closed seasons that have other standards. Which names count as the same is only tested.
+- Its counts of fields are the sums of those seasons' own, and it counts a grower once if any of their fields counts.
+- Each variety on trial in those seasons is there once, spelled as in the latest that listed it. It has a row for each that did, judged as that season's own results are, and its figures are the sums of those rows.
+- A variety is proven exactly when those figures meet the rule for dependable and it passes all four tests. The other verdicts are pinned down in the same way, and so are the tests that a dependable variety misses.
+- Nothing is proven on one season, or on one grower's hard fields.
 
 What's saved (src/fields.stet, src/oversight.stet and src/closing.stet):
 - A tap that's no later than its grower's last saved one for that variety and field changes nothing. Any other is accepted exactly when it's for the caller's own field and a listed variety, in an open season. It's saved or cleared as asked, with the time that it brought, and no other rating or time changes. Giving each tap its time is only tested.
@@ -65,7 +79,7 @@ Who sees what (src/access.stet, src/fields.stet and src/secrecy.stet):
 - A field is given to its grower and to advisers, with its saved details and ratings, and refused to everyone else. A grower's list has all of their fields and no others.
 - While a season is open, its card counts as unfinished just the grower's own fields that lack a standard's rating and aren't set aside.
 - A report never gives a grower the id, the name or the grower of a neighbor's field.
-- Giving, changing or clearing a neighbor's rating makes no difference to the reply or the refusal that a grower gets from any of today's queries about that season, while it's open. In the list of seasons, that covers the season's own card. It says nothing of timing, of the order of a field's ratings, or of a query that's added later.
+- Giving, changing or clearing a neighbor's rating makes no difference to the reply or the refusal that a grower gets from any of today's queries about that season, while it's open. In the list of seasons, that covers the season's own card, and the list of records isn't covered. It says nothing of timing, of the order of a field's ratings, or of a query that's added later.
 
 The proofs take Stet's store and sign-in on trust, and say nothing of a call that panics. They end at the value that the server returns, so none covers what the page draws.
 
@@ -75,21 +89,23 @@ The proofs take Stet's store and sign-in on trust, and say nothing of a call tha
 
 ## What's only tested
 - The order of the results, a report's count of growers, which fields a variety is said to lack, and turning totals into averages.
+- The list of records, the five seasons that a record opens on, its titles and the order of its varieties.
+- That a record names no field and no grower, is the same for every reader, and doesn't change by a byte as an open season does.
 - That ratings wait on the device, are sent as their own grower and no one else, and are reported if they're refused.
 - That each field in the advisers' table has its grower's email address, and that no grower is sent another's.
 - That a report names the fields that its reader may see, and that the advisers' table has every field.
 - That the other mutations save what was asked for, that a valid request is accepted by any mutation but rating, and the words of each refusal.
 - That no other reply tells a grower about a neighbor's ratings while the season is open. Once it's closed, that no reply depends on what a neighbor wrote, on the ratings or the reason of a field that was set aside, or on which of two neighbors' fields had which ratings.
-- Everything on the page, including the charts and the spreadsheet. Tests read them back against figures that were worked out by hand, and check that the screens fit a phone.
+- Everything on the page, including the charts and the spreadsheets. Tests read them back against figures that were worked out by hand, and check that the screens fit a phone.
 - People acting at once, screens that are out of date, lost replies and restarts.
 - Accounts, unique names and the limit on fields.
 - That a season is deleted only with the varieties that the adviser saw.
 
-Two tests compare the whole server with a plain model. src/model.tests draws changes to two rated seasons: changed and cleared ratings, deleted and set-aside fields, a moved line and a closing. test/large_season.sh does the same to a season of 300 fields, through the built server. src/waiting.tests draws taps on two devices, with outages, closed pages and lost or late requests, and checks that the last one wins.
+Two tests compare the whole server with a plain model. src/model.tests draws changes to two rated seasons: changed and cleared ratings, deleted and set-aside fields, a moved line and a closing. It also draws eight years of seasons, and compares their records. test/large_season.sh does the same to a season of 300 fields and a record of six seasons, through the built server. src/waiting.tests draws taps on two devices, with outages, closed pages and lost or late requests, and checks that the last one wins.
 
 ## Finding your way
-- share/ has the judging, which both sides use. Start with verdicts.stet.
-- src/ is the server. state.stet has the saved data and its rules, and access.stet says who may see and do what. on_record.stet and secrecy.stet are only for the proofs.
+- share/ has the judging, which both sides use. Start with verdicts.stet. pooling.stet puts several seasons together.
+- src/ is the server. state.stet has the saved data and its rules, and access.stet says who may see and do what. records.stet chooses a record's seasons, and adding_up.stet adds them up. on_record.stet and secrecy.stet are only for the proofs.
 - site/src/ is the page, with a file for each screen and each chart. taps.stet keeps the ratings that are waiting, and share/tap_order.stet times them.
 
 The page uses Stet's look, data tables, dialogs, tabs, menus, toasts and icons, and its `typing.saver` keeps and resends taps. That part's own messages are left out, since they're for text fields. Stet has no part for charts, so the three here are drawn by hand. They leave out its tooltips, and print their figures instead, since growers read them on phones and on paper. The score sheet uses radio buttons and not the data table's editable grid, so that a rating takes one tap.

@@ -115,6 +115,9 @@ test "a record opens on its latest five seasons, and its address keeps another c
     expect tab.is_visible("There are no closed seasons in those years.") and seasons_used(tab) == []
     expect tab.value("First year") == "2020" and tab.value("Last year") == "2020"
     expect tab.count(css(".stats")) == 0 and not tab.is_visible("Download these years")
+
+    tab.visit(earliest.address("record?from=soon&to="))
+    expect seasons_used(tab).size == 5
   })
 }
 
