@@ -1,9 +1,9 @@
 # Notes
 
 ## Questions about the spec
-One is open. **Which years does a record's spreadsheet give?** Every row has the chosen first and last year, as in "2025 to 2026", even if its variety was on trial in only some of them.
+One is open. **What if one season lists a variety under two of its names?** That happens when last year's list is copied with T18 on it, and Orla, formerly T18, is then added. The names are still joined, and a field that was rated under either counts. One that was rated under both can't count twice, so it counts once, with the lower rating, which never flatters the variety. The season counts once too.
 
-The owner has decided these eleven, and README.md gives the limits that follow from 8 to 11.
+The owner has decided these thirteen, and README.md gives the limits that follow from 8 to 11.
 
 1. **The scale.** Ratings run from 1 (failed) to 9 (outstanding). A field is hard if its standards average below a line that an adviser sets for the season, 5 by default. A field exactly on the line is kind.
 2. **"Dependable"** takes three or more hard fields, a lead over the standards on average across them, and being ahead in more than half of them. With the first two but not the last, a variety is "Hit and miss". Kind fields change neither verdict. This judges every season, even a closed one.
@@ -11,11 +11,13 @@ The owner has decided these eleven, and README.md gives the limits that follow f
 4. **The three hard fields may be one grower's.** A variety's report says how many growers its hard fields came from. The season's results count just the growers with a field that counts.
 5. **A closed season can't be reopened.**
 6. **Growers see the results only once the season is closed,** so that nobody's rating is swayed by the others'.
-7. **Closed seasons add up in a record, "Across the years",** if they have the same crop and the same two standards, in either order. Crops, standards and varieties are matched by name. A variety's fields from the chosen seasons are put together, each weighing the same, and 2 and 3 give the verdict. One that would be dependable there is "Proven" if it has six or more hard fields, from three or more growers, was ahead on average in the hard fields of two or more seasons, each taken by itself, and leads over all its hard fields by at least 1 point. A season's own results never say "Proven".
+7. **Closed seasons add up in a record, "Across the years",** if they have the same crop and the same two standards, in either order. Crops, standards and varieties are matched by name, and varieties by 13 too. A variety's fields from the chosen seasons are put together, each weighing the same, and 2 and 3 give the verdict. One that would be dependable there is "Proven" if it has six or more hard fields, from three or more growers, was ahead on average in the hard fields of two or more seasons, each taken by itself, and leads over all its hard fields by at least 1 point. A season's own results never say "Proven".
 8. **A grower may enter a set-aside field again.** It's a new field, and counts until an adviser sets that one aside too.
 9. **Anyone may join, and their fields count,** even after their account is disabled. Two growers may have one name, so the advisers' table of fields and its spreadsheet give each one's email address, and the table can be filtered to one account.
 10. **A variety may be renamed once it's been rated,** even a standard, and its ratings stay with it.
 11. **A closed season shows growers the ratings from every field that counts,** without the names, however small the trial.
+12. **A record's spreadsheet gives the chosen years on every row,** as in "2025 to 2026", even if its variety was on trial in only some of them.
+13. **A variety on trial may have one former name,** "Formerly called", which isn't its own. A standard has none. If any of a record's chosen seasons gives one, the two names are one variety in all of its chosen seasons, and so on through any further changes of name. A former name that no chosen season listed changes nothing.
 
 ## Rules that must always hold
 Who may see and do what:
@@ -38,6 +40,7 @@ Fields and ratings:
 
 Results:
 - A season's results use each of its fields once, unless it's set aside, and nothing from another season.
+- A former name never changes a season's own results.
 - A field counts only if both standards were rated there.
 - A field is hard or kind by the average of its two standards, and by nothing else.
 - The results count a grower only if one of their fields counts.
@@ -46,6 +49,7 @@ Results:
 
 Records:
 - A record uses each field that counts in its chosen seasons exactly once, as its own season judged it, and nothing from any other season.
+- A record joins two different names only if former names in its chosen seasons link them.
 - No variety is called proven unless it meets the rule for dependable and passes all four tests.
 - Nothing in an open season makes any difference to a record, even for an adviser.
 - A grower counts once in a record, by account, however many seasons they took part in.
@@ -60,6 +64,7 @@ Records:
 - A waiting rating that the server refuses is reported on every visit from that device, until its grower dismisses the message.
 - Advisers may have fields of their own, as growers do.
 - Names are compared without regard to case, extra spaces or invisible characters. No two seasons share a crop and a year, no two of a season's varieties share a name, and nor do two of one grower's fields in it.
+- Everyone sees a former name in the season's list of varieties. Copying a list brings it along, but leaves a variety that's already listed as it is.
 - A grower has at most 100 fields in a season.
 - Every dialog has a button that shuts it from the moment that it opens.
 - A form in a dialog closes at Cancel or Escape, and not at a click outside it.
@@ -67,7 +72,9 @@ Records:
 - A record is reached from the list of seasons, and from the results of any season in it. An open season leads to none.
 - A record opens on its latest five seasons. Choosing a first or a last year puts both in the address, and moves the other if they would cross. An address with only a last year has the latest five up to it, and one with only a first year runs to the latest.
 - A record names every closed season of its crop that has other standards, whichever years are chosen.
-- A record spells a variety as the latest chosen season that listed it does, and its crop and standards as its latest season does.
+- A record spells a variety as the latest chosen season that listed it does, and its crop and standards as its latest season does. If that season listed it under several names, one that no chosen season gives as a former name comes first, and otherwise they go in the order of its list.
+- A record's chart and a variety's page say "Also listed as", with its other names in the chosen seasons, latest first. Each is spelled as the latest season that listed it does. The spreadsheet leaves them out.
+- Two varieties with the same former name are joined only if a chosen season had that name on trial. A standard's name joins nothing.
 - Under a variety that's only "Dependable", a record says every test that it misses.
-- A variety's page in a record has a row for each chosen season, latest first, with that season's own verdict and figures, or "Not on trial".
+- A variety's page in a record has a row for each chosen season, latest first, with that season's own verdict and figures, or "Not on trial". The row gives that season's name for it, if that's a different one, and a season that listed several of its names has a row for each. The page's address may have any of its names.
 - A record's spreadsheet has the varieties in the page's order. A lead there is a plain number, rounded as on the page. It's 0.0 if level, and blank with no fields.
