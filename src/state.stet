@@ -14,7 +14,7 @@ pub type UserName = Text
   where not it.is_blank() and it.char_count() <= 100, "Enter a name of up to 100 characters."
 
 pub data Season { plan: Plan, standards: Standards, closed_at: Moment? = none }
-pub data Variety { name: Name, note: Note = "" }
+pub data Variety { name: Name, note: Note = "", former_name: Name? = none }
 
 pub data Field { name: Name, soil: Soil = :unknown, note: Note = "" }
 

@@ -6,10 +6,12 @@ import ./access
 import ./names
 import ./state { State, Variety }
 
-pub data Details { name: Name, note: Note = "" }
+pub data Details { name: Name, note: Note = "", former_name: Name? = none }
 pub data ListedVariety { key id: Text, details: Details, is_standard: Bool }
 
-fn Details.new(saved: Variety) -> Details { Details { name: saved.name, note: saved.note } }
+fn Details.new(saved: Variety) -> Details {
+  Details { name: saved.name, note: saved.note, former_name: saved.former_name }
+}
 
 export query list(user: User, db: State, season_id: Text) -> List<ListedVariety> {
   _ = access.season(db, user, season_id)
@@ -41,9 +43,9 @@ export mutation copy_list(
   var taken = Set.of(in_season(db, season_id).map(variety => names.key(variety.details.name)))
   var added = 0
   for variety in list(user, db, source_id) {
-    Details { name, note } = variety.details
+    Details { name, note, former_name } = variety.details
     if not taken.add(names.key(name)) { continue }
-    db.varieties.insert((season_id, tx.new_id()), Variety { name, note })
+    db.varieties.insert((season_id, tx.new_id()), Variety { name, note, former_name })
     added += 1
   }
 
@@ -89,11 +91,22 @@ fn named(db: State, season_id: Str, name: Str) -> ListedVariety? {
 }
 
 fn save(edit db: State, season_id: Str, id: Str, details: Details) {
-  if named(db, season_id, details.name) is some(other) and other.id != id {
+  Details { name, note, former_name } = details
+  if named(db, season_id, name) is some(other) and other.id != id {
     fail calls.invalid("{other.details.name} is already on the list.", field: "name")
   }
 
-  db.varieties.put((season_id, id), Variety { name: details.name, note: details.note })
+  if former_name is some(former) {
+    if db.is_standard(season_id, id) {
+      fail calls.invalid("{name} is a standard, so it can't have a former name.")
+    }
+
+    if names.key(former) == names.key(name) {
+      fail calls.invalid("A former name has to differ from its name.", field: "former_name")
+    }
+  }
+
+  db.varieties.put((season_id, id), Variety { name, note, former_name })
 }
 
 // The standards come first, and then the rest by name.

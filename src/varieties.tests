@@ -1,8 +1,9 @@
 import tasks
-import test_tabs { css }
+import test_tabs { BrowserTab, css }
 import server/scenarios
 import ../share/trial { Plan }
 import ./account { joined }
+import ./closing { close_trial }
 import ./main { play }
 import ./results { rated_county }
 import ./seasons { Trial, start_trial }
@@ -114,5 +115,127 @@ test "a stray space doesn't get a variety listed twice" {
     _ = add_variety(trial, "Maris Piper")
     expect add_variety(trial, "Maris  Piper") fails e
       and e.message == "Maris Piper is already on the list."
+  })
+}
+
+// ## Former names
+
+// Adds the variety if it isn't listed yet.
+pub fn call_formerly(trial: Trial, name: Str, former_name: Name?) {
+  id = variety_named(trial, name)
+  saved = trial.adviser.send(Server.varieties.list(trial.id))
+      .first_where(it => it.id == id)?.details
+    else panic("it was just listed")
+  change = Edit.of(saved, Details { ..saved, former_name })
+  _ = trial.adviser.send(Server.varieties.change(trial.id, id, change))
+}
+
+fn saved_former_names(trial: Trial) -> List<Text> {
+  trial.adviser.send(Server.varieties.list(trial.id))
+    .filter_map(variety => variety.details.former_name.map(name => Text(name)))
+}
+
+fn save_former_name(tab: BrowserTab, typed: Str) {
+  tab.type("Formerly called", typed)
+  tab.click("Save")
+}
+
+test "a former name is refused if it's the variety's own or too long, and a blank removes it"
+    with test_tabs {
+  play(() => {
+    trial = start_trial()
+    _ = add_variety(trial, "Orla")
+    tab = trial.adviser.open_tab(trial.address("varieties"))
+    tab.click("Edit Orla")
+    save_former_name(tab, " ORLA ")
+    expect tab.is_visible("A former name has to differ from its name.")
+    save_former_name(tab, "é".repeat(61))
+    expect tab.is_visible("Enter a name of up to 60 characters.")
+    expect saved_former_names(trial) == []
+
+    save_former_name(tab, "T18")
+    expect tab.texts(css(".former-name")) == ["Formerly called T18"]
+    tab.click("Edit Orla")
+    save_former_name(tab, each("", "  "))
+    expect tab.count(css("dialog")) == 0 and tab.count(css(".former-name")) == 0
+    expect saved_former_names(trial) == []
+  })
+}
+
+test "a variety is added with a former name, which a grower sees and an edit keeps" with test_tabs {
+  play(() => {
+    (trial, longest) = (start_trial(), "é".repeat(60))
+    tab = trial.adviser.open_tab(trial.address("varieties"))
+    for (name, former_name) in [("Orla", "orla"), ("Orla", "T18"), ("Sarpo", longest[..])] {
+      tab.type("Variety", name)
+      tab.type("Formerly called", former_name)
+      tab.click("Add to the list")
+    }
+
+    tab.type("Variety", "Piper")
+    tab.click("Add to the list")
+    tab.click("Edit Orla")
+    tab.type("Name", "t18")
+    tab.click("Save")
+    expect tab.is_visible("A former name has to differ from its name.")
+    tab.type("Name", "Orla Red")
+    tab.click("Save")
+
+    anns = joined("ann").open_tab(trial.address("varieties"))
+    expect anns.texts(css(".list strong, .former-name")) == [
+      "Cara", "Desiree", "Orla Red", "Formerly called T18",
+      "Piper", "Sarpo", "Formerly called {longest}",
+    ]
+  })
+}
+
+test "a standard has no former name" with test_tabs {
+  play(() => {
+    (trial, name) = (start_trial(), each("Cara", "Desiree"))
+    tab = trial.adviser.open_tab(trial.address("varieties"))
+    tab.click("Edit {name}")
+    expect tab.texts(css("dialog label")) == ["Name", "Note"]
+    expect call_formerly(trial, name, "T18") fails e
+      and e.message == "{name} is a standard, so it can't have a former name."
+  })
+}
+
+test "a grower can't set a former name, and once the season is closed, nor can an adviser" {
+  play(() => {
+    trial = start_trial()
+    _ = add_variety(trial, "Orla")
+    expect call_formerly(Trial { ..trial, adviser: joined("ann") }, "Orla", "T18") fails e
+      and e.kind is :forbidden
+    close_trial(trial)
+    expect call_formerly(trial, "Orla", "T18") fails e and e.message.contains("has been closed")
+    expect saved_former_names(trial) == []
+  })
+}
+
+test "of two former names that are given at once, one is saved and the other is stopped" {
+  play(() => {
+    (trial, orla) = (start_trial(), Details { name: "Orla" })
+    id = add_variety(trial, "Orla")
+    given: List<Name> = ["T18", "T19"]
+    simulate(only: [], () => {
+      replies = tasks.map_index(2, at => {
+        change = Edit.of(orla, Details { ..orla, former_name: given[at] })
+        trial.adviser.post_call(Server.varieties.change(trial.id, id, change))
+      })
+
+      accepted = [0, 1].filter(at => replies[at].status() == 200)
+      expect accepted.size == 1 and saved_former_names(trial) == [Text(given[accepted[0]])]
+    })
+  })
+}
+
+test "copying a list brings its former names along, but not to a variety that's already there" {
+  play(() => {
+    (last_year, trial) = (start_trial(Plan { crop: "Potatoes", year: 2026 }), start_trial())
+    call_formerly(last_year, "Orla", "t18")
+    call_formerly(last_year, "Sarpo", "K4")
+    _ = add_variety(trial, "Sarpo")
+    expect trial.adviser.send(Server.varieties.copy_list(trial.id, last_year.id)) == 1
+    expect saved_former_names(trial) == ["t18"]
   })
 }

@@ -39,7 +39,13 @@ view VarietyRow(season_id: Text, variety: ListedVariety, may_run: Bool) {
   var is_editing = false
 
   <li>
-    <div><strong>{@name}</strong><small>{variety.details.note}</small></div>
+    <div>
+      <strong>{@name}</strong>
+      if variety.details.former_name is some(former_name) {
+        <small class="former-name">"Formerly called {former_name}"</small>
+      }
+      <small>{variety.details.note}</small>
+    </div>
     if variety.is_standard {
       <span class="badge">"Standard"</span>
     } else if may_run {
@@ -85,6 +91,7 @@ view NewVarietyForm(season_id: Text) {
   >
     <h3>"Add a variety"</h3>
     <Input id="new-variety" label="Variety" value={edit @draft.name} required autocomplete="off"/>
+    <Input label="Formerly called" value={edit @draft.former_name} autocomplete="off"/>
     <Input label="What growers should know" value={edit @draft.note} autocomplete="off"/>
     <button class="primary">"Add to the list"</button>
   </form>
@@ -131,6 +138,9 @@ view VarietyEditor(season_id: Text, variety: ListedVariety, on.close) {
       <h2>"Edit the variety"</h2>
       <p class="muted">"Its ratings stay with it, so only change the name to correct it."</p>
       <Input label="Name" value={edit @draft.name} required/>
+      if not variety.is_standard {
+        <Input label="Formerly called" value={edit @draft.former_name} autocomplete="off"/>
+      }
       <Input label="Note" value={edit @draft.note}/>
       <footer>
         <button type="button" on.click={on.close()}>"Cancel"</button>
