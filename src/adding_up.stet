@@ -2,22 +2,31 @@
 // the rules for putting them together.
 import server/backend { User }
 import ../share/pooling { Judgment, Showing }
-import ../share/scoring
+import ../share/scoring { Scorecard }
 import ../share/verdicts { Assessment, Question }
 import ./access { Entry }
 import ./names
 import ./on_record
+import ./renaming { Family, Rename }
 import ./results { Progress }
 import ./state { Season, State }
 import ./varieties
 
 // A variety as one season's own results have it.
-pub data SeasonResult { key season_id: Text, variety_id: Text, name: Text, assessment: Assessment }
+pub data SeasonResult {
+  season_id: Text,
+  key variety_id: Text,
+  name: Text,
+  name_key: Text,
+  assessment: Assessment,
+}
 
-// `by_season` has just the seasons that listed it, with the latest first.
+// `family` has the keys of all its names. `by_season` has just the seasons that listed it, with the
+// latest first, each once for every one of those names that it listed.
 pub data PooledVariety {
   key name_key: Text,
   name: Text,
+  family: Family,
   judgment: Judgment,
   by_season: List<SeasonResult>,
 }
@@ -28,7 +37,11 @@ pub data Totals { progress: Progress, varieties: List<PooledVariety> }
 pub fn add_up(latest_first: [Part]) -> Totals {
   claim is_total(latest_first, result)
 
-  var ranked = name_keys(latest_first).sorted().map(name_key => pool(latest_first, name_key))
+  listed = name_keys(latest_first)
+  renames = renames_in(latest_first, listed)
+  var ranked = renaming.families(listed, renames)
+    .map(family => pool(latest_first, newest_first(family, renames)))
+  ranked.sort_by(variety => variety.name_key[..])
   ranked.sort_with((a, b) => comes_before(a.judgment.assessment, b.judgment.assessment))
   Totals { progress: add_progress(latest_first), varieties: ranked }
 }
@@ -36,10 +49,18 @@ pub fn add_up(latest_first: [Part]) -> Totals {
 fn name_keys(parts: [Part]) -> List<Text> {
   claim result.all_distinct(name_key => name_key)
   claim every part in parts {
-    every listing in part.on_trial { result.has(listing.name_key) }
+    every listing in part.on_trial { result.has(listing.result.name_key) }
   }
 
-  Set.of(parts.flat_map(part => part.on_trial.map(it => it.name_key))).into_list()
+  Set.of(parts.flat_map(part => part.on_trial.map(it => it.result.name_key))).into_list()
+}
+
+// A former name that wasn't on trial is left out, or it would join two varieties that both gave it.
+fn renames_in(parts: [Part], listed: [Text]) -> List<Rename> {
+  on_trial = Set.of(listed)
+  parts
+    .flat_map(part => part.on_trial.filter_map(it => it.rename()))
+    .filter(rename => on_trial.has(rename.former))
 }
 
 fn comes_before(a: Assessment, b: Assessment) -> Bool {
@@ -56,18 +77,27 @@ fn add_progress(parts: [Part]) -> Progress {
   }
 }
 
-fn pool(latest_first: [Part], name_key: Str) -> PooledVariety {
-  claim result.name_key == name_key and is_pooled(latest_first, result)
+// Where a season lists a new name beside the old one, the new one leads.
+fn newest_first(family: Family, renames: [Rename]) -> Family {
+  family.sorted_by(name => (renames.any(rename => rename.former == name), name[..]))
+}
 
-  listings = latest_first.filter_map(part => part.listing(name_key))
+fn pool(latest_first: [Part], family: Family) -> PooledVariety {
+  claim result.family == family and is_pooled(latest_first, result)
+
+  var by_season = List<SeasonResult>(), showings = List<Showing>()
+  for part in latest_first {
+    listings = family.filter_map(name_key => part.listing(name_key))
+    by_season.append(listings.map(it => it.result))
+    if part.showing(listings) is some(showing) { showings.push(showing) }
+  }
+
   PooledVariety {
-    name_key,
-    name: listings[0].result.name,
-    judgment: pooling.judge(listings.map(it => Showing {
-      assessment: it.result.assessment,
-      hard_growers: it.hard_growers,
-    })),
-    by_season: listings.map(it => it.result),
+    name_key: by_season[0].name_key,
+    name: by_season[0].name,
+    family,
+    judgment: pooling.judge(showings),
+    by_season,
   }
 }
 
@@ -75,10 +105,18 @@ fn pool(latest_first: [Part], name_key: Str) -> PooledVariety {
 // The growers' ids in these mustn't be sent to anyone.
 
 // `growers` has the grower of each field that counts.
-pub data Part { progress: Progress, growers: List<Text>, on_trial: List<Listing> }
+pub data Part {
+  season: Season,
+  entries: List<Entry>,
+  progress: Progress,
+  growers: List<Text>,
+  on_trial: List<Listing>,
+}
 
 // `hard_growers` has the grower of each of the variety's hard fields.
-pub data Listing { name_key: Text, result: SeasonResult, hard_growers: List<Text> }
+pub data Listing { result: SeasonResult, former_key: Text?, hard_growers: List<Text> }
+
+fn Listing.rename(self) -> Rename? { Rename { name: @result.name_key, former: try @former_key } }
 
 pub fn part_of(db: State, user: User, season_id: Str) -> Part {
   claim succeeds == (db.seasons.has(season_id) and on_record.has_results_for(db, user, season_id))
@@ -99,6 +137,8 @@ pub fn part_of(db: State, user: User, season_id: Str) -> Part {
     progress: Progress(season, entries),
     growers: counted.map(entry => entry.grower_id),
     on_trial: listings_in(db, season_id, season, entries),
+    season,
+    entries,
   }
 }
 
@@ -113,8 +153,14 @@ fn listings_in(db: State, season_id: Str, season: Season, entries: [Entry]) -> L
     (name, question) = (variety.details.name, results.question_about(season, variety.id))
     assessment = verdicts.assess(cards, question)
     Listing {
-      name_key: names.key(name),
-      result: SeasonResult { season_id, variety_id: variety.id, name, assessment },
+      result: SeasonResult {
+        season_id,
+        variety_id: variety.id,
+        name,
+        name_key: names.key(name),
+        assessment,
+      },
+      former_key: variety.details.former_name.map(former => names.key(former)),
       hard_growers: hard_growers(entries, question),
     }
   })
@@ -153,7 +199,44 @@ fn hard_growers(entries: [Entry], question: Question) -> List<Text> {
 // An early release let a season list two names that look alike. Just the first is taken, or a
 // field would count twice.
 fn Part.listing(self, name_key: Str) -> Listing? {
-  @on_trial.first_where(it => it.name_key == name_key)
+  @on_trial.first_where(it => it.result.name_key == name_key)
+}
+
+// How a variety did in this season, under all the names that it's listed by.
+fn Part.showing(self, listings: [Listing]) -> Showing? {
+  claim (result is none) == listings.is_empty()
+  claim if listings is [only] {
+    result == Showing { assessment: only.result.assessment, hard_growers: only.hard_growers }
+  }
+
+  if listings.is_empty() { return none }
+  if listings is [only] {
+    return Showing { assessment: only.result.assessment, hard_growers: only.hard_growers }
+  }
+
+  ids = listings.map(it => it.result.variety_id)
+  question = results.question_about(@season, ids[0])
+  entries = @entries.map(entry => Entry { ..entry, card: as_one(entry.card, ids, question) })
+  Showing {
+    assessment: verdicts.assess(entries.map(entry => entry.card), question),
+    hard_growers: hard_growers(entries, question),
+  }
+}
+
+// The card as if `ids` were all the variety in question. A field can only count once, so one that
+// has several of them gives its lowest rating.
+fn as_one(card: Scorecard, ids: [Text], question: Question) -> Scorecard {
+  var merged: Scorecard = Map()
+  if card.get(question.standards.first) is some(first) { merged[question.standards.first] = first }
+  if card.get(question.standards.second) is some(second) {
+    merged[question.standards.second] = second
+  }
+
+  if ids.filter_map(id => card.get(id)).min() is some(lowest) {
+    merged[question.variety_id] = lowest
+  }
+
+  merged
 }
 
 // ## For the claims
@@ -165,22 +248,29 @@ pub spec fn is_total(parts: [Part], found: Totals) -> Bool {
     and found.progress.kind == parts.sum(part => part.progress.kind)
     and found.progress.uncounted == parts.sum(part => part.progress.uncounted)
     and found.progress.growers == Set.of(parts.flat_map(part => part.growers)).size
-    and found.varieties.all_distinct(variety => variety.name_key)
     and (every variety in found.varieties { is_pooled(parts, variety) })
+    and (every at, variety in found.varieties {
+      every other in found.varieties[..at] {
+        not variety.family.any(name => other.family.has(name))
+      }
+    })
     and every part in parts {
       every listing in part.on_trial {
-        any variety in found.varieties { variety.name_key == listing.name_key }
+        any variety in found.varieties { variety.family.has(listing.result.name_key) }
       }
     }
 }
 
-// `judge` has claims of its own, which say what every part of its answer is.
+// `judge` and `showing` have claims of their own, which say what every part of their answers is.
 spec fn is_pooled(parts: [Part], found: PooledVariety) -> Bool {
-  listings =
-    parts.filter_map(part => part.on_trial.first_where(it => it.name_key == found.name_key))
-  showings =
-    listings.map(it => Showing { assessment: it.result.assessment, hard_growers: it.hard_growers })
-  listings.first()?.result.name == found.name
-    and found.by_season == listings.map(it => it.result)
+  family = found.family
+  showings = parts.filter_map(part => part.showing(listed_as(part, family)))
+  found.by_season == parts.flat_map(part => listed_as(part, family).map(it => it.result))
+    and found.by_season.first()?.name == found.name
+    and found.by_season.first()?.name_key == found.name_key
     and found.judgment == pooling.judge(showings)
+}
+
+spec fn listed_as(part: Part, family: [Text]) -> List<Listing> {
+  family.filter_map(name => part.on_trial.first_where(it => it.result.name_key == name))
 }

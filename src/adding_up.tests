@@ -2,6 +2,8 @@ import calls { Seen }
 import csv
 import test_tabs { BrowserTab, css }
 import server/scenarios { TestClient, becomes_true }
+import ../share/scoring { Rating }
+import ../share/trial { Name, Standards, Year }
 import ./account { joined }
 import ./closing { close_trial }
 import ./fields { add_rated_field }
@@ -9,8 +11,8 @@ import ./main { play }
 import ./oversight
 import ./records { closed, open_year, three_growers }
 import ./results { rated_county }
-import ./seasons { Trial }
-import ./varieties { add_variety, variety_named }
+import ./seasons { Trial, potatoes }
+import ./varieties { add_variety, call_formerly, variety_named }
 
 with scenarios, test_tabs
 
@@ -260,6 +262,158 @@ test "the spreadsheet has the page's varieties in its order, and no name runs as
   })
 }
 
+// ## Former names
+
+fn renamed_year(
+  year: Year,
+  growers: [TestClient],
+  ratings: [Rating],
+  name: Str,
+  former_name: Name?,
+) -> Trial {
+  trial = open_year(year, growers, ratings, variety: name)
+  call_formerly(trial, name, former_name)
+  trial
+}
+
+test "a variety is proven under two names together, once its new name's season is closed" {
+  play(() => {
+    growers = three_growers()
+    earlier = closed(open_year(2025, growers, [5, 4, 4], variety: "T18"))
+    trial = renamed_year(2026, growers, [4, 4, 3], "Orla", "t18")
+    tab = growers[0].open_tab(trial.address("varieties"))
+    expect tab.texts(css(".list li"))[2] == "Orla Formerly called t18"
+    tab.visit(earlier.address("record"))
+    expect tab.texts(css(".variety")) == ["T18"] and not tab.screen().contains("Orla")
+    expect headline(tab) == ["Dependable", "+1.3", "ahead in 3 of 3"]
+
+    close_trial(trial)
+    tab.reload()
+    expect tab.texts(css(".name")) == ["Orla"]
+    expect headline(tab) == ["Proven", "+1.0", "ahead in 5 of 6"]
+    expect downloaded(tab)[1..] == ["Orla,Proven,2025 to 2026,6,5,1.0,0,0,"]
+
+    tab.visit(earlier.address("results"))
+    expect tab.texts(css(".variety")) == ["T18"] and tab.texts(css(".verdict")) == ["Dependable"]
+  })
+}
+
+test "with the former name left blank, they're two varieties" {
+  play(() => {
+    growers = three_growers()
+    _ = closed(open_year(2025, growers, [5, 4, 4], variety: "T18"))
+    trial = closed(renamed_year(2026, growers, [4, 4, 3], "Orla", none))
+    tab = growers[0].open_tab(trial.address("record"))
+    expect tab.texts(css(".verdict")) == ["Dependable"]
+    expect tab.texts(css(".variety")) == ["T18", "Orla"]
+    expect tab.texts(css(".bar b")) == ["+1.3", "+0.7"]
+  })
+}
+
+test "a variety that was renamed twice has all three names joined" {
+  play(() => {
+    growers = three_growers()
+    _ = closed(open_year(2024, growers, [5], variety: "T18"))
+    _ = closed(renamed_year(2025, growers[1..], [4], "Orla Red", "T18"))
+    trial = closed(renamed_year(2026, growers[2..], [6], "Orla", "Orla Red"))
+    tab = growers[0].open_tab(trial.address("record"))
+    expect tab.texts(css(".name")) == ["Orla"]
+    expect headline(tab) == ["Dependable", "+2.0", "ahead in 3 of 3"]
+    expect misses(tab) == ["It has 3 hard fields, and needs 6."]
+
+    tab.type("Last year", "2025")
+    expect tab.texts(css(".name")) == ["Orla Red"] and tab.texts(css(".bar b")) == ["+1.5"]
+    expect tab.texts(css(".lack")) == ["Lacks 1 hard field."]
+  })
+}
+
+test "a former name joins the names in all the chosen seasons, but only if its own is chosen" {
+  play(() => {
+    ann = [joined("ann")]
+    _ = closed(open_year(2024, ann, [5], variety: "T18"))
+    _ = closed(open_year(2025, ann, [4]))
+    trial = closed(renamed_year(2026, ann, [6], "Orla", "T18"))
+    tab = ann[0].open_tab(trial.address("record"))
+    shown = css(".name, .bar b, .hard .evidence")
+    expect tab.texts(shown) == ["Orla", "+2.0", "5.0 against 3.0 in 3 fields"]
+
+    tab.visit(trial.address("record?from=2024&to=2025"))
+    expect tab.texts(shown) == [
+      "T18", "+2.0", "5.0 against 3.0 in 1 field",
+      "Orla", "+1.0", "4.0 against 3.0 in 1 field",
+    ]
+    tab.visit(trial.address("record?from=2025&to=2026"))
+    expect tab.texts(shown) == ["Orla", "+2.0", "5.0 against 3.0 in 2 fields"]
+  })
+}
+
+test "a former name is copied to the next year, and joins nothing in another crop's record" {
+  play(() => {
+    growers = three_growers()
+    _ = closed(open_year(2025, growers, [5, 4, 4], variety: "T18"))
+    source = closed(renamed_year(2026, growers, [4, 4, 3], "Orla", "t18"))
+    trial = open_year(2027, growers, [])
+    _ = trial.adviser.send(Server.varieties.copy_list(trial.id, source.id))
+    tab = growers[0].open_tab(trial.address("varieties"))
+    expect tab.texts(css(".list li"))[2..] == ["Orla Formerly called t18"]
+
+    _ = closed(open_year(2025, growers, [5], variety: "T18", crop: "Oats"))
+    tab.visit(closed(open_year(2026, growers, [4], crop: "Oats")).address("record"))
+    expect tab.texts(css(".name")) == ["T18", "Orla"]
+  })
+}
+
+test "two varieties with one former name are joined only if a chosen season had it on trial" {
+  play(() => {
+    (ann, former_name) = ([joined("ann")], each(Name("T18"), "Cara"))
+    _ = closed(open_year(2024, ann, [6], variety: "T18"))
+    _ = closed(renamed_year(2025, ann, [5], "Sarpo", former_name))
+    trial = closed(renamed_year(2026, ann, [4], "Orla", former_name))
+    tab = ann[0].open_tab(trial.address("record?from=2025"))
+    expect tab.texts(css(".name")) == ["Sarpo", "Orla"]
+    tab.type("First year", "2024")
+    expected: List<Text> = if former_name == "T18" { ["Orla"] } else { ["T18", "Sarpo", "Orla"] }
+    expect tab.texts(css(".name")) == expected
+  })
+}
+
+// Both names are on the list. Each of Ann's fields has A1's rating and Orla's, or none.
+fn year_with_both(year: Year, ann: TestClient, fields: [(Rating?, Rating?)]) -> Trial {
+  trial = renamed_year(year, [], [], "Orla", "A1")
+  _ = add_variety(trial, "A1")
+  for at, (as_code, as_orla) in fields {
+    var card: List<(Str, Rating)> = [("Cara", 3), ("Desiree", 3)]
+    if as_code is some(rating) { card.push(("A1", rating)) }
+    if as_orla is some(rating) { card.push(("Orla", rating)) }
+    _ = add_rated_field(trial, ann, "Field {at}", card)
+  }
+
+  closed(trial)
+}
+
+test "where a season lists both names, each field counts once, with its lower rating" {
+  play(() => {
+    ann = joined("ann")
+    trial = year_with_both(2026, ann, [(9, 4), (2, 8), (7, none), (none, 5), (none, none)])
+    tab = ann.open_tab(trial.address("record"))
+    expect tab.texts(css(".name")) == ["Orla"]
+    expect headline(tab) == ["Dependable", "+1.5", "ahead in 3 of 4"]
+    expect misses(tab) == [
+      "It has 4 hard fields, and needs 6.",
+      "Its hard fields come from 1 grower, and it needs 3.",
+      "It was ahead in the hard fields of 1 season, and needs 2.",
+    ]
+  })
+}
+
+test "two fields that were each rated under both names don't make a variety dependable" {
+  play(() => {
+    ann = joined("ann")
+    tab = ann.open_tab(year_with_both(2026, ann, [(9, 9), (9, 9)]).address("record"))
+    expect headline(tab) == ["Too few fields to say", "+6.0", "ahead in 2 of 2"]
+  })
+}
+
 // ## Old data
 
 test "a field counts once, even if an early release let its season list a name twice" {
@@ -268,12 +422,19 @@ test "a field counts once, even if an early release let its season list a name t
     verdicts.Tally {},
   )
   on_trial = ["King Edward", "King  Edward"].map(name => Listing {
-    name_key: names.key(name),
-    result: SeasonResult { season_id: "old", variety_id: name, name, assessment },
+    result: SeasonResult {
+      season_id: "old",
+      variety_id: name,
+      name,
+      name_key: names.key(name),
+      assessment,
+    },
+    former_key: none,
     hard_growers: ["ann"],
   })
 
   progress = Progress { hard: 1, kind: 0, uncounted: 0, growers: 1 }
-  pooled = add_up([Part { progress, growers: ["ann"], on_trial }]).varieties
+  season = Season { plan: potatoes, standards: Standards { first: "a", second: "b" } }
+  pooled = add_up([Part { season, entries: [], progress, growers: ["ann"], on_trial }]).varieties
   expect pooled.map(it => it.judgment.assessment) == [assessment]
 }

@@ -224,7 +224,7 @@ spec fn is_listing(db: State, season_id: Str, entries: [Entry], found: Listing) 
   id = found.result.variety_id
   found.result.season_id == season_id
     and name_on_trial(db, season_id, id) == found.result.name
-    and found.name_key == names.key(found.result.name)
+    and found.result.name_key == names.key(found.result.name)
     and is_judged(db, season_id, entries, id, found.result.assessment)
     and found.hard_growers == hard_growers(db, season_id, entries, id)
 }
