@@ -276,6 +276,9 @@ fn renamed_year(
   trial
 }
 
+fn names_shown(tab: BrowserTab) -> List<Text> { tab.texts(css(".name, .other-names")) }
+fn rows_shown(tab: BrowserTab) -> List<Text> { tab.texts(css("td a, td .hard div")) }
+
 test "a variety is proven under two names together, once its new name's season is closed" {
   play(() => {
     growers = three_growers()
@@ -289,9 +292,24 @@ test "a variety is proven under two names together, once its new name's season i
 
     close_trial(trial)
     tab.reload()
-    expect tab.texts(css(".name")) == ["Orla"]
+    expect names_shown(tab) == ["Orla", "Also listed as T18"]
     expect headline(tab) == ["Proven", "+1.0", "ahead in 5 of 6"]
     expect downloaded(tab)[1..] == ["Orla,Proven,2025 to 2026,6,5,1.0,0,0,"]
+
+    tab.click("Orla")
+    expect tab.texts(css("h1, .other-names, h2 .verdict"))
+      == ["Orla", "Also listed as T18", "Proven"]
+    expect rows_shown(tab) == [
+      "Potatoes 2026", "+0.7, ahead in 2 of 3",
+      "Potatoes 2025, as T18", "+1.3, ahead in 3 of 3",
+    ]
+    expect tab.count(css(".counted-once")) == 0
+    tab.click("Potatoes 2025, as T18")
+    expect tab.address() == earlier.address("results/{variety_named(earlier, "T18")}")
+
+    // A link that was saved before the change of name still finds it.
+    tab.visit(earlier.address("record/variety?name=t18"))
+    expect tab.texts(css("h1")) == ["Orla"]
 
     tab.visit(earlier.address("results"))
     expect tab.texts(css(".variety")) == ["T18"] and tab.texts(css(".verdict")) == ["Dependable"]
@@ -317,12 +335,13 @@ test "a variety that was renamed twice has all three names joined" {
     _ = closed(renamed_year(2025, growers[1..], [4], "Orla Red", "T18"))
     trial = closed(renamed_year(2026, growers[2..], [6], "Orla", "Orla Red"))
     tab = growers[0].open_tab(trial.address("record"))
-    expect tab.texts(css(".name")) == ["Orla"]
+    expect names_shown(tab) == ["Orla", "Also listed as Orla Red and T18"]
     expect headline(tab) == ["Dependable", "+2.0", "ahead in 3 of 3"]
     expect misses(tab) == ["It has 3 hard fields, and needs 6."]
 
     tab.type("Last year", "2025")
-    expect tab.texts(css(".name")) == ["Orla Red"] and tab.texts(css(".bar b")) == ["+1.5"]
+    expect names_shown(tab) == ["Orla Red", "Also listed as T18"]
+    expect tab.texts(css(".bar b")) == ["+1.5"]
     expect tab.texts(css(".lack")) == ["Lacks 1 hard field."]
   })
 }
@@ -334,8 +353,8 @@ test "a former name joins the names in all the chosen seasons, but only if its o
     _ = closed(open_year(2025, ann, [4]))
     trial = closed(renamed_year(2026, ann, [6], "Orla", "T18"))
     tab = ann[0].open_tab(trial.address("record"))
-    shown = css(".name, .bar b, .hard .evidence")
-    expect tab.texts(shown) == ["Orla", "+2.0", "5.0 against 3.0 in 3 fields"]
+    shown = css(".name, .other-names, .bar b, .hard .evidence")
+    expect tab.texts(shown) == ["Orla", "Also listed as T18", "+2.0", "5.0 against 3.0 in 3 fields"]
 
     tab.visit(trial.address("record?from=2024&to=2025"))
     expect tab.texts(shown) == [
@@ -344,6 +363,26 @@ test "a former name joins the names in all the chosen seasons, but only if its o
     ]
     tab.visit(trial.address("record?from=2025&to=2026"))
     expect tab.texts(shown) == ["Orla", "+2.0", "5.0 against 3.0 in 2 fields"]
+  })
+}
+
+test "each other name is given once, as it was last spelled, even if the variety went back to one" {
+  play(() => {
+    ann = [joined("ann")]
+    _ = closed(open_year(2021, ann, [4], variety: "ORLA"))
+    _ = closed(renamed_year(2022, ann, [4], "A1", "orla"))
+    _ = closed(renamed_year(2023, ann, [4], "z9", "a1"))
+    _ = closed(renamed_year(2024, ann, [4], "M5", "Z9"))
+    _ = closed(open_year(2025, ann, [4], variety: "Z9"))
+    tab = ann[0].open_tab(
+      closed(renamed_year(2026, ann, [4], "Orla", "M5")).address("record?from=2021")
+    )
+    expect names_shown(tab) == ["Orla", "Also listed as Z9, M5 and A1"]
+    tab.click("Orla")
+    expect tab.texts(css("td a")) == [
+      "Potatoes 2026", "Potatoes 2025, as Z9", "Potatoes 2024, as M5",
+      "Potatoes 2023, as z9", "Potatoes 2022, as A1", "Potatoes 2021",
+    ]
   })
 }
 
@@ -396,13 +435,20 @@ test "where a season lists both names, each field counts once, with its lower ra
     ann = joined("ann")
     trial = year_with_both(2026, ann, [(9, 4), (2, 8), (7, none), (none, 5), (none, none)])
     tab = ann.open_tab(trial.address("record"))
-    expect tab.texts(css(".name")) == ["Orla"]
+    expect names_shown(tab) == ["Orla", "Also listed as A1"]
     expect headline(tab) == ["Dependable", "+1.5", "ahead in 3 of 4"]
     expect misses(tab) == [
       "It has 4 hard fields, and needs 6.",
       "Its hard fields come from 1 grower, and it needs 3.",
       "It was ahead in the hard fields of 1 season, and needs 2.",
     ]
+
+    tab.click("Orla")
+    expect rows_shown(tab) == [
+      "Potatoes 2026", "+2.7, ahead in 3 of 3",
+      "Potatoes 2026, as A1", "+3.0, ahead in 2 of 3",
+    ]
+    expect tab.has_text(css(".counted-once"), "each field counts once")
   })
 }
 

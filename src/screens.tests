@@ -11,7 +11,7 @@ import ./oversight
 import ./people
 import ./records { closed, open_year, three_growers }
 import ./seasons { Trial, start_trial }
-import ./varieties { add_variety }
+import ./varieties { add_variety, call_formerly }
 
 with scenarios, test_tabs
 
@@ -115,8 +115,11 @@ test "a record and a variety's years fit a phone, with the longest names" {
     standards: (Name, Name) = ("M".repeat(60), "N".repeat(60))
     _ = closed(open_year(2024, growers, [], crop: name, standards: (standards.0, name)))
     _ = closed(open_year(2025, growers, [], crop: name, standards: standards))
-    trial =
-      closed(open_year(2026, growers, [4, 4, 3], variety: name, crop: name, standards: standards))
+    code: Name = "X".repeat(60)
+    _ = closed(open_year(2023, growers, [4], variety: code, crop: name, standards: standards))
+    trial = open_year(2026, growers, [4, 4, 3], variety: name, crop: name, standards: standards)
+    call_formerly(trial, name, code)
+    close_trial(trial)
     tab = growers[0].open_tab("/")
     tab.resize(360, 740)
     expect not tab.overflows_horizontally(css("html"))
@@ -140,7 +143,8 @@ test "every screen fits a phone, with the longest text that each form takes" {
     plan = Plan { crop: name, year: 2027, guidance: note }
     trial = Trial { adviser, id: adviser.send(Server.seasons.start(plan, first, second)) }
     _ = start_trial(Plan { ..plan, year: 2026 })
-    variety_id = adviser.send(Server.varieties.add(trial.id, varieties.Details { name, note }))
+    details = varieties.Details { name, note, former_name: first }
+    variety_id = adviser.send(Server.varieties.add(trial.id, details))
     adviser.send(Server.people.invite("W".repeat(100), "{"w".repeat(60)}@example.com", :grower))
     _ = add_field(trial, joined("m".repeat(60), called: "M".repeat(100)), name)
     _ = add_rated_field(trial, adviser, first, [(first, 3), (second, 3), (name, 9)])

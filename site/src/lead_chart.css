@@ -5,7 +5,8 @@
 .chart-row { display: grid; grid-template-columns: 13rem 1fr 1fr; gap: 0 0.5rem; margin-bottom: 2px }
 .variety { display: grid; align-self: center; justify-items: start; padding-inline-start: 1.6rem }
 .under { grid-column: 2 / -1; padding: 0.4rem 0.5rem 0.75rem }
-.name { font-weight: 600; overflow-wrap: anywhere }
+.name { font-weight: 600 }
+.name, .other-names { overflow-wrap: anywhere }
 .cell {
   position: relative;
   display: grid;

@@ -5,12 +5,13 @@ import ../../share/verdicts { Assessment, Tally, Verdict, enough_fields }
 import ./badges { Misses, VerdictLabel }
 import ./wording
 
-// `details` is where its name leads. Only a record gives `misses`.
+// `details` is where its name leads. Only a record gives `other_names` and `misses`.
 pub data ChartedVariety {
   key id: Text,
   name: Text,
   details: Href,
   assessment: Assessment,
+  other_names: Text? = none,
   misses: List<Text> = [],
 }
 
@@ -44,6 +45,9 @@ pub view LeadChart(varieties: List<ChartedVariety>) {
           <div class="chart-row">
             <div class="variety">
               <a class="name" href={variety.details}>{variety.name}</a>
+              if variety.other_names is some(other_names) {
+                <small class="other-names muted">{other_names}</small>
+              }
               if wording.lack(variety.assessment) is some(lack) {
                 <small class="lack muted">{lack}</small>
               }

@@ -70,6 +70,7 @@ fn charted(season_id: Str, record: Record) -> List<ChartedVariety> {
     name: variety.name,
     details: "/seasons/{season_id}/record/variety?name={variety.name_key}&from={first}&to={last}",
     assessment: variety.judgment.assessment,
+    other_names: wording.also_listed_as(variety),
     misses: wording.misses(variety.judgment),
   })
 }

@@ -1,6 +1,7 @@
 // The words and figures in which results are given.
 import ../../share/pooling { Judgment, proven_fields, proven_growers, proven_lead, proven_seasons }
 import ../../share/verdicts { Assessment, Tally, Verdict, enough_fields }
+import ../../src/adding_up { PooledVariety }
 import ../../src/records { Years }
 
 pub table verdict_title(verdict: Verdict) -> Str {
@@ -29,6 +30,18 @@ pub fn record_title(crop: Str) -> Text { "{crop} across the years" }
 pub fn years(chosen: Years) -> Text {
   Years { first, last } = chosen
   if first == last { "{first}" } else { "{first} to {last}" }
+}
+
+// This is none for a variety that has had just one name.
+pub fn also_listed_as(variety: PooledVariety) -> Text? {
+  var seen = Set.of([variety.name_key]), others = List<Text>()
+  for own in variety.by_season {
+    if seen.add(own.name_key) { others.push(own.name) }
+  }
+
+  earliest = try others.pop()
+  if others.is_empty() { return "Also listed as {earliest}" }
+  "Also listed as {others.join(", ")} and {earliest}"
 }
 
 // This is none for a variety that has its verdict.

@@ -11,7 +11,7 @@ import ./layout { Shell }
 import ./report_screen { Lead }
 import ./wording
 
-// A variety has another id in each season, so `name` is the key of its name.
+// A variety has another id in each season, so `name` is the key of any of its names.
 view YearByYear(
   season_id: Text,
   name: Text = "",
@@ -20,7 +20,7 @@ view YearByYear(
 ) at "/seasons/{season_id}/record/variety" in Shell {
   live record = await Server.records.one(season_id, from, to)
   live title = wording.record_title(@record.outline.crop)
-  live found = @record.totals.varieties.first_where(variety => variety.name_key == name)
+  live found = @record.totals.varieties.first_where(variety => variety.family.has(name))
 
   Years { first, last } = @record.chosen
 
@@ -32,6 +32,9 @@ view YearByYear(
         </a>
       </p>
       <h1>{@found?.name else "Year by year"}</h1>
+      if @found is some(variety) and wording.also_listed_as(variety) is some(other_names) {
+        <p class="other-names">{other_names}</p>
+      }
       <p>{wording.years(@record.chosen)}</p>
     </hgroup>
   </header>
@@ -62,27 +65,37 @@ view Summary(variety: PooledVariety) {
   </dl>
 }
 
-data Row { season_id: Text, title: Text }
+// `id` is that of the variety in one season, or of a season that didn't list it.
+data Row { id: Text, title: Text }
 
 Row is fields.Fields
 
+fn rows_for(variety: PooledVariety, season: ClosedSeason) -> List<Row> {
+  listed = variety.by_season.filter(own => own.season_id == season.id)
+  if listed.is_empty() { return [Row { id: season.id, title: season.title }] }
+  listed.map(own => Row { id: own.variety_id, title: season.title })
+}
+
 view Seasons(variety: PooledVariety, seasons: List<ClosedSeason>) {
-  live rows = seasons.map(season => Row { season_id: season.id, title: season.title })
+  live rows = seasons.flat_map(season => rows_for(variety, season))
   live columns = [
     column("title", "Season", sortable: false, cell_class: "wrap"),
     column("verdict", "Verdict", cell_class: "card-top", has_data: false),
     column("hard", "In hard fields", cell_class: "wrap", has_data: false),
     column("kind", "In kind fields", cell_class: "wrap", has_data: false),
   ]
-  live table = data_table.table(@rows, row => row.season_id, @columns)
+  live table = data_table.table(@rows, row => row.id, @columns)
 
   <div class="stack year-by-year">
     <h2>"Year by year"</h2>
     <data_table.Table table={@table} label="Year by year">
       view cell(row, name) {
-        if variety.by_season.first_where(it => it.season_id == row.season_id) is some(own) {
+        if variety.by_season.first_where(it => it.variety_id == row.id) is some(own) {
           match name {
-            "title" => <a href="/seasons/{own.season_id}/results/{own.variety_id}">{row.title}</a>
+            "title" => <a href="/seasons/{own.season_id}/results/{own.variety_id}">
+              {row.title}
+              if own.name_key != variety.name_key { ", as {own.name}" }
+            </a>
             "verdict" => <VerdictLabel verdict={own.assessment.verdict}/>
             "hard" => <Figures condition={:hard} tally={own.assessment.hard}/>
             else => <Figures condition={:kind} tally={own.assessment.kind}/>
@@ -95,6 +108,11 @@ view Seasons(variety: PooledVariety, seasons: List<ClosedSeason>) {
       }
     </data_table.Table>
     if @table.page_count > 1 { <data_table.Footer table={@table}/> }
+    if @rows.size > seasons.size {
+      <p class="counted-once muted">
+        "Where a season listed it under more than one name, each field counts once in the figures at the top, with its lowest rating under those names."
+      </p>
+    }
   </div>
 }
 
