@@ -16,7 +16,7 @@ import ./people { id_of }
 import ./records
 import ./results { Progress }
 import ./seasons { Trial, start_trial }
-import ./varieties { variety_named }
+import ./varieties { call_formerly, variety_named }
 import ./variety_report
 
 with scenarios
@@ -29,6 +29,14 @@ table Person | called: Str {
 
 type Crop = oats | rye
 type Variety = cara | desiree | orla | sarpo  // The first two are the standards.
+
+// What a season may call `orla` and `sarpo`. A former name is typed in lower case.
+table Called | text: Str {
+  orla       | "Orla"
+  sarpo      | "Sarpo"
+  t18        | "T18"
+  k4         | "K4"
+}
 
 table Land | grower: Person {
   top      | :ann
@@ -48,6 +56,7 @@ type Action =
   | delete_or_add(Land)
   | set_aside_or_bring_back(Land)
   | move_line(HardLine)
+  | give_former_name(Called?)  // to `orla`
 
 // `meddler` tries the action first, if they're someone who may not.
 data Step { crop: Crop, action: Action, meddler: Person }
@@ -105,6 +114,42 @@ test "a record is what a plain model gives, for any chosen years" (seed: u64) {
   })
 }
 
+test "a record is what a plain model gives, as varieties change their names" (seed: u64) {
+  set_time_limit(5m)
+  play(() => {
+    var dice = random.new(seed)
+    var county = County { clients: [joined("ann"), joined("bo"), signed_in("admin")] }
+    for year in [Year(2025), 2022, 2026, 2023, 2024] {
+      var called = Called.all[..].map(it => it)
+      dice.shuffle(edit called)
+      pair: Pair = if dice.below(8) == 0 { :other } else { :usual }
+      plan = Plan { crop: "oats", year }
+      county.add_year(
+        edit dice,
+        plan,
+        pair,
+        lists_sarpo: dice.below(2) == 0,
+        called: (called[0], called[1]),
+      )
+      edit season = county.seasons[county.seasons.size - 1]
+      for variety in season.on_trial() {
+        former = Called.all[dice.below(4)]
+        if dice.below(2) == 0 and former != season.name_of(variety) {
+          season.give_former_name(copy season.trial.adviser, variety, former)
+        }
+      }
+
+      if dice.below(8) > 0 { county.close_last() }
+    }
+
+    for first in 2022..=2026 {
+      for last in first..=2026 {
+        county.compare_record(county.client(:ann), county.seasons[dice.below(5)], (first, last))
+      }
+    }
+  })
+}
+
 test "nothing in an open season changes a byte of a record" (
   seed: u64,
   actions: Actions,
@@ -152,6 +197,14 @@ data Season {
   fields: Map<Land, Field> = Map(),
   is_closed: Bool = false,
   pair: Pair = :usual,
+  called: (Called, Called) = (:orla, :sarpo),
+  former_names: Map<Variety, Called> = Map(),
+}
+
+fn Season.on_trial(self) -> List<Variety> { Variety.all[2..@variety_ids.size].map(it => it) }
+
+fn Season.name_of(self, variety: Variety) -> Called {
+  if variety is :orla { @called.0 } else { @called.1 }
 }
 
 fn Season.id_of(self, variety: Variety) -> Text { @variety_ids[Int(variety)] }
@@ -185,6 +238,12 @@ fn Season.outcomes(self, variety: Variety) -> List<Outcome> {
   }
 
   found
+}
+
+// A field that has several of the names gives just its lowest rating.
+fn Season.outcomes_under(self, names: [Called]) -> List<Outcome> {
+  found = @on_trial().filter(it => names.has(@name_of(it))).flat_map(it => @outcomes(it))
+  Land.all.filter_map(land => found.filter(it => it.land == land).min_by(it => it.rating))
 }
 
 fn Season.progress(self) -> Progress {
@@ -250,13 +309,36 @@ fn County.closed_of_crop(self, leading: Season) -> List<Season> {
     .sorted_by(it => -it.plan.year)
 }
 
+// Each listed name begins as a variety of its own, and a former name makes two of those into one.
+fn names_of_each_variety(seasons: [Season]) -> List<List<Called>> {
+  listed = seasons.flat_map(season => season.on_trial().map(it => season.name_of(it)))
+  var groups = Called.all.filter(name => listed.has(name)).map(name => List.filled(1, name))
+  for season in seasons {
+    for variety, former in season.former_names {
+      joined_up = groups.filter(group => group.has(former) or group.has(season.name_of(variety)))
+      groups.retain(group => not joined_up.has(group))
+      groups.push(joined_up.flat_map(group => copy group))
+    }
+  }
+
+  groups
+}
+
+// A season's rows for one variety. A name that's been given as a former one comes after the rest.
+fn Season.rows_under(self, names: [Called], used: [Season]) -> List<Variety> {
+  given_up = used.flat_map(season => season.former_names.values())
+  @on_trial()
+    .filter(it => names.has(@name_of(it)))
+    .sorted_by(it => (given_up.has(@name_of(it)), Text(@name_of(it).name)))
+}
+
 // Returns the tests that it misses too, if it's only dependable.
-fn judgment_of(seasons: [Season], variety: Variety) -> (Judgment, List<Hurdle>) {
-  outcomes = seasons.flat_map(season => season.outcomes(variety))
+fn judgment_of(seasons: [Season], names: [Called]) -> (Judgment, List<Hurdle>) {
+  outcomes = seasons.flat_map(season => season.outcomes_under(names))
   hard = outcomes.filter(it => it.is_hard)
   growers = count_growers(hard.map(it => it.land))
   seasons_ahead =
-    seasons.count(season => total_lead(season.outcomes(variety).filter(it => it.is_hard)) > 0.0)
+    seasons.count(season => total_lead(season.outcomes_under(names).filter(it => it.is_hard)) > 0.0)
   var assessment = assessment_of(outcomes), missed = List<Hurdle>()
   if assessment.verdict == :dependable {
     if hard.size < 6 { missed.push(:fields) }
@@ -308,14 +390,14 @@ fn County.add_year(
   plan: Plan,
   pair: Pair,
   lists_sarpo: Bool = true,
+  called: (Called, Called) = (:orla, :sarpo),
 ) {
   adviser = @client(:adviser)
   id = adviser.send(Server.seasons.start(plan, pair.first, pair.second))
   trial = Trial { adviser, id }
-  listed = [pair.first, pair.second, "Orla", "Sarpo"][..if lists_sarpo { 4 } else { 3 }].map(
-    name => variety_named(trial, name)
-  )
-  var season = Season { trial, plan, variety_ids: listed, pair }
+  names = [pair.first, pair.second, called.0.text, called.1.text]
+  listed = names[..if lists_sarpo { 4 } else { 3 }].map(name => variety_named(trial, name))
+  var season = Season { trial, plan, variety_ids: listed, pair, called }
   for land in Land.all {
     if dice.below(3) == 0 { continue }
     grower = @client(land.grower)
@@ -368,23 +450,25 @@ fn County.take_step(edit self, step: Step) {
 fn who_may(action: Action) -> Person {
   match action {
     :rate(land, _, _) | :clear(land, _) | :delete_or_add(land) => land.grower
-    :set_aside_or_bring_back(_) | :move_line(_) => :adviser
+    :set_aside_or_bring_back(_) | :move_line(_) | :give_former_name(_) => :adviser
   }
 }
 
 fn refusal(meddler: Person, action: Action) -> Str {
   match action {
-    :set_aside_or_bring_back(_) | :move_line(_) => "Only an adviser can do that."
+    :set_aside_or_bring_back(_) | :move_line(_) | :give_former_name(_) =>
+      "Only an adviser can do that."
     _ if meddler == :adviser => "Only its grower can change a field."
     else => "There's no such field. It may have been deleted."
   }
 }
 
-// An action on a field that was deleted adds it again instead.
+// An action on a field that was deleted adds it again instead, and Orla isn't formerly Orla.
 fn Season.possible(self, action: Action) -> Action {
   match action {
     :rate(land, _, _) | :clear(land, _) | :set_aside_or_bring_back(land) if not @fields.has(land) =>
       :delete_or_add(land)
+    :give_former_name(some(:orla)) => :give_former_name(:sarpo)
     else => action
   }
 }
@@ -424,6 +508,17 @@ fn Season.act(edit self, client: TestClient, action: Action) {
       _ = client.send(Server.seasons.change(@trial.id, Edit.of(@plan, moved)))
       @plan = moved
     }
+    :give_former_name(former) => @give_former_name(client, :orla, former)
+  }
+}
+
+fn Season.give_former_name(edit self, client: TestClient, variety: Variety, former: Called?) {
+  typed = former.map(it => Name(it.name))
+  call_formerly(Trial { ..@trial, adviser: client }, @name_of(variety).text, typed)
+  if former is some(name) {
+    @former_names[variety] = name
+  } else {
+    _ = @former_names.swap_remove(variety)
   }
 }
 
@@ -481,14 +576,26 @@ fn County.compare_record(self, client: TestClient, leading: Season, chosen: (Int
     growers: count_growers(counted.map(it => it.land)),
   }
 
-  for variety in [Variety.orla, :sarpo] {
-    listing = used.filter(season => Int(variety) < season.variety_ids.size)
-    shown = record.totals.varieties.filter(it => it.name_key == variety.name)
-    expect shown.size == min(listing.size, 1)
-    found = shown.first() else continue
-    expect (found.judgment, found.judgment.missed()) == judgment_of(listing, variety)
-    expect found.by_season.map(it => (it.season_id, it.variety_id, it.assessment))
-      == listing.map(it => (it.trial.id, it.id_of(variety), assessment_of(it.outcomes(variety))))
+  varieties = names_of_each_variety(used)
+  expect record.totals.varieties.size == varieties.size
+  for names in varieties {
+    rows = used.flat_map(
+      season => season.rows_under(names, used).map(
+        it => (
+          season.trial.id,
+          season.id_of(it),
+          Text(season.name_of(it).text),
+          assessment_of(season.outcomes(it)),
+        )
+      )
+    )
+    shown = record.totals.varieties.filter(it => it.name == rows[0].2)
+    expect shown.size == 1
+    found = shown[0]
+    expect found.name_key == found.name.lower_ascii()
+    expect found.family.sorted() == names.map(it => Text(it.name)).sorted()
+    expect (found.judgment, found.judgment.missed()) == judgment_of(used, names)
+    expect found.by_season.map(it => (it.season_id, it.variety_id, it.name, it.assessment)) == rows
   }
 }
 

@@ -7,7 +7,7 @@ import ./fields { add_field }
 import ./main { play }
 import ./records { closed, open_year }
 import ./seasons { potatoes, start_trial }
-import ./varieties { add_variety }
+import ./varieties { add_variety, call_formerly }
 
 with scenarios
 
@@ -85,6 +85,25 @@ test "a record matches crops, standards and varieties that look alike" (
     expect outlines.map(it => it.years) == [[2026, 2025], [2026, 2025]]
     pooled = ann[0].send(Server.records.one(outlines[0].id, none, none)).totals.varieties
     expect pooled.map(it => (it.name, it.by_season.size)) == [(Text(later.written()), 2)]
+  })
+}
+
+test "a former name is compared as it looks, with its variety's own and with earlier ones" (
+  listed: Spelling,
+  former: Spelling,
+) {
+  set_time_limit(2m)
+  play(() => {
+    ann = [joined("ann")]
+    earlier = open_year(2025, ann, [5], variety: listed.written())
+    expect call_formerly(earlier, listed.written(), former.written()) fails e
+      and e.message == "A former name has to differ from its name."
+    _ = closed(earlier)
+
+    later = open_year(2026, ann, [5])
+    call_formerly(later, "Orla", former.written())
+    pooled = ann[0].send(Server.records.one(closed(later).id, none, none)).totals.varieties
+    expect pooled.map(it => (it.name, it.by_season.size)) == [("Orla", 2)]
   })
 }
 

@@ -229,6 +229,27 @@ test "of two former names that are given at once, one is saved and the other is 
   })
 }
 
+test "a former name doesn't change a byte of its season's results, even if it's on the same list" {
+  play(() => {
+    trial = rated_county().trial
+    as_it_was = results_replies(trial)
+    call_formerly(trial, "Sarpo", each(Name("T18"), "Piper", "Cara"))
+    expect results_replies(trial) == as_it_was
+    close_trial(trial)
+    expect results_replies(trial) == as_it_was
+  })
+}
+
+fn results_replies(trial: Trial) -> List<Text> {
+  reports = ["Sarpo", "Piper"].map(name => {
+    Text(
+      trial.adviser.post_call(Server.variety_report.one(trial.id, variety_named(trial, name))).body
+    )
+  })
+
+  reports + [trial.adviser.post_call(Server.results.overview(trial.id)).body]
+}
+
 test "copying a list brings its former names along, but not to a variety that's already there" {
   play(() => {
     (last_year, trial) = (start_trial(Plan { crop: "Potatoes", year: 2026 }), start_trial())
