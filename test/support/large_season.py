@@ -1,7 +1,7 @@
 """Three growers each enter the most fields that they may, with 20 varieties on trial.
 
 The season is then revised and closed, beside a smaller one that mustn't be touched by any of that.
-Last, it joins five earlier seasons in a record.
+Last, it joins five earlier seasons in a record, in which some varieties have changed their names.
 """
 import http.client
 import json
@@ -129,7 +129,7 @@ class Season:
         )
         self.standards = [listed["id"] for listed in self.call(adviser, "varieties/list")]
         self.strengths = dict.fromkeys(self.standards, (0, 0))
-        self.on_trial = {}
+        self.on_trial, self.former_names = {}, {}
         for number in range(2027 - year, 2047 - year):
             variety = self.call(adviser, "varieties/add", details={"name": f"V{number}"})
             self.strengths[variety] = (dice.randint(-1, 1), dice.randint(-1, 1))
@@ -137,6 +137,13 @@ class Season:
 
     def call(self, client, export, **arguments):
         return client.call(export, season_id=self.id, **arguments)
+
+    def describe(self, listed_as, name, former_name=None):
+        variety = self.on_trial[name] = self.on_trial.pop(listed_as)
+        change = {"was": {"name": listed_as}, "now": {"name": name, "former_name": former_name}}
+        self.call(self.adviser, "varieties/change", id=variety, details=change)
+        if former_name:
+            self.former_names[name] = former_name
 
     def add_fields(self, grower, count):
         for number in range(count):
@@ -227,15 +234,33 @@ class Season:
 VERDICTS = ["proven", "dependable", "hit_and_miss", "needs_good_year", "no_better", "too_early"]
 
 
-def expected_in_record(seasons, name):
+def names_of_each_variety(seasons):
+    groups = {frozenset([name]) for season in seasons for name in season.on_trial}
+    for season in seasons:
+        for pair in season.former_names.items():
+            joined = {group for group in groups if group & set(pair)}
+            groups = groups - joined | {frozenset().union(*joined)}
+    return groups
+
+
+def once_each(findings):
+    """Keeps the lowest rating from each field."""
+    return list({finding[3]: finding for finding in sorted(findings, reverse=True)}.values())
+
+
+def expected_in_record(seasons, names):
     """Returns where the variety belongs in the order, and its judgment."""
+    latest = next(season for season in seasons if names & season.on_trial.keys())
+    given_up = {former for season in seasons for former in season.former_names.values()}
+    name = min(names & latest.on_trial.keys(), key=lambda it: (it in given_up, it))
     hard, kind, growers, seasons_ahead = [], [], set(), 0
     for season in seasons:
-        if name in season.on_trial:
-            own_hard, own_kind = season.expected_findings(season.adviser, season.on_trial[name])
-            hard, kind = hard + own_hard, kind + own_kind
-            growers |= {season.fields[field_id].grower for *_, field_id in own_hard}
-            seasons_ahead += lead(own_hard) > 0
+        listed = [season.on_trial[it] for it in names if it in season.on_trial]
+        found = [season.expected_findings(season.adviser, variety) for variety in listed]
+        own_hard, own_kind = (once_each(sum((it[side] for it in found), [])) for side in [0, 1])
+        hard, kind = hard + own_hard, kind + own_kind
+        growers |= {season.fields[field_id].grower for *_, field_id in own_hard}
+        seasons_ahead += lead(own_hard) > 0
     verdict, average = expected_verdict(hard, kind), lead(hard) / len(hard)
     if len(hard) >= 6 and len(growers) >= 3 and seasons_ahead >= 2 and average >= 1:
         verdict = "proven" if verdict == "dependable" else verdict
@@ -251,8 +276,7 @@ def check_record(viewer, seasons, first=None, last=None):
     fields = sum(len(season.fields) for season in seasons)
     print(f"{fields} fields were added up in {time.monotonic() - began:.3f} s")
     assert [shown["id"] for shown in record["seasons"]] == [season.id for season in seasons]
-    names = {name for season in seasons for name in season.on_trial}
-    expected = sorted(expected_in_record(seasons, name) for name in names)
+    expected = sorted(expected_in_record(seasons, names) for names in names_of_each_variety(seasons))
     shown = [(variety["name"], variety["judgment"]) for variety in record["totals"]["varieties"]]
     assert shown == [(place[2], judgment) for place, judgment in expected], shown
     return {judgment["assessment"]["verdict"] for _, judgment in shown}
@@ -263,6 +287,13 @@ def check_years(adviser, dice, growers, latest):
     for year in range(2026, 2021, -1):
         season = Season(adviser, dice, "Oats", dice.randint(4, 6), year)
         season.strengths[season.on_trial["V19"]] = (2, 2)
+        if year <= 2024:
+            season.describe("V19", "T19")
+        if year == 2025:
+            season.describe("V19", "V19", former_name="T19")
+        if year == 2026:
+            # Every season lists both of these, so hundreds of fields have a rating under each.
+            season.describe("V11", "V11", former_name="V10")
         for grower in growers:
             season.add_fields(grower, 20)
         season.close()
