@@ -39,8 +39,9 @@ pub fn add_up(latest_first: [Part]) -> Totals {
 
   listed = name_keys(latest_first)
   renames = renames_in(latest_first, listed)
+  by_name = latest_first.map(part => part.by_name())
   var ranked = renaming.families(listed, renames)
-    .map(family => pool(latest_first, newest_first(family, renames)))
+    .map(family => pool(latest_first, by_name, newest_first(family, renames)))
   ranked.sort_by(variety => variety.name_key[..])
   ranked.sort_with((a, b) => comes_before(a.judgment.assessment, b.judgment.assessment))
   Totals { progress: add_progress(latest_first), varieties: ranked }
@@ -82,12 +83,14 @@ fn newest_first(family: Family, renames: [Rename]) -> Family {
   family.sorted_by(name => (renames.any(rename => rename.former == name), name[..]))
 }
 
-fn pool(latest_first: [Part], family: Family) -> PooledVariety {
+fn pool(latest_first: [Part], by_name: [Map<Text, Listing>], family: Family) -> PooledVariety {
+  proved require by_name.size == latest_first.size
+    and every at, part in latest_first { is_by_name(part, by_name[at]) }
   claim result.family == family and is_pooled(latest_first, result)
 
   var by_season = List<SeasonResult>(), showings = List<Showing>()
-  for part in latest_first {
-    listings = family.filter_map(name_key => part.listing(name_key))
+  for at, part in latest_first {
+    listings = family.filter_map(name => by_name[at].get(name))
     by_season.append(listings.map(it => it.result))
     if part.showing(listings) is some(showing) { showings.push(showing) }
   }
@@ -198,8 +201,15 @@ fn hard_growers(entries: [Entry], question: Question) -> List<Text> {
 
 // An early release let a season list two names that look alike. Just the first is taken, or a
 // field would count twice.
-fn Part.listing(self, name_key: Str) -> Listing? {
-  @on_trial.first_where(it => it.result.name_key == name_key)
+fn Part.by_name(self) -> Map<Text, Listing> {
+  claim is_by_name(self, result)
+
+  var found = Map<Text, Listing>()
+  for listing in @on_trial {
+    if not found.has(listing.result.name_key) { found[listing.result.name_key] = listing }
+  }
+
+  found
 }
 
 // How a variety did in this season, under all the names that it's listed by.
@@ -273,4 +283,10 @@ spec fn is_pooled(parts: [Part], found: PooledVariety) -> Bool {
 
 spec fn listed_as(part: Part, family: [Text]) -> List<Listing> {
   family.filter_map(name => part.on_trial.first_where(it => it.result.name_key == name))
+}
+
+spec fn is_by_name(part: Part, found: Map<Text, Listing>) -> Bool {
+  every name: Text {
+    found.get(name) == part.on_trial.first_where(it => it.result.name_key == name)
+  }
 }
