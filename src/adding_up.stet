@@ -2,7 +2,7 @@
 // the rules for putting them together.
 import server/backend { User }
 import ../share/pooling { Judgment, Showing }
-import ../share/scoring { Scorecard }
+import ../share/scoring { Condition, Scorecard }
 import ../share/verdicts { Assessment, Question }
 import ./access { Entry }
 import ./names
@@ -37,27 +37,45 @@ pub data Totals { progress: Progress, varieties: List<PooledVariety> }
 pub fn add_up(latest_first: [Part]) -> Totals {
   claim is_total(latest_first, result)
 
+  Totals { progress: add_progress(latest_first), varieties: ranked(pool_each(latest_first)) }
+}
+
+fn pool_each(latest_first: [Part]) -> List<PooledVariety> {
+  claim are_varieties(latest_first, result)
+
   listed = name_keys(latest_first)
   renames = renames_in(latest_first, listed)
   by_name = latest_first.map(part => part.by_name())
-  var ranked = renaming.families(listed, renames)
-    .map(family => pool(latest_first, by_name, newest_first(family, renames)))
-  ranked.sort_by(variety => variety.name_key[..])
-  ranked.sort_with((a, b) => comes_before(a.judgment.assessment, b.judgment.assessment))
-  Totals { progress: add_progress(latest_first), varieties: ranked }
+  families = renaming.families(listed, renames)
+  pooled = families.map(family => pool(latest_first, by_name, newest_first(family, renames)))
+  prove every name in listed { pooled.count(variety => variety.family.has(name)) == 1 } by {
+    counts_agree(pooled, families, name)
+  }
+
+  pooled
+}
+
+fn ranked(take pooled: List<PooledVariety>) -> List<PooledVariety> {
+  claim is_permutation(result, pooled)
+
+  var in_order = pooled
+  in_order.sort_by(variety => variety.name_key[..])
+  in_order.sort_with((a, b) => comes_before(a.judgment.assessment, b.judgment.assessment))
+  in_order
 }
 
 fn name_keys(parts: [Part]) -> List<Text> {
   claim result.all_distinct(name_key => name_key)
-  claim every part in parts {
-    every listing in part.on_trial { result.has(listing.result.name_key) }
-  }
+  claim every name: Text { result.has(name) == was_on_trial(parts, name) }
 
   Set.of(parts.flat_map(part => part.on_trial.map(it => it.result.name_key))).into_list()
 }
 
 // A former name that wasn't on trial is left out, or it would join two varieties that both gave it.
 fn renames_in(parts: [Part], listed: [Text]) -> List<Rename> {
+  proved require every name: Text { listed.has(name) == was_on_trial(parts, name) }
+  claim result == renames_given(parts)
+
   on_trial = Set.of(listed)
   parts
     .flat_map(part => part.on_trial.filter_map(it => it.rename()))
@@ -80,6 +98,10 @@ fn add_progress(parts: [Part]) -> Progress {
 
 // Where a season lists a new name beside the old one, the new one leads.
 fn newest_first(family: Family, renames: [Rename]) -> Family {
+  proved require renaming.is_family(renames, family)
+  claim renaming.is_family(renames, result)
+  claim every name: Text { result.has(name) == family.has(name) }
+
   family.sorted_by(name => (renames.any(rename => rename.former == name), name[..]))
 }
 
@@ -90,7 +112,12 @@ fn pool(latest_first: [Part], by_name: [Map<Text, Listing>], family: Family) -> 
 
   var by_season = List<SeasonResult>(), showings = List<Showing>()
   for at, part in latest_first {
+    invariant by_season
+      == latest_first[..at].flat_map(it => listed_as(it, family).map(own => own.result))
+    invariant showings == latest_first[..at].filter_map(it => it.showing(listed_as(it, family)))
+
     listings = family.filter_map(name => by_name[at].get(name))
+    prove listings == listed_as(part, family)
     by_season.append(listings.map(it => it.result))
     if part.showing(listings) is some(showing) { showings.push(showing) }
   }
@@ -219,14 +246,47 @@ fn Part.showing(self, listings: [Listing]) -> Showing? {
     result == Showing { assessment: only.result.assessment, hard_growers: only.hard_growers }
   }
 
-  if listings.is_empty() { return none }
-  if listings is [only] {
-    return Showing { assessment: only.result.assessment, hard_growers: only.hard_growers }
+  claim if listings.size > 1 {
+    result == @showing_as_one(listings.map(it => it.result.variety_id))
   }
 
-  ids = listings.map(it => it.result.variety_id)
+  match listings {
+    [] => none
+    [only] => Showing { assessment: only.result.assessment, hard_growers: only.hard_growers }
+    else => @showing_as_one(listings.map(it => it.result.variety_id))
+  }
+}
+
+fn Part.showing_as_one(self, ids: [Text]) -> Showing {
+  spec asked = results.question_about(@season, ids[0])
+  spec hard = @entries.filter(entry => was_tried_as_any(entry, @season, ids, :hard))
+  spec kind = @entries.filter(entry => was_tried_as_any(entry, @season, ids, :kind))
+
+  require ids.size > 0
+  claim result.assessment
+    == verdicts.assess(@entries.map(entry => as_one(entry.card, ids, asked)), asked)
+
+  // No field is lost, and none counts twice, however many of the names were rated there.
+  claim result.assessment.hard.fields == hard.size and result.assessment.kind.fields == kind.size
+  claim result.hard_growers == hard.map(entry => entry.grower_id)
+
   question = results.question_about(@season, ids[0])
   entries = @entries.map(entry => Entry { ..entry, card: as_one(entry.card, ids, question) })
+  prove every at, entry in @entries {
+    card = entries[at].card
+    verdicts.was_tried(card, question, :hard) == was_tried_as_any(entry, @season, ids, :hard)
+      and verdicts.was_tried(card, question, :kind) == was_tried_as_any(entry, @season, ids, :kind)
+  }
+
+  prove entries.count(entry => verdicts.was_tried(entry.card, question, :hard)) == hard.size
+  proof growers_agree(
+    entries,
+    @entries,
+    it => verdicts.was_tried(it.card, question, :hard),
+    it => was_tried_as_any(it, @season, ids, :hard),
+  )
+  prove entries.count(entry => verdicts.was_tried(entry.card, question, :kind)) == kind.size
+
   Showing {
     assessment: verdicts.assess(entries.map(entry => entry.card), question),
     hard_growers: hard_growers(entries, question),
@@ -236,6 +296,16 @@ fn Part.showing(self, listings: [Listing]) -> Showing? {
 // The card as if `ids` were all the variety in question. A field can only count once, so one that
 // has several of them gives its lowest rating.
 fn as_one(card: Scorecard, ids: [Text], question: Question) -> Scorecard {
+  require not question.standards.has(question.variety_id)
+  claim result.get(question.standards.first) == card.get(question.standards.first)
+  claim result.get(question.standards.second) == card.get(question.standards.second)
+  claim if result.get(question.variety_id) is some(lowest) {
+    (any id in ids { card.get(id) == lowest })
+      and every id in ids { (card.get(id) else lowest) >= lowest }
+  } else {
+    every id in ids { not card.has(id) }
+  }
+
   var merged: Scorecard = Map()
   if card.get(question.standards.first) is some(first) { merged[question.standards.first] = first }
   if card.get(question.standards.second) is some(second) {
@@ -258,17 +328,31 @@ pub spec fn is_total(parts: [Part], found: Totals) -> Bool {
     and found.progress.kind == parts.sum(part => part.progress.kind)
     and found.progress.uncounted == parts.sum(part => part.progress.uncounted)
     and found.progress.growers == Set.of(parts.flat_map(part => part.growers)).size
-    and (every variety in found.varieties { is_pooled(parts, variety) })
-    and (every at, variety in found.varieties {
-      every other in found.varieties[..at] {
-        not variety.family.any(name => other.family.has(name))
-      }
-    })
-    and every part in parts {
-      every listing in part.on_trial {
-        any variety in found.varieties { variety.family.has(listing.result.name_key) }
-      }
+    and are_varieties(parts, found.varieties)
+}
+
+spec fn are_varieties(parts: [Part], found: [PooledVariety]) -> Bool {
+  (every variety in found {
+    is_pooled(parts, variety) and renaming.is_family(renames_given(parts), variety.family)
+  })
+    and every name: Text {
+      if was_on_trial(parts, name) { found.count(variety => variety.family.has(name)) == 1 }
     }
+}
+
+// The former names that those seasons give, if one of them had that name on trial.
+spec fn renames_given(parts: [Part]) -> List<Rename> {
+  parts
+    .flat_map(part => part.on_trial.filter_map(it => {
+      it.former_key.map(former => Rename { name: it.result.name_key, former })
+    }))
+    .filter(rename => was_on_trial(parts, rename.former))
+}
+
+spec fn was_on_trial(parts: [Part], name: Str) -> Bool {
+  any part in parts {
+    any listing in part.on_trial { listing.result.name_key == name }
+  }
 }
 
 // `judge` and `showing` have claims of their own, which say what every part of their answers is.
@@ -289,4 +373,27 @@ spec fn is_by_name(part: Part, found: Map<Text, Listing>) -> Bool {
   every name: Text {
     found.get(name) == part.on_trial.first_where(it => it.result.name_key == name)
   }
+}
+
+spec fn was_tried_as_any(entry: Entry, season: Season, ids: [Text], condition: Condition) -> Bool {
+  results.is_judged_as(entry, season, condition) and any id in ids { entry.card.has(id) }
+}
+
+proof fn counts_agree(pooled: [PooledVariety], families: [Family], name: Str) {
+  require pooled.size == families.size
+  require every at, family in families { pooled[at].family.has(name) == family.has(name) }
+  claim pooled.count(it => it.family.has(name)) == families.count(it => it.has(name))
+
+  if pooled.size > 0 { counts_agree(pooled[1..], families[1..], name) }
+}
+
+proof fn growers_agree(a: [Entry], b: [Entry], in_a: fn(Entry) -> Bool, in_b: fn(Entry) -> Bool) {
+  require a.size == b.size
+  require every at, entry in a {
+    entry.grower_id == b[at].grower_id and in_a(entry) == in_b(b[at])
+  }
+
+  claim a.filter(in_a).map(it => it.grower_id) == b.filter(in_b).map(it => it.grower_id)
+
+  if a.size > 0 { growers_agree(a[..a.size - 1], b[..b.size - 1], in_a, in_b) }
 }

@@ -205,7 +205,9 @@ pub spec fn is_in_years(db: State, season_id: Str, first: Int, last: Int) -> Boo
 
 // The part has that season's fields and each variety on trial there, judged as its own results are.
 pub spec fn is_part(db: State, season_id: Str, entries: [Entry], found: Part) -> Bool {
-  is_progress(db, season_id, entries, found.progress)
+  db.seasons.row(season_id) == found.season
+    and identical(found.entries[..], entries)
+    and is_progress(db, season_id, entries, found.progress)
     and found.growers
       == entries
         .filter(entry => condition_of(db, season_id, entry.field_id) is not none)
@@ -225,6 +227,7 @@ spec fn is_listing(db: State, season_id: Str, entries: [Entry], found: Listing) 
   found.result.season_id == season_id
     and name_on_trial(db, season_id, id) == found.result.name
     and found.result.name_key == names.key(found.result.name)
+    and found.former_key == db.varieties.row((season_id, id))?.former_name.map(it => names.key(it))
     and is_judged(db, season_id, entries, id, found.result.assessment)
     and found.hard_growers == hard_growers(db, season_id, entries, id)
 }

@@ -7,8 +7,19 @@ pub data Rename { name: Text, former: Text }
 pub type Family = List<Text>
 
 pub fn families(listed: [Text], renames: [Rename]) -> List<Family> {
+  claim every family in result { is_family(renames, family) }
+  claim every name in listed { result.count(family => family.has(name)) == 1 }
+
   var found = List<Family>(), placed = Set<Text>()
-  for name in listed {
+  for at, name in listed {
+    invariant every family in found { is_family(renames, family) }
+    invariant every other: Text {
+      found.count(family => family.has(other)) == if placed.has(other) { 1 } else { 0 }
+    }
+
+    invariant every rename in renames { placed.has(rename.name) == placed.has(rename.former) }
+    invariant every earlier in listed[..at] { placed.has(earlier) }
+
     if placed.has(name) { continue }
     family = family_of(name, renames)
     placed.extend(family)
@@ -20,8 +31,23 @@ pub fn families(listed: [Text], renames: [Rename]) -> List<Family> {
 
 // Renames are followed both ways, and may go round in a circle.
 fn family_of(first: Str, renames: [Rename]) -> Family {
+  claim result.has(first) and is_family(renames, result)
+
   var family: Family = [first], at = 0
   while at < family.size {
+    invariant 0 <= at <= family.size and family.has(first) and family.all_distinct(it => it)
+    invariant every group: Family {
+      if keeps_together(renames, group) {
+        every it in family { group.has(it) == group.has(first) }
+      }
+    }
+
+    invariant every rename in renames {
+      if family[..at].has(rename.name) or family[..at].has(rename.former) {
+        family.has(rename.name) and family.has(rename.former)
+      }
+    }
+
     name = copy family[at]
     for rename in renames {
       other = rename.other_than(name) else continue
@@ -37,4 +63,22 @@ fn family_of(first: Str, renames: [Rename]) -> Family {
 // This is none unless it's about that name.
 fn Rename.other_than(self, name: Str) -> Text? {
   if @name == name { @former } else if @former == name { @name } else { none }
+}
+
+// ## For the claims
+
+// No rename leads out of the family, and it can't be split without cutting through one. So it has
+// just the names that a chain of renames links, each once.
+pub spec fn is_family(renames: [Rename], family: [Text]) -> Bool {
+  family.all_distinct(name => name) and keeps_together(renames, family) and every group: Family {
+    if keeps_together(renames, group) {
+      every a in family {
+        every b in family { group.has(a) == group.has(b) }
+      }
+    }
+  }
+}
+
+spec fn keeps_together(renames: [Rename], group: [Text]) -> Bool {
+  every rename in renames { group.has(rename.name) == group.has(rename.former) }
 }

@@ -114,6 +114,7 @@ pub fn in_season(db: State, season_id: Str) -> List<ListedVariety> {
   claim result.all_distinct(variety => variety.id)
   claim every variety in result {
     db.varieties.row((season_id, variety.id))?.name == variety.details.name
+      and db.varieties.row((season_id, variety.id))?.former_name == variety.details.former_name
       and variety.is_standard == db.is_standard(season_id, variety.id)
   }
 
