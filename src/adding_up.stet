@@ -110,6 +110,9 @@ fn pool(latest_first: [Part], by_name: [Map<Text, Listing>], family: Family) -> 
     and every at, part in latest_first { is_by_name(part, by_name[at]) }
   claim result.family == family and is_pooled(latest_first, result)
 
+  // One season proves nothing, however many names it listed.
+  claim if latest_first.size <= 1 { result.judgment.assessment.verdict != :proven }
+
   var by_season = List<SeasonResult>(), showings = List<Showing>()
   for at, part in latest_first {
     invariant by_season

@@ -82,3 +82,13 @@ pub spec fn is_family(renames: [Rename], family: [Text]) -> Bool {
 spec fn keeps_together(renames: [Rename], group: [Text]) -> Bool {
   every rename in renames { group.has(rename.name) == group.has(rename.former) }
 }
+
+// However the rest were renamed, a variety that had no part in it never takes on another's results.
+pub proof fn is_left_alone(renames: [Rename], family: [Text], name: Text) {
+  require is_family(renames, family), family.has(name)
+  require every rename in renames { rename.name != name and rename.former != name }
+  claim every other in family { other == name }
+
+  spec alone: Family = [name]
+  prove keeps_together(renames, alone)
+}

@@ -91,6 +91,14 @@ fn named(db: State, season_id: Str, name: Str) -> ListedVariety? {
 }
 
 fn save(edit db: State, season_id: Str, id: Str, details: Details) {
+  claim if succeeds {
+    db.varieties.row((season_id, id))?.former_name == details.former_name
+  }
+
+  claim if succeeds and details.former_name is some(former) {
+    names.key(former) != names.key(details.name) and not db.is_standard(season_id, id)
+  }
+
   Details { name, note, former_name } = details
   if named(db, season_id, name) is some(other) and other.id != id {
     fail calls.invalid("{other.details.name} is already on the list.", field: "name")
