@@ -74,7 +74,7 @@ Records:
 - A record names every closed season of its crop that has other standards, whichever years are chosen.
 - A record spells a variety as the latest chosen season that listed it does, and its crop and standards as its latest season does. If that season listed it under several names, one that no chosen season gives as a former name comes first, and otherwise they go in the order of its list.
 - A record's chart and a variety's page say "Also listed as", with its other names in the chosen seasons, latest first. Each is spelled as the latest season that listed it does. The spreadsheet leaves them out.
-- Two varieties with the same former name are joined only if a chosen season had that name on trial. A standard's name joins nothing.
+- Two varieties with the same former name are joined through it only if a chosen season had that name on trial. A standard's name joins nothing.
 - Under a variety that's only "Dependable", a record says every test that it misses.
 - A variety's page in a record has a row for each chosen season, latest first, with that season's own verdict and figures, or "Not on trial". The row gives that season's name for it, if that's a different one, and a season that listed several of its names has a row for each. The page's address may have any of its names.
 - A record's spreadsheet has the varieties in the page's order. A lead there is a plain number, rounded as on the page. It's 0.0 if level, and blank with no fields.

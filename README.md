@@ -7,7 +7,10 @@ NOTES.md has the rules, and the choices that were made where SPEC.md is silent.
 ## Across the years
 A record adds up the closed seasons that have one crop and the same two standards. Anyone who's signed in can open one from the list of seasons or from a closed season's results, choose its first and last year, see a variety year by year, and download a spreadsheet. Only a record calls a variety "Proven", and under one that's only "Dependable" it says what's missing.
 
-- **Seasons are matched by name, and a closed season can't be corrected.** So "Sarpo" in one year and "Sarpo Mira" in the next stay two varieties, and a misspelled crop or standard makes another record. Check the names before closing.
+When a variety changes its name, an adviser fills in "Formerly called" on an open season's list. Once that season is closed, any record that includes it treats the two names as one variety, in all of its chosen seasons, and says "Also listed as". Each season's own results keep the name that it had then.
+
+- **Seasons are matched by name, and a closed season can't be corrected.** So "Sarpo" in one year and "Sarpo Mira" in the next stay two varieties unless a chosen season gives one as the other's former name. A wrong former name joins two varieties whenever its season is chosen, and a misspelled crop or standard makes another record. Check the names before closing.
+- **If one season lists both names,** each field still counts once, with its lower rating if it has both. The variety's page then has a row for each name, and says so.
 - **Three growers are three accounts,** and anyone may join (see Limits).
 - An early release let one season list two names that differ only in spacing or invisible characters. A record takes just the first of those, so that no field counts twice.
 
@@ -61,17 +64,21 @@ From the saved ratings to the server's reply (src/access.stet, src/results.stet 
 - Neither calls a variety dependable unless it was rated in three different hard fields of that season, none of them set aside.
 - The counts of hard, kind and uncounted fields are right, and a report lists just the ratings behind its verdict. The results count a grower exactly when one of their fields counts.
 - Advisers always get a season's results, and growers get them exactly when it's closed.
+- Giving, changing or removing a former name changes no count, name, figure or verdict in any season's overview, and not the name, the figures or the verdict in a report (src/own_results.stet). That the rest of those replies stays the same is only tested.
 
-For a record, from the saved ratings to the server's reply (src/records.stet, src/adding_up.stet and share/pooling.stet):
+For a record, from the saved ratings to the server's reply (src/records.stet, src/adding_up.stet, src/renaming.stet and share/pooling.stet):
 - Anyone who's signed in gets a record exactly when they ask by a closed season. It uses each closed season of that crop and those standards in the chosen years exactly once, and no other season, so none that's open. It lists as left out just the crop's closed seasons that have other standards. Which names count as the same is only tested.
 - Its counts of fields are the sums of those seasons' own, and it counts a grower once if any of their fields counts.
-- Each variety on trial in those seasons is there once, spelled as in the latest that listed it. It has a row for each that did, judged as that season's own results are, and its figures are the sums of those rows.
+- Each name on trial in those seasons belongs to exactly one variety. Two names share one exactly when a chain of those seasons' former names links them, leaving out any former name that none of them had on trial.
+- A variety is spelled as in the latest of those seasons that listed it. It has a row for each of its names in each season that listed it, judged as that season's own results are. Which name comes first, where a season listed several, is only tested.
+- Its figures are the sums of each season's. A season that listed one of its names gives that row's. One that listed several gives each field that counts and has any of them exactly once, with its lowest rating.
 - A variety is proven exactly when those figures meet the rule for dependable and it passes all four tests. The other verdicts are pinned down in the same way, and so are the tests that a dependable variety misses.
 - Nothing is proven on one season, or on one grower's hard fields.
 
-What's saved (src/fields.stet, src/oversight.stet and src/closing.stet):
+What's saved (src/fields.stet, src/oversight.stet, src/varieties.stet and src/closing.stet):
 - A tap that's no later than its grower's last saved one for that variety and field changes nothing. Any other is accepted exactly when it's for the caller's own field and a listed variety, in an open season. It's saved or cleared as asked, with the time that it brought, and no other rating or time changes. Giving each tap its time is only tested.
 - Deleting a field removes it and its ratings, and no other field or rating. Setting a field aside, or bringing it back, does that to just the chosen one.
+- Adding or editing a variety saves the former name that was given, and never one that's the variety's own or for a standard. Which names count as the same is only tested.
 - Closing a season closes just that one, with its line where the adviser saw it.
 
 Who sees what (src/access.stet, src/fields.stet and src/secrecy.stet):
@@ -98,14 +105,14 @@ The proofs take Stet's store and sign-in on trust, and say nothing of a call tha
 - That no other reply tells a grower about a neighbor's ratings while the season is open. Once it's closed, that no reply depends on what a neighbor wrote, on the ratings or the reason of a field that was set aside, or on which of two neighbors' fields had which ratings.
 - Everything on the page, including the charts and the spreadsheets. Tests read them back against figures that were worked out by hand, and check that the screens fit a phone.
 - People acting at once, screens that are out of date, lost replies and restarts.
-- Accounts, unique names and the limit on fields.
+- Accounts, unique names, the limit on fields, and that copying a list brings its former names.
 - That a season is deleted only with the varieties that the adviser saw.
 
-Two tests compare the whole server with a plain model. src/model.tests draws changes to two rated seasons: changed and cleared ratings, deleted and set-aside fields, a moved line and a closing. It also draws eight years of seasons, and compares their records. test/large_season.sh does the same to a season of 300 fields and a record of six seasons, through the built server. src/waiting.tests draws taps on two devices, with outages, closed pages and lost or late requests, and checks that the last one wins.
+Two tests compare the whole server with a plain model. src/model.tests draws changes to two rated seasons: changed and cleared ratings, deleted and set-aside fields, a moved line, a former name and a closing. It also draws years of seasons, with and without changes of name, and compares their records. test/large_season.sh does the same to a season of 300 fields and a record of six seasons, through the built server. src/waiting.tests draws taps on two devices, with outages, closed pages and lost or late requests, and checks that the last one wins.
 
 ## Finding your way
 - share/ has the judging, which both sides use. Start with verdicts.stet. pooling.stet puts several seasons together.
-- src/ is the server. state.stet has the saved data and its rules, and access.stet says who may see and do what. records.stet chooses a record's seasons, and adding_up.stet adds them up. on_record.stet and secrecy.stet are only for the proofs.
+- src/ is the server. state.stet has the saved data and its rules, and access.stet says who may see and do what. records.stet chooses a record's seasons, renaming.stet joins a variety's names, and adding_up.stet adds them up. on_record.stet, own_results.stet and secrecy.stet are only for the proofs.
 - site/src/ is the page, with a file for each screen and each chart. taps.stet keeps the ratings that are waiting, and share/tap_order.stet times them.
 
 The page uses Stet's look, data tables, dialogs, tabs, menus, toasts and icons, and its `typing.saver` keeps and resends taps. That part's own messages are left out, since they're for text fields. Stet has no part for charts, so the three here are drawn by hand. They leave out its tooltips, and print their figures instead, since growers read them on phones and on paper. The score sheet uses radio buttons and not the data table's editable grid, so that a rating takes one tap.
