@@ -40,55 +40,57 @@ Open http://127.0.0.1:8081, sign in with those, and start a season. Growers join
     stet accept             # records the saved types, after they change
 
 ## What's proved
-For every mutation, including any that's added later (src/state.stet):
-- Only its grower changes a field, its ratings or the times of their taps.
+These limits apply to everything below:
+- The proofs end at the server's reply, so none covers what the page draws.
+- Which spellings count as the same name is only tested.
+- They take Stet's store and sign-in on trust, and say nothing of a call that panics.
+
+Who can change what, by any mutation, even one that's added later (src/state.stet):
+- Only its grower changes a field, its ratings or the times of their taps. This proof rests on a check, made on every call, that what's being replaced or removed is the caller's own.
 - Only an adviser changes a season or its varieties, sets a field aside or brings one back.
 - Nothing in a closed season changes.
-- A season's standards are never swapped or taken off its list, and nor is a rated variety removed.
-- A field is saved in a season that exists, and a rating in its grower's field, for a listed variety.
+- A season's standards are never swapped or taken off its list, and nor is a rated variety removed. While the season is open, an adviser can still rename any of them (see Limits).
+- A field is always in a season that exists. A rating is always in its grower's field, and of a listed variety.
 - The reason for setting a field aside is saved for its grower to read, and goes when the field does.
 
-None of that fixes a variety's name. While the season is open, an adviser can rename one that's been rated, or a standard (see Limits).
-
-That a rating or a time which is being replaced or removed is the caller's own is checked on every call, and the first proof rests on that check.
-
-For any set of scorecards (share/scoring.stet and share/verdicts.stet):
-- A field counts toward a variety's verdict exactly when it and both standards were rated there, and is hard exactly when the standards average below the line.
-- The totals behind the charts are the variety's ratings and the standards', each added up over just those fields. It's counted as ahead in just those where it's rated above their average.
-- A variety is dependable exactly when it has three or more hard fields, beats the standards' average across them, and is ahead in more than half of them. With the first two but not the last, it's hit and miss. The other verdicts are pinned down in the same way, and a season's own results never call a variety proven.
+How a variety is judged, whatever the ratings (share/scoring.stet and share/verdicts.stet):
+- A field counts toward a variety's verdict exactly when the variety and both standards were rated there. It's hard exactly when the standards average below the line.
+- The totals behind the charts add up the variety's ratings and the standards' in just those fields. It's ahead in a field exactly when it's rated above the standards' average.
+- A variety is dependable exactly when it has three or more hard fields, beats the standards' average across them, and is ahead in more than half of them. With the first two but not the last, it's hit and miss. The other verdicts follow their rules in NOTES.md, and a season's own results never call a variety proven.
 - A variety that failed everywhere, or was ahead in fewer than two hard fields, isn't dependable.
 
-From the saved ratings to the server's reply (src/access.stet, src/results.stet and src/variety_report.stet):
-- The results use each of the season's fields exactly once, with all of its saved ratings and no others. A field that's been set aside gives none.
-- The overview has each variety on trial exactly once. There and in its report, a variety is judged on those fields, by that season's own standards and line.
+A season's results, and each variety's report (src/access.stet, src/results.stet, src/variety_report.stet and src/own_results.stet):
+- They use each of the season's fields exactly once, with all of its saved ratings and no others. A field that's been set aside gives none.
+- The results have each variety on trial exactly once. There and in its report, it's judged on those fields, by that season's own standards and line.
 - Neither calls a variety dependable unless it was rated in three different hard fields of that season, none of them set aside.
 - The counts of hard, kind and uncounted fields are right, and a report lists just the ratings behind its verdict. The results count a grower exactly when one of their fields counts.
 - Advisers always get a season's results, and growers get them exactly when it's closed.
-- Giving, changing or removing a former name changes no count, name, figure or verdict in any season's overview, and not the name, the figures or the verdict in a report (src/own_results.stet). That the rest of those replies stays the same is only tested.
+- No count in the results, and no variety's name, figures or verdict there or in a report, depends on a saved former name. That editing a former name saves nothing else, and leaves the rest of those replies alone, is only tested.
 
-For a record, from the saved ratings to the server's reply (src/records.stet, src/adding_up.stet, src/renaming.stet and share/pooling.stet):
-- Anyone who's signed in gets a record exactly when they ask by a closed season. It uses each closed season of that crop and those standards in the chosen years exactly once, and no other season, so none that's open. It lists as left out just the crop's closed seasons that have other standards. Which names count as the same is only tested.
+A record (src/records.stet, src/adding_up.stet, src/renaming.stet and share/pooling.stet):
+- Anyone who's signed in can get a closed season's record, and an open season leads to none.
+- It uses each closed season of that crop and those standards in the chosen years exactly once, and no other season. Those that it lists as left out are the crop's closed seasons with other standards.
 - Its counts of fields are the sums of those seasons' own, and it counts a grower once if any of their fields counts.
-- Each name on trial in those seasons belongs to exactly one variety. Two names share one exactly when a chain of those seasons' former names links them, leaving out any former name that none of them had on trial.
-- A variety is spelled as in the latest of those seasons that listed it. It has a row for each of its names in each season that listed it, judged as that season's own results are. Which name comes first, where a season listed several, is only tested.
-- Its figures are the sums of each season's. A season that listed one of its names gives that row's. One that listed several gives each field that counts and has any of them exactly once, with its lowest rating.
-- A variety is proven exactly when those figures meet the rule for dependable and it passes all four tests. The other verdicts are pinned down in the same way, and so are the tests that a dependable variety misses.
+- Each name on trial in those seasons belongs to exactly one variety. Two names are one variety exactly when those seasons' former names link them, directly or through other names. A former name that none of them had on trial links nothing.
+- A variety is spelled as in the latest of those seasons that listed it. If that season listed several of its names, the choice among them is only tested.
+- Year by year, it has a row for each name that a season listed it under, with that season's own figures and verdict.
+- Its figures are the sums of each season's. If a season listed several of its names, a field that was rated under any of them counts once, with the lowest of those ratings.
+- A variety is proven exactly when those figures make it dependable and it also passes four tests in its hard fields: six or more of them, three or more growers, ahead in two or more seasons, and a lead of at least 1 point. The other verdicts follow a season's rules, and the tests that a dependable variety is said to miss are just those that it fails.
 - Nothing is proven on one season, or on one grower's hard fields.
 
 What's saved (src/fields.stet, src/oversight.stet, src/varieties.stet and src/closing.stet):
-- A tap that's no later than its grower's last saved one for that variety and field changes nothing. Any other is accepted exactly when it's for the caller's own field and a listed variety, in an open season. It's saved or cleared as asked, with the time that it brought, and no other rating or time changes. Giving each tap its time is only tested.
-- Deleting a field removes it and its ratings, and no other field or rating. Setting a field aside, or bringing it back, does that to just the chosen one.
-- Adding or editing a variety saves the former name that was given, and never one that's the variety's own or for a standard. Which names count as the same is only tested.
+- A tap that reaches the server changes nothing unless it's timed later than the last one saved for that variety and field. A later one is accepted exactly when it's for the caller's own field and a listed variety, in an open season. The rating is then saved or cleared as asked, with its time, and no other rating or time changes. That the page sends each tap, with the right time, is only tested.
+- Deleting a field removes it and its ratings, and no other field or rating.
+- Only the chosen field is set aside, or brought back.
+- The function that saves a variety keeps the former name that it's given, and refuses one that's the variety's own or is for a standard. That adding and editing go through it, with what the adviser typed, is only tested.
 - Closing a season closes just that one, with its line where the adviser saw it.
 
 Who sees what (src/access.stet, src/fields.stet and src/secrecy.stet):
 - Only two functions can look inside a saved field or rating. One does so just for its grower or an adviser. The other gives a rating just to an adviser or once its season is closed, and never from a field that's been set aside.
 - A field is given to its grower and to advisers, with its saved details and ratings, and refused to everyone else. A grower's list has all of their fields and no others.
-- While a season is open, its card counts as unfinished just the grower's own fields that lack a standard's rating and aren't set aside.
+- An open season's card reminds a grower of just their own fields that lack a standard's rating and aren't set aside.
 - A report never gives a grower the id, the name or the grower of a neighbor's field.
-- Giving, changing or clearing a neighbor's rating makes no difference to the reply or the refusal that a grower gets from any of today's queries about that season, while it's open. In the list of seasons, that covers the season's own card, and the list of records isn't covered. It says nothing of timing, of the order of a field's ratings, or of a query that's added later.
-
-The proofs take Stet's store and sign-in on trust, and say nothing of a call that panics. They end at the value that the server returns, so none covers what the page draws.
+- While a season is open, a neighbor's rating makes no difference to any reply or refusal that a grower gets about that season, including its card in the list of seasons. This doesn't cover the list of records, a query that's added later, how long a reply takes, or the order of a field's ratings.
 
 ## What's checked as it runs
 - Every change is refused if it breaks a rule in src/state.stet. One of those is only checked, and not proved: that only an adviser sets someone else's name.
