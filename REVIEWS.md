@@ -1,5 +1,34 @@
 # Reviews
 
+## 2027-01-08, of 5e7a000
+A second look at the code of 83f2bff, in the places that the review below didn't try. Two more bugs, both on the page. No wrong verdict, lost rating, leak or panic was found. That review's two bugs haven't been fixed, and its six questions stand.
+
+### Bugs
+**1. The score sheet is barely readable in a window from 896 to about 950 pixels wide, such as a large phone on its side.**
+- Input: list Maris Piper, Orla, Pink Fir Apple and Sarpo Mira. As a grower, open a field at 915 by 412, or at 932 by 430. Then, with no signal, tap Cara 3.
+- Right answer: each name reads across, beside buttons that stay where they are, as at 390, 895 and 1280 pixels. This is the screen that growers use in the field, and the name is all that says which variety a row rates.
+- What it did: at 915 the names ran down the screen a letter or two to a line, as "M / a / ri / s / P / i / p / e / r", and so did "Not rated". A row was 204 to 416 pixels tall, where it's 64 at 895, so one variety filled the screen. At 932 the names had 20 pixels, and the tap on Cara moved Desiree's buttons down by 100, over twice their height. They moved by 40 at 960, and by 17 at 1024. An adviser's view of a field has the same crushed names. Seen in Chromium.
+
+**2. Searching "All fields" for a whole-number average, as the table shows it, finds nothing.**
+- Input: a field with Cara and Desiree both rated 3, so that its "Standards" cell says 3.0. As an adviser, type `3.0` in the table's search box.
+- Right answer: that field, just as `2.5` finds one whose cell says 2.5.
+- What it did: "No results". `3` finds it. Seen in Chromium, and with 4.0 in the simulated browser.
+
+### For the owner to decide
+Each was tried, and none breaks a written rule.
+1. **With no signal, one tap on the season's name above a sheet ends the rating of that field.** The browser's Back button then gives "The server can't be reached", and not the sheet that was just open. README.md does say that opening a field needs a signal. Should a sheet that's been opened stay within reach?
+2. **Waiting ratings are sent one at a time, so a short spell of signal may save only some.** With 300 ms added to each request, 30 ratings took 19 s, and 90 from three sheets in three tabs took 110 s. With no delay they took 2 s and 5 s. Those that are left still wait, but a closing would lose them.
+3. **An exact half is sometimes rounded up and sometimes down.** Take 20 hard fields with the standards rated 3, and a variety rated 5 in three, five, seven or nine of them and 4 in the rest. Its lead is 1.15, 1.25, 1.35 or 1.45, and the chart shows +1.1, +1.3, +1.4 and +1.4. Someone who checks by hand gets 1.2 and 1.5 for the first and last. No verdict changes, and NOTES.md doesn't say which way a half goes.
+
+### What else was tried, with nothing wrong
+- Upgrading the data of 6839822 and of 00c4cc8, with a grower's and an adviser's old pages left open. A tap made during the upgrade was saved, and an old form couldn't erase a former name. Going back to either release is refused, with the reason.
+- The saved log cut in half, emptied, removed or with one bit changed. The server refuses to start, and says why.
+- Rating while a proxy answers in the server's place, with 200, 400, 401, 403, 404, 429, 500, 502, 503, 504 or 511. Each rating waited and was saved. With 413 the grower was told that it wasn't.
+- Ten tabs in one browser, a sheet of 200 varieties, Back after signing out, and another grower signing in over an ended session. A neighbor's ratings sent nothing to a grower's open page.
+- Dialogs while a colleague renames the variety or sets the field aside, or a grower clears a standard. Back during a question, a lost reply to a closing, and a tap that's saved but whose refresh is lost.
+- Joining with an expired invitation, inviting someone again with another role, blank and invisible names, odd years, and copying a list onto itself.
+- A season's screens at 320, 640, 700, 768, 900 and 1120 pixels, none of which scrolls sideways, and pictures of some in dark mode. No real phone, other browser or printer was tried.
+
 ## 2027-01-08, of 83f2bff
 Two small bugs. No wrong figure or verdict, leak or panic was found.
 
