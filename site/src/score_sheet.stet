@@ -116,15 +116,16 @@ view RatingRow(
 }
 
 view Judgement(yardstick: Yardstick?, hard_below: HardLine) {
-  <p class="judgement" role="status">
+  live longest = explain(Yardstick { first: 9, second: 9 }, hard_below)
+
+  <p class="judgement" role="status" data-longest={@longest}>
     <StatusBadge status={Status.of(yardstick?.condition(hard_below))}/>
-    <span>
-      if yardstick is some(found) {
-        relation = if found.condition(hard_below) is :hard { "is" } else { "isn't" }
-        "The standards average {found.average().to_fixed(1)}, which {relation} below {hard_below}."
-      } else {
-        "Both standards need a rating."
-      }
-    </span>
+    <span class="sentence">{explain(yardstick, hard_below)}</span>
   </p>
+}
+
+fn explain(yardstick: Yardstick?, hard_below: HardLine) -> Text {
+  found = yardstick else return "Both standards need a rating."
+  relation = if found.condition(hard_below) is :hard { "is" } else { "isn't" }
+  "The standards average {found.average().to_fixed(1)}, which {relation} below {hard_below}."
 }
