@@ -228,6 +228,49 @@ test "an old tap on a phone doesn't undo a later one on a laptop" {
   })
 }
 
+// What the phone, the laptop and the adviser have for Cara, once the phone has a signal again.
+fn Top.settled(self, phone: BrowserTab, laptop: BrowserTab) -> List<Int> {
+  phone.set_network(:ok)
+  wait(1m)
+  [shown(phone)[0], shown(laptop)[0], @saved()[0]]
+}
+
+test "a tap on the number that's shown wins, if it's the last" {
+  play(() => {
+    top = Top()
+    (phone, laptop) = (top.tap_without_signal([]), top.open_in(:laptop))
+    laptop.click("Cara 7")
+    wait(1m)
+    phone.click("Cara 2")
+    expect shown(phone)[0] == 2 and count_marks(phone) == 1
+    expect top.settled(phone, laptop) == [2, 2, 2]
+  })
+}
+
+test "a tap on the number that's shown loses to a later one" {
+  play(() => {
+    top = Top()
+    (phone, laptop) = (top.tap_without_signal(["Cara 2"]), top.open_in(:laptop))
+    wait(1m)
+    laptop.click("Cara 7")
+    expect top.settled(phone, laptop) == [7, 7, 7]
+  })
+}
+
+test "passing over a sheet's buttons with the Tab key is no tap" {
+  play(() => {
+    top = Top()
+    (phone, laptop) = (top.tap_without_signal([]), top.open_in(:laptop))
+    laptop.click("Cara 7")
+    wait(1m)
+    phone.press_in("Delete field", "tab")
+    expect phone.is_focused("Cara 2")
+    for _ in 0..4 { phone.press("tab") }
+    expect count_marks(phone) == 0
+    expect top.settled(phone, laptop) == [7, 7, 7] and top.saved() == [7, 0, 0, 5]
+  })
+}
+
 test "taps replace a rating from a device whose clock is ahead" {
   play(() => {
     top = Top()
