@@ -327,6 +327,38 @@ test "a grower whose device is full is told to keep the page open" {
   })
 }
 
+type Means = mouse | finger | space_bar
+
+fn push_button(tab: BrowserTab, button: Str, means: Means) {
+  match means {
+    :mouse => tab.click(button)
+    :finger => tab.tap(button)
+    :space_bar => tab.press_in(button, "space")
+  }
+}
+
+// The finger moves this to Chromium, which decides for itself what events a radio button gets.
+test "a mouse, a finger and the keys each make a tap, whatever the row showed" {
+  set_time_limit(3m)
+  play(() => {
+    top = Top()
+    (phone, laptop) = (top.open_in(:first_tab), top.open_in(:laptop))
+    for means in Means.all {
+      for score in [2, 4, 4, 2] {
+        phone.set_network(:offline)
+        laptop.click("Cara 7")
+        wait(1s)
+        push_button(phone, "Cara {score}", means)
+        expect shown(phone)[0] == score and count_marks(phone) == 1
+        expect top.settled(phone, laptop) == [score, score, score]
+      }
+    }
+
+    phone.press_in("Cara 2", "right")
+    expect top.settled(phone, laptop) == [3, 3, 3]
+  })
+}
+
 // ## Any taps, through any mishaps
 
 table Place  | device: Str {
@@ -346,8 +378,10 @@ type Mishap =
   | repeat
   | server_down
 
+type Choice = number(Rating) | shown_number | clearing
+
 // There are just two varieties to tap, so that taps often land on the same one.
-data Step { place: Place, mishap: Mishap, is_orla: Bool, rating: Rating?, is_long: Bool }
+data Step { place: Place, mishap: Mishap, is_orla: Bool, choice: Choice, is_long: Bool }
 type Steps = List<Step> where it.size <= 8
 
 fn set_connection(tab: BrowserTab, mishap: Mishap) {
@@ -371,10 +405,17 @@ test "whatever goes wrong on the way, each variety ends up with its last tap" (s
     top = Top()
     var tabs = Place.all.map(place => top.open_in(place))
     var expected = top.saved()
-    for Step { place, mishap, is_orla, rating, is_long } in steps {
+    for Step { place, mishap, is_orla, choice, is_long } in steps {
       (tab, row) = (copy tabs[Int(place)], if is_orla { 2 } else { 0 })
-      (name, score) = (varieties_on_sheet[row], if rating is some(given) { Int(given) } else { 0 })
-      if shown(tab)[row] == score { continue }
+      (name, showing) = (varieties_on_sheet[row], shown(tab)[row])
+      score = match choice {
+        :number(rating) => Int(rating)
+        :shown_number => showing
+        :clearing => 0
+      }
+
+      // A blank row has no eraser.
+      if score == 0 and showing == 0 { continue }
 
       set_connection(tab, mishap)
       if mishap is :server_down { kill() }
