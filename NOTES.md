@@ -33,7 +33,7 @@ Fields and ratings:
 - Only its grower changes a field or its ratings. Not even an adviser can.
 - Nothing in a closed season ever changes.
 - A rating that waits for a signal is saved only as the grower who tapped it, and never into a closed season.
-- The last tap for a variety in a field wins, whichever reaches the server first.
+- The last tap for a variety in a field wins, whichever reaches the server first, and whatever the sheet showed at the time.
 - A grower can always read which variety a row rates, and its buttons stay put.
 - A season has two different standards, and they're never swapped or removed.
 - A rating is of a variety on that season's list, in a field of that season. A variety that has been rated stays on the list.
@@ -62,6 +62,7 @@ Records:
 - A season can be deleted only while it's open and has no fields. Its list of varieties goes too, so the adviser is stopped once if that has just changed.
 - Under "Too few fields to say", a variety is said to lack hard fields if it has fewer than three, and otherwise kind ones.
 - At every width from 320 to 1400 pixels, a sheet splits no word of up to 15 letters in a name, for growers and advisers alike. Where there isn't room beside the buttons, the name goes above them. No rating button moves because of a tap, or as "Not saved yet" comes or goes.
+- A tap on the number that's shown is a tap like any other, and never clears the rating. Choosing a number with the space bar or an arrow key is a tap too. Opening a sheet isn't, and nor is passing over its buttons with the Tab key.
 - A tap is timed by its device's clock, and always comes after the rating that its sheet had heard of. One that's been overtaken from another device is dropped without a message.
 - A waiting rating that the server refuses is reported on every visit from that device, until its grower dismisses the message.
 - Advisers may have fields of their own, as growers do.

@@ -95,13 +95,16 @@ view RatingRow(
     <div class="scale" role="radiogroup" aria-label={@name}>
       for score in 1..=9 {
         <label>
+          // The number that's shown may be out of date, so a tap on it counts too. The browser
+          // sends no change for that, and with the space bar, no click either.
           <input
             type="radio"
             name="rating-{variety.id}"
             aria-label="{@name} {score}"
             checked={rating == score}
             disabled={not may_edit}
-            on.change={on.rate(score)}
+            on.click={on.rate(score)}
+            on.keydown.space.prevent={on.rate(score)}
           />
           "{score}"
         </label>
