@@ -17,7 +17,7 @@ import ./varieties { add_variety, call_formerly, variety_named }
 with scenarios, test_tabs
 
 // The verdict, the lead and the times ahead, where there's one variety and only hard fields.
-fn headline(tab: BrowserTab) -> List<Text> {
+pub fn headline(tab: BrowserTab) -> List<Text> {
   tab.texts(css(".verdict")) + tab.texts(css(".bar b")) + tab.texts(css(".times-ahead"))
 }
 
@@ -276,7 +276,7 @@ fn renamed_year(
   trial
 }
 
-fn names_shown(tab: BrowserTab) -> List<Text> { tab.texts(css(".name, .other-names")) }
+pub fn names_shown(tab: BrowserTab) -> List<Text> { tab.texts(css(".name, .other-names")) }
 fn rows_shown(tab: BrowserTab) -> List<Text> { tab.texts(css("td a, td .hard div")) }
 
 test "a variety is proven under two names together, once its new name's season is closed" {

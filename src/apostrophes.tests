@@ -1,0 +1,131 @@
+// Some phones type an apostrophe as ’, and that's the same name.
+import test_tabs { css }
+import server/members
+import server/saved_state
+import server/scenarios { TestClient }
+import ../share/scoring { Rating }
+import ../share/trial { Name, Plan, Standards }
+import ./account { signed_in }
+import ./adding_up { headline, names_shown }
+import ./fields { add_rated_field }
+import ./main { play, scene_settings }
+import ./records { closed, open_year, three_growers }
+import ./roles { Role }
+import ./seasons { Trial }
+import ./state { Season, State, Variety, database }
+import ./varieties { add_variety }
+
+with scenarios, test_tabs
+
+test "a variety is one in its record, whichever apostrophe each season typed" {
+  play(() => {
+    growers = three_growers()
+    earlier = closed(open_year(2025, growers, [5, 4, 4], variety: "Sharpe's Express"))
+    later = closed(open_year(2026, growers, [4, 4, 3], variety: "Sharpe’s Express"))
+    tab = growers[0].open_tab(later.address("record"))
+    expect names_shown(tab) == ["Sharpe’s Express"]
+    expect headline(tab) == ["Proven", "+1.0", "ahead in 5 of 6"]
+
+    tab.visit(earlier.address("results"))
+    expect names_shown(tab) == ["Sharpe's Express"]
+    expect headline(tab) == ["Dependable", "+1.3", "ahead in 3 of 3"]
+  })
+}
+
+test "a standard's apostrophe leaves no season out, and can't put it on a list twice" {
+  play(() => {
+    growers = three_growers()
+    straight: (Name, Name) = ("Cara", "Kerr's Pink")
+    _ = closed(open_year(2025, growers, [5, 4, 4], standards: straight))
+    later = closed(open_year(2026, growers, [4, 4, 3], standards: ("Cara", "Kerr’s Pink")))
+    expect growers[0].send(Server.records.list()).map(it => it.years) == [[2026, 2025]]
+    tab = growers[0].open_tab(later.address("record"))
+    expect tab.count(css(".left-out")) == 0 and names_shown(tab) == ["Orla"]
+    expect headline(tab) == ["Proven", "+1.0", "ahead in 5 of 6"]
+
+    trial = open_year(2027, growers, [], standards: straight)
+    expect add_variety(trial, "Kerr‘s Pink") fails e
+      and e.message == "Kerr's Pink is already on the list."
+    _ = add_variety(trial, "Kerrs Pink")
+  })
+}
+
+// ## Old data
+
+// An earlier release took these lists, and no mutation does now.
+fn list_old_seasons(edit db: State) {
+  list_season(edit db, "oats", Plan { crop: "Oats", year: 2026 }, [
+    Variety { name: "Kerr's Pink" },
+    Variety { name: "Kerr’s Pink" },
+  ])
+  list_season(edit db, "potatoes", Plan { crop: "Potatoes", year: 2026 }, [
+    Variety { name: "Sharpe’s Express", former_name: "Sharpe's Express" },
+  ])
+}
+
+fn list_season(edit db: State, id: Str, plan: Plan, on_trial: [Variety]) {
+  db.seasons.insert(id, Season { plan, standards: Standards { first: "0", second: "1" } })
+  for at, variety in [Variety { name: "Cara" }, Variety { name: "Desiree" }][..] + on_trial {
+    db.varieties.insert((id, "{at}"), variety)
+  }
+}
+
+// Adding the admin is the one change that's made as an adviser without a mutation.
+fn save_old_data() {
+  with saved_state.Store = database.open(state.store_options) {
+    members.add_admin_from_env_with(
+      "ADMIN_EMAIL",
+      "ADMIN_PASSWORD",
+      database,
+      Role.admin.rank(),
+      (draft, _) => list_old_seasons(edit draft.state),
+    )
+    database.close()
+  }
+}
+
+fn start_on_old_data() -> u8 {
+  save_old_data() catch _ { return 1 }
+  main.main()
+}
+
+fn play_on_old_data(scene: fn()) {
+  scenarios.run(start_on_old_data, settings: scene_settings().map(it => it[..]), scene)
+}
+
+fn old_season(id: Str) -> Trial { Trial { adviser: signed_in("admin"), id } }
+
+fn add_hard_field(trial: Trial, grower: TestClient, ratings: [(Str, Rating)]) {
+  standards: [(Str, Rating)] = [("Cara", 3), ("Desiree", 3)]
+  _ = add_rated_field(trial, grower, "Top", standards + ratings)
+}
+
+test "a season that already lists both spellings keeps both, and its record takes the first" {
+  play_on_old_data(() => {
+    (growers, oats) = (three_growers(), old_season("oats"))
+    for grower in growers {
+      add_hard_field(oats, grower, [("Kerr's Pink", 5), ("Kerr’s Pink", 1)])
+    }
+
+    tab = growers[0].open_tab(closed(oats).address("results"))
+    expect tab.texts(css(".name, .bar b")) == ["Kerr's Pink", "+2.0", "Kerr’s Pink", "−2.0"]
+
+    tab.click("Across the years")
+    expect names_shown(tab) == ["Kerr's Pink"]
+    expect headline(tab) == ["Dependable", "+2.0", "ahead in 3 of 3"]
+  })
+}
+
+test "a saved former name that's now the variety's own counts no field twice" {
+  play_on_old_data(() => {
+    (growers, later) = (three_growers(), old_season("potatoes"))
+    _ = closed(open_year(2025, growers, [5, 4, 4], variety: "Sharpe's Express"))
+    for at, rating in [Rating(4), 4, 3] {
+      add_hard_field(later, growers[at], [("Sharpe’s Express", rating)])
+    }
+
+    tab = growers[0].open_tab(closed(later).address("record"))
+    expect names_shown(tab) == ["Sharpe’s Express"]
+    expect headline(tab) == ["Proven", "+1.0", "ahead in 5 of 6"]
+  })
+}
