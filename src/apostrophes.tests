@@ -10,6 +10,7 @@ import ./adding_up { headline, names_shown }
 import ./fields { add_rated_field }
 import ./main { play, scene_settings }
 import ./records { closed, open_year, three_growers }
+import ./results
 import ./roles { Role }
 import ./seasons { Trial }
 import ./state { Season, State, Variety, database }
@@ -47,6 +48,15 @@ test "a standard's apostrophe leaves no season out, and can't put it on a list t
     expect add_variety(trial, "Kerr‘s Pink") fails e
       and e.message == "Kerr's Pink is already on the list."
     _ = add_variety(trial, "Kerrs Pink")
+  })
+}
+
+test "varieties that tie in a closed season's results stay in the order that they had" {
+  play(() => {
+    trial = open_year(2026, [], [])
+    for name in ["O’Brien", "Orla", "O'Neill"] { _ = add_variety(trial, name) }
+    overview = trial.adviser.send(Server.results.overview(closed(trial).id))
+    expect overview.varieties.map(it => it.name) == ["O'Neill", "Orla", "O’Brien"]
   })
 }
 
@@ -127,5 +137,17 @@ test "a saved former name that's now the variety's own counts no field twice" {
     tab = growers[0].open_tab(closed(later).address("record"))
     expect names_shown(tab) == ["Sharpe’s Express"]
     expect headline(tab) == ["Proven", "+1.0", "ahead in 5 of 6"]
+  })
+}
+
+test "copying an old list brings one spelling, and no former name that's the variety's own" {
+  play_on_old_data(() => {
+    trial = open_year(2027, [], [])
+    for id in ["oats", "potatoes"] {
+      expect trial.adviser.send(Server.varieties.copy_list(trial.id, id)) == 1
+    }
+
+    expect trial.adviser.send(Server.varieties.list(trial.id))[2..].map(it => it.details)
+      == [varieties.Details { name: "Kerr's Pink" }, varieties.Details { name: "Sharpe’s Express" }]
   })
 }

@@ -82,10 +82,10 @@ test "everyone sees what a plain model gives, as two seasons are changed and clo
 }
 
 // The model calls a season's standards `cara` and `desiree`, whichever these make them.
-table Pair | first: Str | second: Str {
-  usual    | "Cara"     | "Desiree"
-  swapped  | "DESIREE"  | "cara"
-  other    | "Cara"     | "Estima"
+table Pair | first: Str    | second: Str {
+  usual    | "Cara"        | "Kerr's Pink"
+  swapped  | "KERR’S PINK" | "cara"
+  other    | "Cara"        | "Kerrs Pink"
 }
 
 test "a record is what a plain model gives, for any chosen years" (seed: u64) {

@@ -31,15 +31,43 @@ table Unseen  | text: Str {
   mark        | "\u{feff}"
 }
 
-// One way to write "Belle Hélène".
-data Spelling { lead: Gap?, gap: Gap, inside: Unseen, end: Unseen, is_loud: Bool, is_split: Bool }
+table Apostrophe | text: Str {
+  straight       | "'"
+  opening        | "‘"
+  closing        | "’"
+  letter         | "ʼ"
+}
+
+// One way to write "Belle d'Hélène".
+data Spelling {
+  lead: Gap?,
+  gap: Gap,
+  apostrophe: Apostrophe,
+  inside: Unseen,
+  end: Unseen,
+  is_loud: Bool,
+  is_split: Bool,
+}
 
 fn Spelling.written(self) -> Name {
   first = if @is_loud { "BELLE" } else { "Belle" }
   accented = if @is_split { "e{@inside.text}\u{301}" } else { "é{@inside.text}" }
-  Name.of("{@lead?.text else ""}{first}{@gap.text}H{accented}lène{@end.text}")
+  second = "d{@apostrophe.text}H{accented}lène"
+  Name.of("{@lead?.text else ""}{first}{@gap.text}{second}{@end.text}")
     else panic("it's short enough")
 }
+
+test "all the ways to write a name have one key" (one: Spelling, other: Spelling) {
+  expect key(one.written()) == key(other.written())
+}
+
+test "only the four apostrophes count as one, and other punctuation is kept apart" {
+  marks = ["'", "", "`", "´", "′", "‛", "‚", "ʻ", "＇", "\"", "“", "”", "-", "–", ".", ","]
+  expect Set.of(marks.map(mark => key("Kerr{mark}s Pink"))).size == marks.size
+}
+
+// The capital of ŉ is the two letters ʼN.
+expect key("ŉ") == key("ʼN")
 
 test "no form takes a name that looks like one that's taken" (taken: Spelling, again: Spelling) {
   set_time_limit(2m)
