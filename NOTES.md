@@ -66,8 +66,10 @@ Records:
 - A tap is timed by its device's clock, and always comes after the rating that its sheet had heard of. One that's been overtaken from another device is dropped without a message.
 - A waiting rating that the server refuses is reported on every visit from that device, until its grower dismisses the message.
 - Advisers may have fields of their own, as growers do.
-- Names are compared without regard to case, extra spaces or invisible characters. No two seasons share a crop and a year, no two of a season's varieties share a name, and nor do two of one grower's fields in it.
-- Everyone sees a former name in the season's list of varieties. Copying a list brings it along, but leaves a variety that's already listed as it is.
+- Names are compared without regard to case, extra spaces or invisible characters, and ‘, ’ and ʼ count as the straight apostrophe. Other punctuation tells names apart, and a name is shown as it was typed. No two seasons share a crop and a year, no two of a season's varieties share a name, and nor do two of one grower's fields in it.
+- Names that are already saved stay as they are, even if they're now the same. An edit is refused until it also tells them apart, except for the first such variety on a list.
+- Varieties that tie in a season's results go by name, and there alone a curly apostrophe sorts after the letters, so that no closed season's order changes.
+- Everyone sees a former name in the season's list of varieties. Copying a list brings it along, unless it's now the same as its variety's own name, and leaves a variety that's already listed as it is.
 - A grower has at most 100 fields in a season.
 - Every dialog has a button that shuts it from the moment that it opens.
 - A form in a dialog closes at Cancel or Escape, and not at a click outside it.

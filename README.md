@@ -12,7 +12,7 @@ When a variety changes its name, an adviser fills in "Formerly called" on an ope
 - **Seasons are matched by name, and a closed season can't be corrected.** So "Sarpo" in one year and "Sarpo Mira" in the next stay two varieties unless a chosen season gives one as the other's former name. A wrong former name joins two varieties whenever its season is chosen, and a misspelled crop or standard makes another record. Check the names before closing.
 - **If one season lists both names,** each field still counts once, with its lower rating if it has both. The variety's page then has a row for each name, and says so.
 - **Three growers are three accounts,** and anyone may join (see Limits).
-- An early release let one season list two names that differ only in spacing or invisible characters. A record takes just the first of those, so that no field counts twice.
+- Earlier releases let one season list two names that differ only in spacing, invisible characters or the shape of an apostrophe. Its own results keep both. A record takes just the first on its list, which is the one that was added first, so that no field counts twice.
 
 ## Rating without a signal
 Once a field's sheet is open, it can be rated without a signal. A rating or a clearing stays on the sheet, marked "Not saved yet", and is saved by itself when the server can be reached. If the page is closed or the grower signs out, it stays on the device, and is sent when that grower next opens the app there. If the server then refuses it, the sheet goes back to what's saved, and the grower is told which field and variety, and why.

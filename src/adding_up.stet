@@ -229,7 +229,7 @@ fn hard_growers(entries: [Entry], question: Question) -> List<Text> {
   growers
 }
 
-// An early release let a season list two names that look alike. Just the first is taken, or a
+// Earlier releases let a season list two names that look alike. Just the first is taken, or a
 // field would count twice.
 fn Part.by_name(self) -> Map<Text, Listing> {
   claim is_by_name(self, result)

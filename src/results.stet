@@ -3,6 +3,7 @@ import server/backend { User }
 import ../share/scoring { Condition }
 import ../share/verdicts { Assessment, Question }
 import ./access { Entry }
+import ./names
 import ./on_record
 import ./state { Season, State }
 import ./varieties
@@ -57,6 +58,8 @@ export query overview(user: User, db: State, season_id: Text) -> Overview {
     assessment: verdicts.assess(cards, question_about(season, variety.id)),
   })
 
+  ranked.sort_by(variety => names.key_with_apostrophes(variety.name))
+  prove ranked.all_distinct(variety => variety.id)
   ranked.sort_with((a, b) => hard_lead(a.assessment) > hard_lead(b.assessment))
   prove every variety in ranked {
     variety.assessment.verdict != :dependable

@@ -45,7 +45,11 @@ export mutation copy_list(
   for variety in list(user, db, source_id) {
     Details { name, note, former_name } = variety.details
     if not taken.add(names.key(name)) { continue }
-    db.varieties.insert((season_id, tx.new_id()), Variety { name, note, former_name })
+
+    // An earlier release took a former name that differs from its variety's only by an apostrophe.
+    is_own = former_name is some(former) and names.key(former) == names.key(name)
+    copied = Variety { name, note, former_name: if is_own { none } else { former_name } }
+    db.varieties.insert((season_id, tx.new_id()), copied)
     added += 1
   }
 
