@@ -316,6 +316,23 @@ test "a variety is proven under two names together, once its new name's season i
   })
 }
 
+test "a variety's page opens by any of its names, in any case" {
+  play(() => {
+    growers = three_growers()
+    _ = closed(open_year(2025, growers, [5, 4, 4], variety: "T18"))
+    trial = closed(renamed_year(2026, growers, [4, 4, 3], "Orla", "t18"))
+    tab = growers[0].open_tab("/")
+    for name in ["Orla", "ORLA", "orla", "T18", "t18"] {
+      tab.visit(trial.address("record/variety?name={name}&from=2025&to=2026"))
+      expect tab.texts(css("h1, h2 .verdict")) == ["Orla", "Proven"]
+      expect tab.texts(css(".stats .hard dd"))[0] == "+1.0"
+    }
+
+    tab.visit(trial.address("record/variety?name=T19&from=2025&to=2026"))
+    expect tab.is_visible("That variety wasn't on trial in a closed season in those years.")
+  })
+}
+
 test "with the former name left blank, they're two varieties" {
   play(() => {
     growers = three_growers()
