@@ -1,5 +1,6 @@
 // Wherever a name has to be unique, two that look alike on the page are the same name.
 import calls { Edit }
+import test_tabs { css }
 import server/scenarios
 import ../share/trial { Name, Plan, Year }
 import ./account { joined }
@@ -134,6 +135,32 @@ test "a former name is compared as it looks, with its variety's own and with ear
     expect pooled.map(it => (it.name, it.by_season.size)) == [("Orla", 2)]
   })
 }
+
+test "a variety's page opens by any way to write its present name or its former one" (
+  listed: Spelling,
+  typed: Spelling,
+  is_former: Bool,
+) with test_tabs {
+  set_time_limit(2m)
+  play(() => {
+    ann = [joined("ann")]
+    (former, present): (Name, Name) = if is_former {
+      (listed.written(), "Orla")
+    } else {
+      ("T18", listed.written())
+    }
+
+    _ = closed(open_year(2025, ann, [5], variety: former))
+    later = open_year(2026, ann, [4], variety: present)
+    call_formerly(later, present, former)
+    address = closed(later).address("record/variety?name={typed.written().percent_encode()}")
+    expect ann[0].open_tab(address).texts(css("td .hard div"))
+      == ["+1.0, ahead in 1 of 1", "+2.0, ahead in 1 of 1"]
+  })
+}
+
+// A record's links hold keys, which have to lead where the names do.
+test "a key is its own key" (name: Text) { expect key(key(name)) == key(name) }
 
 test "names that look different are different" {
   play(() => {
