@@ -81,5 +81,5 @@ Records:
 - A record's chart and a variety's page say "Also listed as", with its other names in the chosen seasons, latest first. Each is spelled as the latest season that listed it does. The spreadsheet leaves them out.
 - Two varieties with the same former name are joined through it only if a chosen season had that name on trial. A standard's name joins nothing.
 - Under a variety that's only "Dependable", a record says every test that it misses.
-- A variety's page in a record has a row for each chosen season, latest first, with that season's own verdict and figures, or "Not on trial". The row gives that season's name for it, if that's a different one, and a season that listed several of its names has a row for each. The page's address may have any of its names.
+- A variety's page in a record has a row for each chosen season, latest first, with that season's own verdict and figures, or "Not on trial". The row gives that season's name for it, if that's a different one, and a season that listed several of its names has a row for each. The page's address may have any of its names, compared as names are everywhere else.
 - A record's spreadsheet has the varieties in the page's order. A lead there is a plain number, rounded as on the page. It's 0.0 if level, and blank with no fields.

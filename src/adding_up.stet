@@ -1,11 +1,11 @@
 // What several seasons' fields add up to. Each season judges its own, and share/pooling.stet has
 // the rules for putting them together.
 import server/backend { User }
+import ../share/names
 import ../share/pooling { Judgment, Showing }
 import ../share/scoring { Condition, Scorecard }
 import ../share/verdicts { Assessment, Question }
 import ./access { Entry }
-import ./names
 import ./on_record
 import ./renaming { Family, Rename }
 import ./results { Progress }

@@ -2,12 +2,12 @@
 import calls { Edit, Seen }
 import server/backend { Tx, User }
 import server/private_rows { Private }
+import ../share/names
 import ../share/scoring { Rating, Scorecard }
 import ../share/tap_order { TapTimes }
 import ../share/trial { Name, Note, Soil }
 import ./access
 import ./account
-import ./names
 import ./on_record
 import ./state { Field, RatingKey, State }
 

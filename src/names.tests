@@ -2,6 +2,7 @@
 import calls { Edit }
 import test_tabs { css }
 import server/scenarios
+import ../share/names { key }
 import ../share/trial { Name, Plan, Year }
 import ./account { joined }
 import ./fields { add_field }
@@ -165,8 +166,8 @@ test "a key is its own key" (name: Text) { expect key(key(name)) == key(name) }
 test "names that look different are different" {
   play(() => {
     trial = start_trial()
-    names = ["Belle Hélène", "BelleHélène", "Belle-Hélène", "Belle Helene", "Belle Hélène 2"]
-    for name in names { _ = add_variety(trial, name) }
+    different = ["Belle Hélène", "BelleHélène", "Belle-Hélène", "Belle Helene", "Belle Hélène 2"]
+    for name in different { _ = add_variety(trial, name) }
     expect trial.adviser.send(Server.varieties.list(trial.id)).size == 7
   })
 }

@@ -2,12 +2,12 @@
 // and never asks src/access.stet, so a mistake there can't change both sides of a claim.
 import server/backend { User }
 import server/private_rows { Private }
+import ../share/names
 import ../share/scoring { Condition, Rating }
 import ../share/trial { Name, Standards }
 import ../share/verdicts { Assessment, Question }
 import ./access { Entry }
 import ./adding_up { Listing, Part }
-import ./names
 import ./results { Progress }
 import ./roles { Role }
 import ./state { RatingKey, Season, State }

@@ -2,9 +2,9 @@
 // standards. Nothing about it is saved, and any of its seasons leads to it.
 import calls
 import server/backend { User }
+import ../share/names
 import ./access
 import ./adding_up { Part, Totals }
-import ./names
 import ./on_record
 import ./state { State }
 import ./varieties

@@ -1,9 +1,9 @@
 // What a season's fields add up to. share/verdicts.stet has the rules.
 import server/backend { User }
+import ../share/names
 import ../share/scoring { Condition }
 import ../share/verdicts { Assessment, Question }
 import ./access { Entry }
-import ./names
 import ./on_record
 import ./state { Season, State }
 import ./varieties

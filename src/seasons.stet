@@ -1,10 +1,10 @@
 // A season is one year's trial of one crop.
 import calls { Edit }
 import server/backend { Tx, User }
+import ../share/names
 import ../share/scoring
 import ../share/trial { Name, Plan, Standards }
 import ./access
-import ./names
 import ./on_record
 import ./state { Season, State, Variety }
 import ./varieties

@@ -1,9 +1,9 @@
 // The varieties on trial in a season, including its two standards.
 import calls { Edit, Seen }
 import server/backend { Tx, User }
+import ../share/names
 import ../share/trial { Name, Note }
 import ./access
-import ./names
 import ./state { State, Variety }
 
 pub data Details { name: Name, note: Note = "", former_name: Name? = none }

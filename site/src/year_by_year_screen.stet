@@ -2,6 +2,7 @@
 import fields
 import icons { Icon }
 import extra/data_table { column }
+import ../../share/names
 import ../../share/scoring { Condition }
 import ../../share/verdicts { Tally }
 import ../../src/adding_up { PooledVariety }
@@ -11,7 +12,7 @@ import ./layout { Shell }
 import ./report_screen { Lead }
 import ./wording
 
-// A variety has another id in each season, so `name` is the key of any of its names.
+// A variety has another id in each season, so `name` is any of its names, however it's written.
 view YearByYear(
   season_id: Text,
   name: Text = "",
@@ -20,7 +21,8 @@ view YearByYear(
 ) at "/seasons/{season_id}/record/variety" in Shell {
   live record = await Server.records.one(season_id, from, to)
   live title = wording.record_title(@record.outline.crop)
-  live found = @record.totals.varieties.first_where(variety => variety.family.has(name))
+  live wanted = names.key(name)
+  live found = @record.totals.varieties.first_where(variety => variety.family.has(@wanted))
 
   Years { first, last } = @record.chosen
 
