@@ -1,5 +1,5 @@
 import test_tabs { BrowserTab, css, role }
-import server/scenarios
+import server/scenarios { wait }
 import ../share/scoring { Rating }
 import ./account { joined }
 import ./closing { close_trial }
@@ -32,6 +32,28 @@ test "an adviser sees how every field was judged, and how they're spread" with t
       expect style?.contains("height: {height}%") == true
     }
   })
+}
+
+test "an adviser finds a field by its standards' average, as the table shows it" with test_tabs {
+  play(() => {
+    (trial, ann) = (start_trial(), joined("ann"))
+    _ = add_rated_field(trial, ann, "Top", [("Cara", 3), ("Desiree", 3)])
+    _ = add_rated_field(trial, ann, "Low", [("Cara", 2), ("Desiree", 3)])
+    _ = add_rated_field(trial, ann, "Bank", [("Cara", 3)])
+    tab = trial.adviser.open_tab(trial.address("all-fields"))
+    expect fields_found(tab, "3.0") == ["Top"] and fields_found(tab, "2.5") == ["Low"]
+    expect fields_found(tab, "4.0") == []
+  })
+}
+
+fn fields_found(tab: BrowserTab, typed: Str) -> List<Text> {
+  search(tab, typed)
+  tab.texts(css("td a"))
+}
+
+pub fn search(tab: BrowserTab, typed: Str) {
+  tab.type(css("input[type=search]"), typed)
+  wait(1s)
 }
 
 test "an adviser downloads every rating, and no name runs as a formula" with test_tabs {
