@@ -1,11 +1,12 @@
 import test_tabs { BrowserTab, css, role }
 import server/scenarios { wait }
 import ../share/scoring { Rating }
-import ./account { joined }
+import ../share/trial { Soil }
+import ./account { joined, signed_in }
 import ./closing { close_trial }
 import ./fields { add_rated_field, rate_by_name }
 import ./main { play }
-import ./people { id_of }
+import ./people { id_of, invited }
 import ./results { rated_county }
 import ./seasons { start_trial }
 import ./varieties { variety_named }
@@ -51,9 +52,61 @@ fn fields_found(tab: BrowserTab, typed: Str) -> List<Text> {
   tab.texts(css("td a"))
 }
 
-pub fn search(tab: BrowserTab, typed: Str) {
+fn search(tab: BrowserTab, typed: Str) {
   tab.type(css("input[type=search]"), typed)
   wait(1s)
+}
+
+// Searches for what each cell shows, and returns the texts that lose a row which shows them.
+fn cells_not_found(tab: BrowserTab) -> List<Text> {
+  rows = tab.texts(css("tbody tr"))
+  cells = Set.of(tab.texts(css("td"))).into_list()
+  counts = Map.of(cells, cell => (cell, tab.count(css("td", text: cell))))
+  expect rows.size > 1
+  cells.filter(cell => {
+    search(tab, cell)
+    tab.count(css("td", text: cell)) != counts[cell]
+  })
+}
+
+test "a search of all the fields finds one by whatever any of its cells shows" with test_tabs {
+  set_time_limit(3m)
+  play(() => {
+    (trial, growers) = (start_trial(), [joined("ann", called: "Ann O’Neill"), joined("bo")])
+
+    // There's a field for every average, and they have every soil between them.
+    for total in 2..=18 {
+      grower = growers[total % 2]
+      details = fields.Details { name: "Plot {total}", soil: Soil.all[total % Soil.all.size] }
+      id = grower.send(Server.fields.add(trial.id, details))
+      rate_by_name(trial, grower, id, "Cara", Rating(total / 2))
+      rate_by_name(trial, grower, id, "Desiree", Rating(total - total / 2))
+    }
+
+    _ = add_rated_field(trial, growers[0], "Bank", [("Orla", 3)])
+    id = add_rated_field(trial, growers[1], "Scar", [("Cara", 3), ("Desiree", 3)])
+    seen = Seen.of(trial.adviser.send(Server.fields.one(trial.id, id)))
+    trial.adviser.send(Server.oversight.set_aside(trial.id, seen, "Deer"))
+    tab = trial.adviser.open_tab(trial.address("all-fields"))
+    expect cells_not_found(tab) == []
+
+    // A field with no average stays last, whichever way they're sorted.
+    search(tab, "")
+    for ends in [("1.0", "9.0"), ("9.0", "1.0")] {
+      tab.click(css("th button", text: "Standards"))
+      averages = tab.texts(css("td:nth-child(6)"))
+      expect (averages[0][..], averages[17][..]) == ends and averages[18] == "–"
+    }
+  })
+}
+
+test "a search of the people finds one by whatever any of their cells shows" with test_tabs {
+  play(() => {
+    (admin, (_, id)) = (signed_in("admin"), invited("ann", :adviser))
+    admin.send(Server.people.set_disabled(id, true))
+    admin.send(Server.people.invite("Bo", "bo@example.com", :grower))
+    expect cells_not_found(admin.open_tab("/people")) == []
+  })
 }
 
 test "an adviser downloads every rating, and no name runs as a formula" with test_tabs {
