@@ -71,6 +71,7 @@ Records:
 - Varieties that tie in a season's results go by name, and there alone a curly apostrophe sorts after the letters, so that no closed season's order changes.
 - Everyone sees a former name in the season's list of varieties. Copying a list brings it along, unless it's now the same as its variety's own name, and leaves a variety that's already listed as it is.
 - A grower has at most 100 fields in a season.
+- The search boxes of "All fields" and "People" find a row by what any of its cells shows.
 - Every dialog has a button that shuts it from the moment that it opens.
 - A form in a dialog closes at Cancel or Escape, and not at a click outside it.
 - Figures are shown to one decimal place, and verdicts use the exact ones. Each is rounded by itself, as the chart says. A lead that isn't exactly level shows as at least 0.1.

@@ -30,7 +30,7 @@ view AllFields(season_id: Text) at "/seasons/{season_id}/all-fields" in SeasonLa
       value: status.name,
       label: status.label,
     })),
-    column("standards", "Standards"),
+    column("standards", "Standards", also_shows: ["standards_shown"]),
     column("rated", "Others rated"),
   ]
   live table = data_table.table(@rows, row => row.id, @columns, default_sort: "grower,email,name")
@@ -52,7 +52,7 @@ view AllFields(season_id: Text) at "/seasons/{season_id}/all-fields" in SeasonLa
       match name {
         "name" => <a class="row-link" href="/seasons/{season_id}/fields/{row.id}">{row.name}</a>
         "status" => <StatusBadge status={row.status}/>
-        "standards" => "{row.standards?.to_fixed(1) else "–"}"
+        "standards" => "{row.standards_shown}"
         else => "{@table.cell_text(row, name)}"
       }
     }

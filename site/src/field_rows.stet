@@ -22,6 +22,7 @@ pub fn Status.of(condition: Condition?) -> Status {
 }
 
 // `standards` is their average, and `rated` counts the other varieties. Only advisers have `email`.
+// A table sorts by `standards`, but its search needs the text that's shown.
 pub data FieldRow {
   key id: Text,
   name: Text,
@@ -30,6 +31,7 @@ pub data FieldRow {
   soil: Text,
   status: Status,
   standards: F64?,
+  standards_shown: Text,
   rated: Int,
 }
 
@@ -46,6 +48,7 @@ pub fn FieldRow.new(season: ShownSeason, field: ShownField, email: Str = "") -> 
     soil: field.details.soil.label(),
     status: if field.set_aside_for is none { Status.of(condition) } else { :set_aside },
     standards: yardstick?.average(),
+    standards_shown: yardstick?.average().to_fixed(1) else "–",
     rated: field.ratings.count((id, _) => not season.standards.has(id)),
   }
 }

@@ -1,5 +1,6 @@
 // The advisers' table of accounts. For anyone else the query is refused, and they get the error
 // page.
+import fields
 import icons { Icon }
 import extra/data_table { DataTable, column }
 import widgets/menus
@@ -9,16 +10,30 @@ import ../../src/people { Person }
 import ../../src/roles { Role }
 import ./layout { FormDialog, Input, Shell }
 
+// The search only reads a row's fields, so the words on its badges are there too.
+data Row { person: Person, invited: Text?, disabled: Text? }
+
+Row is fields.Fields { writes_null = true }
+
+fn Row.new(person: Person) -> Row {
+  Row {
+    person,
+    invited: if person.is_invited { "Invited" } else { none },
+    disabled: if person.is_disabled { "Disabled" } else { none },
+  }
+}
+
 view PeopleScreen() at "/people" in Shell {
   live everyone = await Server.people.list()
   live is_admin = await Server.account.is_admin()
+  live rows = @everyone.map(person => Row(person))
   live columns = [
-    column("name", "Name"),
-    column("email", "Email"),
-    column("role", "Role", filter: true),
+    column("person.name", "Name"),
+    column("person.email", "Email"),
+    column("person.role", "Role", filter: true, also_shows: ["invited", "disabled"]),
     data_table.actions_column("Changes"),
   ]
-  live table = data_table.table(@everyone, person => person.id, @columns, default_sort: "name")
+  live table = data_table.table(@rows, row => row.person.id, @columns, default_sort: "person.name")
   var is_inviting = false
 
   <title>"People"</title>
@@ -31,11 +46,12 @@ view PeopleScreen() at "/people" in Shell {
     </button>
   </header>
   <DataTable table={@table} label="People">
-    view cell(person, name) {
+    view cell(row, name) {
+      person = row.person
       match name {
-        "role" => <RoleCell person={person}/>
+        "person.role" => <RoleCell row={row}/>
         "actions" => if person.may_change { <PersonMenu person={person} is_admin={@is_admin}/> }
-        else => "{@table.cell_text(person, name)}"
+        else => "{@table.cell_text(row, name)}"
       }
     }
   </DataTable>
@@ -44,11 +60,11 @@ view PeopleScreen() at "/people" in Shell {
   }
 }
 
-view RoleCell(person: Person) {
+view RoleCell(row: Row) {
   <span class="row">
-    {person.role.name}
-    if person.is_invited { <span class="badge">"Invited"</span> }
-    if person.is_disabled { <span class="badge danger">"Disabled"</span> }
+    {row.person.role.name}
+    if row.invited is some(word) { <span class="badge">{word}</span> }
+    if row.disabled is some(word) { <span class="badge danger">{word}</span> }
   </span>
 }
 
