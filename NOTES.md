@@ -1,9 +1,7 @@
 # Notes
 
 ## Questions about the spec
-One is open. **What if one season lists a variety under two of its names?** That happens when last year's list is copied with T18 on it, and Orla, formerly T18, is then added. The names are still joined, and a field that was rated under either counts. One that was rated under both can't count twice, so it counts once, with the lower rating, which never flatters the variety. The season counts once too.
-
-The owner has decided these thirteen, and README.md gives the limits that follow from 8 to 11.
+None is open. The owner has decided these fourteen, and README.md gives the limits that follow from 8 to 11 and from 13.
 
 1. **The scale.** Ratings run from 1 (failed) to 9 (outstanding). A field is hard if its standards average below a line that an adviser sets for the season, 5 by default. A field exactly on the line is kind.
 2. **"Dependable"** takes three or more hard fields, a lead over the standards on average across them, and being ahead in more than half of them. With the first two but not the last, a variety is "Hit and miss". Kind fields change neither verdict. This judges every season, even a closed one.
@@ -18,6 +16,7 @@ The owner has decided these thirteen, and README.md gives the limits that follow
 11. **A closed season shows growers the ratings from every field that counts,** without the names, however small the trial.
 12. **A record's spreadsheet gives the chosen years on every row,** as in "2025 to 2026", even if its variety was on trial in only some of them.
 13. **A variety on trial may have one former name,** "Formerly called", which isn't its own. A standard has none. If any of a record's chosen seasons gives one, the two names are one variety in all of its chosen seasons, and so on through any further changes of name. A former name that no chosen season listed changes nothing.
+14. **If one season lists two of a variety's names, they're joined.** A field that was rated under either counts. One that was rated under both counts once, with the lower rating, and the season counts once too.
 
 ## Rules that must always hold
 Who may see and do what:

@@ -18,8 +18,8 @@ When a variety changes its name, an adviser fills in "Formerly called" on an ope
 Once a field's sheet is open, it can be rated without a signal. A rating or a clearing stays on the sheet, marked "Not saved yet", and is saved by itself when the server can be reached. If the page is closed or the grower signs out, it stays on the device, and is sent when that grower next opens the app there. If the server then refuses it, the sheet goes back to what's saved, and the grower is told which field and variety, and why.
 
 - **Opening the app, opening a field and adding a field still need a signal.**
-- Advisers can't see ratings that are waiting, so closing a season loses those. Clearing the browser's data does too.
-- The last tap for a variety in a field wins. Between two devices, if neither had heard of the other's tap, that goes by their clocks.
+- Clearing the browser's data loses the ratings that are waiting.
+- The last tap for a variety in a field wins, even one on the number that the sheet already shows. Between two devices, if neither had heard of the other's tap, that goes by their clocks (see Limits).
 
 ## Limits
 The owner has accepted these. The numbers are those in NOTES.md.
@@ -27,6 +27,13 @@ The owner has accepted these. The numbers are those in NOTES.md.
 - **Anyone who joins can sway a verdict (9).** Every field weighs the same, and one account may have 100. A disabled grower's fields still count until each is set aside. To find them, filter "All fields" by email address.
 - **Renaming moves ratings (10).** An adviser who swaps two names, even with a standard's, changes which variety the growers seem to have rated, and they aren't told.
 - **A small trial isn't anonymous (11).** Someone who knows who else took part, or who alone grew a variety, can tell whose a closed season's ratings are.
+- **Nothing checks a former name against earlier seasons (13).** A slip joins the wrong two varieties, or none, and that doesn't show until the season is closed.
+- **A device with a fast clock can beat a later tap,** if that's made on a device that hadn't heard of its rating. The grower isn't told.
+- **Closing a season loses the ratings that are waiting.** Advisers can't see those, and only the grower is told.
+- **A sheet that's been left can't be opened again without a signal,** even by Back.
+- **A short spell of signal may save only some of the waiting ratings,** since they're sent one at a time. The rest go on waiting.
+- **An exact half may be rounded either way.** Leads of 1.15 and 1.25 show as +1.1 and +1.3. Verdicts use the exact figures.
+- **A spreadsheet program may misread a code such as 3-4** in the headings of "Download all ratings", as a date or a number.
 
 ## Starting it
 It's written in Stet. Running it this way needs Node 22.15 or later.
@@ -73,7 +80,7 @@ A record (src/records.stet, src/adding_up.stet, src/renaming.stet and share/pool
 - Its counts of fields are the sums of those seasons' own, and it counts a grower once if any of their fields counts.
 - Each name on trial in those seasons belongs to exactly one variety. Two names are one variety exactly when those seasons' former names link them, directly or through other names. A former name that none of them had on trial links nothing.
 - A variety is spelled as in the latest of those seasons that listed it. If that season listed several of its names, the choice among them is only tested.
-- Year by year, it has a row for each name that a season listed it under, with that season's own figures and verdict.
+- Year by year, it has a row for each name that a season listed it under, with that season's own figures and verdict. Of two spellings of one name in a season, just the first is used, there and in its figures.
 - Its figures are the sums of each season's. If a season listed several of its names, a field that was rated under any of them counts once, with the lowest of those ratings.
 - A variety is proven exactly when those figures make it dependable and it also passes four tests in its hard fields: six or more of them, three or more growers, ahead in two or more seasons, and a lead of at least 1 point. The other verdicts follow a season's rules, and the tests that a dependable variety is said to miss are just those that it fails.
 - Nothing is proven on one season, or on one grower's hard fields.
@@ -105,15 +112,16 @@ Who sees what (src/access.stet, src/fields.stet and src/secrecy.stet):
 - That a report names the fields that its reader may see, and that the advisers' table has every field.
 - That the other mutations save what was asked for, that a valid request is accepted by any mutation but rating, and the words of each refusal.
 - That no other reply tells a grower about a neighbor's ratings while the season is open. Once it's closed, that no reply depends on what a neighbor wrote, on the ratings or the reason of a field that was set aside, or on which of two neighbors' fields had which ratings.
-- Everything on the page, including the charts and the spreadsheets. Tests read them back against figures that were worked out by hand, and check that the screens fit a phone.
+- Everything on the page, including the charts and the spreadsheets. Tests read them back against figures that were worked out by hand, and check that the screens fit a phone. In Chromium, at every 24th width from 320 to 1400 pixels, they check that a sheet's names read across and that its buttons stay put.
+- That a table's search finds what its cells show, and that a variety's page opens by any of its names.
 - People acting at once, screens that are out of date, lost replies and restarts.
 - Accounts, unique names, the limit on fields, and that copying a list brings its former names.
 - That a season is deleted only with the varieties that the adviser saw.
 
-Two tests compare the whole server with a plain model. src/model.tests draws changes to two rated seasons: changed and cleared ratings, deleted and set-aside fields, a moved line, a former name and a closing. It also draws years of seasons, with and without changes of name, and compares their records. test/large_season.sh does the same to a season of 300 fields and a record of six seasons, through the built server. src/waiting.tests draws taps on two devices, with outages, closed pages and lost or late requests, and checks that the last one wins.
+Two tests compare the whole server with a plain model. src/model.tests draws changes to two rated seasons: changed and cleared ratings, deleted and set-aside fields, a moved line, a former name and a closing. It also draws years of seasons, with and without changes of name, and compares their records. test/large_season.sh does the same to a season of 300 fields and a record of six seasons, through the built server. src/waiting.tests draws taps on two devices, including on the number that's shown, with outages, closed pages and lost or late requests, and checks that the last one wins.
 
 ## Finding your way
-- share/ has the judging, which both sides use. Start with verdicts.stet. pooling.stet puts several seasons together.
+- share/ has the judging, which both sides use. Start with verdicts.stet. pooling.stet puts several seasons together, and names.stet says when two names are the same.
 - src/ is the server. state.stet has the saved data and its rules, and access.stet says who may see and do what. records.stet chooses a record's seasons, renaming.stet joins a variety's names, and adding_up.stet adds them up. on_record.stet, own_results.stet and secrecy.stet are only for the proofs.
 - site/src/ is the page, with a file for each screen and each chart. taps.stet keeps the ratings that are waiting, and share/tap_order.stet times them.
 
