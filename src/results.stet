@@ -60,6 +60,10 @@ export query overview(user: User, db: State, season_id: Text) -> Overview {
 
   ranked.sort_by(variety => names.key_with_apostrophes(variety.name))
   prove ranked.all_distinct(variety => variety.id)
+  prove every listed in on_trial {
+    any variety in ranked { variety.id == listed.id }
+  }
+
   ranked.sort_with((a, b) => hard_lead(a.assessment) > hard_lead(b.assessment))
   prove every variety in ranked {
     variety.assessment.verdict != :dependable
