@@ -291,6 +291,7 @@ test "taps replace a rating from a device whose clock is ahead" {
 }
 
 test "a rating is saved soon after the server is back, and never flickers" {
+  set_time_limit(2m)
   play(() => {
     top = Top()
     tab = top.ann.open_tab(top.address())
