@@ -4,17 +4,21 @@ import server/scenarios { Reply, TestClient, anonymous }
 import server/two_worlds
 import ../share/trial { Name, Plan, Reason, Year }
 import ./account { joined, signed_in }
-import ./closing { close_trial }
-import ./fields { Plot, add_field, add_rated_field, rate_by_name }
+import ./closing
+import ./fields { Plot }
+import ./helpers {
+  Trial, add_field, add_rated_field, add_variety, close_trial, potatoes, rate_by_name, start_trial,
+  variety_named,
+}
 import ./main { play }
+import ./oversight
 import ./people { invited }
 import ./records
-import ./results
-import ./seasons { Trial, potatoes, start_trial }
-import ./varieties { add_variety, variety_named }
-import ./variety_report
 import ./reset
-import ./oversight
+import ./results
+import ./seasons
+import ./varieties
+import ./variety_report
 
 // This fails if a grower can see or change what's another's, or use what's only for advisers. It
 // finds each export by itself.

@@ -5,21 +5,15 @@ import server/scenarios { TestClient, becomes_true }
 import ../share/scoring { Rating }
 import ../share/trial { Name, Standards, Year }
 import ./account { joined }
-import ./closing { close_trial }
-import ./fields { add_rated_field }
+import ./fields
+import ./helpers {
+  Trial, add_rated_field, add_variety, call_formerly, close_trial, closed, headline, names_shown,
+  open_year, potatoes, proven_orla, rated_county, three_growers, variety_named,
+}
 import ./main { play }
 import ./oversight
-import ./records { closed, open_year, three_growers }
-import ./results { rated_county }
-import ./seasons { Trial, potatoes }
-import ./varieties { add_variety, call_formerly, variety_named }
 
 with scenarios, test_tabs
-
-// The verdict, the lead and the times ahead, where there's one variety and only hard fields.
-pub fn headline(tab: BrowserTab) -> List<Text> {
-  tab.texts(css(".verdict")) + tab.texts(css(".bar b")) + tab.texts(css(".times-ahead"))
-}
 
 fn misses(tab: BrowserTab) -> List<Text> { tab.texts(css(".misses li")) }
 
@@ -27,11 +21,6 @@ fn misses(tab: BrowserTab) -> List<Text> { tab.texts(css(".misses li")) }
 fn downloaded(tab: BrowserTab) -> List<Text> {
   tab.click("Download these years")
   csv.rows(tab.downloads()[0].text(), ',').map(cells => cells.join(","))
-}
-
-// Returns the two seasons in which Orla is just proven, with the latest last.
-pub fn proven_orla(growers: [TestClient]) -> List<Trial> {
-  [closed(open_year(2025, growers, [5, 4, 4])), closed(open_year(2026, growers, [4, 4, 3]))]
 }
 
 test "two thin seasons add up to a dependable variety, which misses all four tests" {
@@ -276,7 +265,6 @@ fn renamed_year(
   trial
 }
 
-pub fn names_shown(tab: BrowserTab) -> List<Text> { tab.texts(css(".name, .other-names")) }
 fn rows_shown(tab: BrowserTab) -> List<Text> { tab.texts(css("td a, td .hard div")) }
 
 test "a variety is proven under two names together, once its new name's season is closed" {

@@ -6,15 +6,15 @@ import server/scenarios { TestClient }
 import ../share/scoring { Rating }
 import ../share/trial { Name, Plan, Standards }
 import ./account { signed_in }
-import ./adding_up { headline, names_shown }
-import ./fields { add_rated_field }
+import ./helpers {
+  Trial, add_rated_field, add_variety, closed, headline, names_shown, open_year, three_growers,
+}
 import ./main { play, scene_settings }
-import ./records { closed, open_year, three_growers }
+import ./records
 import ./results
 import ./roles { Role }
-import ./seasons { Trial }
 import ./state { Season, State, Variety, database }
-import ./varieties { add_variety }
+import ./varieties
 
 with scenarios, test_tabs
 

@@ -4,18 +4,16 @@ import test_tabs { css }
 import server/scenarios { becomes_true, kill, start, wait }
 import ../share/trial { Name }
 import ./account { joined }
-import ./fields { add_field, add_rated_field, rate_by_name }
+import ./fields
+import ./helpers {
+  Trial, add_field, add_rated_field, add_variety, close_trial, potatoes, rate_by_name, start_trial,
+  variety_named,
+}
 import ./main { play }
 import ./people { invited }
-import ./seasons { Trial, potatoes, start_trial }
-import ./varieties { add_variety, variety_named }
+import ./seasons
 
 with scenarios
-
-pub fn close_trial(trial: Trial) {
-  seen = Seen.of(trial.adviser.send(Server.closing.preview(trial.id)))
-  trial.adviser.send(Server.closing.close(trial.id, seen))
-}
 
 fn seen_contents(trial: Trial) -> Seen<Contents> {
   Seen.of(Contents {
@@ -113,7 +111,7 @@ test "if a field is completed as the season closes, just one of those happens" {
     plot = fields.Plot {
       season_id: trial.id,
       field_id,
-      variety_id: varieties.variety_named(trial, "Desiree"),
+      variety_id: variety_named(trial, "Desiree"),
     }
 
     seen = Seen.of(trial.adviser.send(Server.closing.preview(trial.id)))

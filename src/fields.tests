@@ -3,37 +3,13 @@ import test_tabs { css }
 import server/scenarios { TestClient, kill, start, wait }
 import ../share/trial { Plan }
 import ./account { joined }
+import ./helpers {
+  Trial, add_field, add_rated_field, add_variety, rate_by_name, start_trial, variety_named,
+}
 import ./main { play }
-import ./seasons { Trial, start_trial }
-import ./varieties { add_variety, variety_named }
+import ./varieties
 
 with scenarios
-
-pub fn add_field(trial: Trial, grower: TestClient, name: Str) -> Text {
-  grower.send(Server.fields.add(trial.id, Details { name }))
-}
-
-pub fn rate_by_name(
-  trial: Trial,
-  grower: TestClient,
-  field_id: Str,
-  variety: Str,
-  rating: Rating?,
-) {
-  plot = Plot { season_id: trial.id, field_id, variety_id: variety_named(trial, variety) }
-  grower.send(Server.fields.rate(plot, rating))
-}
-
-pub fn add_rated_field(
-  trial: Trial,
-  grower: TestClient,
-  name: Str,
-  ratings: [(Str, Rating)],
-) -> Text {
-  id = add_field(trial, grower, name)
-  for (variety, rating) in ratings { rate_by_name(trial, grower, id, variety, rating) }
-  id
-}
 
 test "a grower adds, edits and deletes a field" with test_tabs {
   play(() => {

@@ -8,15 +8,14 @@ import ../share/scoring { Rating }
 import ../share/trial { HardLine, Name, Plan, Year }
 import ../share/verdicts { Assessment, Tally, Verdict }
 import ./account { joined, signed_in }
-import ./closing
-import ./fields { Plot, ShownField, add_field }
+import ./fields { Plot, ShownField }
+import ./helpers { Trial, add_field, call_formerly, close_trial, start_trial, variety_named }
 import ./main { play }
 import ./oversight
 import ./people { id_of }
 import ./records
 import ./results { Progress }
-import ./seasons { Trial, start_trial }
-import ./varieties { call_formerly, variety_named }
+import ./seasons
 import ./variety_report
 
 with scenarios
@@ -417,14 +416,14 @@ fn County.add_year(
 
 fn County.close_last(edit self) {
   edit season = @seasons[@seasons.size - 1]
-  closing.close_trial(season.trial)
+  close_trial(season.trial)
   season.is_closed = true
 }
 
 fn County.client(self, person: Person) -> TestClient { @clients[Int(person)] }
 
 fn County.close(edit self, crop: Crop) {
-  closing.close_trial(@seasons[Int(crop)].trial)
+  close_trial(@seasons[Int(crop)].trial)
   @seasons[Int(crop)].is_closed = true
 }
 

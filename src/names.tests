@@ -5,11 +5,12 @@ import server/scenarios
 import ../share/names { key }
 import ../share/trial { Name, Plan, Year }
 import ./account { joined }
-import ./fields { add_field }
+import ./fields
+import ./helpers { add_field, add_variety, call_formerly, closed, open_year, potatoes, start_trial }
 import ./main { play }
-import ./records { closed, open_year }
-import ./seasons { potatoes, start_trial }
-import ./varieties { add_variety, call_formerly }
+import ./records
+import ./seasons
+import ./varieties
 
 with scenarios
 

@@ -3,13 +3,11 @@ import server/scenarios { wait }
 import ../share/scoring { Rating }
 import ../share/trial { Soil }
 import ./account { joined, signed_in }
-import ./closing { close_trial }
-import ./fields { add_rated_field, rate_by_name }
+import ./helpers {
+  add_rated_field, close_trial, rate_by_name, rated_county, start_trial, variety_named,
+}
 import ./main { play }
 import ./people { id_of, invited }
-import ./results { rated_county }
-import ./seasons { start_trial }
-import ./varieties { variety_named }
 
 with scenarios
 

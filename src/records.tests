@@ -1,48 +1,13 @@
 import test_tabs { BrowserTab, css }
 import server/scenarios { TestClient, anonymous, wait }
-import ../share/scoring { Rating }
 import ../share/trial { HardLine, Name, Plan, Year }
 import ./account { joined, signed_in }
-import ./closing { close_trial }
-import ./fields { add_rated_field }
+import ./fields
+import ./helpers { Trial, close_trial, closed, open_year }
 import ./main { play }
 import ./people { id_of }
-import ./seasons { Trial, start_trial }
 
 with scenarios, test_tabs
-
-pub fn three_growers() -> List<TestClient> { [joined("ann"), joined("bo"), joined("cy")] }
-
-// Has a field for each of the variety's ratings, which go to the growers in turn.
-pub fn open_year(
-  year: Year,
-  growers: [TestClient],
-  ratings: [Rating],
-  variety: Str = "Orla",
-  crop: Name = "Potatoes",
-  standards: (Name, Name) = ("Cara", "Desiree"),
-  standards_rated: Rating = 3,
-  hard_below: HardLine = 5,
-) -> Trial {
-  adviser = signed_in("admin")
-  starting = Server.seasons.start(Plan { crop, year, hard_below }, standards.0, standards.1)
-  trial = Trial { id: adviser.send(starting), adviser }
-  for at, rating in ratings {
-    card: [(Str, Rating)] = [
-      (standards.0, standards_rated),
-      (standards.1, standards_rated),
-      (variety, rating),
-    ]
-    _ = add_rated_field(trial, growers[at], "Field {at}", card)
-  }
-
-  trial
-}
-
-pub fn closed(trial: Trial) -> Trial {
-  close_trial(trial)
-  trial
-}
 
 fn seasons_used(tab: BrowserTab) -> List<Text> { tab.texts(css(".used a")) }
 

@@ -4,53 +4,16 @@ import server/scenarios { TestClient, becomes_true }
 import ../share/scoring { Rating }
 import ../share/trial { Plan }
 import ./account { joined }
-import ./closing { close_trial }
-import ./fields { add_field, add_rated_field, rate_by_name }
+import ./fields
+import ./helpers {
+  County, Trial, add_rated_field, add_variety, close_trial, potatoes, rate_by_name, rated_county,
+  start_trial,
+}
 import ./main { play }
 import ./oversight
-import ./seasons { Trial, potatoes, start_trial }
+import ./seasons
 
 with scenarios
-
-// A small trial whose figures were worked out by hand. A 0 is a blank.
-const columns: [Str] = ["Cara", "Desiree", "Sarpo", "Piper", "Pink", "Orla"]
-
-const sheet: [(Str, Str, [Int])] = [
-  ("ann", "Top", [2, 3, 5, 1, 2, 6]),   // hard
-  ("ann", "Bank", [4, 4, 6, 3, 3, 0]),  // hard
-  ("bo", "Marsh", [4, 5, 5, 3, 4, 7]),  // hard
-  ("bo", "Scar", [1, 1, 0, 1, 0, 0]),   // hard
-  ("ann", "Home", [5, 5, 5, 7, 5, 5]),  // kind, since it's on the line
-  ("bo", "Holme", [7, 6, 6, 8, 6, 0]),  // kind
-  ("bo", "Lea", [8, 8, 7, 9, 6, 0]),    // kind
-  ("bo", "Strip", [2, 0, 0, 0, 0, 9]),  // not counted
-]
-
-pub data County {
-  trial: Trial,
-  ann: TestClient,
-  bo: TestClient,
-  field_ids: Map<Text, Text> = Map(),
-}
-
-pub fn rated_county(plan: Plan = potatoes) -> County {
-  var county = County { trial: start_trial(plan), ann: joined("ann"), bo: joined("bo") }
-  for (grower_name, name, ratings) in sheet {
-    grower = copy if grower_name == "ann" { county.ann } else { county.bo }
-    id = add_field(county.trial, grower, name)
-    for column, given in ratings {
-      if Rating.of(given) is some(rating) {
-        rate_by_name(county.trial, grower, id, columns[column], rating)
-      }
-    }
-
-    county.field_ids[name] = id
-  }
-
-  county
-}
-
-pub fn County.field_id(self, name: Str) -> Text { @field_ids.get(name) else panic("no such field") }
 
 fn with_verdict(tab: BrowserTab, verdict: verdicts.Verdict) -> List<Text> {
   tab.texts(css("[data-verdict={verdict.name}] .name"))
@@ -59,7 +22,7 @@ fn with_verdict(tab: BrowserTab, verdict: verdicts.Verdict) -> List<Text> {
 test "the chart gives each variety's verdict, leads and evidence" with test_tabs {
   play(() => {
     trial = rated_county().trial
-    _ = varieties.add_variety(trial, "Acoustic")
+    _ = add_variety(trial, "Acoustic")
     tab = trial.adviser.open_tab(trial.address("results"))
     expect tab.texts(css(".stats dd")) == ["4", "3", "1", "2"]
     expect tab.texts(css(".verdict")) == [

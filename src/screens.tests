@@ -4,14 +4,16 @@ import test_tabs { BrowserTab, css }
 import server/scenarios { becomes_true }
 import ../share/trial { Name, Plan }
 import ./account { joined, signed_in }
-import ./closing { close_trial }
-import ./fields { add_field, add_rated_field }
+import ./fields
+import ./helpers {
+  Trial, add_field, add_rated_field, add_variety, call_formerly, close_trial, closed, open_year,
+  start_trial, three_growers,
+}
 import ./main { play }
 import ./oversight
 import ./people
-import ./records { closed, open_year, three_growers }
-import ./seasons { Trial, start_trial }
-import ./varieties { add_variety, call_formerly }
+import ./seasons
+import ./varieties
 
 with scenarios, test_tabs
 

@@ -1,24 +1,10 @@
 import test_tabs { css }
 import server/scenarios { TestClient, anonymous }
 import ./account { joined, signed_in }
+import ./helpers { Trial, close_trial, potatoes, rated_county, start_trial }
 import ./main { play }
-import ./results
-import ./closing
 
 with scenarios
-
-pub const potatoes = Plan { crop: "Potatoes", year: 2027 }
-
-// A season for a scene to work in.
-pub data Trial { adviser: TestClient, id: Text }
-
-pub fn start_trial(plan: Plan = potatoes) -> Trial {
-  adviser = signed_in("admin")
-  id = adviser.send(Server.seasons.start(plan, "Cara", "Desiree"))
-  Trial { adviser, id }
-}
-
-pub fn Trial.address(self, section: Str) -> Text { "/seasons/{@id}/{section}" }
 
 test "an adviser starts seasons, and growers see them with the latest first" with test_tabs {
   play(() => {
@@ -99,14 +85,14 @@ fn change_plan(trial: Trial, plan: Plan) -> Plan {
 test "a season's card reminds a grower of unfinished fields, and leads to the results once closed"
     with test_tabs {
   play(() => {
-    county = results.rated_county()
+    county = rated_county()
     (anns, bos) = (county.ann.open_tab("/"), county.bo.open_tab("/"))
     expect anns.is_visible("4 varieties against Cara and Desiree")
     expect anns.texts(css(".own")) == ["You have 3 fields."]
     expect bos.texts(css(".own"))
       == ["You have 5 fields. 1 won't count until both standards are rated."]
 
-    closing.close_trial(county.trial)
+    close_trial(county.trial)
     bos.reload()
     expect bos.is_visible("Final results") and not bos.is_visible("Open for ratings")
     expect bos.texts(css(".own")) == ["You have 5 fields."]

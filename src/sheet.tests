@@ -2,10 +2,8 @@
 import test_tabs { BoundingBox, BrowserTab, css, open_blank_tab }
 import server/scenarios { becomes_true, wait }
 import ./account { joined }
-import ./fields { add_field, add_rated_field }
+import ./helpers { add_field, add_rated_field, add_variety, start_trial }
 import ./main { play }
-import ./seasons { start_trial }
-import ./varieties { add_variety }
 
 with scenarios, test_tabs
 

@@ -3,23 +3,14 @@ import test_tabs { BrowserTab, css }
 import server/scenarios
 import ../share/trial { Plan }
 import ./account { joined }
-import ./closing { close_trial }
+import ./helpers {
+  Trial, add_variety, call_formerly, close_trial, rated_county, start_trial, variety_named,
+}
 import ./main { play }
-import ./results { rated_county }
-import ./seasons { Trial, start_trial }
+import ./results
 import ./variety_report
 
 with scenarios
-
-pub fn add_variety(trial: Trial, name: Str) -> Text {
-  trial.adviser.send(Server.varieties.add(trial.id, Details { name }))
-}
-
-// Adds the variety if it isn't listed yet.
-pub fn variety_named(trial: Trial, name: Str) -> Text {
-  listed = trial.adviser.send(Server.varieties.list(trial.id))
-  listed.first_where(variety => variety.details.name == name)?.id else add_variety(trial, name)
-}
 
 test "an adviser adds, corrects and removes varieties, which follow the standards" with test_tabs {
   play(() => {
@@ -119,16 +110,6 @@ test "a stray space doesn't get a variety listed twice" {
 }
 
 // ## Former names
-
-// Adds the variety if it isn't listed yet.
-pub fn call_formerly(trial: Trial, name: Str, former_name: Name?) {
-  id = variety_named(trial, name)
-  saved = trial.adviser.send(Server.varieties.list(trial.id))
-      .first_where(it => it.id == id)?.details
-    else panic("it was just listed")
-  change = Edit.of(saved, Details { ..saved, former_name })
-  _ = trial.adviser.send(Server.varieties.change(trial.id, id, change))
-}
 
 fn saved_former_names(trial: Trial) -> List<Text> {
   trial.adviser.send(Server.varieties.list(trial.id))

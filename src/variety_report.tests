@@ -1,11 +1,7 @@
 import test_tabs { css }
 import server/scenarios
-import ./closing { close_trial }
-import ./fields { add_rated_field }
+import ./helpers { add_rated_field, close_trial, rated_county, start_trial, variety_named }
 import ./main { play }
-import ./results { rated_county }
-import ./seasons { start_trial }
-import ./varieties { variety_named }
 
 with scenarios
 

@@ -4,12 +4,11 @@ import test_tabs { BrowserTab, css, open_blank_tab, open_tab }
 import server/scenarios { TestClient, becomes_true, kill, start, wait }
 import ../share/scoring { Rating }
 import ./account { joined, sign_in_by_form }
-import ./closing { close_trial }
-import ./fields { Plot, add_rated_field }
+import ./fields { Plot }
+import ./helpers { Trial, add_rated_field, add_variety, close_trial, start_trial, variety_named }
 import ./main { play }
 import ./results
-import ./seasons { Trial, start_trial }
-import ./varieties { add_variety, variety_named }
+import ./varieties
 
 with scenarios, test_tabs
 
