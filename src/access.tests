@@ -7,11 +7,10 @@ import ./account { joined, signed_in }
 import ./closing
 import ./fields { Plot }
 import ./helpers {
-  Trial, add_field, add_rated_field, add_variety, close_trial, potatoes, rate_by_name, start_trial,
-  variety_named,
+  Trial, add_field, add_rated_field, add_variety, close_trial, potatoes, rate_by_name, set_aside,
+  start_trial, variety_named,
 }
 import ./main { play }
-import ./oversight
 import ./people { invited }
 import ./records
 import ./reset
@@ -166,11 +165,6 @@ test "even in a closed season, a grower can't tell how a set-aside field was rat
     close_trial(trial)
     pry(bo, Plot { season_id: trial.id, field_id: top, variety_id: variety_named(trial, "Orla") })
   })
-}
-
-fn set_aside(trial: Trial, field_id: Str, reason: Reason) -> Reply {
-  seen = Seen.of(trial.adviser.send(Server.fields.one(trial.id, field_id)))
-  trial.adviser.post_call(Server.oversight.set_aside(trial.id, seen, reason))
 }
 
 // Makes the calls for which two_worlds can't make up the arguments.

@@ -1,17 +1,14 @@
-import calls { Seen }
 import csv
 import test_tabs { BrowserTab, css }
 import server/scenarios { TestClient, becomes_true }
-import ../share/scoring { Rating }
 import ../share/trial { Name, Standards, Year }
 import ./account { joined }
 import ./fields
 import ./helpers {
-  Trial, add_rated_field, add_variety, call_formerly, close_trial, closed, headline, names_shown,
-  open_year, potatoes, proven_orla, rated_county, three_growers, variety_named,
+  add_counted_field, add_variety, call_formerly, close_trial, closed, headline, names_shown,
+  open_year, potatoes, proven_orla, rated_county, set_aside, three_growers, variety_named,
 }
 import ./main { play }
-import ./oversight
 
 with scenarios, test_tabs
 
@@ -91,9 +88,7 @@ test "with a field set aside, it misses only the six fields" {
     growers = three_growers()
     _ = closed(open_year(2025, growers, [5, 4, 4]))
     trial = open_year(2026, growers, [4, 4, 3])
-    id = growers[2].send(Server.fields.mine(trial.id))[0].id
-    seen = Seen.of(trial.adviser.send(Server.fields.one(trial.id, id)))
-    trial.adviser.send(Server.oversight.set_aside(trial.id, seen, "Deer"))
+    _ = set_aside(trial, growers[2].send(Server.fields.mine(trial.id))[0].id)
     tab = growers[0].open_tab(closed(trial).address("record"))
     expect headline(tab) == ["Dependable", "+1.2", "ahead in 5 of 5"]
     expect misses(tab) == ["It has 5 hard fields, and needs 6."]
@@ -115,10 +110,12 @@ test "a level season isn't one that it was ahead in" {
 test "a field is hard or kind by its own season's line, and an unrated variety is there too" {
   play(() => {
     ann = [joined("ann")]
-    earlier = open_year(2025, ann, [7], standards_rated: 5, hard_below: 6)
+    earlier = open_year(2025, ann, [7], standards_rated: (5, 5), hard_below: 6)
     _ = add_variety(earlier, "Piper")
     close_trial(earlier)
-    tab = ann[0].open_tab(closed(open_year(2026, ann, [4], standards_rated: 5)).address("record"))
+    tab = ann[0].open_tab(
+      closed(open_year(2026, ann, [4], standards_rated: (5, 5))).address("record")
+    )
     expect tab.texts(css(".stats dd")) == ["1", "1", "0", "1"]
     expect tab.texts(css(".name")) == ["Orla", "Piper"]
     expect tab.texts(css(".hard .bar b")) == ["+2.0"] and tab.texts(css(".kind .bar b")) == ["−1.0"]
@@ -155,10 +152,7 @@ test "proven comes before dependable, and a name is spelled as the latest chosen
   play(() => {
     growers = three_growers()
     earlier = open_year(2025, growers, [5, 4, 4], variety: "ORLA")
-    for grower in growers {
-      _ = add_rated_field(earlier, grower, "Extra", [("Cara", 3), ("Desiree", 3), ("Sarpo", 9)])
-    }
-
+    for grower in growers { _ = add_counted_field(earlier, grower, [("Sarpo", 9)]) }
     close_trial(earlier)
     tab = growers[0].open_tab(closed(open_year(2026, growers, [4, 4, 3])).address("record"))
     expect tab.texts(css(".verdict")) == ["Proven", "Dependable"]
@@ -192,10 +186,12 @@ test "a variety's page has its verdict in the record, and each season's own, lat
 test "a season that didn't list the variety says so, and one that did gives its kind fields" {
   play(() => {
     ann = [joined("ann")]
-    earlier = open_year(2025, ann, [7], standards_rated: 5, hard_below: 6)
+    earlier = open_year(2025, ann, [7], standards_rated: (5, 5), hard_below: 6)
     _ = add_variety(earlier, "Piper")
     close_trial(earlier)
-    tab = ann[0].open_tab(closed(open_year(2026, ann, [4], standards_rated: 5)).address("record"))
+    tab = ann[0].open_tab(
+      closed(open_year(2026, ann, [4], standards_rated: (5, 5))).address("record")
+    )
     tab.click("Piper")
     expect tab.has_text(css(".reason"), "Lacks 3 hard fields.")
     expect tab.texts(css("td")) == [
@@ -253,25 +249,13 @@ test "the spreadsheet has the page's varieties in its order, and no name runs as
 
 // ## Former names
 
-fn renamed_year(
-  year: Year,
-  growers: [TestClient],
-  ratings: [Rating],
-  name: Str,
-  former_name: Name?,
-) -> Trial {
-  trial = open_year(year, growers, ratings, variety: name)
-  call_formerly(trial, name, former_name)
-  trial
-}
-
 fn rows_shown(tab: BrowserTab) -> List<Text> { tab.texts(css("td a, td .hard div")) }
 
 test "a variety is proven under two names together, once its new name's season is closed" {
   play(() => {
     growers = three_growers()
     earlier = closed(open_year(2025, growers, [5, 4, 4], variety: "T18"))
-    trial = renamed_year(2026, growers, [4, 4, 3], "Orla", "t18")
+    trial = open_year(2026, growers, [4, 4, 3], formerly: "t18")
     tab = growers[0].open_tab(trial.address("varieties"))
     expect tab.texts(css(".list li"))[2] == "Orla Formerly called t18"
     tab.visit(earlier.address("record"))
@@ -308,7 +292,7 @@ test "a variety's page opens by any of its names, in any case" {
   play(() => {
     growers = three_growers()
     _ = closed(open_year(2025, growers, [5, 4, 4], variety: "T18"))
-    trial = closed(renamed_year(2026, growers, [4, 4, 3], "Orla", "t18"))
+    trial = closed(open_year(2026, growers, [4, 4, 3], formerly: "t18"))
     tab = growers[0].open_tab("/")
     for name in ["Orla", "ORLA", "orla", "T18", "t18"] {
       tab.visit(trial.address("record/variety?name={name}&from=2025&to=2026"))
@@ -325,8 +309,9 @@ test "with the former name left blank, they're two varieties" {
   play(() => {
     growers = three_growers()
     _ = closed(open_year(2025, growers, [5, 4, 4], variety: "T18"))
-    trial = closed(renamed_year(2026, growers, [4, 4, 3], "Orla", none))
-    tab = growers[0].open_tab(trial.address("record"))
+    trial = open_year(2026, growers, [4, 4, 3])
+    call_formerly(trial, "Orla", none)
+    tab = growers[0].open_tab(closed(trial).address("record"))
     expect tab.texts(css(".verdict")) == ["Dependable"]
     expect tab.texts(css(".variety")) == ["T18", "Orla"]
     expect tab.texts(css(".bar b")) == ["+1.3", "+0.7"]
@@ -337,8 +322,8 @@ test "a variety that was renamed twice has all three names joined" {
   play(() => {
     growers = three_growers()
     _ = closed(open_year(2024, growers, [5], variety: "T18"))
-    _ = closed(renamed_year(2025, growers[1..], [4], "Orla Red", "T18"))
-    trial = closed(renamed_year(2026, growers[2..], [6], "Orla", "Orla Red"))
+    _ = closed(open_year(2025, growers[1..], [4], variety: "Orla Red", formerly: "T18"))
+    trial = closed(open_year(2026, growers[2..], [6], formerly: "Orla Red"))
     tab = growers[0].open_tab(trial.address("record"))
     expect names_shown(tab) == ["Orla", "Also listed as Orla Red and T18"]
     expect headline(tab) == ["Dependable", "+2.0", "ahead in 3 of 3"]
@@ -356,7 +341,7 @@ test "a former name joins the names in all the chosen seasons, but only if its o
     ann = [joined("ann")]
     _ = closed(open_year(2024, ann, [5], variety: "T18"))
     _ = closed(open_year(2025, ann, [4]))
-    trial = closed(renamed_year(2026, ann, [6], "Orla", "T18"))
+    trial = closed(open_year(2026, ann, [6], formerly: "T18"))
     tab = ann[0].open_tab(trial.address("record"))
     shown = css(".name, .other-names, .bar b, .hard .evidence")
     expect tab.texts(shown) == ["Orla", "Also listed as T18", "+2.0", "5.0 against 3.0 in 3 fields"]
@@ -375,12 +360,12 @@ test "each other name is given once, as it was last spelled, even if the variety
   play(() => {
     ann = [joined("ann")]
     _ = closed(open_year(2021, ann, [4], variety: "ORLA"))
-    _ = closed(renamed_year(2022, ann, [4], "A1", "orla"))
-    _ = closed(renamed_year(2023, ann, [4], "z9", "a1"))
-    _ = closed(renamed_year(2024, ann, [4], "M5", "Z9"))
+    _ = closed(open_year(2022, ann, [4], variety: "A1", formerly: "orla"))
+    _ = closed(open_year(2023, ann, [4], variety: "z9", formerly: "a1"))
+    _ = closed(open_year(2024, ann, [4], variety: "M5", formerly: "Z9"))
     _ = closed(open_year(2025, ann, [4], variety: "Z9"))
     tab = ann[0].open_tab(
-      closed(renamed_year(2026, ann, [4], "Orla", "M5")).address("record?from=2021")
+      closed(open_year(2026, ann, [4], formerly: "M5")).address("record?from=2021")
     )
     expect names_shown(tab) == ["Orla", "Also listed as Z9, M5 and A1"]
     tab.click("Orla")
@@ -395,7 +380,7 @@ test "a former name is copied to the next year, and joins nothing in another cro
   play(() => {
     growers = three_growers()
     _ = closed(open_year(2025, growers, [5, 4, 4], variety: "T18"))
-    source = closed(renamed_year(2026, growers, [4, 4, 3], "Orla", "t18"))
+    source = closed(open_year(2026, growers, [4, 4, 3], formerly: "t18"))
     trial = open_year(2027, growers, [])
     _ = trial.adviser.send(Server.varieties.copy_list(trial.id, source.id))
     tab = growers[0].open_tab(trial.address("varieties"))
@@ -411,8 +396,8 @@ test "two varieties with one former name are joined only if a chosen season had 
   play(() => {
     (ann, former_name) = ([joined("ann")], each(Name("T18"), "Cara"))
     _ = closed(open_year(2024, ann, [6], variety: "T18"))
-    _ = closed(renamed_year(2025, ann, [5], "Sarpo", former_name))
-    trial = closed(renamed_year(2026, ann, [4], "Orla", former_name))
+    _ = closed(open_year(2025, ann, [5], variety: "Sarpo", formerly: former_name))
+    trial = closed(open_year(2026, ann, [4], formerly: former_name))
     tab = ann[0].open_tab(trial.address("record?from=2025"))
     expect tab.texts(css(".name")) == ["Sarpo", "Orla"]
     tab.type("First year", "2024")
@@ -421,25 +406,16 @@ test "two varieties with one former name are joined only if a chosen season had 
   })
 }
 
-// Both names are on the list. Each of Ann's fields has A1's rating and Orla's, or none.
-fn year_with_both(year: Year, ann: TestClient, fields: [(Rating?, Rating?)]) -> Trial {
-  trial = renamed_year(year, [], [], "Orla", "A1")
-  _ = add_variety(trial, "A1")
-  for at, (as_code, as_orla) in fields {
-    var card: List<(Str, Rating)> = [("Cara", 3), ("Desiree", 3)]
-    if as_code is some(rating) { card.push(("A1", rating)) }
-    if as_orla is some(rating) { card.push(("Orla", rating)) }
-    _ = add_rated_field(trial, ann, "Field {at}", card)
-  }
-
-  closed(trial)
-}
-
 test "where a season lists both names, each field counts once, with its lower rating" {
   play(() => {
     ann = joined("ann")
-    trial = year_with_both(2026, ann, [(9, 4), (2, 8), (7, none), (none, 5), (none, none)])
-    tab = ann.open_tab(trial.address("record"))
+    trial = open_year(2026, [], [], formerly: "A1")
+    _ = add_counted_field(trial, ann, [("A1", 9), ("Orla", 4)])
+    _ = add_counted_field(trial, ann, [("A1", 2), ("Orla", 8)])
+    _ = add_counted_field(trial, ann, [("A1", 7)])
+    _ = add_counted_field(trial, ann, [("Orla", 5)])
+    _ = add_counted_field(trial, ann, [])
+    tab = ann.open_tab(closed(trial).address("record"))
     expect names_shown(tab) == ["Orla", "Also listed as A1"]
     expect headline(tab) == ["Dependable", "+1.5", "ahead in 3 of 4"]
     expect misses(tab) == [
@@ -460,7 +436,9 @@ test "where a season lists both names, each field counts once, with its lower ra
 test "two fields that were each rated under both names don't make a variety dependable" {
   play(() => {
     ann = joined("ann")
-    tab = ann.open_tab(year_with_both(2026, ann, [(9, 9), (9, 9)]).address("record"))
+    trial = open_year(2026, [], [], formerly: "A1")
+    for _ in 0..2 { _ = add_counted_field(trial, ann, [("A1", 9), ("Orla", 9)]) }
+    tab = ann.open_tab(closed(trial).address("record"))
     expect headline(tab) == ["Too few fields to say", "+6.0", "ahead in 2 of 2"]
   })
 }

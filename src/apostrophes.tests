@@ -7,7 +7,7 @@ import ../share/scoring { Rating }
 import ../share/trial { Name, Plan, Standards }
 import ./account { signed_in }
 import ./helpers {
-  Trial, add_rated_field, add_variety, closed, headline, names_shown, open_year, three_growers,
+  Trial, add_counted_field, add_variety, closed, headline, names_shown, open_year, three_growers,
 }
 import ./main { play, scene_settings }
 import ./records
@@ -105,16 +105,11 @@ fn play_on_old_data(scene: fn()) {
 
 fn old_season(id: Str) -> Trial { Trial { adviser: signed_in("admin"), id } }
 
-fn add_hard_field(trial: Trial, grower: TestClient, ratings: [(Str, Rating)]) {
-  standards: [(Str, Rating)] = [("Cara", 3), ("Desiree", 3)]
-  _ = add_rated_field(trial, grower, "Top", standards + ratings)
-}
-
 test "a season that already lists both spellings keeps both, and its record takes the first" {
   play_on_old_data(() => {
     (growers, oats) = (three_growers(), old_season("oats"))
     for grower in growers {
-      add_hard_field(oats, grower, [("Kerr's Pink", 5), ("Kerr’s Pink", 1)])
+      _ = add_counted_field(oats, grower, [("Kerr's Pink", 5), ("Kerr’s Pink", 1)])
     }
 
     tab = growers[0].open_tab(closed(oats).address("results"))
@@ -131,7 +126,7 @@ test "a saved former name that's now the variety's own counts no field twice" {
     (growers, later) = (three_growers(), old_season("potatoes"))
     _ = closed(open_year(2025, growers, [5, 4, 4], variety: "Sharpe's Express"))
     for at, rating in [Rating(4), 4, 3] {
-      add_hard_field(later, growers[at], [("Sharpe’s Express", rating)])
+      _ = add_counted_field(later, growers[at], [("Sharpe’s Express", rating)])
     }
 
     tab = growers[0].open_tab(closed(later).address("record"))

@@ -2,26 +2,28 @@
 // and people.tests.
 import calls { Edit, Seen }
 import test_tabs { BrowserTab, css }
-import server/scenarios { TestClient }
+import server/scenarios { Reply, TestClient }
 import ../share/scoring { Rating }
-import ../share/trial { HardLine, Name, Plan, Year }
+import ../share/trial { HardLine, Name, Plan, Reason, Year }
 import ./account { joined, signed_in }
 import ./closing
 import ./fields { Plot }
+import ./oversight
 import ./seasons
 import ./varieties
 
 // ## Seasons
 
 pub const potatoes = Plan { crop: "Potatoes", year: 2027 }
+const usual_standards: (Name, Name) = ("Cara", "Desiree")
 
 // A season for a scene to work in.
-pub data Trial { adviser: TestClient, id: Text }
+pub data Trial { adviser: TestClient, id: Text, standards: (Name, Name) = usual_standards }
 
-pub fn start_trial(plan: Plan = potatoes) -> Trial {
+pub fn start_trial(plan: Plan = potatoes, standards: (Name, Name) = usual_standards) -> Trial {
   adviser = signed_in("admin")
-  id = adviser.send(Server.seasons.start(plan, "Cara", "Desiree"))
-  Trial { adviser, id }
+  id = adviser.send(Server.seasons.start(plan, standards.0, standards.1))
+  Trial { adviser, id, standards }
 }
 
 pub fn Trial.address(self, section: Str) -> Text { "/seasons/{@id}/{section}" }
@@ -86,6 +88,30 @@ pub fn add_rated_field(
   id
 }
 
+// Rates both standards too, by default so that the field is hard. A grower's fields are called
+// "Field 0", "Field 1" and so on.
+pub fn add_counted_field(
+  trial: Trial,
+  grower: TestClient,
+  ratings: [(Str, Rating)],
+  standards_rated: (Rating, Rating) = (3, 3),
+) -> Text {
+  number = grower.send(Server.fields.mine(trial.id)).size
+  standards: [(Str, Rating)] = [
+    (trial.standards.0, standards_rated.0),
+    (trial.standards.1, standards_rated.1),
+  ]
+  add_rated_field(trial, grower, "Field {number}", standards + ratings)
+}
+
+// Returns the whole reply, which two_worlds needs.
+pub fn set_aside(trial: Trial, field_id: Str, reason: Reason = "Deer") -> Reply {
+  seen = Seen.of(trial.adviser.send(Server.fields.one(trial.id, field_id)))
+  reply = trial.adviser.post_call(Server.oversight.set_aside(trial.id, seen, reason))
+  expect reply.status() < 300
+  reply
+}
+
 // ## Seasons that are already rated
 
 pub fn three_growers() -> List<TestClient> { [joined("ann"), joined("bo"), joined("cy")] }
@@ -96,23 +122,18 @@ pub fn open_year(
   growers: [TestClient],
   ratings: [Rating],
   variety: Str = "Orla",
+  formerly: Name? = none,
   crop: Name = "Potatoes",
-  standards: (Name, Name) = ("Cara", "Desiree"),
-  standards_rated: Rating = 3,
+  standards: (Name, Name) = usual_standards,
+  standards_rated: (Rating, Rating) = (3, 3),
   hard_below: HardLine = 5,
 ) -> Trial {
-  adviser = signed_in("admin")
-  starting = Server.seasons.start(Plan { crop, year, hard_below }, standards.0, standards.1)
-  trial = Trial { id: adviser.send(starting), adviser }
+  trial = start_trial(Plan { crop, year, hard_below }, standards)
   for at, rating in ratings {
-    card: [(Str, Rating)] = [
-      (standards.0, standards_rated),
-      (standards.1, standards_rated),
-      (variety, rating),
-    ]
-    _ = add_rated_field(trial, growers[at], "Field {at}", card)
+    _ = add_counted_field(trial, growers[at], [(variety, rating)], standards_rated)
   }
 
+  if formerly is not none { call_formerly(trial, variety, formerly) }
   trial
 }
 

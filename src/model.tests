@@ -391,9 +391,7 @@ fn County.add_year(
   lists_sarpo: Bool = true,
   called: (Called, Called) = (:orla, :sarpo),
 ) {
-  adviser = @client(:adviser)
-  id = adviser.send(Server.seasons.start(plan, pair.first, pair.second))
-  trial = Trial { adviser, id }
+  trial = start_trial(plan, (Name(pair.first), Name(pair.second)))
   names = [pair.first, pair.second, called.0.text, called.1.text]
   listed = names[..if lists_sarpo { 4 } else { 3 }].map(name => variety_named(trial, name))
   var season = Season { trial, plan, variety_ids: listed, pair, called }

@@ -131,8 +131,7 @@ test "a former name is compared as it looks, with its variety's own and with ear
       and e.message == "A former name has to differ from its name."
     _ = closed(earlier)
 
-    later = open_year(2026, ann, [5])
-    call_formerly(later, "Orla", former.written())
+    later = open_year(2026, ann, [5], formerly: former.written())
     pooled = ann[0].send(Server.records.one(closed(later).id, none, none)).totals.varieties
     expect pooled.map(it => (it.name, it.by_season.size)) == [("Orla", 2)]
   })
@@ -153,8 +152,7 @@ test "a variety's page opens by any way to write its present name or its former 
     }
 
     _ = closed(open_year(2025, ann, [5], variety: former))
-    later = open_year(2026, ann, [4], variety: present)
-    call_formerly(later, present, former)
+    later = open_year(2026, ann, [4], variety: present, formerly: former)
     address = closed(later).address("record/variety?name={typed.written().percent_encode()}")
     expect ann[0].open_tab(address).texts(css("td .hard div"))
       == ["+1.0, ahead in 1 of 1", "+2.0, ahead in 1 of 1"]

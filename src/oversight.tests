@@ -4,7 +4,8 @@ import ../share/scoring { Rating }
 import ../share/trial { Soil }
 import ./account { joined, signed_in }
 import ./helpers {
-  add_rated_field, close_trial, rate_by_name, rated_county, start_trial, variety_named,
+  add_counted_field, add_rated_field, close_trial, rate_by_name, rated_county, set_aside,
+  start_trial, variety_named,
 }
 import ./main { play }
 import ./people { id_of, invited }
@@ -82,9 +83,7 @@ test "a search of all the fields finds one by whatever any of its cells shows" w
     }
 
     _ = add_rated_field(trial, growers[0], "Bank", [("Orla", 3)])
-    id = add_rated_field(trial, growers[1], "Scar", [("Cara", 3), ("Desiree", 3)])
-    seen = Seen.of(trial.adviser.send(Server.fields.one(trial.id, id)))
-    trial.adviser.send(Server.oversight.set_aside(trial.id, seen, "Deer"))
+    _ = set_aside(trial, add_counted_field(trial, growers[1], []))
     tab = trial.adviser.open_tab(trial.address("all-fields"))
     expect cells_not_found(tab) == []
 
@@ -249,9 +248,7 @@ test "a grower isn't told that rating its standards will make a set-aside field 
     with test_tabs {
   play(() => {
     (trial, ann) = (start_trial(), joined("ann"))
-    id = add_rated_field(trial, ann, "Top", [("Cara", 2)])
-    seen = Seen.of(trial.adviser.send(Server.fields.one(trial.id, id)))
-    trial.adviser.send(Server.oversight.set_aside(trial.id, seen, "Deer ate the Desiree"))
+    _ = set_aside(trial, add_rated_field(trial, ann, "Top", [("Cara", 2)]), "Deer ate the Desiree")
     tab = ann.open_tab("/")
     expect tab.texts(css(".own")) == ["You have 1 field."]
     tab.click("Potatoes 2027")

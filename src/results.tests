@@ -1,16 +1,14 @@
-import calls { Edit, Seen }
+import calls { Edit }
 import test_tabs { BrowserTab, css }
-import server/scenarios { TestClient, becomes_true }
+import server/scenarios { becomes_true }
 import ../share/scoring { Rating }
 import ../share/trial { Plan }
 import ./account { joined }
-import ./fields
 import ./helpers {
-  County, Trial, add_rated_field, add_variety, close_trial, potatoes, rate_by_name, rated_county,
-  start_trial,
+  County, add_counted_field, add_rated_field, add_variety, close_trial, potatoes, rate_by_name,
+  rated_county, set_aside, start_trial,
 }
 import ./main { play }
-import ./oversight
 import ./seasons
 
 with scenarios
@@ -107,32 +105,17 @@ test "a grower sees the results once the season is closed, and not before" with 
   })
 }
 
-// Adds a field for each of the variety's ratings, with Cara and Desiree the same in all of them.
-fn add_fields(
-  trial: Trial,
-  grower: TestClient,
-  standards: (Rating, Rating),
-  variety: Str,
-  ratings: [Rating],
-) -> List<Text> {
-  taken = grower.send(Server.fields.mine(trial.id)).size
-  var ids = List<Text>()
-  for number, rating in ratings {
-    card: [(Str, Rating)] = [("Cara", standards.0), ("Desiree", standards.1), (variety, rating)]
-    ids.push(add_rated_field(trial, grower, "Field {taken + number}", card))
-  }
-
-  ids
-}
-
 test "one lucky field makes a variety hit and miss, whatever it does in kind ones" with test_tabs {
   play(() => {
     (trial, ann) = (start_trial(), joined("ann"))
-    _ = add_fields(trial, ann, (3, 3), "Sarpo", [1, 1, 8])
+    for rating in [Rating(1), 1, 8] { _ = add_counted_field(trial, ann, [("Sarpo", rating)]) }
     tab = trial.adviser.open_tab(trial.address("results"))
     expect tab.texts(css(".verdict")) == ["Hit and miss"] and tab.texts(css(".bar b")) == ["+0.3"]
 
-    _ = add_fields(trial, ann, (6, 6), "Sarpo", [8, 8, 8])
+    for _ in 0..3 {
+      _ = add_counted_field(trial, ann, [("Sarpo", 8)], standards_rated: (6, 6))
+    }
+
     tab.reload()
     expect tab.texts(css(".verdict")) == ["Hit and miss"]
     expect tab.texts(css(".hard .times-ahead")) == ["ahead in 1 of 3"]
@@ -146,18 +129,17 @@ test "one lucky field makes a variety hit and miss, whatever it does in kind one
 test "a level field makes a variety hit and miss, until it's set aside" with test_tabs {
   play(() => {
     (trial, ann) = (start_trial(), joined("ann"))
-    _ = add_fields(trial, ann, (3, 3), "Sarpo", [4, 4, 3])
+    for rating in [Rating(4), 4, 3] { _ = add_counted_field(trial, ann, [("Sarpo", rating)]) }
     tab = trial.adviser.open_tab(trial.address("results"))
     expect tab.texts(css(".verdict")) == ["Dependable"] and tab.texts(css(".bar b")) == ["+0.7"]
     expect tab.texts(css(".times-ahead")) == ["ahead in 2 of 3"]
 
-    fourth = add_fields(trial, ann, (3, 3), "Sarpo", [3])[0]
+    fourth = add_counted_field(trial, ann, [("Sarpo", 3)])
     tab.reload()
     expect tab.texts(css(".verdict")) == ["Hit and miss"] and tab.texts(css(".bar b")) == ["+0.5"]
     expect tab.texts(css(".times-ahead")) == ["ahead in 2 of 4"]
 
-    seen = Seen.of(trial.adviser.send(Server.fields.one(trial.id, fourth)))
-    trial.adviser.send(Server.oversight.set_aside(trial.id, seen, "Deer"))
+    _ = set_aside(trial, fourth)
     tab.reload()
     expect tab.texts(css(".verdict")) == ["Dependable"]
   })
@@ -166,7 +148,10 @@ test "a level field makes a variety hit and miss, until it's set aside" with tes
 test "hit and miss comes straight after dependable, even with the larger lead" with test_tabs {
   play(() => {
     County { trial, ann, .. } = rated_county()
-    _ = add_fields(trial, ann, (1, 1), "Vale", [1, 1, 9])
+    for rating in [Rating(1), 1, 9] {
+      _ = add_counted_field(trial, ann, [("Vale", rating)], standards_rated: (1, 1))
+    }
+
     close_trial(trial)
     tab = ann.open_tab(trial.address("results"))
     expect tab.texts(css(".verdict"))[..3] == ["Dependable", "Hit and miss", "Needs a good year"]
@@ -177,18 +162,25 @@ test "hit and miss comes straight after dependable, even with the larger lead" w
 test "a variety with too few fields is said to lack hard ones, or else kind ones" with test_tabs {
   play(() => {
     (trial, ann) = (start_trial(), joined("ann"))
-    rate_by_name(trial, ann, add_fields(trial, ann, (3, 4), "Orla", [4, 4, 1])[0], "Piper", 1)
+    _ = add_counted_field(trial, ann, [("Orla", 4), ("Piper", 1)], standards_rated: (3, 4))
+    for rating in [Rating(4), 1] {
+      _ = add_counted_field(trial, ann, [("Orla", rating)], standards_rated: (3, 4))
+    }
+
     tab = trial.adviser.open_tab(trial.address("results"))
     expect with_verdict(tab, :too_early) == ["Orla", "Piper"]
     expect tab.texts(css(".lack")) == ["Lacks 3 kind fields.", "Lacks 2 hard fields."]
     expect tab.texts(css(".bar b"))[0] == "−0.5"
       and tab.texts(css(".times-ahead"))[0] == "ahead in 2 of 3"
 
-    _ = add_fields(trial, ann, (6, 6), "Orla", [7, 7])
+    for _ in 0..2 {
+      _ = add_counted_field(trial, ann, [("Orla", 7)], standards_rated: (6, 6))
+    }
+
     tab.click("Orla")
     expect tab.has_text(css(".reason"), "Lacks 1 kind field.")
 
-    _ = add_fields(trial, ann, (6, 6), "Orla", [7])
+    _ = add_counted_field(trial, ann, [("Orla", 7)], standards_rated: (6, 6))
     tab.visit(trial.address("results"))
     expect with_verdict(tab, :needs_good_year) == ["Orla"]
     expect tab.texts(css(".lack")) == ["Lacks 2 hard fields."]

@@ -1,18 +1,15 @@
 // What has to be true of every screen and dialog. These need a layout, so they run in Chromium.
-import calls { Seen }
 import test_tabs { BrowserTab, css }
 import server/scenarios { becomes_true }
 import ../share/trial { Name, Plan }
-import ./account { joined, signed_in }
+import ./account { joined }
 import ./fields
 import ./helpers {
-  Trial, add_field, add_rated_field, add_variety, call_formerly, close_trial, closed, open_year,
+  Trial, add_field, add_rated_field, add_variety, close_trial, closed, open_year, set_aside,
   start_trial, three_growers,
 }
 import ./main { play }
-import ./oversight
 import ./people
-import ./seasons
 import ./varieties
 
 with scenarios, test_tabs
@@ -119,8 +116,15 @@ test "a record and a variety's years fit a phone, with the longest names" {
     _ = closed(open_year(2025, growers, [], crop: name, standards: standards))
     code: Name = "X".repeat(60)
     _ = closed(open_year(2023, growers, [4], variety: code, crop: name, standards: standards))
-    trial = open_year(2026, growers, [4, 4, 3], variety: name, crop: name, standards: standards)
-    call_formerly(trial, name, code)
+    trial = open_year(
+      2026,
+      growers,
+      [4, 4, 3],
+      variety: name,
+      formerly: code,
+      crop: name,
+      standards: standards,
+    )
     close_trial(trial)
     tab = growers[0].open_tab("/")
     tab.resize(360, 740)
@@ -141,9 +145,9 @@ test "every screen fits a phone, with the longest text that each form takes" {
   play(() => {
     (name, note) = ("W".repeat(60), "W".repeat(500))
     (first, second) = ("M".repeat(60), "N".repeat(60))
-    adviser = signed_in("admin")
     plan = Plan { crop: name, year: 2027, guidance: note }
-    trial = Trial { adviser, id: adviser.send(Server.seasons.start(plan, first, second)) }
+    trial = start_trial(plan, (first, second))
+    adviser = trial.adviser
     _ = start_trial(Plan { ..plan, year: 2026 })
     details = varieties.Details { name, note, former_name: first }
     variety_id = adviser.send(Server.varieties.add(trial.id, details))
@@ -151,8 +155,7 @@ test "every screen fits a phone, with the longest text that each form takes" {
     _ = add_field(trial, joined("m".repeat(60), called: "M".repeat(100)), name)
     _ = add_rated_field(trial, adviser, first, [(first, 3), (second, 3), (name, 9)])
     field_id = adviser.send(Server.fields.add(trial.id, fields.Details { name, note }))
-    seen = Seen.of(adviser.send(Server.fields.one(trial.id, field_id)))
-    adviser.send(Server.oversight.set_aside(trial.id, seen, "W".repeat(200)))
+    _ = set_aside(trial, field_id, "W".repeat(200))
 
     tab = adviser.open_tab("/")
     tab.resize(360, 740)
