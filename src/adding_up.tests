@@ -1,12 +1,12 @@
 import csv
 import test_tabs { BrowserTab, css }
 import server/scenarios { TestClient, becomes_true }
-import ../share/trial { Name, Standards, Year }
+import ../share/trial { Name }
 import ./account { joined }
 import ./fields
 import ./helpers {
   add_counted_field, add_variety, call_formerly, close_trial, closed, headline, names_shown,
-  open_year, potatoes, proven_orla, rated_county, set_aside, three_growers, variety_named,
+  open_year, proven_orla, rated_county, set_aside, three_growers, variety_named,
 }
 import ./main { play }
 
@@ -441,29 +441,4 @@ test "two fields that were each rated under both names don't make a variety depe
     tab = ann.open_tab(closed(trial).address("record"))
     expect headline(tab) == ["Too few fields to say", "+6.0", "ahead in 2 of 2"]
   })
-}
-
-// ## Old data
-
-test "a field counts once, even if an early release let its season list a name twice" {
-  assessment = verdicts.weigh(
-    verdicts.Tally { fields: 1, ahead_in: 1, points: 5, standard_points: 6 },
-    verdicts.Tally {},
-  )
-  on_trial = ["King Edward", "King  Edward"].map(name => Listing {
-    result: SeasonResult {
-      season_id: "old",
-      variety_id: name,
-      name,
-      name_key: names.key(name),
-      assessment,
-    },
-    former_key: none,
-    hard_growers: ["ann"],
-  })
-
-  progress = Progress { hard: 1, kind: 0, uncounted: 0, growers: 1 }
-  season = Season { plan: potatoes, standards: Standards { first: "a", second: "b" } }
-  pooled = add_up([Part { season, entries: [], progress, growers: ["ann"], on_trial }]).varieties
-  expect pooled.map(it => it.judgment.assessment) == [assessment]
 }

@@ -6,7 +6,10 @@ import ../share/names { key }
 import ../share/trial { Name, Plan, Year }
 import ./account { joined }
 import ./fields
-import ./helpers { add_field, add_variety, call_formerly, closed, open_year, potatoes, start_trial }
+import ./helpers {
+  add_field, add_variety, call_formerly, closed, headline, names_shown, open_year, potatoes,
+  start_trial, three_growers,
+}
 import ./main { play }
 import ./records
 import ./seasons
@@ -63,14 +66,6 @@ fn Spelling.written(self) -> Name {
 test "all the ways to write a name have one key" (one: Spelling, other: Spelling) {
   expect key(one.written()) == key(other.written())
 }
-
-test "only the four apostrophes count as one, and other punctuation is kept apart" {
-  marks = ["'", "", "`", "´", "′", "‛", "‚", "ʻ", "＇", "\"", "“", "”", "-", "–", ".", ","]
-  expect Set.of(marks.map(mark => key("Kerr{mark}s Pink"))).size == marks.size
-}
-
-// The capital of ŉ is the two letters ʼN.
-expect key("ŉ") == key("ʼN")
 
 test "no form takes a name that looks like one that's taken" (taken: Spelling, again: Spelling) {
   set_time_limit(2m)
@@ -168,5 +163,59 @@ test "names that look different are different" {
     different = ["Belle Hélène", "BelleHélène", "Belle-Hélène", "Belle Helene", "Belle Hélène 2"]
     for name in different { _ = add_variety(trial, name) }
     expect trial.adviser.send(Server.varieties.list(trial.id)).size == 7
+  })
+}
+
+test "a stray space doesn't get a variety listed twice" {
+  play(() => {
+    trial = start_trial()
+    _ = add_variety(trial, "Maris Piper")
+    expect add_variety(trial, "Maris  Piper") fails e
+      and e.message == "Maris Piper is already on the list."
+  })
+}
+
+// ## Apostrophes
+// Some phones type an apostrophe as ’, and that's the same name.
+
+test "only the four apostrophes count as one, and other punctuation is kept apart" {
+  marks = ["'", "", "`", "´", "′", "‛", "‚", "ʻ", "＇", "\"", "“", "”", "-", "–", ".", ","]
+  expect Set.of(marks.map(mark => key("Kerr{mark}s Pink"))).size == marks.size
+}
+
+// The capital of ŉ is the two letters ʼN.
+expect key("ŉ") == key("ʼN")
+
+test "a variety is one in its record, whichever apostrophe each season typed" with test_tabs {
+  play(() => {
+    growers = three_growers()
+    earlier = closed(open_year(2025, growers, [5, 4, 4], variety: "Sharpe's Express"))
+    later = closed(open_year(2026, growers, [4, 4, 3], variety: "Sharpe’s Express"))
+    tab = growers[0].open_tab(later.address("record"))
+    expect names_shown(tab) == ["Sharpe’s Express"]
+    expect headline(tab) == ["Proven", "+1.0", "ahead in 5 of 6"]
+
+    tab.visit(earlier.address("results"))
+    expect names_shown(tab) == ["Sharpe's Express"]
+    expect headline(tab) == ["Dependable", "+1.3", "ahead in 3 of 3"]
+  })
+}
+
+test "a standard's apostrophe leaves no season out, and can't put it on a list twice"
+    with test_tabs {
+  play(() => {
+    growers = three_growers()
+    straight: (Name, Name) = ("Cara", "Kerr's Pink")
+    _ = closed(open_year(2025, growers, [5, 4, 4], standards: straight))
+    later = closed(open_year(2026, growers, [4, 4, 3], standards: ("Cara", "Kerr’s Pink")))
+    expect growers[0].send(Server.records.list()).map(it => it.years) == [[2026, 2025]]
+    tab = growers[0].open_tab(later.address("record"))
+    expect tab.count(css(".left-out")) == 0 and names_shown(tab) == ["Orla"]
+    expect headline(tab) == ["Proven", "+1.0", "ahead in 5 of 6"]
+
+    trial = open_year(2027, growers, [], standards: straight)
+    expect add_variety(trial, "Kerr‘s Pink") fails e
+      and e.message == "Kerr's Pink is already on the list."
+    _ = add_variety(trial, "Kerrs Pink")
   })
 }

@@ -5,8 +5,8 @@ import ../share/scoring { Rating }
 import ../share/trial { Plan }
 import ./account { joined }
 import ./helpers {
-  County, add_counted_field, add_rated_field, add_variety, close_trial, potatoes, rate_by_name,
-  rated_county, set_aside, start_trial,
+  County, add_counted_field, add_rated_field, add_variety, close_trial, closed, open_year, potatoes,
+  rate_by_name, rated_county, set_aside, start_trial,
 }
 import ./main { play }
 import ./seasons
@@ -199,5 +199,14 @@ test "a grower is counted only once they have a field that counts" with test_tab
     _ = add_rated_field(trial, joined("ann"), "Top", [("Cara", 3), ("Desiree", 3)])
     tab.reload()
     expect tab.texts(css(".stats dd")) == ["1", "0", "1", "1"]
+  })
+}
+
+test "varieties that tie in a closed season's results stay in the order that they had" {
+  play(() => {
+    trial = open_year(2026, [], [])
+    for name in ["O’Brien", "Orla", "O'Neill"] { _ = add_variety(trial, name) }
+    overview = trial.adviser.send(Server.results.overview(closed(trial).id))
+    expect overview.varieties.map(it => it.name) == ["O'Neill", "Orla", "O’Brien"]
   })
 }

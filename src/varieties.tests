@@ -100,15 +100,6 @@ test "last year's list is copied, without the varieties that are already there" 
   })
 }
 
-test "a stray space doesn't get a variety listed twice" {
-  play(() => {
-    trial = start_trial()
-    _ = add_variety(trial, "Maris Piper")
-    expect add_variety(trial, "Maris  Piper") fails e
-      and e.message == "Maris Piper is already on the list."
-  })
-}
-
 // ## Former names
 
 fn saved_former_names(trial: Trial) -> List<Text> {

@@ -1,68 +1,23 @@
-// Some phones type an apostrophe as ’, and that's the same name.
+// Seasons that an earlier release saved, with names that no mutation would take now.
 import test_tabs { css }
 import server/members
 import server/saved_state
-import server/scenarios { TestClient }
+import server/scenarios
 import ../share/scoring { Rating }
-import ../share/trial { Name, Plan, Standards }
-import ./account { signed_in }
+import ../share/trial { Plan, Standards }
+import ../share/verdicts { Tally }
+import ./account { joined, signed_in }
 import ./helpers {
-  Trial, add_counted_field, add_variety, closed, headline, names_shown, open_year, three_growers,
+  Trial, add_counted_field, closed, headline, names_shown, open_year, three_growers,
 }
-import ./main { play, scene_settings }
+import ./main { scene_settings }
 import ./records
-import ./results
 import ./roles { Role }
 import ./state { Season, State, Variety, database }
 import ./varieties
 
 with scenarios, test_tabs
 
-test "a variety is one in its record, whichever apostrophe each season typed" {
-  play(() => {
-    growers = three_growers()
-    earlier = closed(open_year(2025, growers, [5, 4, 4], variety: "Sharpe's Express"))
-    later = closed(open_year(2026, growers, [4, 4, 3], variety: "Sharpe’s Express"))
-    tab = growers[0].open_tab(later.address("record"))
-    expect names_shown(tab) == ["Sharpe’s Express"]
-    expect headline(tab) == ["Proven", "+1.0", "ahead in 5 of 6"]
-
-    tab.visit(earlier.address("results"))
-    expect names_shown(tab) == ["Sharpe's Express"]
-    expect headline(tab) == ["Dependable", "+1.3", "ahead in 3 of 3"]
-  })
-}
-
-test "a standard's apostrophe leaves no season out, and can't put it on a list twice" {
-  play(() => {
-    growers = three_growers()
-    straight: (Name, Name) = ("Cara", "Kerr's Pink")
-    _ = closed(open_year(2025, growers, [5, 4, 4], standards: straight))
-    later = closed(open_year(2026, growers, [4, 4, 3], standards: ("Cara", "Kerr’s Pink")))
-    expect growers[0].send(Server.records.list()).map(it => it.years) == [[2026, 2025]]
-    tab = growers[0].open_tab(later.address("record"))
-    expect tab.count(css(".left-out")) == 0 and names_shown(tab) == ["Orla"]
-    expect headline(tab) == ["Proven", "+1.0", "ahead in 5 of 6"]
-
-    trial = open_year(2027, growers, [], standards: straight)
-    expect add_variety(trial, "Kerr‘s Pink") fails e
-      and e.message == "Kerr's Pink is already on the list."
-    _ = add_variety(trial, "Kerrs Pink")
-  })
-}
-
-test "varieties that tie in a closed season's results stay in the order that they had" {
-  play(() => {
-    trial = open_year(2026, [], [])
-    for name in ["O’Brien", "Orla", "O'Neill"] { _ = add_variety(trial, name) }
-    overview = trial.adviser.send(Server.results.overview(closed(trial).id))
-    expect overview.varieties.map(it => it.name) == ["O'Neill", "Orla", "O’Brien"]
-  })
-}
-
-// ## Old data
-
-// An earlier release took these lists, and no mutation does now.
 fn list_old_seasons(edit db: State) {
   list_season(edit db, "oats", Plan { crop: "Oats", year: 2026 }, [
     Variety { name: "Kerr's Pink" },
@@ -70,6 +25,10 @@ fn list_old_seasons(edit db: State) {
   ])
   list_season(edit db, "potatoes", Plan { crop: "Potatoes", year: 2026 }, [
     Variety { name: "Sharpe’s Express", former_name: "Sharpe's Express" },
+  ])
+  list_season(edit db, "rye", Plan { crop: "Rye", year: 2026 }, [
+    Variety { name: "King Edward" },
+    Variety { name: "King  Edward" },
   ])
 }
 
@@ -118,6 +77,16 @@ test "a season that already lists both spellings keeps both, and its record take
     tab.click("Across the years")
     expect names_shown(tab) == ["Kerr's Pink"]
     expect headline(tab) == ["Dependable", "+2.0", "ahead in 3 of 3"]
+  })
+}
+
+test "a field counts once, even if an early release let its season list a name twice" {
+  play_on_old_data(() => {
+    (ann, rye) = (joined("ann"), old_season("rye"))
+    _ = add_counted_field(rye, ann, [("King Edward", 5), ("King  Edward", 5)])
+    pooled = ann.send(Server.records.one(closed(rye).id, none, none)).totals.varieties
+    hard = Tally { fields: 1, ahead_in: 1, points: 5, standard_points: 6 }
+    expect pooled.map(it => it.judgment.assessment) == [verdicts.weigh(hard, Tally {})]
   })
 }
 
