@@ -1,6 +1,7 @@
 // What scenes share. They start with `play` from main.tests, and get their users from account.tests
 // and people.tests.
 import calls { Edit, Seen }
+import csv
 import test_tabs { BrowserTab, css }
 import server/scenarios { Reply, TestClient }
 import ../share/scoring { Rating }
@@ -190,3 +191,15 @@ pub fn headline(tab: BrowserTab) -> List<Text> {
 }
 
 pub fn names_shown(tab: BrowserTab) -> List<Text> { tab.texts(css(".name, .other-names")) }
+
+// Why a dependable variety isn't proven.
+pub fn misses(tab: BrowserTab) -> List<Text> { tab.texts(css(".misses li")) }
+
+// The seasons on a variety's page in a record, each with its figures in hard fields.
+pub fn years_shown(tab: BrowserTab) -> List<Text> { tab.texts(css("td a, td .hard div")) }
+
+// The rows of a record's spreadsheet, without any quotes around their cells.
+pub fn downloaded(tab: BrowserTab) -> List<Text> {
+  tab.click("Download these years")
+  csv.rows(tab.downloads()[0].text(), ',').map(cells => cells.join(","))
+}

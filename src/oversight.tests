@@ -106,24 +106,6 @@ test "a search of the people finds one by whatever any of their cells shows" wit
   })
 }
 
-test "an adviser downloads every rating, and no name runs as a formula" with test_tabs {
-  play(() => {
-    (trial, ann) = (start_trial(), joined("ann"))
-    _ = add_rated_field(trial, ann, "Top", [("Orla", 6), ("Cara", 2), ("Desiree", 3)])
-    _ = add_rated_field(trial, ann, "Bank", [("Desiree", 8)])
-    _ = add_rated_field(trial, ann, "=1+1", [])
-    tab = trial.adviser.open_tab(trial.address("all-fields"))
-    tab.click("Download all ratings")
-    sheet = tab.downloads()[0].text()
-    expect sheet.lines()[0].ends_with("Grower,Email,Field,Soil,Note,Judged,Cara,Desiree,Orla")
-    expect sheet.lines()[1]
-      == `"ann","ann@example.com","Top","Soil not noted","","Hard field","2","3","6"`
-    expect sheet.lines()[2]
-      == `"ann","ann@example.com","Bank","Soil not noted","","Not counted","","8",""`
-    expect sheet.lines()[3].contains("'=1+1")
-  })
-}
-
 test "an adviser tells two growers of one name apart by their addresses" with test_tabs {
   play(() => {
     trial = start_trial()

@@ -1,17 +1,17 @@
 import test_tabs { BrowserTab, css }
-import server/scenarios { TestClient, anonymous, wait }
-import ../share/trial { HardLine, Name, Plan, Year }
-import ./account { joined, signed_in }
+import server/scenarios { TestClient, anonymous, becomes_true, wait }
+import ../share/trial { Year }
+import ./account { joined }
 import ./fields
-import ./helpers { Trial, close_trial, closed, open_year }
+import ./helpers {
+  Trial, close_trial, closed, downloaded, headline, open_year, proven_orla, three_growers,
+}
 import ./main { play }
 import ./people { id_of }
 
 with scenarios, test_tabs
 
 fn seasons_used(tab: BrowserTab) -> List<Text> { tab.texts(css(".used a")) }
-
-// ## Which seasons
 
 test "a record takes the closed seasons of one crop and two standards, however they're spelled" {
   play(() => {
@@ -119,6 +119,31 @@ test "an address may give one year, or years that are crossed or far off" {
     for (first, last, years) in cases {
       expect ann.send(Server.records.one(trial.id, first, last)).seasons.map(it => it.year) == years
     }
+  })
+}
+
+test "an open season plays no part until it's closed, and earlier years can still be chosen" {
+  play(() => {
+    growers = three_growers()
+    address = proven_orla(growers)[1].address("record")
+    tab = growers[0].open_tab(address)
+    as_it_was = tab.texts(css("main"))
+    trial = open_year(2027, growers, [1, 1, 1])
+    tab.reload()
+    expect tab.texts(css("main")) == as_it_was
+    expect trial.adviser.open_tab(address).texts(css("main")) == as_it_was
+
+    close_trial(trial)
+    expect becomes_true(
+      5s,
+      () => headline(tab) == ["Too few fields to say", "level", "ahead in 5 of 9"],
+    )
+    expect tab.texts(css(".lack")) == ["Lacks 3 kind fields."]
+    tab.type("Last year", "2026")
+    expect headline(tab) == ["Proven", "+1.0", "ahead in 5 of 6"]
+    tab.reload()
+    expect headline(tab) == ["Proven", "+1.0", "ahead in 5 of 6"]
+    expect downloaded(tab)[1..] == ["Orla,Proven,2025 to 2026,6,5,1.0,0,0,"]
   })
 }
 
