@@ -3,7 +3,7 @@
 import calls { Edit, Seen }
 import csv
 import test_tabs { BrowserTab, css }
-import server/scenarios { Reply, TestClient }
+import server/scenarios { Reply, TestClient, wait }
 import ../share/scoring { Rating }
 import ../share/trial { HardLine, Name, Plan, Reason, Year }
 import ./account { joined, signed_in }
@@ -202,4 +202,23 @@ pub fn years_shown(tab: BrowserTab) -> List<Text> { tab.texts(css("td a, td .har
 pub fn downloaded(tab: BrowserTab) -> List<Text> {
   tab.click("Download these years")
   csv.rows(tab.downloads()[0].text(), ',').map(cells => cells.join(","))
+}
+
+// ## Searching a table
+
+pub fn search(tab: BrowserTab, typed: Str) {
+  tab.type(css("input[type=search]"), typed)
+  wait(1s)
+}
+
+// Searches for what each cell shows, and returns the texts that lose a row which shows them.
+pub fn cells_not_found(tab: BrowserTab) -> List<Text> {
+  rows = tab.texts(css("tbody tr"))
+  cells = Set.of(tab.texts(css("td"))).into_list()
+  counts = Map.of(cells, cell => (cell, tab.count(css("td", text: cell))))
+  expect rows.size > 1
+  cells.filter(cell => {
+    search(tab, cell)
+    tab.count(css("td", text: cell)) != counts[cell]
+  })
 }

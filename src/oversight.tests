@@ -1,14 +1,14 @@
 import test_tabs { BrowserTab, css, role }
-import server/scenarios { wait }
+import server/scenarios
 import ../share/scoring { Rating }
 import ../share/trial { Soil }
-import ./account { joined, signed_in }
+import ./account { joined }
 import ./helpers {
-  add_counted_field, add_rated_field, close_trial, rate_by_name, rated_county, set_aside,
-  start_trial, variety_named,
+  add_counted_field, add_rated_field, cells_not_found, close_trial, rate_by_name, rated_county,
+  search, set_aside, start_trial, variety_named,
 }
 import ./main { play }
-import ./people { id_of, invited }
+import ./people { id_of }
 
 with scenarios
 
@@ -51,23 +51,6 @@ fn fields_found(tab: BrowserTab, typed: Str) -> List<Text> {
   tab.texts(css("td a"))
 }
 
-fn search(tab: BrowserTab, typed: Str) {
-  tab.type(css("input[type=search]"), typed)
-  wait(1s)
-}
-
-// Searches for what each cell shows, and returns the texts that lose a row which shows them.
-fn cells_not_found(tab: BrowserTab) -> List<Text> {
-  rows = tab.texts(css("tbody tr"))
-  cells = Set.of(tab.texts(css("td"))).into_list()
-  counts = Map.of(cells, cell => (cell, tab.count(css("td", text: cell))))
-  expect rows.size > 1
-  cells.filter(cell => {
-    search(tab, cell)
-    tab.count(css("td", text: cell)) != counts[cell]
-  })
-}
-
 test "a search of all the fields finds one by whatever any of its cells shows" with test_tabs {
   set_time_limit(3m)
   play(() => {
@@ -94,15 +77,6 @@ test "a search of all the fields finds one by whatever any of its cells shows" w
       averages = tab.texts(css("td:nth-child(6)"))
       expect (averages[0][..], averages[17][..]) == ends and averages[18] == "–"
     }
-  })
-}
-
-test "a search of the people finds one by whatever any of their cells shows" with test_tabs {
-  play(() => {
-    (admin, (_, id)) = (signed_in("admin"), invited("ann", :adviser))
-    admin.send(Server.people.set_disabled(id, true))
-    admin.send(Server.people.invite("Bo", "bo@example.com", :grower))
-    expect cells_not_found(admin.open_tab("/people")) == []
   })
 }
 

@@ -1,6 +1,7 @@
 import test_tabs { open_tab }
 import server/scenarios { TestClient, anonymous, checkpoint }
 import ./account { mailed_code, signed_in }
+import ./helpers { cells_not_found }
 import ./main { play }
 import ./people
 import ./reset
@@ -59,5 +60,15 @@ test "an admin can disable another, even the first, but not themselves" with sce
     ann.send(Server.people.set_disabled(id_of(ann, "admin"), true))
     expect first.send(Server.people.list()) fails e and e.kind is :signed_out
     expect ann.send(Server.people.set_disabled(ann_id, true)) fails e and e.kind is :forbidden
+  })
+}
+
+test "a search of the people finds one by whatever any of their cells shows"
+    with scenarios, test_tabs {
+  play(() => {
+    (admin, (_, id)) = (signed_in("admin"), invited("ann", :adviser))
+    admin.send(Server.people.set_disabled(id, true))
+    admin.send(Server.people.invite("Bo", "bo@example.com", :grower))
+    expect cells_not_found(admin.open_tab("/people")) == []
   })
 }
