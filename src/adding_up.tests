@@ -2,8 +2,8 @@ import test_tabs { css }
 import server/scenarios
 import ./account { joined }
 import ./helpers {
-  add_counted_field, add_variety, close_trial, closed, headline, misses, names_shown, open_year,
-  proven_orla, three_growers, years_shown,
+  add_counted_field, add_rated_field, add_variety, close_trial, closed, headline, misses,
+  names_shown, open_year, proven_orla, three_growers, years_shown,
 }
 import ./main { play }
 
@@ -81,5 +81,19 @@ test "two fields that were each rated under both names don't make a variety depe
     for _ in 0..2 { _ = add_counted_field(trial, ann, [("A1", 9), ("Orla", 9)]) }
     tab = ann.open_tab(closed(trial).address("record"))
     expect headline(tab) == ["Too few fields to say", "+6.0", "ahead in 2 of 2"]
+  })
+}
+
+test "under two names, a field is still hard, kind or not counted by its standards" {
+  play(() => {
+    (growers, trial) = (three_growers(), open_year(2026, [], [], formerly: "T18"))
+    _ = add_counted_field(trial, growers[0], [("Orla", 8), ("T18", 5)], standards_rated: (6, 6))
+    _ = add_counted_field(trial, growers[1], [("T18", 5)])
+    _ = add_rated_field(trial, growers[2], "Top", [("Cara", 3), ("Orla", 9), ("T18", 9)])
+    tab = growers[0].open_tab(closed(trial).address("record"))
+    expect tab.texts(css(".stats dd")) == ["1", "1", "1", "2"]
+    expect names_shown(tab) == ["Orla", "Also listed as T18"]
+    expect tab.texts(css(".hard .bar b")) == ["+2.0"] and tab.texts(css(".kind .bar b")) == ["−1.0"]
+    expect tab.texts(css(".lack")) == ["Lacks 2 hard fields."]
   })
 }

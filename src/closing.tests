@@ -2,12 +2,11 @@ import calls { Edit }
 import tasks
 import test_tabs { css }
 import server/scenarios { becomes_true, kill, start, wait }
-import ../share/trial { Name }
 import ./account { joined }
 import ./fields
 import ./helpers {
-  Trial, add_field, add_rated_field, add_variety, close_trial, potatoes, rate_by_name, start_trial,
-  variety_named,
+  Trial, add_field, add_rated_field, add_variety, close_trial, edit_variety, potatoes, rate_by_name,
+  start_trial, variety_named,
 }
 import ./main { play }
 import ./people { invited }
@@ -188,19 +187,14 @@ fn Work.do_in(self, trial: Trial) {
       _ = add_variety(source, "Sarpo")
       _ = trial.adviser.send(Server.varieties.copy_list(trial.id, source.id))
     }
-    :rename_variety => correct(trial, "Orla", varieties.Details { name: "Orlah" })
-    :note_variety => correct(trial, "Orla", varieties.Details { name: "Orla", note: "Early" })
-    :rename_standard => correct(trial, "Cara", varieties.Details { name: "Kara" })
+    :rename_variety => edit_variety(trial, "Orla", varieties.Details { name: "Orlah" })
+    :note_variety => edit_variety(trial, "Orla", varieties.Details { name: "Orla", note: "Early" })
+    :rename_standard => edit_variety(trial, "Cara", varieties.Details { name: "Kara" })
     :guide => {
       change = Edit.of(potatoes, Plan { ..potatoes, guidance: "Judge at lifting" })
       _ = trial.adviser.send(Server.seasons.change(trial.id, change))
     }
   }
-}
-
-fn correct(trial: Trial, name: Name, details: varieties.Details) {
-  change = Edit.of(varieties.Details { name }, details)
-  _ = trial.adviser.send(Server.varieties.change(trial.id, variety_named(trial, name), change))
 }
 
 test "deleting a season stops once for any work that's been done in it since the dialog opened"

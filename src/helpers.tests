@@ -61,6 +61,12 @@ pub fn call_formerly(trial: Trial, name: Str, former_name: Name?) {
   _ = trial.adviser.send(Server.varieties.change(trial.id, id, change))
 }
 
+// The variety mustn't have a note or a former name yet.
+pub fn edit_variety(trial: Trial, name: Name, details: varieties.Details) {
+  change = Edit.of(varieties.Details { name }, details)
+  _ = trial.adviser.send(Server.varieties.change(trial.id, variety_named(trial, name), change))
+}
+
 // ## Fields
 
 pub fn add_field(trial: Trial, grower: TestClient, name: Str) -> Text {
@@ -182,6 +188,16 @@ pub fn rated_county(plan: Plan = potatoes) -> County {
 }
 
 pub fn County.field_id(self, name: Str) -> Text { @field_ids.get(name) else panic("no such field") }
+
+// An open 2026 in which Orla is dependable on Ann's three fields alone. Bo's field is set aside,
+// and Cy's has just the standards.
+pub fn orla_from_one_grower() -> Trial {
+  growers = three_growers()
+  trial = open_year(2026, List.filled(3, growers[0]), [5, 5, 4])
+  _ = set_aside(trial, add_counted_field(trial, growers[1], [("Orla", 9)]))
+  _ = add_counted_field(trial, growers[2], [])
+  trial
+}
 
 // ## Reading a screen
 

@@ -4,15 +4,16 @@ import server/members
 import server/saved_state
 import server/scenarios
 import ../share/scoring { Rating }
-import ../share/trial { Plan, Standards }
+import ../share/trial { Name, Plan, Standards }
 import ../share/verdicts { Tally }
 import ./account { joined, signed_in }
 import ./helpers {
-  Trial, add_counted_field, closed, headline, names_shown, open_year, three_growers,
+  Trial, add_counted_field, close_trial, closed, headline, names_shown, open_year, three_growers,
 }
 import ./main { scene_settings }
 import ./records
 import ./roles { Role }
+import ./seasons
 import ./state { Season, State, Variety, database }
 import ./varieties
 
@@ -30,11 +31,26 @@ fn list_old_seasons(edit db: State) {
     Variety { name: "King Edward" },
     Variety { name: "King  Edward" },
   ])
+  list_season(edit db, "straight", Plan { crop: "Lamb's lettuce", year: 2026 }, [])
+  list_season(edit db, "curly", Plan { crop: "Lamb’s lettuce", year: 2026 }, [])
+  list_season(
+    edit db,
+    "kale",
+    Plan { crop: "Kale", year: 2026 },
+    [Variety { name: "Kerr’s Pink" }],
+    second_standard: "Kerr's Pink",
+  )
 }
 
-fn list_season(edit db: State, id: Str, plan: Plan, on_trial: [Variety]) {
+fn list_season(
+  edit db: State,
+  id: Str,
+  plan: Plan,
+  on_trial: [Variety],
+  second_standard: Name = "Desiree",
+) {
   db.seasons.insert(id, Season { plan, standards: Standards { first: "0", second: "1" } })
-  for at, variety in [Variety { name: "Cara" }, Variety { name: "Desiree" }][..] + on_trial {
+  for at, variety in [Variety { name: "Cara" }, Variety { name: second_standard }][..] + on_trial {
     db.varieties.insert((id, "{at}"), variety)
   }
 }
@@ -62,7 +78,11 @@ fn play_on_old_data(scene: fn()) {
   scenarios.run(start_on_old_data, settings: scene_settings().map(it => it[..]), scene)
 }
 
-fn old_season(id: Str) -> Trial { Trial { adviser: signed_in("admin"), id } }
+fn old_season(id: Str) -> Trial {
+  adviser = signed_in("admin")
+  names = adviser.send(Server.seasons.one(id)).standard_names
+  Trial { adviser, id, standards: (Name(names[0]), Name(names[1])) }
+}
 
 test "a season that already lists both spellings keeps both, and its record takes the first" {
   play_on_old_data(() => {
@@ -87,6 +107,31 @@ test "a field counts once, even if an early release let its season list a name t
     pooled = ann.send(Server.records.one(closed(rye).id, none, none)).totals.varieties
     hard = Tally { fields: 1, ahead_in: 1, points: 5, standard_points: 6 }
     expect pooled.map(it => it.judgment.assessment) == [verdicts.weigh(hard, Tally {})]
+  })
+}
+
+test "two seasons of one year whose crops are now the same count as two in one record" {
+  play_on_old_data(() => {
+    growers = three_growers()
+    for (id, rating) in [("straight", Rating(5)), ("curly", Rating(4))] {
+      season = old_season(id)
+      for grower in growers { _ = add_counted_field(season, grower, [("Orla", rating)]) }
+      close_trial(season)
+    }
+
+    tab = growers[0].open_tab(old_season("curly").address("record"))
+    expect tab.texts(css(".used a")).sorted() == ["Lamb's lettuce 2026", "Lamb’s lettuce 2026"]
+    expect headline(tab) == ["Proven", "+1.5", "ahead in 6 of 6"]
+  })
+}
+
+test "a variety whose name is now a standard's stays in the record" {
+  play_on_old_data(() => {
+    (growers, kale) = (three_growers(), old_season("kale"))
+    for grower in growers { _ = add_counted_field(kale, grower, [("Kerr’s Pink", 5)]) }
+    tab = growers[0].open_tab(closed(kale).address("record"))
+    expect names_shown(tab) == ["Kerr’s Pink"]
+    expect headline(tab) == ["Dependable", "+2.0", "ahead in 3 of 3"]
   })
 }
 

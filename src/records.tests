@@ -4,7 +4,8 @@ import ../share/trial { Year }
 import ./account { joined }
 import ./fields
 import ./helpers {
-  Trial, close_trial, closed, downloaded, headline, open_year, proven_orla, three_growers,
+  Trial, close_trial, closed, downloaded, edit_variety, headline, open_year, proven_orla,
+  three_growers,
 }
 import ./main { play }
 import ./people { id_of }
@@ -50,6 +51,26 @@ test "a record takes the closed seasons of one crop and two standards, however t
     ]
     tab.click("Oats across the years")
     expect seasons_used(tab) == ["Oats 2026"]
+  })
+}
+
+test "a corrected standard joins the record, which names the two as its latest season does" {
+  play(() => {
+    ann = [joined("ann")]
+    _ = closed(open_year(2025, ann, [5]))
+    trial = open_year(2026, ann, [4], standards: ("Desiree", "Kara"))
+    edit_variety(trial, "Kara", varieties.Details { name: "Cara" })
+    tab = ann[0].open_tab(closed(trial).address("varieties"))
+    expect tab.is_visible("A field is hard if Desiree and Cara average less than 5 there.")
+    expect tab.texts(css(".list strong")) == ["Cara", "Desiree", "Orla"]
+
+    tab.visit(trial.address("record"))
+    expect seasons_used(tab) == ["Potatoes 2025", "Potatoes 2026"]
+    expect tab.count(css(".left-out")) == 0 and tab.texts(css(".bar b")) == ["+1.5"]
+    expect tab.has_text(css("h1 + p"), "Closed seasons against Desiree and Cara.")
+    tab.type("Last year", "2025")
+    expect seasons_used(tab) == ["Potatoes 2025"]
+    expect tab.has_text(css("h1 + p"), "Closed seasons against Desiree and Cara.")
   })
 }
 

@@ -9,6 +9,7 @@ import ./helpers {
   rate_by_name, rated_county, set_aside, start_trial,
 }
 import ./main { play }
+import ./records
 import ./seasons
 
 with scenarios
@@ -208,5 +209,12 @@ test "varieties that tie in a closed season's results stay in the order that the
     for name in ["O’Brien", "Orla", "O'Neill"] { _ = add_variety(trial, name) }
     overview = trial.adviser.send(Server.results.overview(closed(trial).id))
     expect overview.varieties.map(it => it.name) == ["O'Neill", "Orla", "O’Brien"]
+
+    // Everywhere else, the two apostrophes sort alike.
+    by_name: List<Text> = ["O’Brien", "O'Neill", "Orla"]
+    listed = trial.adviser.send(Server.varieties.list(trial.id))
+    expect listed[2..].map(it => Text(it.details.name)) == by_name
+    record = trial.adviser.send(Server.records.one(trial.id, none, none))
+    expect record.totals.varieties.map(it => it.name) == by_name
   })
 }

@@ -1,6 +1,8 @@
 import test_tabs { css }
 import server/scenarios
-import ./helpers { add_rated_field, close_trial, rated_county, start_trial, variety_named }
+import ./helpers {
+  add_rated_field, close_trial, orla_from_one_grower, rated_county, start_trial, variety_named,
+}
 import ./main { play }
 
 with scenarios
@@ -75,5 +77,19 @@ test "an unrated variety has an empty report, and a standard has none" with test
     expect tab.is_visible("It hasn't been rated in a field that counts.")
     tab.visit(trial.address("results/{variety_named(trial, "Cara")}"))
     expect tab.is_visible("Cara is a standard, so it has no verdict of its own.")
+  })
+}
+
+test "a report counts fewer growers than the results, if one didn't rate its variety"
+    with test_tabs {
+  play(() => {
+    trial = orla_from_one_grower()
+    tab = trial.adviser.open_tab(trial.address("results"))
+    expect tab.texts(css(".stats dd")) == ["4", "0", "1", "2"]
+    tab.click("Orla")
+    expect tab.texts(css("h2 .verdict, .stats .hard dd"))[..2] == ["Dependable", "+1.7"]
+    expect tab.texts(css(".reason")) == [
+      "Ahead of the standards on average across 3 or more hard fields, and in more than half of them. Its results in hard fields come from 1 grower. The season is still open.",
+    ]
   })
 }

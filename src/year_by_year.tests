@@ -3,7 +3,8 @@ import test_tabs { css }
 import server/scenarios
 import ./account { joined }
 import ./helpers {
-  add_variety, close_trial, closed, misses, open_year, three_growers, variety_named,
+  add_variety, close_trial, closed, misses, open_year, orla_from_one_grower, three_growers,
+  variety_named,
 }
 import ./main { play }
 
@@ -82,5 +83,23 @@ test "a variety's page opens by any of its names, in any case" {
 
     tab.visit(trial.address("record/variety?name=T19&from=2025&to=2026"))
     expect tab.is_visible("That variety wasn't on trial in a closed season in those years.")
+  })
+}
+
+test "a variety's page gives the tests that it misses, in place of its report's remarks" {
+  play(() => {
+    trial = closed(orla_from_one_grower())
+    tab = trial.adviser.open_tab(trial.address("record"))
+    expect tab.texts(css(".stats dd")) == ["4", "0", "1", "2"]
+    tab.click("Orla")
+    expect tab.texts(css("h2 .verdict, .stats .hard dd"))[..2] == ["Dependable", "+1.7"]
+    expect tab.texts(css(".reason")) == [
+      "Ahead of the standards on average across 3 or more hard fields, and in more than half of them.",
+    ]
+    expect misses(tab) == [
+      "It has 3 hard fields, and needs 6.",
+      "Its hard fields come from 1 grower, and it needs 3.",
+      "It was ahead in the hard fields of 1 season, and needs 2.",
+    ]
   })
 }
