@@ -7,9 +7,9 @@ import ../share/scoring { Condition, Rating }
 import ../share/trial { Name, Standards }
 import ../share/verdicts { Assessment, Question }
 import ./access { Entry }
-import ./adding_up { Listing, Part }
 import ./results { Progress }
 import ./roles { Role }
+import ./season_part { Listing, Part }
 import ./state { RatingKey, Season, State }
 
 pub spec fn is_adviser(user: User) -> Bool { user.role >= Role.adviser.rank() }

@@ -4,8 +4,9 @@ import calls
 import server/backend { User }
 import ../share/names
 import ./access
-import ./adding_up { Part, Totals }
+import ./adding_up { Totals }
 import ./on_record
+import ./season_part { Part }
 import ./state { State }
 import ./varieties
 
@@ -95,7 +96,7 @@ fn parts_of(db: State, user: User, seasons: [ClosedSeason]) -> List<Part> {
     on_record.is_part(db, season.id, access.entries(db, user, season.id), result[at])
   }
 
-  seasons.map(season => adding_up.part_of(db, user, season.id))
+  seasons.map(season => season_part.part_of(db, user, season.id))
 }
 
 fn in_years(db: State, members: [ClosedSeason], chosen: Years) -> List<ClosedSeason> {

@@ -1,0 +1,136 @@
+// Reads one season's part in a record: its fields, and how each variety on trial did in them.
+// A Part and a Listing have growers' ids, so neither may be sent to anyone.
+import server/backend { User }
+import ../share/names
+import ../share/scoring
+import ../share/verdicts { Assessment, Question }
+import ./access { Entry }
+import ./on_record
+import ./renaming { Rename }
+import ./results { Progress }
+import ./state { Season, State }
+import ./varieties
+
+// `growers` has the grower of each field that counts.
+pub data Part {
+  season: Season,
+  entries: List<Entry>,
+  progress: Progress,
+  growers: List<Text>,
+  on_trial: List<Listing>,
+}
+
+// `hard_growers` has the grower of each of the variety's hard fields.
+pub data Listing { result: SeasonResult, former_key: Text?, hard_growers: List<Text> }
+
+// A variety as one season's own results have it.
+pub data SeasonResult {
+  season_id: Text,
+  key variety_id: Text,
+  name: Text,
+  name_key: Text,
+  assessment: Assessment,
+}
+
+pub fn part_of(db: State, user: User, season_id: Str) -> Part {
+  claim succeeds == (db.seasons.has(season_id) and on_record.has_results_for(db, user, season_id))
+  claim if succeeds {
+    on_record.is_part(db, season_id, access.entries(db, user, season_id), result)
+  }
+
+  season = access.season(db, user, season_id)
+  entries = access.entries(db, user, season_id)
+  counted = entries.filter(entry => scoring.yardstick_of(entry.card, season.standards) is not none)
+  proof on_record.progress_is_on_record(db, season_id, season, entries)
+  prove every entry in entries {
+    (on_record.condition_of(db, season_id, entry.field_id) is not none)
+      == (scoring.yardstick_of(entry.card, season.standards) is not none)
+  }
+
+  Part {
+    progress: Progress(season, entries),
+    growers: counted.map(entry => entry.grower_id),
+    on_trial: listings_in(db, season_id, season, entries),
+    season,
+    entries,
+  }
+}
+
+fn listings_in(db: State, season_id: Str, season: Season, entries: [Entry]) -> List<Listing> {
+  proved require db.seasons.row(season_id) == season
+    and on_record.are_entries(db, season_id, entries)
+  claim on_record.are_listings(db, season_id, entries, result)
+
+  cards = entries.map(entry => entry.card)
+  on_trial = varieties.in_season(db, season_id).filter(variety => not variety.is_standard)
+  listings = on_trial.map(variety => {
+    (name, question) = (variety.details.name, results.question_about(season, variety.id))
+    assessment = verdicts.assess(cards, question)
+    Listing {
+      result: SeasonResult {
+        season_id,
+        variety_id: variety.id,
+        name,
+        name_key: names.key(name),
+        assessment,
+      },
+      former_key: variety.details.former_name.map(former => names.key(former)),
+      hard_growers: hard_growers(entries, question),
+    }
+  })
+
+  prove every listing in listings {
+    listing.hard_growers
+      == on_record.hard_growers(db, season_id, entries, listing.result.variety_id)
+  } by {
+    on_record.hard_fields_are_on_record(
+      db,
+      season_id,
+      entries,
+      results.question_about(season, listing.result.variety_id),
+    )
+  }
+
+  listings
+}
+
+pub fn hard_growers(entries: [Entry], question: Question) -> List<Text> {
+  claim result == entries
+    .filter(entry => verdicts.was_tried(entry.card, question, :hard))
+    .map(entry => entry.grower_id)
+
+  var growers = List<Text>()
+  for entry in entries {
+    comparison = verdicts.compare(entry.card, question) else continue
+    if comparison.yardstick.condition(question.hard_below) is :hard {
+      growers.push(entry.grower_id)
+    }
+  }
+
+  growers
+}
+
+pub fn Listing.rename(self) -> Rename? {
+  Rename { name: @result.name_key, former: try @former_key }
+}
+
+// Earlier releases let a season list two names that look alike. Just the first is taken, or a
+// field would count twice.
+pub fn Part.by_name(self) -> Map<Text, Listing> {
+  claim is_by_name(self, result)
+
+  var found = Map<Text, Listing>()
+  for listing in @on_trial {
+    if not found.has(listing.result.name_key) { found[listing.result.name_key] = listing }
+  }
+
+  found
+}
+
+// ## For the claims
+
+pub spec fn is_by_name(part: Part, found: Map<Text, Listing>) -> Bool {
+  every name: Text {
+    found.get(name) == part.on_trial.first_where(it => it.result.name_key == name)
+  }
+}
