@@ -45,8 +45,8 @@ pub fn judge(showings: [Showing]) -> Judgment {
 
   var judgment = Judgment {
     assessment: verdicts.weigh(
-      add_up(showings.map(showing => showing.assessment.hard)),
-      add_up(showings.map(showing => showing.assessment.kind)),
+      sum_tallies(showings.map(showing => showing.assessment.hard)),
+      sum_tallies(showings.map(showing => showing.assessment.kind)),
     ),
     growers: Set.of(showings.flat_map(showing => showing.hard_growers)).size,
     seasons_ahead: showings.count(showing => double_lead(showing.assessment.hard) > 0),
@@ -80,7 +80,7 @@ fn Judgment.clears(self, hurdle: Hurdle) -> Bool {
   }
 }
 
-fn add_up(tallies: [Tally]) -> Tally {
+fn sum_tallies(tallies: [Tally]) -> Tally {
   Tally {
     fields: tallies.sum(tally => tally.fields),
     ahead_in: tallies.sum(tally => tally.ahead_in),

@@ -19,35 +19,38 @@ pub data PooledVariety {
 
 pub data Totals { progress: Progress, varieties: List<PooledVariety> }
 
-// The varieties are grouped by verdict, and in each group the best in hard fields comes first.
-pub fn add_up(latest_first: [Part]) -> Totals {
+pub fn totals_of(latest_first: [Part]) -> Totals {
   claim is_total(latest_first, result)
 
-  Totals { progress: add_progress(latest_first), varieties: ranked(pool_each(latest_first)) }
+  Totals { progress: total_progress(latest_first), varieties: ranked(find_varieties(latest_first)) }
 }
 
-fn pool_each(latest_first: [Part]) -> List<PooledVariety> {
+fn total_progress(parts: [Part]) -> Progress {
+  Progress {
+    hard: parts.sum(part => part.progress.hard),
+    kind: parts.sum(part => part.progress.kind),
+    uncounted: parts.sum(part => part.progress.uncounted),
+    growers: Set.of(parts.flat_map(part => part.growers)).size,
+  }
+}
+
+// ## The varieties
+
+// There's one for each family of names.
+fn find_varieties(latest_first: [Part]) -> List<PooledVariety> {
   claim are_varieties(latest_first, result)
 
   listed = name_keys(latest_first)
   renames = renames_in(latest_first, listed)
   by_name = latest_first.map(part => part.by_name())
   families = renaming.families(listed, renames)
-  pooled = families.map(family => pool(latest_first, by_name, newest_first(family, renames)))
+  pooled =
+    families.map(family => judge_family(latest_first, by_name, newest_first(family, renames)))
   prove every name in listed { pooled.count(variety => variety.family.has(name)) == 1 } by {
     counts_agree(pooled, families, name)
   }
 
   pooled
-}
-
-fn ranked(take pooled: List<PooledVariety>) -> List<PooledVariety> {
-  claim is_permutation(result, pooled)
-
-  var in_order = pooled
-  in_order.sort_by(variety => variety.name_key[..])
-  in_order.sort_with((a, b) => comes_before(a.judgment.assessment, b.judgment.assessment))
-  in_order
 }
 
 fn name_keys(parts: [Part]) -> List<Text> {
@@ -68,20 +71,6 @@ fn renames_in(parts: [Part], listed: [Text]) -> List<Rename> {
     .filter(rename => on_trial.has(rename.former))
 }
 
-fn comes_before(a: Assessment, b: Assessment) -> Bool {
-  if a.verdict != b.verdict { return Int(a.verdict) < Int(b.verdict) }
-  results.hard_lead(a) > results.hard_lead(b)
-}
-
-fn add_progress(parts: [Part]) -> Progress {
-  Progress {
-    hard: parts.sum(part => part.progress.hard),
-    kind: parts.sum(part => part.progress.kind),
-    uncounted: parts.sum(part => part.progress.uncounted),
-    growers: Set.of(parts.flat_map(part => part.growers)).size,
-  }
-}
-
 // Where a season lists a new name beside the old one, the new one leads.
 fn newest_first(family: Family, renames: [Rename]) -> Family {
   proved require renaming.is_family(renames, family)
@@ -91,7 +80,12 @@ fn newest_first(family: Family, renames: [Rename]) -> Family {
   family.sorted_by(name => (renames.any(rename => rename.former == name), name[..]))
 }
 
-fn pool(latest_first: [Part], by_name: [Map<Text, Listing>], family: Family) -> PooledVariety {
+// `by_name` has each part's listings, so that they're only indexed once for all the families.
+fn judge_family(
+  latest_first: [Part],
+  by_name: [Map<Text, Listing>],
+  family: Family,
+) -> PooledVariety {
   proved require by_name.size == latest_first.size
     and every at, part in latest_first { season_part.is_by_name(part, by_name[at]) }
   claim result.family == family and is_pooled(latest_first, result)
@@ -119,6 +113,23 @@ fn pool(latest_first: [Part], by_name: [Map<Text, Listing>], family: Family) -> 
     judgment: pooling.judge(showings),
     by_season,
   }
+}
+
+// ## Their order
+
+// The varieties are grouped by verdict, and in each group the best in hard fields comes first.
+fn ranked(take pooled: List<PooledVariety>) -> List<PooledVariety> {
+  claim is_permutation(result, pooled)
+
+  var in_order = pooled
+  in_order.sort_by(variety => variety.name_key[..])
+  in_order.sort_with((a, b) => comes_before(a.judgment.assessment, b.judgment.assessment))
+  in_order
+}
+
+fn comes_before(a: Assessment, b: Assessment) -> Bool {
+  if a.verdict != b.verdict { return Int(a.verdict) < Int(b.verdict) }
+  results.hard_lead(a) > results.hard_lead(b)
 }
 
 // ## For the claims

@@ -76,16 +76,16 @@ export query one(user: User, db: State, season_id: Text, first: Int?, last: Int?
     }
   }
 
-  // `part_of` and `add_up` have claims of their own, which say what each figure is.
+  // `part_of` and `totals_of` have claims of their own, which say what each figure is.
   claim if succeeds {
-    result.totals == adding_up.add_up(parts_of(db, user, result.seasons))
+    result.totals == adding_up.totals_of(parts_of(db, user, result.seasons))
   }
 
   Kin { members, left_out } = kin_of(db, user, season_id)
   outline = Outline(members)
   chosen = choose_years(outline.years, first, last)
   seasons = in_years(db, members, chosen)
-  totals = adding_up.add_up(parts_of(db, user, seasons))
+  totals = adding_up.totals_of(parts_of(db, user, seasons))
   Record { outline, chosen, seasons, left_out, totals }
 }
 
