@@ -58,7 +58,7 @@ fn showing_as_one(season: Season, entries: [Entry], ids: [Text]) -> Showing {
 
   Showing {
     assessment: verdicts.assess(merged.map(entry => entry.card), question),
-    hard_growers: season_part.hard_growers(merged, question),
+    hard_growers: results.hard_growers(merged, question),
   }
 }
 

@@ -6,12 +6,11 @@ import ../share/verdicts { Assessment, Question }
 import ./access { Entry }
 import ./on_record
 import ./state { Season, State }
-import ./varieties
+import ./varieties { ListedVariety }
 
 pub data VarietyResult { key id: Text, name: Text, assessment: Assessment }
 pub data Overview { progress: Progress, varieties: List<VarietyResult> }
 
-// The varieties that did best in hard fields come first.
 export query overview(user: User, db: State, season_id: Text) -> Overview {
   claim succeeds == (db.seasons.has(season_id) and on_record.has_results_for(db, user, season_id))
 
@@ -50,22 +49,15 @@ export query overview(user: User, db: State, season_id: Text) -> Overview {
 
   season = access.season(db, user, season_id)
   entries = access.entries(db, user, season_id)
-  cards = entries.map(entry => entry.card)
-  on_trial = varieties.in_season(db, season_id).filter(variety => not variety.is_standard)
-  var ranked = on_trial.map(variety => VarietyResult {
-    id: variety.id,
-    name: variety.details.name,
-    assessment: verdicts.assess(cards, question_about(season, variety.id)),
+  on_trial = assess_on_trial(db, season_id, season, entries).map(it => VarietyResult {
+    id: it.variety.id,
+    name: it.variety.details.name,
+    assessment: it.assessment,
   })
 
-  ranked.sort_by(variety => names.key_with_apostrophes(variety.name))
-  prove ranked.all_distinct(variety => variety.id)
-  prove every listed in on_trial {
-    any variety in ranked { variety.id == listed.id }
-  }
-
-  ranked.sort_with((a, b) => hard_lead(a.assessment) > hard_lead(b.assessment))
-  prove every variety in ranked {
+  // These two lemmas restate the verdicts and the counts in terms of the saved rows, as the claims
+  // are.
+  prove every variety in on_trial {
     variety.assessment.verdict != :dependable
       or on_record.has_three_hard_fields(db, season_id, variety.id)
   } by {
@@ -75,15 +67,65 @@ export query overview(user: User, db: State, season_id: Text) -> Overview {
   }
 
   proof on_record.progress_is_on_record(db, season_id, season, entries)
-  Overview { progress: Progress(season, entries), varieties: ranked }
+  Overview { progress: Progress(season, entries), varieties: ranked(on_trial) }
+}
+
+// The varieties that did best in hard fields come first, and a tie goes by name.
+fn ranked(take on_trial: List<VarietyResult>) -> List<VarietyResult> {
+  claim is_permutation(result, on_trial)
+
+  // They're already in order of `names.key`, but that sorts a curly apostrophe as a straight one.
+  // Results have always put it after the letters, and a closed season's order mustn't change.
+  var in_order = on_trial
+  in_order.sort_by(variety => names.key_with_apostrophes(variety.name))
+  in_order.sort_with((a, b) => hard_lead(a.assessment) > hard_lead(b.assessment))
+  in_order
 }
 
 // No real lead is as low as -9, so a variety with no hard fields comes last.
 pub fn hard_lead(assessment: Assessment) -> F64 { assessment.hard.averages()?.lead else -9.0 }
 
+// ## The varieties
+
+pub data Assessed { variety: ListedVariety, assessment: Assessment }
+
+// Has every variety but the standards, in the order of the season's list.
+pub fn assess_on_trial(
+  db: State,
+  season_id: Str,
+  season: Season,
+  entries: [Entry],
+) -> List<Assessed> {
+  cards = entries.map(entry => entry.card)
+  on_trial = varieties.in_season(db, season_id).filter(variety => not variety.is_standard)
+  on_trial.map(variety => Assessed {
+    variety,
+    assessment: verdicts.assess(cards, question_about(season, variety.id)),
+  })
+}
+
 pub fn question_about(season: Season, variety_id: Str) -> Question {
   Question { variety_id, standards: season.standards, hard_below: season.plan.hard_below }
 }
+
+// The grower of each hard field in which the variety was rated.
+pub fn hard_growers(entries: [Entry], question: Question) -> List<Text> {
+  claim result == entries
+    .filter(entry => verdicts.was_tried(entry.card, question, :hard))
+    .map(entry => entry.grower_id)
+
+  var growers = List<Text>()
+  for entry in entries {
+    comparison = verdicts.compare(entry.card, question) else continue
+    if comparison.yardstick.condition(question.hard_below) is :hard {
+      growers.push(entry.grower_id)
+    }
+  }
+
+  growers
+}
+
+// ## The fields
 
 // How many fields there are of each kind, and how many growers the ones that count came from.
 pub data Progress { hard: Int, kind: Int, uncounted: Int, growers: Int }
@@ -102,21 +144,26 @@ pub fn Progress.new(season: Season, entries: [Entry]) -> Progress {
   // The results never seem to rest on more growers than fields.
   claim result.growers <= result.hard + result.kind
 
-  conditions = entries.filter_map(entry => {
-    scoring.yardstick_of(entry.card, season.standards)?.condition(season.plan.hard_below)
-  })
-
+  conditions = entries.filter_map(entry => condition_of(entry, season))
   Progress {
     hard: conditions.count(condition => condition is :hard),
     kind: conditions.count(condition => condition is :kind),
     uncounted: entries.size - conditions.size,
-    growers: count_growers(
-      entries.filter(entry => scoring.yardstick_of(entry.card, season.standards) is not none)
-    ),
+    growers: Set.of(counted_growers(season, entries)).size,
   }
 }
 
-fn count_growers(entries: [Entry]) -> Int { Set.of(entries.map(entry => entry.grower_id)).size }
+// The grower of each field that counts.
+pub fn counted_growers(season: Season, entries: [Entry]) -> List<Text> {
+  entries.filter(entry => condition_of(entry, season) is not none).map(entry => entry.grower_id)
+}
+
+// This is none for a field that doesn't count.
+fn condition_of(entry: Entry, season: Season) -> Condition? {
+  scoring.yardstick_of(entry.card, season.standards)?.condition(season.plan.hard_below)
+}
+
+// ## For the claims
 
 pub spec fn is_judged_as(entry: Entry, season: Season, condition: Condition) -> Bool {
   entry.card.get(season.standards.first) is some(first)

@@ -3,13 +3,13 @@
 import server/backend { User }
 import ../share/names
 import ../share/scoring
-import ../share/verdicts { Assessment, Question }
+import ../share/verdicts { Assessment }
 import ./access { Entry }
 import ./on_record
 import ./renaming { Rename }
 import ./results { Progress }
 import ./state { Season, State }
-import ./varieties
+import ./varieties { ListedVariety }
 
 // `growers` has the grower of each field that counts.
 pub data Part {
@@ -40,7 +40,6 @@ pub fn part_of(db: State, user: User, season_id: Str) -> Part {
 
   season = access.season(db, user, season_id)
   entries = access.entries(db, user, season_id)
-  counted = entries.filter(entry => scoring.yardstick_of(entry.card, season.standards) is not none)
   proof on_record.progress_is_on_record(db, season_id, season, entries)
   prove every entry in entries {
     (on_record.condition_of(db, season_id, entry.field_id) is not none)
@@ -49,7 +48,7 @@ pub fn part_of(db: State, user: User, season_id: Str) -> Part {
 
   Part {
     progress: Progress(season, entries),
-    growers: counted.map(entry => entry.grower_id),
+    growers: results.counted_growers(season, entries),
     on_trial: listings_in(db, season_id, season, entries),
     season,
     entries,
@@ -61,21 +60,18 @@ fn listings_in(db: State, season_id: Str, season: Season, entries: [Entry]) -> L
     and on_record.are_entries(db, season_id, entries)
   claim on_record.are_listings(db, season_id, entries, result)
 
-  cards = entries.map(entry => entry.card)
-  on_trial = varieties.in_season(db, season_id).filter(variety => not variety.is_standard)
-  listings = on_trial.map(variety => {
-    (name, question) = (variety.details.name, results.question_about(season, variety.id))
-    assessment = verdicts.assess(cards, question)
+  listings = results.assess_on_trial(db, season_id, season, entries).map(assessed => {
+    ListedVariety { id, details, .. } = assessed.variety
     Listing {
       result: SeasonResult {
         season_id,
-        variety_id: variety.id,
-        name,
-        name_key: names.key(name),
-        assessment,
+        variety_id: id,
+        name: details.name,
+        name_key: names.key(details.name),
+        assessment: assessed.assessment,
       },
-      former_key: variety.details.former_name.map(former => names.key(former)),
-      hard_growers: hard_growers(entries, question),
+      former_key: details.former_name.map(former => names.key(former)),
+      hard_growers: results.hard_growers(entries, results.question_about(season, id)),
     }
   })
 
@@ -92,22 +88,6 @@ fn listings_in(db: State, season_id: Str, season: Season, entries: [Entry]) -> L
   }
 
   listings
-}
-
-pub fn hard_growers(entries: [Entry], question: Question) -> List<Text> {
-  claim result == entries
-    .filter(entry => verdicts.was_tried(entry.card, question, :hard))
-    .map(entry => entry.grower_id)
-
-  var growers = List<Text>()
-  for entry in entries {
-    comparison = verdicts.compare(entry.card, question) else continue
-    if comparison.yardstick.condition(question.hard_below) is :hard {
-      growers.push(entry.grower_id)
-    }
-  }
-
-  growers
 }
 
 pub fn Listing.rename(self) -> Rename? {

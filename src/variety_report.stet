@@ -59,13 +59,10 @@ export query one(user: User, db: State, season_id: Text, variety_id: Text) -> Re
   }
 
   question = results.question_about(season, variety_id)
-  var findings = List<Finding>(), hard_field_growers = Set<Text>()
+  var findings = List<Finding>()
   for entry in entries {
     comparison = verdicts.compare(entry.card, question) else continue
     findings.push(Finding { comparison, source: source_of(db, user, season_id, entry) })
-    if comparison.yardstick.condition(question.hard_below) is :hard {
-      _ = hard_field_growers.add(entry.grower_id)
-    }
   }
 
   // The order in which fields were added could hint at whose they are, so none of it is kept.
@@ -80,7 +77,7 @@ export query one(user: User, db: State, season_id: Text, variety_id: Text) -> Re
     name: variety.name,
     note: variety.note,
     assessment,
-    hard_field_growers: hard_field_growers.size,
+    hard_field_growers: Set.of(results.hard_growers(entries, question)).size,
     findings,
   }
 }
