@@ -167,9 +167,7 @@ fn closed_season(db: State, user: User, id: Str) -> ClosedSeason {
   claim if succeeds { result.id == id and is_as_saved(db, result) }
 
   season = access.season(db, user, id)
-  standard_names = [season.standards.first, season.standards.second].map(
-    variety_id => varieties.name_of(db, id, variety_id)
-  )
+  standard_names = varieties.standard_names(db, id, season.standards)
   ClosedSeason {
     id,
     title: season.plan.title(),

@@ -56,13 +56,10 @@ pub data ShownSeason {
 
 export query one(user: User, db: State, season_id: Text) -> ShownSeason {
   season = access.season(db, user, season_id)
-  standard_names = [season.standards.first, season.standards.second].map(
-    id => varieties.name_of(db, season_id, id)
-  )
   ShownSeason {
     plan: season.plan,
     standards: season.standards,
-    standard_names,
+    standard_names: varieties.standard_names(db, season_id, season.standards),
     closed_at: season.closed_at,
     may_run: access.may_run(db, user, season_id),
     may_see_results: access.may_see_results(db, user, season_id),

@@ -2,7 +2,7 @@
 import calls { Edit, Seen }
 import server/backend { Tx, User }
 import ../share/names
-import ../share/trial { Name, Note }
+import ../share/trial { Name, Note, Standards }
 import ./access
 import ./state { State, Variety }
 
@@ -11,6 +11,10 @@ pub data ListedVariety { key id: Text, details: Details, is_standard: Bool }
 
 fn Details.new(saved: Variety) -> Details {
   Details { name: saved.name, note: saved.note, former_name: saved.former_name }
+}
+
+fn Details.is_former_name_its_own(self) -> Bool {
+  @former_name is some(former) and names.key(former) == names.key(@name)
 }
 
 export query list(user: User, db: State, season_id: Text) -> List<ListedVariety> {
@@ -47,7 +51,7 @@ export mutation copy_list(
     if not taken.add(names.key(name)) { continue }
 
     // An earlier release took a former name that differs from its variety's only by an apostrophe.
-    is_own = former_name is some(former) and names.key(former) == names.key(name)
+    is_own = variety.details.is_former_name_its_own()
     copied = Variety { name, note, former_name: if is_own { none } else { former_name } }
     db.varieties.insert((season_id, tx.new_id()), copied)
     added += 1
@@ -108,14 +112,12 @@ fn save(edit db: State, season_id: Str, id: Str, details: Details) {
     fail calls.invalid("{other.details.name} is already on the list.", field: "name")
   }
 
-  if former_name is some(former) {
-    if db.is_standard(season_id, id) {
-      fail calls.invalid("{name} is a standard, so it can't have a former name.")
-    }
+  if former_name is not none and db.is_standard(season_id, id) {
+    fail calls.invalid("{name} is a standard, so it can't have a former name.")
+  }
 
-    if names.key(former) == names.key(name) {
-      fail calls.invalid("A former name has to differ from its name.", field: "former_name")
-    }
+  if details.is_former_name_its_own() {
+    fail calls.invalid("A former name has to differ from its name.", field: "former_name")
   }
 
   db.varieties.put((season_id, id), Variety { name, note, former_name })
@@ -143,6 +145,11 @@ pub fn in_season(db: State, season_id: Str) -> List<ListedVariety> {
   listed.sorted_by(variety => (not variety.is_standard, names.key(variety.details.name)))
 }
 
-pub fn name_of(db: State, season_id: Str, id: Str) -> Text {
+// These are in the order that the season was started with, which may not be that of its list.
+pub fn standard_names(db: State, season_id: Str, standards: Standards) -> List<Text> {
+  [name_of(db, season_id, standards.first), name_of(db, season_id, standards.second)]
+}
+
+fn name_of(db: State, season_id: Str, id: Str) -> Text {
   db.varieties.get((season_id, id))?.name else panic("only a listed variety is named")
 }
