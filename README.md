@@ -66,7 +66,7 @@ How a variety is judged, whatever the ratings (share/scoring.stet and share/verd
 - A variety is dependable exactly when it has three or more hard fields, beats the standards' average across them, and is ahead in more than half of them. With the first two but not the last, it's hit and miss. The other verdicts follow their rules in NOTES.md, and a season's own results never call a variety proven.
 - A variety that failed everywhere, or was ahead in fewer than two hard fields, isn't dependable.
 
-A season's results, and each variety's report (src/access.stet, src/results.stet, src/variety_report.stet and src/own_results.stet):
+A season's results, and each variety's report (src/access.stet, src/results.stet, src/variety_report.stet and src/former_name_proof.stet):
 - They use each of the season's fields exactly once, with all of its saved ratings and no others. A field that's been set aside gives none.
 - The results have each variety on trial exactly once. There and in its report, it's judged on those fields, by that season's own standards and line.
 - Neither calls a variety dependable unless it was rated in three different hard fields of that season, none of them set aside.
@@ -122,7 +122,7 @@ Two tests compare the whole server with a plain model. src/model.tests draws cha
 
 ## Finding your way
 - share/ has the judging, which both sides use. Start with verdicts.stet. pooling.stet puts several seasons together, and names.stet says when two names are the same.
-- src/ is the server. state.stet has the saved data and its rules, and access.stet says who may see and do what. records.stet chooses a record's seasons, renaming.stet joins a variety's names, and adding_up.stet adds them up. on_record.stet, own_results.stet and secrecy.stet are only for the proofs.
+- src/ is the server. state.stet has the saved data and its rules, and access.stet says who may see and do what. records.stet chooses a record's seasons, renaming.stet joins a variety's names, and adding_up.stet adds them up. saved_rows.stet, former_name_proof.stet and secrecy.stet are only for the proofs.
 - site/src/ is the page, with a file for each screen and each chart. taps.stet keeps the ratings that are waiting, and share/tap_order.stet times them.
 
 The page uses Stet's look, data tables, dialogs, tabs, menus, toasts and icons, and its `typing.saver` keeps and resends taps. That part's own messages are left out, since they're for text fields. Stet has no part for charts, so the three here are drawn by hand. They leave out its tooltips, and print their figures instead, since growers read them on phones and on paper. The score sheet uses radio buttons and not the data table's editable grid, so that a rating takes one tap.

@@ -92,7 +92,7 @@ fn sum_tallies(tallies: [Tally]) -> Tally {
 // Twice the sum of the leads in its fields, so that nothing is rounded.
 fn double_lead(tally: Tally) -> Int { 2 * tally.points - tally.standard_points }
 
-// ## The ticket's words, for the claims
+// ## The rules as NOTES.md gives them, for the claims
 // These share no code with the functions that they check.
 
 spec fn is_sum(total: Tally, parts: [Tally]) -> Bool {

@@ -5,8 +5,8 @@ import server/backend { User }
 import server/private_rows { Private }
 import ../share/scoring { Rating, Scorecard }
 import ../share/tap_order { TapTimes }
-import ./on_record
 import ./roles
+import ./saved_rows
 import ./state { Field, RatingKey, Season, State, Variety }
 
 pub fn check_adviser(user: User) {
@@ -34,7 +34,7 @@ pub fn open_season(db: State, user: User, id: Str) -> Season {
 // Records are made of these alone, even for an adviser.
 pub fn closed_season_ids(db: State, _user: User) -> List<Text> {
   claim result.all_distinct(id => id)
-  claim every id: Text { result.has(id) == on_record.is_closed(db, id) }
+  claim every id: Text { result.has(id) == saved_rows.is_closed(db, id) }
 
   db.seasons.all().keys().filter(id => db.is_closed(id))
 }
@@ -44,7 +44,7 @@ pub fn may_run(db: State, user: User, season_id: Str) -> Bool {
 }
 
 pub fn season_to_run(db: State, user: User, id: Str) -> Season {
-  claim succeeds == (on_record.is_adviser(user) and on_record.is_open(db, id))
+  claim succeeds == (saved_rows.is_adviser(user) and saved_rows.is_open(db, id))
 
   check_adviser(user)
   open_season(db, user, id)
@@ -62,7 +62,7 @@ pub fn unwrap<T>(user: User, stored: Private<T>) -> read T? {
   from stored
 
   claim (result is not none) == (stored.owner == user.id or roles.is_adviser(user.role))
-  claim if result is some(row) { identical(on_record.inside(some(stored)), some(row)) }
+  claim if result is some(row) { identical(saved_rows.inside(some(stored)), some(row)) }
 
   reading_for = if roles.is_adviser(user.role) { stored.owner } else { user.id }
   stored.read(private_rows.read_as(reading_for))
@@ -125,7 +125,8 @@ pub fn set_aside_for(db: State, user: User, season_id: Str, field_id: Str) -> Te
 // This is empty for a field that the user may not see.
 pub fn scorecard(db: State, user: User, season_id: Str, field_id: Str) -> Scorecard {
   claim every variety_id: Text {
-    result.get(variety_id) == on_record.rating_shown_to(db, user, (season_id, field_id, variety_id))
+    result.get(variety_id)
+      == saved_rows.rating_shown_to(db, user, (season_id, field_id, variety_id))
   }
 
   var card: Scorecard = Map()
@@ -133,7 +134,7 @@ pub fn scorecard(db: State, user: User, season_id: Str, field_id: Str) -> Scorec
     invariant every variety_id: Text {
       key = (season_id, field_id, variety_id)
       card.get(variety_id)
-        == if _rest.rows_left().has(key) { none } else { on_record.rating_shown_to(db, user, key) }
+        == if _rest.rows_left().has(key) { none } else { saved_rows.rating_shown_to(db, user, key) }
     }
 
     stored = row.value()
@@ -157,8 +158,8 @@ pub fn may_see_results(db: State, user: User, season_id: Str) -> Bool {
 }
 
 pub fn rating_for_results(db: State, user: User, key: RatingKey) -> Rating? {
-  claim if on_record.has_results_for(db, user, key.0) {
-    result == on_record.counted_rating(db, key)
+  claim if saved_rows.has_results_for(db, user, key.0) {
+    result == saved_rows.counted_rating(db, key)
   }
 
   claim if result is not none { roles.is_adviser(user.role) or db.is_closed(key.0) }
@@ -175,8 +176,8 @@ pub fn rating_for_results(db: State, user: User, key: RatingKey) -> Rating? {
 pub type Entry { pub field_id: Text, pub grower_id: Text, pub card: Scorecard }
 
 pub fn entries(db: State, user: User, season_id: Str) -> List<Entry> {
-  claim succeeds == on_record.has_results_for(db, user, season_id)
-  claim if succeeds { on_record.are_entries(db, season_id, result) }
+  claim succeeds == saved_rows.has_results_for(db, user, season_id)
+  claim if succeeds { saved_rows.are_entries(db, season_id, result) }
 
   if not may_see_results(db, user, season_id) {
     fail calls.forbidden("The results will be here once an adviser has closed the season.")
@@ -190,9 +191,9 @@ pub fn entries(db: State, user: User, season_id: Str) -> List<Entry> {
 }
 
 fn card_for_results(db: State, user: User, season_id: Str, field_id: Str) -> Scorecard {
-  proved require on_record.has_results_for(db, user, season_id)
+  proved require saved_rows.has_results_for(db, user, season_id)
   claim every id: Text {
-    result.get(id) == on_record.counted_rating(db, (season_id, field_id, id))
+    result.get(id) == saved_rows.counted_rating(db, (season_id, field_id, id))
   }
 
   var card: Scorecard = Map()
@@ -200,7 +201,7 @@ fn card_for_results(db: State, user: User, season_id: Str, field_id: Str) -> Sco
     invariant every id: Text {
       plot = (season_id, field_id, id)
       card.get(id)
-        == if _rest.rows_left().has(plot) { none } else { on_record.counted_rating(db, plot) }
+        == if _rest.rows_left().has(plot) { none } else { saved_rows.counted_rating(db, plot) }
     }
 
     key = row.key()

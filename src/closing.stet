@@ -3,8 +3,8 @@ import calls { Seen }
 import server/backend { Tx, User }
 import ../share/trial { Plan }
 import ./access
-import ./on_record
 import ./results { Progress }
+import ./saved_rows
 import ./state { State }
 import ./varieties { ListedVariety }
 
@@ -13,13 +13,13 @@ pub data Preview { plan: Plan, progress: Progress }
 
 export query preview(user: User, db: State, season_id: Text) -> Preview {
   claim if succeeds {
-    on_record.is_progress(db, season_id, access.entries(db, user, season_id), result.progress)
+    saved_rows.is_progress(db, season_id, access.entries(db, user, season_id), result.progress)
   }
 
   access.check_adviser(user)
   season = access.season(db, user, season_id)
   entries = access.entries(db, user, season_id)
-  proof on_record.progress_is_on_record(db, season_id, season, entries)
+  proof saved_rows.progress_is_as_saved(db, season_id, season, entries)
   Preview { plan: season.plan, progress: Progress(season, entries) }
 }
 

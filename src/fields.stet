@@ -8,7 +8,7 @@ import ../share/tap_order { TapTimes }
 import ../share/trial { Name, Note, Soil }
 import ./access
 import ./account
-import ./on_record
+import ./saved_rows
 import ./state { Field, RatingKey, State }
 
 // Anyone can join, so this keeps one account from swamping a season.
@@ -34,7 +34,7 @@ fn Details.new(saved: Field) -> Details {
 pub fn shown(db: State, user: User, season_id: Str, id: Str) -> ShownField {
   claim succeeds
     == (db.fields.row((season_id, id)) is some(stored)
-      and (stored.owner == user.id or on_record.is_adviser(user)))
+      and (stored.owner == user.id or saved_rows.is_adviser(user)))
   claim if succeeds { result.id == id and is_as_saved(db, user, season_id, result) }
 
   found = access.field(db, user, season_id, id)
@@ -102,8 +102,8 @@ export mutation remove(user: User, edit db: State, season_id: Text, seen: Seen<S
 
   claim every key: RatingKey {
     if succeeds {
-      on_record.rating(db, key)
-        == if (key.0, key.1) == removed { none } else { on_record.rating(old db, key) }
+      saved_rows.rating(db, key)
+        == if (key.0, key.1) == removed { none } else { saved_rows.rating(old db, key) }
     }
   }
 
@@ -141,27 +141,27 @@ export mutation rate(
 
   spec rated = (plot.season_id, plot.field_id, plot.variety_id)
   spec is_overtaken = tapped_at is some(time)
-    and on_record.last_tap(old db, user, rated) is some(last)
+    and saved_rows.last_tap(old db, user, rated) is some(last)
     and time <= last
 
   claim if is_overtaken { succeeds and identical(db, old db) }
   claim if not is_overtaken {
     succeeds
-      == (on_record.is_open(old db, plot.season_id)
+      == (saved_rows.is_open(old db, plot.season_id)
         and (old db).fields.row((plot.season_id, plot.field_id))?.owner == user.id
         and (old db).varieties.has((plot.season_id, plot.variety_id)))
   }
 
   claim if succeeds and not is_overtaken {
-    on_record.rating(db, rated) == rating and db.ratings.differs_only_at(old db.ratings, rated)
+    saved_rows.rating(db, rated) == rating and db.ratings.differs_only_at(old db.ratings, rated)
   }
 
   claim if succeeds and not is_overtaken and tapped_at is not none {
-    on_record.last_tap(db, user, rated) == tapped_at
+    saved_rows.last_tap(db, user, rated) == tapped_at
   }
 
   claim every key: RatingKey {
-    key == rated or on_record.last_tap(db, user, key) == on_record.last_tap(old db, user, key)
+    key == rated or saved_rows.last_tap(db, user, key) == saved_rows.last_tap(old db, user, key)
   }
 
   claim identical(db, State { ..old db, ratings: db.ratings, tap_times: db.tap_times })
@@ -217,14 +217,14 @@ fn check_name_is_free(db: State, user: User, season_id: Str, id: Str, name: Str)
 spec fn is_as_saved(db: State, user: User, season_id: Str, field: ShownField) -> Bool {
   key = (season_id, field.id)
   stored = db.fields.row(key) else return false
-  Field { name, soil, note } = on_record.inside(some(stored)) else return false
+  Field { name, soil, note } = saved_rows.inside(some(stored)) else return false
   field.details == Details { name, soil, note }
     and field.grower_id == stored.owner
     and field.grower == account.name_of(db, stored.owner)
-    and field.set_aside_for == on_record.shown_to(user, db.set_aside.row(key))
+    and field.set_aside_for == saved_rows.shown_to(user, db.set_aside.row(key))
     and field.is_mine == (stored.owner == user.id)
     and field.may_edit == (field.is_mine and not db.is_closed(season_id))
     and every id: Text {
-      field.ratings.get(id) == on_record.rating_shown_to(db, user, (season_id, field.id, id))
+      field.ratings.get(id) == saved_rows.rating_shown_to(db, user, (season_id, field.id, id))
     }
 }

@@ -109,16 +109,17 @@ test "a field is judged as its standards are rated, and stops counting if one is
   play(() => {
     (trial, ann) = (start_trial(), joined("ann"))
     tab = ann.open_tab(trial.address("fields/{add_rated_field(trial, ann, "Top", [("Orla", 9)])}"))
-    judgement = css(".judgement > span")
+    hard_or_kind = css(".hard-or-kind > span")
     tab.click("Cara 3")
-    expect tab.texts(judgement) == ["Not counted", "Both standards need a rating."]
+    expect tab.texts(hard_or_kind) == ["Not counted", "Both standards need a rating."]
     tab.click("Desiree 6")
-    expect tab.texts(judgement) == ["Hard field", "The standards average 4.5, which is below 5."]
+    expect tab.texts(hard_or_kind) == ["Hard field", "The standards average 4.5, which is below 5."]
     tab.click("Desiree 7")
-    expect tab.texts(judgement) == ["Kind field", "The standards average 5.0, which isn't below 5."]
+    expect tab.texts(hard_or_kind)
+      == ["Kind field", "The standards average 5.0, which isn't below 5."]
     tab.click("Clear Cara")
     tab.reload()
-    expect tab.texts(judgement)[0] == "Not counted" and tab.is_checked("Desiree 7")
+    expect tab.texts(hard_or_kind)[0] == "Not counted" and tab.is_checked("Desiree 7")
     expect tab.texts(css(".variety small")) == ["Not rated", "Good", "Outstanding"]
   })
 }

@@ -150,9 +150,9 @@ pub fn proven_orla(growers: [TestClient]) -> List<Trial> {
 }
 
 // A small trial whose figures were worked out by hand. A 0 is a blank.
-const columns: [Str] = ["Cara", "Desiree", "Sarpo", "Piper", "Pink", "Orla"]
+const county_varieties: [Str] = ["Cara", "Desiree", "Sarpo", "Piper", "Pink", "Orla"]
 
-const sheet: [(Str, Str, [Int])] = [
+const county_fields: [(Str, Str, [Int])] = [
   ("ann", "Top", [2, 3, 5, 1, 2, 6]),   // hard
   ("ann", "Bank", [4, 4, 6, 3, 3, 0]),  // hard
   ("bo", "Marsh", [4, 5, 5, 3, 4, 7]),  // hard
@@ -172,12 +172,12 @@ pub data County {
 
 pub fn rated_county(plan: Plan = potatoes) -> County {
   var county = County { trial: start_trial(plan), ann: joined("ann"), bo: joined("bo") }
-  for (grower_name, name, ratings) in sheet {
+  for (grower_name, name, ratings) in county_fields {
     grower = copy if grower_name == "ann" { county.ann } else { county.bo }
     id = add_field(county.trial, grower, name)
     for column, given in ratings {
       if Rating.of(given) is some(rating) {
-        rate_by_name(county.trial, grower, id, columns[column], rating)
+        rate_by_name(county.trial, grower, id, county_varieties[column], rating)
       }
     }
 

@@ -13,7 +13,7 @@ import server/http
 import server/private_rows
 import server/saved_state
 import ./access
-import ./own_results  // so that its claims are proved
+import ./former_name_proof  // so that its claims are proved
 import ./people
 import ./routes
 import ./secrecy  // so that its claims are proved

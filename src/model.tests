@@ -70,13 +70,13 @@ test "everyone sees what a plain model gives, as two seasons are changed and clo
 ) {
   set_time_limit(5m)
   play(() => {
-    var county = County.rated_at_random(seed)
-    for step in both_open { county.take_step(step) }
-    county.close(closes_first)
-    for step in one_closed { county.take_step(step) }
+    var model = Model.rated_at_random(seed)
+    for step in both_open { model.take_step(step) }
+    model.close(closes_first)
+    for step in one_closed { model.take_step(step) }
     kill()
     start([])
-    for person in Person.all { county.compare(person) }
+    for person in Person.all { model.compare(person) }
   })
 }
 
@@ -91,7 +91,7 @@ test "a record is what a plain model gives, for any chosen years" (seed: u64) {
   set_time_limit(5m)
   play(() => {
     var dice = random.new(seed)
-    var county = County { clients: [joined("ann"), joined("bo"), signed_in("admin")] }
+    var model = Model { clients: [joined("ann"), joined("bo"), signed_in("admin")] }
     var years: List<Year> = [2019, 2020, 2021, 2022, 2024, 2025, 2026, 2027]
     dice.shuffle(edit years)
 
@@ -100,15 +100,15 @@ test "a record is what a plain model gives, for any chosen years" (seed: u64) {
       crop: Name = if dice.below(8) == 0 { "rye" } else { "oats" }
       plan = Plan { crop, year, hard_below: if dice.below(2) == 0 { 4 } else { 5 } }
       pair: Pair = if dice.below(8) == 0 { :other } else { Pair.all[dice.below(2)] }
-      county.add_year(edit dice, plan, pair, lists_sarpo: dice.below(2) == 0)
-      if dice.below(8) > 0 { county.close_last() }
+      model.add_year(edit dice, plan, pair, lists_sarpo: dice.below(2) == 0)
+      if dice.below(8) > 0 { model.close_last() }
     }
 
-    for season in county.seasons {
-      client = county.client(Person.all[dice.below(3)])
+    for season in model.seasons {
+      client = model.client(Person.all[dice.below(3)])
       first = 2018 + dice.below(9)
-      county.compare_record(client, season, none)
-      county.compare_record(client, season, (first, first + dice.below(6)))
+      model.compare_record(client, season, none)
+      model.compare_record(client, season, (first, first + dice.below(6)))
     }
   })
 }
@@ -117,20 +117,20 @@ test "a record is what a plain model gives, as varieties change their names" (se
   set_time_limit(5m)
   play(() => {
     var dice = random.new(seed)
-    var county = County { clients: [joined("ann"), joined("bo"), signed_in("admin")] }
+    var model = Model { clients: [joined("ann"), joined("bo"), signed_in("admin")] }
     for year in [Year(2025), 2022, 2026, 2023, 2024] {
       var called = Called.all[..].map(it => it)
       dice.shuffle(edit called)
       pair: Pair = if dice.below(8) == 0 { :other } else { :usual }
       plan = Plan { crop: "oats", year }
-      county.add_year(
+      model.add_year(
         edit dice,
         plan,
         pair,
         lists_sarpo: dice.below(2) == 0,
         called: (called[0], called[1]),
       )
-      edit season = county.seasons[county.seasons.size - 1]
+      edit season = model.seasons[model.seasons.size - 1]
       for variety in season.on_trial() {
         former = Called.all[dice.below(4)]
         if dice.below(2) == 0 and former != season.name_of(variety) {
@@ -138,12 +138,12 @@ test "a record is what a plain model gives, as varieties change their names" (se
         }
       }
 
-      if dice.below(8) > 0 { county.close_last() }
+      if dice.below(8) > 0 { model.close_last() }
     }
 
     for first in 2022..=2026 {
       for last in first..=2026 {
-        county.compare_record(county.client(:ann), county.seasons[dice.below(5)], (first, last))
+        model.compare_record(model.client(:ann), model.seasons[dice.below(5)], (first, last))
       }
     }
   })
@@ -158,24 +158,24 @@ test "nothing in an open season changes a byte of a record" (
   set_time_limit(5m)
   play(() => {
     var dice = random.new(seed)
-    var county = County { clients: [joined("ann"), joined("bo"), signed_in("admin")] }
+    var model = Model { clients: [joined("ann"), joined("bo"), signed_in("admin")] }
     for year in [Year(2024), 2026] {
-      county.add_year(edit dice, Plan { crop: "oats", year }, :usual)
-      county.close_last()
+      model.add_year(edit dice, Plan { crop: "oats", year }, :usual)
+      model.close_last()
     }
 
-    as_it_was = county.record_replies()
-    county.add_year(
+    as_it_was = model.record_replies()
+    model.add_year(
       edit dice,
       Plan { crop: "OATS", year: if is_latest { 2027 } else { 2025 } },
       pair,
     )
-    expect county.record_replies() == as_it_was
+    expect model.record_replies() == as_it_was
     for action in actions {
-      possible = county.seasons[2].possible(action)
-      client = county.client(who_may(possible))
-      county.seasons[2].act(client, possible)
-      expect county.record_replies() == as_it_was
+      possible = model.seasons[2].possible(action)
+      client = model.client(who_may(possible))
+      model.seasons[2].act(client, possible)
+      expect model.record_replies() == as_it_was
     }
   })
 }
@@ -296,13 +296,13 @@ fn verdict_of(hard: Tally, kind: Tally) -> Verdict {
 }
 
 // The latest comes first.
-fn County.in_record(self, leading: Season, chosen: (Int, Int)?) -> List<Season> {
+fn Model.in_record(self, leading: Season, chosen: (Int, Int)?) -> List<Season> {
   members = @closed_of_crop(leading).filter(it => (it.pair == :other) == (leading.pair == :other))
   (first, last) = chosen else return members[..min(5, members.size)].map(it => copy it)
   members.filter(it => first <= it.plan.year <= last)
 }
 
-fn County.closed_of_crop(self, leading: Season) -> List<Season> {
+fn Model.closed_of_crop(self, leading: Season) -> List<Season> {
   @seasons
     .filter(it => it.is_closed and it.plan.crop == leading.plan.crop)
     .sorted_by(it => -it.plan.year)
@@ -356,19 +356,19 @@ fn total_lead(outcomes: [Outcome]) -> F64 {
 
 // ## Taking steps
 
-data County { clients: List<TestClient>, seasons: List<Season> = [] }
+data Model { clients: List<TestClient>, seasons: List<Season> = [] }
 
 // Drawn steps alone would seldom fill three hard fields, so both seasons begin nearly full.
-fn County.rated_at_random(seed: u64) -> County {
+fn Model.rated_at_random(seed: u64) -> Model {
   var dice = random.new(seed)
-  var county = County { clients: [joined("ann"), joined("bo"), signed_in("admin")] }
+  var model = Model { clients: [joined("ann"), joined("bo"), signed_in("admin")] }
   for crop in Crop.all {
     plan = Plan { crop: crop.name, year: 2027, hard_below: if crop is :oats { 5 } else { 6 } }
     trial = start_trial(plan)
     variety_ids = ["Cara", "Desiree", "Orla", "Sarpo"].map(name => variety_named(trial, name))
     var season = Season { trial, plan, variety_ids }
     for land in Land.all {
-      grower = county.client(land.grower)
+      grower = model.client(land.grower)
       season.act(grower, :delete_or_add(land))
       for variety in Variety.all {
         rating = Rating.of(dice.below(10)) else continue
@@ -376,14 +376,14 @@ fn County.rated_at_random(seed: u64) -> County {
       }
     }
 
-    county.seasons.push(season)
+    model.seasons.push(season)
   }
 
-  county
+  model
 }
 
 // Orla tends to be a little ahead, so that it's often near being proven.
-fn County.add_year(
+fn Model.add_year(
   edit self,
   edit dice: random.Rng,
   plan: Plan,
@@ -412,20 +412,20 @@ fn County.add_year(
   @seasons.push(season)
 }
 
-fn County.close_last(edit self) {
+fn Model.close_last(edit self) {
   edit season = @seasons[@seasons.size - 1]
   close_trial(season.trial)
   season.is_closed = true
 }
 
-fn County.client(self, person: Person) -> TestClient { @clients[Int(person)] }
+fn Model.client(self, person: Person) -> TestClient { @clients[Int(person)] }
 
-fn County.close(edit self, crop: Crop) {
+fn Model.close(edit self, crop: Crop) {
   close_trial(@seasons[Int(crop)].trial)
   @seasons[Int(crop)].is_closed = true
 }
 
-fn County.take_step(edit self, step: Step) {
+fn Model.take_step(edit self, step: Step) {
   action = @seasons[Int(step.crop)].possible(step.action)
   rightful = who_may(action)
   (meddler, client) = (@client(step.meddler), @client(rightful))
@@ -525,7 +525,7 @@ fn Season.plot(self, land: Land, variety: Variety) -> Plot {
 
 // ## Comparing
 
-fn County.compare(self, person: Person) {
+fn Model.compare(self, person: Person) {
   client = @client(person)
   for season in @seasons {
     season.compare_card(client, person)
@@ -543,7 +543,7 @@ fn County.compare(self, person: Person) {
 }
 
 // What a grower and an adviser are sent of the list of records, and of the first season's.
-fn County.record_replies(self) -> List<Text> {
+fn Model.record_replies(self) -> List<Text> {
   [Person.ann, :adviser].flat_map(person => {
     client = @client(person)
     replies: List<Text> = [
@@ -554,7 +554,7 @@ fn County.record_replies(self) -> List<Text> {
   })
 }
 
-fn County.compare_record(self, client: TestClient, leading: Season, chosen: (Int, Int)?) {
+fn Model.compare_record(self, client: TestClient, leading: Season, chosen: (Int, Int)?) {
   asking = Server.records.one(leading.trial.id, chosen.map(it => it.0), chosen.map(it => it.1))
   if not leading.is_closed {
     expect client.send(asking) fails e and e.kind is :not_found

@@ -5,7 +5,7 @@ import server/private_rows { Private }
 import ../share/trial { Reason }
 import ./access
 import ./fields { ShownField }
-import ./on_record
+import ./saved_rows
 import ./state { State }
 
 export query all_fields(user: User, db: State, season_id: Text) -> List<ShownField> {
@@ -23,7 +23,7 @@ export mutation set_aside(
 ) {
   spec chosen = (season_id, seen.value.id)
   claim if succeeds {
-    on_record.inside(db.set_aside.row(chosen)) == reason
+    saved_rows.inside(db.set_aside.row(chosen)) == reason
       and db.set_aside.differs_only_at(old db.set_aside, chosen)
   }
 

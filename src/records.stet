@@ -5,7 +5,7 @@ import server/backend { User }
 import ../share/names
 import ./access
 import ./adding_up { Totals }
-import ./on_record
+import ./saved_rows
 import ./season_part { Part }
 import ./state { State }
 import ./varieties
@@ -51,7 +51,7 @@ export query list(user: User, db: State) -> List<Outline> {
 }
 
 export query one(user: User, db: State, season_id: Text, first: Int?, last: Int?) -> Record {
-  claim succeeds == on_record.is_closed(db, season_id)
+  claim succeeds == saved_rows.is_closed(db, season_id)
   claim if succeeds {
     (first else result.chosen.first) == result.chosen.first
       and (last else result.chosen.last) == result.chosen.last
@@ -62,17 +62,17 @@ export query one(user: User, db: State, season_id: Text, first: Int?, last: Int?
   claim every id: Text {
     if succeeds {
       has_id(result.seasons, id)
-        == (on_record.is_closed_of_crop(db, season_id, id)
-          and on_record.have_same_standards(db, season_id, id)
-          and on_record.is_in_years(db, id, result.chosen.first, result.chosen.last))
+        == (saved_rows.is_closed_of_crop(db, season_id, id)
+          and saved_rows.have_same_standards(db, season_id, id)
+          and saved_rows.is_in_years(db, id, result.chosen.first, result.chosen.last))
     }
   }
 
   claim every id: Text {
     if succeeds {
       has_id(result.left_out, id)
-        == (on_record.is_closed_of_crop(db, season_id, id)
-          and not on_record.have_same_standards(db, season_id, id))
+        == (saved_rows.is_closed_of_crop(db, season_id, id)
+          and not saved_rows.have_same_standards(db, season_id, id))
     }
   }
 
@@ -90,10 +90,10 @@ export query one(user: User, db: State, season_id: Text, first: Int?, last: Int?
 }
 
 fn parts_of(db: State, user: User, seasons: [ClosedSeason]) -> List<Part> {
-  proved require every season in seasons { on_record.is_closed(db, season.id) }
+  proved require every season in seasons { saved_rows.is_closed(db, season.id) }
   claim succeeds and result.size == seasons.size
   claim succeeds and every at, season in seasons {
-    on_record.is_part(db, season.id, access.entries(db, user, season.id), result[at])
+    saved_rows.is_part(db, season.id, access.entries(db, user, season.id), result[at])
   }
 
   seasons.map(season => season_part.part_of(db, user, season.id))
@@ -104,7 +104,7 @@ fn in_years(db: State, members: [ClosedSeason], chosen: Years) -> List<ClosedSea
   claim are_latest_first(db, result)
   claim every id: Text {
     has_id(result, id)
-      == (has_id(members, id) and on_record.is_in_years(db, id, chosen.first, chosen.last))
+      == (has_id(members, id) and saved_rows.is_in_years(db, id, chosen.first, chosen.last))
   }
 
   members.filter(season => chosen.first <= season.year <= chosen.last)
@@ -114,21 +114,21 @@ fn in_years(db: State, members: [ClosedSeason], chosen: Years) -> List<ClosedSea
 data Kin { members: List<ClosedSeason>, left_out: List<ClosedSeason> }
 
 fn kin_of(db: State, user: User, season_id: Str) -> Kin {
-  claim succeeds == on_record.is_closed(db, season_id)
+  claim succeeds == saved_rows.is_closed(db, season_id)
   claim if succeeds { are_latest_first(db, result.members) }
   claim every id: Text {
     if succeeds {
       has_id(result.members, id)
-        == (on_record.is_closed_of_crop(db, season_id, id)
-          and on_record.have_same_standards(db, season_id, id))
+        == (saved_rows.is_closed_of_crop(db, season_id, id)
+          and saved_rows.have_same_standards(db, season_id, id))
     }
   }
 
   claim every id: Text {
     if succeeds {
       has_id(result.left_out, id)
-        == (on_record.is_closed_of_crop(db, season_id, id)
-          and not on_record.have_same_standards(db, season_id, id))
+        == (saved_rows.is_closed_of_crop(db, season_id, id)
+          and not saved_rows.have_same_standards(db, season_id, id))
     }
   }
 
@@ -137,9 +137,9 @@ fn kin_of(db: State, user: User, season_id: Str) -> Kin {
     else fail calls.not_found("There's no such closed season.")
   lineage = leading.lineage
   prove every season in closed {
-    (season.lineage.crop == lineage.crop) == on_record.is_closed_of_crop(db, season_id, season.id)
+    (season.lineage.crop == lineage.crop) == saved_rows.is_closed_of_crop(db, season_id, season.id)
       and (season.lineage.standards == lineage.standards)
-        == on_record.have_same_standards(db, season_id, season.id)
+        == saved_rows.have_same_standards(db, season_id, season.id)
   }
 
   Kin {
@@ -154,7 +154,7 @@ fn kin_of(db: State, user: User, season_id: Str) -> Kin {
 fn closed_seasons(db: State, user: User) -> List<ClosedSeason> {
   claim succeeds and are_latest_first(db, result)
   claim every id: Text {
-    succeeds and has_id(result, id) == on_record.is_closed(db, id)
+    succeeds and has_id(result, id) == saved_rows.is_closed(db, id)
   }
 
   access.closed_season_ids(db, user)
@@ -217,6 +217,6 @@ spec fn is_as_saved(db: State, shown: ClosedSeason) -> Bool {
   db.seasons.row(shown.id) is some(saved)
     and shown.lineage.crop == names.key(saved.plan.crop)
     and shown.year == saved.plan.year
-    and on_record.standard_keys(db, shown.id) is some((first, second))
+    and saved_rows.standard_keys(db, shown.id) is some((first, second))
     and shown.lineage.standards == if first < second { (first, second) } else { (second, first) }
 }

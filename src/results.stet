@@ -4,7 +4,7 @@ import ../share/names
 import ../share/scoring { Condition }
 import ../share/verdicts { Assessment, Question }
 import ./access { Entry }
-import ./on_record
+import ./saved_rows
 import ./state { Season, State }
 import ./varieties { ListedVariety }
 
@@ -12,30 +12,30 @@ pub data VarietyResult { key id: Text, name: Text, assessment: Assessment }
 pub data Overview { progress: Progress, varieties: List<VarietyResult> }
 
 export query overview(user: User, db: State, season_id: Text) -> Overview {
-  claim succeeds == (db.seasons.has(season_id) and on_record.has_results_for(db, user, season_id))
+  claim succeeds == (db.seasons.has(season_id) and saved_rows.has_results_for(db, user, season_id))
 
   // Each variety on trial is there exactly once, under its own name.
   claim if succeeds { result.varieties.all_distinct(variety => variety.id) }
   claim if succeeds {
     every variety in result.varieties {
-      on_record.name_on_trial(db, season_id, variety.id) == variety.name
+      saved_rows.name_on_trial(db, season_id, variety.id) == variety.name
     }
   }
 
   claim every id: Text {
-    if succeeds and on_record.name_on_trial(db, season_id, id) is not none {
+    if succeeds and saved_rows.name_on_trial(db, season_id, id) is not none {
       any variety in result.varieties { variety.id == id }
     }
   }
 
   claim if succeeds {
-    on_record.is_progress(db, season_id, access.entries(db, user, season_id), result.progress)
+    saved_rows.is_progress(db, season_id, access.entries(db, user, season_id), result.progress)
   }
 
   claim if succeeds {
     gathered = access.entries(db, user, season_id)
     every variety in result.varieties {
-      on_record.is_judged(db, season_id, gathered, variety.id, variety.assessment)
+      saved_rows.is_judged(db, season_id, gathered, variety.id, variety.assessment)
     }
   }
 
@@ -43,7 +43,7 @@ export query overview(user: User, db: State, season_id: Text) -> Overview {
   claim if succeeds {
     every variety in result.varieties {
       variety.assessment.verdict != :dependable
-        or on_record.has_three_hard_fields(db, season_id, variety.id)
+        or saved_rows.has_three_hard_fields(db, season_id, variety.id)
     }
   }
 
@@ -59,14 +59,14 @@ export query overview(user: User, db: State, season_id: Text) -> Overview {
   // are.
   prove every variety in on_trial {
     variety.assessment.verdict != :dependable
-      or on_record.has_three_hard_fields(db, season_id, variety.id)
+      or saved_rows.has_three_hard_fields(db, season_id, variety.id)
   } by {
-    on_record.dependable_has_three_hard_fields(
+    saved_rows.dependable_has_three_hard_fields(
       db, season_id, entries, variety.id, variety.assessment,
     )
   }
 
-  proof on_record.progress_is_on_record(db, season_id, season, entries)
+  proof saved_rows.progress_is_as_saved(db, season_id, season, entries)
   Overview { progress: Progress(season, entries), varieties: ranked(on_trial) }
 }
 

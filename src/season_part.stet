@@ -5,9 +5,9 @@ import ../share/names
 import ../share/scoring
 import ../share/verdicts { Assessment }
 import ./access { Entry }
-import ./on_record
 import ./renaming { Rename }
 import ./results { Progress }
+import ./saved_rows
 import ./state { Season, State }
 import ./varieties { ListedVariety }
 
@@ -33,16 +33,16 @@ pub data SeasonResult {
 }
 
 pub fn part_of(db: State, user: User, season_id: Str) -> Part {
-  claim succeeds == (db.seasons.has(season_id) and on_record.has_results_for(db, user, season_id))
+  claim succeeds == (db.seasons.has(season_id) and saved_rows.has_results_for(db, user, season_id))
   claim if succeeds {
-    on_record.is_part(db, season_id, access.entries(db, user, season_id), result)
+    saved_rows.is_part(db, season_id, access.entries(db, user, season_id), result)
   }
 
   season = access.season(db, user, season_id)
   entries = access.entries(db, user, season_id)
-  proof on_record.progress_is_on_record(db, season_id, season, entries)
+  proof saved_rows.progress_is_as_saved(db, season_id, season, entries)
   prove every entry in entries {
-    (on_record.condition_of(db, season_id, entry.field_id) is not none)
+    (saved_rows.condition_of(db, season_id, entry.field_id) is not none)
       == (scoring.yardstick_of(entry.card, season.standards) is not none)
   }
 
@@ -57,8 +57,8 @@ pub fn part_of(db: State, user: User, season_id: Str) -> Part {
 
 fn listings_in(db: State, season_id: Str, season: Season, entries: [Entry]) -> List<Listing> {
   proved require db.seasons.row(season_id) == season
-    and on_record.are_entries(db, season_id, entries)
-  claim on_record.are_listings(db, season_id, entries, result)
+    and saved_rows.are_entries(db, season_id, entries)
+  claim saved_rows.are_listings(db, season_id, entries, result)
 
   listings = results.assess_on_trial(db, season_id, season, entries).map(assessed => {
     ListedVariety { id, details, .. } = assessed.variety
@@ -77,9 +77,9 @@ fn listings_in(db: State, season_id: Str, season: Season, entries: [Entry]) -> L
 
   prove every listing in listings {
     listing.hard_growers
-      == on_record.hard_growers(db, season_id, entries, listing.result.variety_id)
+      == saved_rows.hard_growers(db, season_id, entries, listing.result.variety_id)
   } by {
-    on_record.hard_fields_are_on_record(
+    saved_rows.hard_fields_are_as_saved(
       db,
       season_id,
       entries,

@@ -5,7 +5,7 @@ import ../share/names
 import ../share/scoring
 import ../share/trial { Name, Plan, Standards }
 import ./access
-import ./on_record
+import ./saved_rows
 import ./state { Season, State, Variety }
 import ./varieties
 
@@ -108,9 +108,9 @@ fn check_title_is_free(db: State, id: Str, plan: Plan) {
 
 pub spec fn is_unfinished(db: State, user: User, season_id: Str, field_id: Str) -> Bool {
   season = db.seasons.row(season_id) else return false
-  first = on_record.rating_shown_to(db, user, (season_id, field_id, season.standards.first))
-  second = on_record.rating_shown_to(db, user, (season_id, field_id, season.standards.second))
+  first = saved_rows.rating_shown_to(db, user, (season_id, field_id, season.standards.first))
+  second = saved_rows.rating_shown_to(db, user, (season_id, field_id, season.standards.second))
   season.closed_at is none
-    and on_record.shown_to(user, db.set_aside.row((season_id, field_id))) is none
+    and saved_rows.shown_to(user, db.set_aside.row((season_id, field_id))) is none
     and (first is none or second is none)
 }

@@ -4,8 +4,8 @@ import server/backend { User }
 import ../share/verdicts { Assessment, Comparison }
 import ./access { Entry }
 import ./account
-import ./on_record
 import ./results
+import ./saved_rows
 import ./state { State }
 
 pub data Source { field_id: Text, name: Text, grower: Text }
@@ -23,23 +23,23 @@ pub data Report {
 
 export query one(user: User, db: State, season_id: Text, variety_id: Text) -> Report {
   claim succeeds
-    == (on_record.has_results_for(db, user, season_id)
-      and on_record.name_on_trial(db, season_id, variety_id) is not none)
+    == (saved_rows.has_results_for(db, user, season_id)
+      and saved_rows.name_on_trial(db, season_id, variety_id) is not none)
   claim if succeeds {
-    on_record.name_on_trial(db, season_id, variety_id) == result.name
+    saved_rows.name_on_trial(db, season_id, variety_id) == result.name
   }
 
   claim if succeeds {
     gathered = access.entries(db, user, season_id)
-    on_record.is_judged(db, season_id, gathered, variety_id, result.assessment)
+    saved_rows.is_judged(db, season_id, gathered, variety_id, result.assessment)
   }
 
   claim if succeeds and result.assessment.verdict == :dependable {
-    on_record.has_three_hard_fields(db, season_id, variety_id)
+    saved_rows.has_three_hard_fields(db, season_id, variety_id)
   }
 
   // There's one finding for each field behind the verdict, and no other.
-  claim if succeeds and on_record.question(db, season_id, variety_id) is some(asked) {
+  claim if succeeds and saved_rows.question(db, season_id, variety_id) is some(asked) {
     is_permutation(
       result.findings.map(finding => finding.comparison),
       access.entries(db, user, season_id).filter_map(entry => verdicts.compare(entry.card, asked)),
@@ -72,7 +72,7 @@ export query one(user: User, db: State, season_id: Text, variety_id: Text) -> Re
   })
 
   assessment = verdicts.assess(entries.map(entry => entry.card), question)
-  proof on_record.dependable_has_three_hard_fields(db, season_id, entries, variety_id, assessment)
+  proof saved_rows.dependable_has_three_hard_fields(db, season_id, entries, variety_id, assessment)
   Report {
     name: variety.name,
     note: variety.note,
@@ -96,7 +96,7 @@ fn source_of(db: State, user: User, season_id: Str, entry: Entry) -> Source? {
 spec fn is_fit_to_show(db: State, user: User, season_id: Str, source: Source?) -> Bool {
   named = source else return true
   stored = db.fields.row((season_id, named.field_id)) else return false
-  (stored.owner == user.id or on_record.is_adviser(user))
-    and on_record.inside(some(stored))?.name == named.name
+  (stored.owner == user.id or saved_rows.is_adviser(user))
+    and saved_rows.inside(some(stored))?.name == named.name
     and (db.names.row(stored.owner) == named.grower or named.grower == "")
 }

@@ -42,7 +42,7 @@ hgroup { margin-bottom: 0.75rem }
 .scale label:has(input[type]:checked) { background: var(--primary); color: var(--primary-foreground) }
 .scale label:has(:focus-visible) { outline: 2px solid var(--ring); outline-offset: 2px }
 
-.judgement {
+.hard-or-kind {
   display: grid;
   grid-template-columns: 7rem minmax(0, 1fr);
   gap: 0.75rem;
@@ -56,8 +56,8 @@ hgroup { margin-bottom: 0.75rem }
 }
 
 /* The longest sentence lies unseen under the one that's shown, and sets the height. */
-.judgement::after { content: attr(data-longest); visibility: hidden }
-.judgement::after, .sentence { grid-area: 1 / 2 }
+.hard-or-kind::after { content: attr(data-longest); visibility: hidden }
+.hard-or-kind::after, .sentence { grid-area: 1 / 2 }
 
 /* A name only goes beside its buttons if that leaves it 16rem, which fits any 15 letters. */
 @container (width < 46rem) {

@@ -53,7 +53,7 @@ pub view ScoreSheet(
           />
         }
         if is_standard and field.set_aside_for is none {
-          <Judgement
+          <HardOrKind
             yardstick={scoring.yardstick_of(@card, season.standards)}
             hard_below={season.plan.hard_below}
           />
@@ -118,10 +118,10 @@ view RatingRow(
   </div>
 }
 
-view Judgement(yardstick: Yardstick?, hard_below: HardLine) {
+view HardOrKind(yardstick: Yardstick?, hard_below: HardLine) {
   live longest = explain(Yardstick { first: 9, second: 9 }, hard_below)
 
-  <p class="judgement" role="status" data-longest={@longest}>
+  <p class="hard-or-kind" role="status" data-longest={@longest}>
     <StatusBadge status={Status.of(yardstick?.condition(hard_below))}/>
     <span class="sentence">{explain(yardstick, hard_below)}</span>
   </p>

@@ -81,7 +81,8 @@ test "at any width, no word of 15 letters is split, whoever reads the sheet" {
   })
 }
 
-// Between them, these give each judgement, the longest description and a clearing that waits.
+// Between them, these make the field hard, kind and not counted, and give the longest description
+// and a clearing that waits.
 const rounds: List<List<Text>> = [
   ["Cara 1", "Desiree 2", "Pink Fir Apple 9"],
   ["Cara 9", "Desiree 9", "Clear Pink Fir Apple"],

@@ -85,7 +85,7 @@ pub spec fn is_progress(db: State, season_id: Str, entries: [Entry], found: Prog
       ).size
 }
 
-pub proof fn progress_is_on_record(db: State, season_id: Str, season: Season, entries: [Entry]) {
+pub proof fn progress_is_as_saved(db: State, season_id: Str, season: Season, entries: [Entry]) {
   require are_entries(db, season_id, entries), db.seasons.row(season_id) == season
   claim is_progress(db, season_id, entries, Progress(season, entries))
 
@@ -243,7 +243,7 @@ pub spec fn hard_growers(
     .map(entry => entry.grower_id)
 }
 
-pub proof fn hard_fields_are_on_record(
+pub proof fn hard_fields_are_as_saved(
   db: State,
   season_id: Str,
   entries: [Entry],
