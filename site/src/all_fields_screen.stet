@@ -7,9 +7,11 @@ import ../../src/people
 import ../../src/seasons
 import ../../src/varieties
 import ./badges { StatusBadge }
-import ./field_rows { FieldRow, Status }
+import ./field_rows { FieldRow }
+import ./field_status { Status }
 import ./season_layout { SeasonLayout }
 import ./spread_chart { SpreadChart }
+import ./spreadsheets
 
 view AllFields(season_id: Text) at "/seasons/{season_id}/all-fields" in SeasonLayout {
   live season = await Server.seasons.one(season_id)
@@ -36,7 +38,7 @@ view AllFields(season_id: Text) at "/seasons/{season_id}/all-fields" in SeasonLa
   live table = data_table.table(@rows, row => row.id, @columns, default_sort: "grower,email,name")
 
   fn download() {
-    text = field_rows.spreadsheet(@season, @listed, @every_field, @emails)
+    text = spreadsheets.of_ratings(@season, @listed, @every_field, @emails)
     Files.download(File([text], "{@season.plan.title()}.csv"))
   }
 

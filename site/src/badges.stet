@@ -2,7 +2,7 @@
 import icons { Icon }
 import locale
 import ../../share/verdicts { Verdict }
-import ./field_rows { Status }
+import ./field_status { Status }
 import ./wording
 
 pub view StatusBadge(status: Status) {

@@ -4,8 +4,8 @@ import icons { Icon }
 import ../../src/records { Record, Years }
 import ./layout { Shell }
 import ./lead_chart { ChartedVariety, LeadChart }
-import ./record_sheet
 import ./results_screen { Counts }
+import ./spreadsheets
 import ./wording
 
 view RecordScreen(
@@ -25,7 +25,7 @@ view RecordScreen(
 
   fn download() {
     name = "{@title}, {wording.years(@record.chosen)}.csv"
-    Files.download(File([record_sheet.spreadsheet(@record)], name))
+    Files.download(File([spreadsheets.of_record(@record)], name))
   }
 
   <title>{@title}</title>

@@ -8,7 +8,7 @@ import ../../share/verdicts { Comparison, Tally }
 import ../../src/seasons
 import ../../src/variety_report { Finding }
 import ./badges { StatusBadge, VerdictLabel }
-import ./field_rows { Status }
+import ./field_status { Status }
 import ./layout { Shell }
 import ./scatter_chart { ScatterChart }
 import ./wording

@@ -7,7 +7,7 @@ import ../../src/fields { Plot, ShownField }
 import ../../src/seasons { ShownSeason }
 import ../../src/varieties { ListedVariety }
 import ./badges { StatusBadge }
-import ./field_rows { Status }
+import ./field_status { Status }
 import ./taps
 
 pub view ScoreSheet(
