@@ -4,7 +4,7 @@ import icons { Icon }
 import ../../src/records { Record, Years }
 import ./layout { Shell }
 import ./lead_chart { ChartedVariety, LeadChart }
-import ./results_screen { Counts }
+import ./result_views { Counts }
 import ./spreadsheets
 import ./wording
 

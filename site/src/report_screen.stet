@@ -4,19 +4,19 @@ import icons { Icon }
 import extra/data_table { column }
 import ../../share/scoring { Condition }
 import ../../share/trial { HardLine }
-import ../../share/verdicts { Comparison, Tally }
-import ../../src/seasons
-import ../../src/variety_report { Finding }
-import ./badges { StatusBadge, VerdictLabel }
+import ../../share/verdicts { Comparison }
+import ../../src/seasons { ShownSeason }
+import ../../src/variety_report { Finding, Report }
+import ./badges { StatusBadge }
 import ./field_status { Status }
 import ./layout { Shell }
+import ./result_views { Leads, VerdictHeading }
 import ./scatter_chart { ScatterChart }
 import ./wording
 
 view ReportScreen(season_id: Text, id: Text) at "/seasons/{season_id}/results/{id}" in Shell {
   live season = await Server.seasons.one(season_id)
   live report = await Server.variety_report.one(season_id, id)
-  live assessment = @report.assessment
 
   <title>"{@report.name} in {@season.plan.title()}"</title>
   <header>
@@ -30,36 +30,23 @@ view ReportScreen(season_id: Text, id: Text) at "/seasons/{season_id}/results/{i
       <p>{@report.note}</p>
     </hgroup>
   </header>
-  <hgroup>
-    <h2><VerdictLabel verdict={@assessment.verdict}/></h2>
-    <p class="reason">
-      {wording.verdict_reason(@assessment.verdict)}
-      if wording.lack(@assessment) is some(lack) { " {lack}" }
-      if @report.hard_field_growers > 0 {
-        " Its results in hard fields come from {@report.hard_field_growers.with_noun("grower", "growers")}."
-      }
-      if @season.closed_at is none { " The season is still open." }
-    </p>
-  </hgroup>
-  <dl class="stats">
-    <Lead condition={:hard} tally={@assessment.hard}/>
-    <Lead condition={:kind} tally={@assessment.kind}/>
-  </dl>
+  <VerdictHeading assessment={@report.assessment} remarks={remarks_on(@report, @season)}/>
+  <Leads assessment={@report.assessment}/>
   <div class="side-by-side">
     <ScatterChart report={@report} hard_below={@season.plan.hard_below}/>
     <Findings season_id={season_id} rows={rows_of(@report.findings, @season.plan.hard_below)}/>
   </div>
 }
 
-pub view Lead(condition: Condition, tally: Tally) {
-  <div class={condition.name}>
-    <dt>"Lead in {condition.name} fields"</dt>
-    <dd>
-      if tally.averages() is some(averages) { {wording.lead(averages.lead)} } else { "–" }
-    </dd>
-    <dd>{wording.evidence(tally)}</dd>
-    if tally.fields > 0 { <dd class="times-ahead">{wording.times_ahead(tally)}</dd> }
-  </div>
+fn remarks_on(report: Report, season: ShownSeason) -> List<Text> {
+  var remarks = List<Text>()
+  if report.hard_field_growers > 0 {
+    growers = report.hard_field_growers.with_noun("grower", "growers")
+    remarks.push("Its results in hard fields come from {growers}.")
+  }
+
+  if season.closed_at is none { remarks.push("The season is still open.") }
+  remarks
 }
 
 // `field_id` is empty for another grower's field.

@@ -1,8 +1,9 @@
 // A season's results.
 import icons { Icon }
-import ../../src/results { Progress }
+import ../../src/results
 import ../../src/seasons
 import ./lead_chart { ChartedVariety, LeadChart }
+import ./result_views { Counts }
 import ./season_layout { SeasonLayout }
 
 view Results(season_id: Text) at "/seasons/{season_id}/results" in SeasonLayout {
@@ -30,13 +31,4 @@ view Results(season_id: Text) at "/seasons/{season_id}/results" in SeasonLayout 
     }
   </div>
   <LeadChart varieties={@charted}/>
-}
-
-pub view Counts(progress: Progress) {
-  <dl class="stats">
-    <div class="hard"><dt>"Hard fields"</dt><dd>"{progress.hard}"</dd></div>
-    <div class="kind"><dt>"Kind fields"</dt><dd>"{progress.kind}"</dd></div>
-    <div><dt>"Not counted"</dt><dd>"{progress.uncounted}"</dd></div>
-    <div><dt>"Growers"</dt><dd>"{progress.growers}"</dd></div>
-  </dl>
 }

@@ -9,7 +9,7 @@ import ../../src/adding_up { PooledVariety }
 import ../../src/records { ClosedSeason, Years }
 import ./badges { Misses, VerdictLabel }
 import ./layout { Shell }
-import ./report_screen { Lead }
+import ./result_views { Leads, VerdictHeading }
 import ./wording
 
 // A variety has another id in each season, so `name` is any of its names, however it's written.
@@ -42,29 +42,14 @@ view YearByYear(
   </header>
   if @found is some(variety) {
     <title>{wording.record_title(variety.name)}</title>
-    <Summary variety={variety}/>
+    <VerdictHeading assessment={variety.judgment.assessment}/>
+    <Misses misses={wording.misses(variety.judgment)}/>
+    <Leads assessment={variety.judgment.assessment}/>
     <Seasons variety={variety} seasons={@record.seasons}/>
   } else {
     <title>{@title}</title>
     <p class="empty">"That variety wasn't on trial in a closed season in those years."</p>
   }
-}
-
-view Summary(variety: PooledVariety) {
-  live assessment = variety.judgment.assessment
-
-  <hgroup>
-    <h2><VerdictLabel verdict={@assessment.verdict}/></h2>
-    <p class="reason">
-      {wording.verdict_reason(@assessment.verdict)}
-      if wording.lack(@assessment) is some(lack) { " {lack}" }
-    </p>
-  </hgroup>
-  <Misses misses={wording.misses(variety.judgment)}/>
-  <dl class="stats">
-    <Lead condition={:hard} tally={@assessment.hard}/>
-    <Lead condition={:kind} tally={@assessment.kind}/>
-  </dl>
 }
 
 // `id` is that of the variety in one season, or of a season that didn't list it.
