@@ -55,8 +55,8 @@ export query overview(user: User, db: State, season_id: Text) -> Overview {
     assessment: it.assessment,
   })
 
-  // These two lemmas restate the verdicts and the counts in terms of the saved rows, as the claims
-  // are.
+  // The verdicts and the counts come from `entries`, but the claims are about the saved rows. These
+  // two lemmas link them.
   prove every variety in on_trial {
     variety.assessment.verdict != :dependable
       or saved_rows.has_three_hard_fields(db, season_id, variety.id)

@@ -65,6 +65,10 @@ export query one(user: User, db: State, season_id: Text, variety_id: Text) -> Re
     findings.push(Finding { comparison, source: source_of(db, user, season_id, entry) })
   }
 
+  // Saying this before the sort keeps the proof about the findings quick.
+  prove findings.map(finding => finding.comparison)
+    == entries.filter_map(entry => verdicts.compare(entry.card, question))
+
   // The order in which fields were added could hint at whose they are, so none of it is kept.
   findings.sort_by(finding => {
     Comparison { rating, yardstick } = finding.comparison
