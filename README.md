@@ -1,138 +1,90 @@
 # Good in a Bad Field
 
-A web app for a county's crop variety trials. Advisers start a season and list its varieties, two of which are standards that everyone grows. Growers rate what they planted in each field, from 1 to 9. The standards' average says whether a field was hard or kind, and every other variety is charted against them in both kinds, to show which are dependable, which are hit and miss, and which need a good year.
+This is a web app for a county's crop variety trials. It shows which varieties hold up in poor conditions, and which only shine when everything thrives.
 
-NOTES.md has the rules, and the choices that were made where SPEC.md is silent.
+An adviser starts a season and lists its varieties, two of which are standards that everyone grows. Growers rate what they planted in each field, from 1 (failed) to 9 (outstanding). The standards' average says whether a field was hard or kind. Every other variety is charted against them in both kinds of field, and is given a verdict. Closed seasons add up in a record, called "Across the years". NOTES.md has the rules.
 
-## Across the years
-A record adds up the closed seasons that have one crop and the same two standards. Anyone who's signed in can open one from the list of seasons or from a closed season's results, choose its first and last year, see a variety year by year, and download a spreadsheet. Only a record calls a variety "Proven", and under one that's only "Dependable" it says what's missing.
+## From starting it to a first verdict
+You need Stet, and Node 22.15 or later. Run this in the project's folder, and wait until it says `ready 8080`. The first build may take a few minutes.
 
-When a variety changes its name, an adviser fills in "Formerly called" on an open season's list. Once that season is closed, any record that includes it treats the two names as one variety, in all of its chosen seasons, and says "Also listed as". Each season's own results keep the name that it had then.
+    ADMIN_EMAIL=you@example.com ADMIN_PASSWORD=three-hard-fields stet run
 
-- **Seasons are matched by name, and a closed season can't be corrected.** So "Sarpo" in one year and "Sarpo Mira" in the next stay two varieties unless a chosen season gives one as the other's former name. A wrong former name joins two varieties whenever its season is chosen, and a misspelled crop or standard makes another record. Check the names before closing.
-- **If one season lists both names,** each field still counts once, with its lower rating if it has both. The variety's page then has a row for each name, and says so.
-- **Three growers are three accounts,** and anyone may join (see Limits).
-- Earlier releases let one season list two names that differ only in spacing, invisible characters or the shape of an apostrophe. Its own results keep both. A record takes just the first on its list, which is the one that was added first, so that no field counts twice.
+1. Open http://127.0.0.1:8080, and sign in with that email address and password. You're now an admin, who can do all that advisers and growers do.
+2. Press "Start a season". Enter Potatoes as the crop, 2027 as the year, and Cara and Desiree as the standards. Leave the line for a hard field at "less than 5", and press "Start the season".
+3. Enter Orla under "Variety", and press "Add to the list".
+4. Open "My fields", and press "Add a field". Name it Top, press "Add and rate it", and tap the three ratings in the first row below. Each is saved as you tap it.
+5. Press "Potatoes 2027" above the field's name to go back, and add the other three fields in the same way.
 
-## Rating without a signal
-Once a field's sheet is open, it can be rated without a signal. A rating or a clearing stays on the sheet, marked "Not saved yet", and is saved by itself when the server can be reached. If the page is closed or the grower signs out, it stays on the device, and is sent when that grower next opens the app there. If the server then refuses it, the sheet goes back to what's saved, and the grower is told which field and variety, and why.
+| Field | Cara | Desiree | Orla | The sheet then says |
+|-|-|-|-|-|
+| Top | 3 | 3 | 5 | Hard field |
+| Bank | 2 | 4 | 5 | Hard field |
+| Marsh | 4 | 4 | 5 | Hard field |
+| Home | 7 | 7 | 6 | Kind field |
 
-- **Opening the app, opening a field and adding a field still need a signal.**
-- Clearing the browser's data loses the ratings that are waiting.
-- The last tap for a variety in a field wins, even one on the number that the sheet already shows. Between two devices, if neither had heard of the other's tap, that goes by their clocks (see Limits).
+Go back once more, and open "Results". It counts 3 hard fields, 1 kind field and 1 grower, and calls Orla **Dependable**. In hard fields, Orla leads the standards by **+1.7**, which is 5.0 against 3.3, and is ahead in 3 of 3. In the kind field its lead is **−1.0**, which is 6.0 against 7.0.
 
-## Limits
-The owner has accepted these. The numbers are those in NOTES.md.
-- **A set-aside field can be entered again (8),** after deleting it or under another name. The copy counts until it's set aside too, and nothing tells the adviser.
-- **Anyone who joins can sway a verdict (9).** Every field weighs the same, and one account may have 100. A disabled grower's fields still count until each is set aside. To find them, filter "All fields" by email address.
-- **Renaming moves ratings (10).** An adviser who swaps two names, even with a standard's, changes which variety the growers seem to have rated, and they aren't told.
-- **A small trial isn't anonymous (11).** Someone who knows who else took part, or who alone grew a variety, can tell whose a closed season's ratings are.
-- **Nothing checks a former name against earlier seasons (13).** A slip joins the wrong two varieties, or none, and that doesn't show until the season is closed.
-- **A device with a fast clock can beat a later tap,** if that's made on a device that hadn't heard of its rating. The grower isn't told.
-- **Closing a season loses the ratings that are waiting.** Advisers can't see those, and only the grower is told.
-- **A sheet that's been left can't be opened again without a signal,** even by Back.
-- **A short spell of signal may save only some of the waiting ratings,** since they're sent one at a time. The rest go on waiting.
-- **An exact half may be rounded either way.** Leads of 1.15 and 1.25 show as +1.1 and +1.3. Verdicts use the exact figures.
-- **A spreadsheet program may misread a code such as 3-4** in the headings of "Download all ratings", as a date or a number.
+Ctrl-C stops the server, and what you entered stays in the folder data/.
 
-## Starting it
-It's written in Stet. Running it this way needs Node 22.15 or later.
-
-    ADMIN_EMAIL=you@example.com ADMIN_PASSWORD=… stet run --watch
-
-Open http://127.0.0.1:8081, sign in with those, and start a season. Growers join with a code that's mailed to them, and `stet run` prints that mail. Under People, an admin makes someone an adviser. Advisers can invite and disable growers, and any admin can demote or disable another.
-
-    stet prove              # proves the claims
-    stet test --scripts     # runs the tests, some of which need Chromium or Python 3
-    stet accept             # records the saved types, after they change
+In a real trial, growers press "Create an account" and join with a code that's mailed to them. `stet run` prints that mail instead of sending it. Under "People", an admin makes someone an adviser. Advisers can invite and disable growers, and any admin can demote or disable another. An adviser presses "Close season" when the ratings are in.
 
 ## What's proved
-These limits apply to everything below:
-- The proofs end at the server's reply, so none covers what the page draws.
-- Which spellings count as the same name is only tested.
-- They take Stet's store and sign-in on trust, and say nothing of a call that panics.
+`stet prove` proves these for every input. The proofs end at the server's reply, so none covers the page. They take Stet's store and sign-in on trust, and say nothing of a call that panics.
 
-Who can change what, by any mutation, even one that's added later (src/state.stet):
-- Only its grower changes a field, its ratings or the times of their taps. This proof rests on a check, made on every call, that what's being replaced or removed is the caller's own.
-- Only an adviser changes a season or its varieties, sets a field aside or brings one back.
-- Nothing in a closed season changes.
-- A season's standards are never swapped or taken off its list, and nor is a rated variety removed. While the season is open, an adviser can still rename any of them (see Limits).
-- A field is always in a season that exists. A rating is always in its grower's field, and of a listed variety.
-- The reason for setting a field aside is saved for its grower to read, and goes when the field does.
+- **Who can change what.** Only its grower changes a field or its ratings, which rests on a check that's made on every call. Only an adviser changes a season or its varieties, or sets a field aside. Nothing in a closed season changes, and a standard or a rated variety stays on its list. All of this covers mutations that are added later.
+- **Verdicts.** A field counts toward a verdict exactly when the variety and both standards were rated there. Hard and kind fields, the totals and the verdicts follow the rules in NOTES.md. No variety is dependable without three hard fields, and none is proven on one season or on one grower's hard fields.
+- **A season's results.** The results and each variety's report use each of the season's fields exactly once, with just its saved ratings, and a field that's set aside gives none. The results have each variety on trial once, and count the fields and growers correctly. No saved former name changes those counts, or a variety's figures or verdict.
+- **Records.** A record uses each closed season of its crop and standards in the chosen years exactly once, and no other. Two names are one variety exactly when former names that those seasons give, and had on trial, link them. Its figures are the sums of the seasons', and no field or grower counts twice.
+- **What's saved.** A tap that reaches the server is saved exactly when it's later than the last one, and is for the caller's own field and a listed variety in an open season. No other rating changes. Deleting a field removes no other field or rating. Only the chosen field is set aside, and only the chosen season is closed.
+- **Who sees what.** Only its grower and the advisers are given a field, and a report never tells a grower whose a neighbor's field is or what it's called. Growers get a season's results exactly when it's closed. Until then, a neighbor's rating makes no difference to what a grower is told about that season. That leaves out the list of records, queries that are added later, how long a reply takes and the order of a field's ratings.
 
-How a variety is judged, whatever the ratings (share/scoring.stet and share/verdicts.stet):
-- A field counts toward a variety's verdict exactly when the variety and both standards were rated there. It's hard exactly when the standards average below the line.
-- The totals behind the charts add up the variety's ratings and the standards' in just those fields. It's ahead in a field exactly when it's rated above the standards' average.
-- A variety is dependable exactly when it has three or more hard fields, beats the standards' average across them, and is ahead in more than half of them. With the first two but not the last, it's hit and miss. The other verdicts follow their rules in NOTES.md, and a season's own results never call a variety proven.
-- A variety that failed everywhere, or was ahead in fewer than two hard fields, isn't dependable.
-
-A season's results, and each variety's report (src/access.stet, src/results.stet, src/variety_report.stet and src/former_name_proof.stet):
-- They use each of the season's fields exactly once, with all of its saved ratings and no others. A field that's been set aside gives none.
-- The results have each variety on trial exactly once. There and in its report, it's judged on those fields, by that season's own standards and line.
-- Neither calls a variety dependable unless it was rated in three different hard fields of that season, none of them set aside.
-- The counts of hard, kind and uncounted fields are right, and a report lists just the ratings behind its verdict. The results count a grower exactly when one of their fields counts.
-- Advisers always get a season's results, and growers get them exactly when it's closed.
-- No count in the results, and no variety's name, figures or verdict there or in a report, depends on a saved former name. That editing a former name saves nothing else, and leaves the rest of those replies alone, is only tested.
-
-A record (src/records.stet, src/adding_up.stet, src/renaming.stet and share/pooling.stet):
-- Anyone who's signed in can get a closed season's record, and an open season leads to none.
-- It uses each closed season of that crop and those standards in the chosen years exactly once, and no other season. Those that it lists as left out are the crop's closed seasons with other standards.
-- Its counts of fields are the sums of those seasons' own, and it counts a grower once if any of their fields counts.
-- Each name on trial in those seasons belongs to exactly one variety. Two names are one variety exactly when those seasons' former names link them, directly or through other names. A former name that none of them had on trial links nothing.
-- A variety is spelled as in the latest of those seasons that listed it. If that season listed several of its names, the choice among them is only tested.
-- Year by year, it has a row for each name that a season listed it under, with that season's own figures and verdict. Of two spellings of one name in a season, just the first is used, there and in its figures.
-- Its figures are the sums of each season's. If a season listed several of its names, a field that was rated under any of them counts once, with the lowest of those ratings.
-- A variety is proven exactly when those figures make it dependable and it also passes four tests in its hard fields: six or more of them, three or more growers, ahead in two or more seasons, and a lead of at least 1 point. The other verdicts follow a season's rules, and the tests that a dependable variety is said to miss are just those that it fails.
-- Nothing is proven on one season, or on one grower's hard fields.
-
-What's saved (src/fields.stet, src/oversight.stet, src/varieties.stet and src/closing.stet):
-- A tap that reaches the server changes nothing unless it's timed later than the last one saved for that variety and field. A later one is accepted exactly when it's for the caller's own field and a listed variety, in an open season. The rating is then saved or cleared as asked, with its time, and no other rating or time changes. That the page sends each tap, with the right time, is only tested.
-- Deleting a field removes it and its ratings, and no other field or rating.
-- Only the chosen field is set aside, or brought back.
-- The function that saves a variety keeps the former name that it's given, and refuses one that's the variety's own or is for a standard. That adding and editing go through it, with what the adviser typed, is only tested.
-- Closing a season closes just that one, with its line where the adviser saw it.
-
-Who sees what (src/access.stet, src/fields.stet and src/secrecy.stet):
-- Only two functions can look inside a saved field or rating. One does so just for its grower or an adviser. The other gives a rating just to an adviser or once its season is closed, and never from a field that's been set aside.
-- A field is given to its grower and to advisers, with its saved details and ratings, and refused to everyone else. A grower's list has all of their fields and no others.
-- An open season's card reminds a grower of just their own fields that lack a standard's rating and aren't set aside.
-- A report never gives a grower the id, the name or the grower of a neighbor's field.
-- While a season is open, a neighbor's rating makes no difference to any reply or refusal that a grower gets about that season, including its card in the list of seasons. This doesn't cover the list of records, a query that's added later, how long a reply takes, or the order of a field's ratings.
-
-## What's checked as it runs
-- Every change is refused if it breaks a rule in src/state.stet. One of those is only checked, and not proved: that only an adviser sets someone else's name.
-- A new release won't start on rows that disagree, such as a rating with no field.
+Two things are checked as the server runs. It refuses a change in which anyone but an adviser sets someone else's name, and a new release won't start on rows that disagree.
 
 ## What's only tested
-- The order of the results, a report's count of growers, which fields a variety is said to lack, and turning totals into averages.
-- The list of records, the five seasons that a record opens on, its titles and the order of its varieties.
-- That a record names no field and no grower, is the same for every reader, and doesn't change by a byte as an open season does.
-- That ratings wait on the device, are sent as their own grower and no one else, and are reported if they're refused.
-- That each field in the advisers' table has its grower's email address, and that no grower is sent another's.
-- That a report names the fields that its reader may see, and that the advisers' table has every field.
-- That the other mutations save what was asked for, that a valid request is accepted by any mutation but rating, and the words of each refusal.
-- That no other reply tells a grower about a neighbor's ratings while the season is open. Once it's closed, that no reply depends on what a neighbor wrote, on the ratings or the reason of a field that was set aside, or on which of two neighbors' fields had which ratings.
-- Everything on the page, including the charts and the spreadsheets. Tests read them back against figures that were worked out by hand, and check that the screens fit a phone. In Chromium, at every 24th width from 320 to 1400 pixels, they check that a sheet's names read across and that its buttons stay put.
-- That a table's search finds what its cells show, and that a variety's page opens by any of its names.
-- People acting at once, screens that are out of date, lost replies and restarts.
-- Accounts, unique names, the limit on fields, and that copying a list brings its former names.
-- That a season is deleted only with the varieties that the adviser saw.
+`stet test --scripts` runs the tests, some of which need Chromium or Python 3. They compare the whole server with plain models, and read the screens back against figures that were worked out by hand, including the example above.
 
-Two tests compare the whole server with a plain model. src/model.tests draws changes to two rated seasons: changed and cleared ratings, deleted and set-aside fields, a moved line, a former name and a closing. It also draws years of seasons, with and without changes of name, and compares their records. test/large_season.sh does the same to a season of 300 fields and a record of six seasons, through the built server. src/waiting.tests draws taps on two devices, including on the number that's shown, with outages, closed pages and lost or late requests, and checks that the last one wins.
+- The whole page is only tested. That includes the charts, the spreadsheets, the searches, how it fits a phone, and sending the ratings that wait for a signal.
+- So are which spellings count as the same name, the order of varieties, the averages, a report's count of growers and what a variety is said to lack.
+- In records, tests alone cover their list, their titles, the years that one opens on, and which name it shows if a season listed several. They also check that a record names no field or grower, is the same for every reader and doesn't change as an open season does.
+- Tests alone show that no other reply gives away a neighbor's ratings in an open season. The same goes for a neighbor's email address, notes and set-aside ratings in any season, and for the advisers' table having every field.
+- They also cover accounts, unique names, the limit on fields, the words of refusals, and that the other mutations accept and save just what was asked for.
+- People acting at once, screens that are out of date, lost replies and restarts are tested too.
 
-## Finding your way
-- share/ has the judging, which both sides use. Start with verdicts.stet. pooling.stet puts several seasons together, and names.stet says when two names are the same.
-- src/ is the server. state.stet has the saved data and its rules, and access.stet says who may see and do what. records.stet chooses a record's seasons, renaming.stet joins a variety's names, and adding_up.stet adds them up. saved_rows.stet, former_name_proof.stet and secrecy.stet are only for the proofs.
-- site/src/ is the page, with a file for each screen and each chart. taps.stet keeps the ratings that are waiting, and share/tap_order.stet times them.
+## Limits
+The owner has accepted all of these. The first four are about fairness and privacy:
+- **Anyone who joins can sway a verdict.** Every field weighs the same, one account may have 100, and three growers are just three accounts. A disabled grower's fields still count until each is set aside. To find them, filter "All fields" by email address.
+- **A set-aside field can be entered again,** after deleting it or under another name. The copy counts until it's set aside too, and nothing tells the adviser.
+- **Renaming moves ratings.** An adviser may rename a rated variety, even a standard, and its ratings stay with it. So swapping two names changes which variety the growers seem to have rated, and they aren't told.
+- **A small trial isn't anonymous.** A closed season shows growers the ratings from every field that counts, and names only their own. Someone who knows who else took part, or who alone grew a variety, can tell whose they are.
 
-The page uses Stet's look, data tables, dialogs, tabs, menus, toasts and icons, and its `typing.saver` keeps and resends taps. That part's own messages are left out, since they're for text fields. Stet has no part for charts, so the three here are drawn by hand. They leave out its tooltips, and print their figures instead, since growers read them on phones and on paper. The score sheet uses radio buttons and not the data table's editable grid, so that a rating takes one tap.
+A closed season can't be corrected, so check its names before closing it:
+- **Seasons are matched by name.** "Sarpo" in one year and "Sarpo Mira" in the next stay two varieties, unless a chosen season gives one as the other's former name. A misspelled crop or standard makes another record.
+- **Nothing checks a former name against earlier seasons.** A slip joins the wrong two varieties whenever its season is chosen, or joins none, and that doesn't show until the season is closed.
+
+Earlier releases could save names that differ only in spacing, invisible characters or the shape of an apostrophe, which now count as the same:
+- **One season may list a variety under two such names.** Its own results keep both. A record takes just the one that was added first, so that no field counts twice.
+- **One year may have two seasons of a crop,** such as "Lamb's lettuce" and "Lamb’s lettuce". A record uses both as separate seasons, so a variety can be "Proven" on that year alone.
+- **A variety on trial may have a standard's name,** such as "Kerr’s Pink" beside the standard "Kerr's Pink". A record keeps it as a variety, and gives it a verdict against those standards.
+
+A sheet that's open can be rated without a signal, within these limits:
+- **Opening the app, opening a field and adding a field need a signal.** A sheet that's been left can't be opened again without one, even by Back.
+- **Closing a season loses the ratings that are waiting.** Advisers can't see those, and only the grower is told. Clearing the browser's data loses them too.
+- **A short spell of signal may save only some of them,** since they're sent one at a time. The rest go on waiting.
+- **A device with a fast clock can beat a later tap,** if that's made on a device that hadn't heard of its rating. The grower isn't told.
+
+Two limits are about how figures and names are shown:
+- **An exact half may be rounded either way.** Leads of 1.15 and 1.25 show as +1.1 and +1.3.
+- **A spreadsheet program may misread a code such as 3-4** in the headings of "Download all ratings", as a date or a number.
 
 ## Putting it online
-Stet's pages are experimental.
-
-For a hosting service, run `stet release --verify --target x86_64-linux-gnu` and then `stet deploy docker`, which adds a Dockerfile and out/backup. Ship everything in out/, and give it these settings. `stet doc DEPLOY BACKUPS` has the rest.
-- HOST=0.0.0.0 serves other machines, and PORT is 8080 by default. HOSTS lists the names that people call it by, separated by commas, such as notes.example.com or a router's nas.lan or nas.fritz.box. The server refuses any other, apart from an address or a local name such as localhost.
+Stet's pages are experimental. For a hosting service, run `stet release --verify --target x86_64-linux-gnu` and then `stet deploy docker`, which adds a Dockerfile and out/backup. Ship everything in out/, and give it these settings:
+- HOST=0.0.0.0 serves other machines, and PORT is 8080 by default. HOSTS lists the names that people call it by, separated by commas. The server refuses any other, apart from an address or a local name such as localhost.
 - STET_BEHIND_PROXY=https says that a proxy in front of it handles TLS. With no proxy, as on a local network, set it to `none`. Passwords and cookies then travel unencrypted.
 - DATA is the folder that it saves in, which has to be on a disk that lasts. After the first start, set DATA_THERE=1, so that it won't start empty if that disk is missing. Back it up with `out/backup --from FOLDER --to NEW_FOLDER`, and never with cp.
-- ADMIN_EMAIL and ADMIN_PASSWORD add an admin. Use an address that's yours, since its mail can reset the password. If no admin can sign in, a new address adds another.
+- ADMIN_EMAIL and ADMIN_PASSWORD add an admin. Don't use the example's password, and use an address that's yours, since its mail can reset the password. If no admin can sign in, a new address adds another.
 - SMTP is the mail relay's HOST:PORT, and SMTP_LOGIN is user:password@HOST if it needs a login. MAIL_FROM is the sender's address, and SITE_URL is where a mail's links lead.
+
+## Changing it
+AGENTS.md says where the code is, and how to work on it.
+
+The page uses Stet's look, data tables, dialogs, tabs, menus, toasts and icons, and its `typing.saver` keeps and resends taps. That part's own messages are left out, since they're for text fields. Stet has no part for charts, so the three here are drawn by hand. They print their figures in place of Stet's tooltips, since growers read them on phones and on paper. The score sheet uses radio buttons and not the data table's editable grid, so that a rating takes one tap.
