@@ -2,7 +2,7 @@ import calls { Edit, Seen }
 import server/access_test { Customer }
 import server/scenarios { Reply, TestClient, anonymous }
 import server/two_worlds
-import ../share/trial { Name, Plan, Reason, Year }
+import ../share/trial { Name, Plan, Year }
 import ./account { joined, signed_in }
 import ./closing
 import ./fields { Plot }

@@ -1,5 +1,5 @@
 import test_tabs { css }
-import server/scenarios { TestClient, anonymous }
+import server/scenarios { anonymous }
 import ./account { joined, signed_in }
 import ./helpers { Trial, close_trial, potatoes, rated_county, start_trial }
 import ./main { play }
