@@ -38,7 +38,7 @@ Records:
 Seasons and fields:
 - A season's line is 5 by default. An adviser may move it while the season is open, and every field is then judged again.
 - A season can be deleted only while it's open and has no fields. Its list of varieties goes too, so the adviser is stopped once if that has just changed.
-- Advisers may have fields of their own. Anyone's limit of 100 fields is for each season.
+- Advisers may have fields of their own, as growers do.
 - A field that's been set aside doesn't count until an adviser brings it back, whatever its grower changes, and they aren't reminded to rate its standards.
 
 Verdicts and figures:

@@ -52,7 +52,7 @@ Two things are checked as the server runs. It refuses a change in which anyone b
 
 ## Limits
 The owner has accepted all of these. The first four are about fairness and privacy:
-- **Anyone who joins can sway a verdict.** Every field weighs the same, one account may have 100, and three growers are just three accounts. A disabled grower's fields still count until each is set aside. To find them, filter "All fields" by email address.
+- **Anyone who joins can sway a verdict.** Every field weighs the same, one account may have 100 in a season, and three growers are just three accounts. A disabled grower's fields still count until each is set aside. To find them, filter "All fields" by email address.
 - **A set-aside field can be entered again,** after deleting it or under another name. The copy counts until it's set aside too, and nothing tells the adviser.
 - **Renaming moves ratings.** An adviser may rename a rated variety, even a standard, and its ratings stay with it. So swapping two names changes which variety the growers seem to have rated, and they aren't told.
 - **A small trial isn't anonymous.** A closed season shows growers the ratings from every field that counts, and names only their own. Someone who knows who else took part, or who alone grew a variety, can tell whose they are.
